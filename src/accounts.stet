@@ -1,14 +1,22 @@
-// Signing up and logging in. Whoever signs up is a dealer.
+// Signing up and logging in. Whoever signs up is a dealer, until the master gives them another
+// role.
+import error
+import json { Json }
 import server/http { Anyone, NoLimit, Request, Response, SignedIn }
 import server/members
 import server/verbs { Verbs }
-import ./state { database }
+import ./state { database, Role }
+
+// The master may do all that a designer may.
+pub type Designer = verbs.HasRole<Text, 1>
+expect Int(Role.designer) == 1
 
 // `main` sets the staff role to the master's.
 pub type Master = http.Staff<Text>
 
 pub fn add_routes(edit router: http.Router<Text>) {
   router.write("POST /logout", log_out)
+  router.write("PUT /members/:name/role", set_role)
 
   // These hash a password, so they get a longer time limit.
   router.with(members.slow, group => {
@@ -28,4 +36,14 @@ fn log_in(_: Anyone<NoLimit>, request: Request) -> Response {
 
 fn log_out(caller: SignedIn<Text>, request: Request) -> Response {
   members.log_out(request, caller, database)
+}
+
+data NewRole is Json { role: Role }
+
+fn set_role(master: Master, request: Request, name: Str, new: NewRole) -> Response {
+  database.write(request, master, (_, tx) => {
+    member = error.found(tx.members.by_name(name))
+    members.set_role(edit tx, member.id, Int(new.role), members.as_staff(master), database)
+    http.empty(204)
+  })
 }

@@ -1,4 +1,5 @@
 // What the workshop makes its pieces from.
+import ./geometry { Point, Position }
 
 // Names appear in paths and are compared exactly, so each has just one spelling.
 pub type Name = Text where is_name(it), "must be 1 to 64 lower-case letters, digits or hyphens"
@@ -13,7 +14,15 @@ fn is_color(text: Str) -> Bool {
   text.size == 7 and text[0] == '#' and text.bytes[1..].all(byte => byte is '0'..='9' | 'a'..='f')
 }
 
+pub type Outline = List<Position>
+  where is_outline(it), "must be 3 to 64 corners of a polygon that doesn't touch itself"
+
+fn is_outline(corners: [Position]) -> Bool {
+  corners.size <= 64 and geometry.is_simple(corners.map(corner => Point.at(corner)))
+}
+
 pub data Glaze { color: Color }
+pub data Shape { outline: Outline }
 
 test is_name {
   "khatam-8" => true

@@ -1,0 +1,89 @@
+// Points, rectangles and polygons. Lengths here are whole micrometers, so these tests are exact.
+// x runs right and y runs up.
+
+// A length as people send it. Its `units` are micrometers.
+pub type Millimeters = Decimal(3)
+pub type Coordinate = Millimeters where -10_000 <= it <= 10_000
+pub type Position = (Coordinate, Coordinate)
+
+pub data Point { x: Int, y: Int }
+
+pub fn Point.at(position: Position) -> Point { Point { x: position.0.units, y: position.1.units } }
+
+pub fn Point.plus(self, other: Point) -> Point { Point { x: @x + other.x, y: @y + other.y } }
+
+pub fn Point.minus(self, other: Point) -> Point { Point { x: @x - other.x, y: @y - other.y } }
+
+pub fn Point.dot(self, other: Point) -> Int { @x * other.x + @y * other.y }
+
+pub fn Point.cross(self, other: Point) -> Int { @x * other.y - @y * other.x }
+
+// A rectangle includes its edges.
+pub data Rect { left: Int, bottom: Int, right: Int, top: Int }
+
+pub fn Rect.around(points: [Point]) -> Rect {
+  require not points.is_empty()
+
+  var rect = Rect { left: points[0].x, bottom: points[0].y, right: points[0].x, top: points[0].y }
+  for point in points {
+    rect = Rect {
+      left: min(rect.left, point.x),
+      bottom: min(rect.bottom, point.y),
+      right: max(rect.right, point.x),
+      top: max(rect.top, point.y),
+    }
+  }
+
+  rect
+}
+
+pub fn Rect.is_empty(self) -> Bool { @left > @right or @bottom > @top }
+
+pub fn Rect.intersection(self, other: Rect) -> Rect {
+  Rect {
+    left: max(@left, other.left),
+    bottom: max(@bottom, other.bottom),
+    right: min(@right, other.right),
+    top: min(@top, other.top),
+  }
+}
+
+pub fn Rect.meets(self, other: Rect) -> Bool { not @intersection(other).is_empty() }
+
+pub data Edge { from: Point, to: Point }
+
+pub fn edges(corners: [Point]) -> List<Edge> {
+  List.filled_by(corners.size, i => Edge { from: corners[i], to: corners[(i + 1) % corners.size] })
+}
+
+pub fn Edge.direction(self) -> Point { @to.minus(@from) }
+
+pub fn Edge.bounds(self) -> Rect { Rect.around([@from, @to]) }
+
+// Returns 1 for a point on the left of the edge's line, -1 on the right, and 0 on the line.
+fn Edge.side(self, point: Point) -> Int { @direction().cross(point.minus(@from)).sign() }
+
+fn Edge.meets(self, other: Edge) -> Bool {
+  @bounds().meets(other.bounds())
+    and @side(other.from) * @side(other.to) <= 0
+    and other.side(@from) * other.side(@to) <= 0
+}
+
+// Returns whether the corners enclose one area, with an outline that never touches itself.
+pub fn is_simple(corners: [Point]) -> Bool {
+  if corners.size < 3 { return false }
+
+  sides = edges(corners)
+  for i, side in sides {
+    next = sides[(i + 1) % sides.size]
+    doubles_back = side.side(next.to) == 0 and side.direction().dot(next.direction()) <= 0
+    if doubles_back { return false }
+
+    // The last side is next to the first.
+    for j in i + 2..if i == 0 { sides.size - 1 } else { sides.size } {
+      if side.meets(sides[j]) { return false }
+    }
+  }
+
+  true
+}
