@@ -87,3 +87,7 @@ pub fn is_simple(corners: [Point]) -> Bool {
 
   true
 }
+
+pub fn nearest(number: F64) -> Int {
+  number.round().to_int() else panic("the limits on a design keep its numbers in range")
+}
