@@ -6,6 +6,12 @@ pub type Millimeters = Decimal(3)
 pub type Coordinate = Millimeters where -10_000 <= it <= 10_000
 pub type Position = (Coordinate, Coordinate)
 
+// The widest gap or overlap that the workshop accepts.
+pub type Tolerance = Millimeters where 0.01 <= it <= 4
+
+// The side of a repeat or a panel. It's always more than twice the tolerance.
+pub type Length = Millimeters where 10 <= it <= 10_000
+
 pub data Point { x: Int, y: Int }
 
 pub fn Point.at(position: Position) -> Point { Point { x: position.0.units, y: position.1.units } }
@@ -18,13 +24,15 @@ pub fn Point.dot(self, other: Point) -> Int { @x * other.x + @y * other.y }
 
 pub fn Point.cross(self, other: Point) -> Int { @x * other.y - @y * other.x }
 
+pub fn Point.is_within(self, distance: Int) -> Bool { @dot(self) <= distance * distance }
+
 // A rectangle includes its edges.
 pub data Rect { left: Int, bottom: Int, right: Int, top: Int }
 
 pub fn Rect.around(points: [Point]) -> Rect {
   require not points.is_empty()
 
-  var rect = Rect { left: points[0].x, bottom: points[0].y, right: points[0].x, top: points[0].y }
+  var rect = Rect.of(points[0])
   for point in points {
     rect = Rect {
       left: min(rect.left, point.x),
@@ -35,6 +43,24 @@ pub fn Rect.around(points: [Point]) -> Rect {
   }
 
   rect
+}
+
+pub fn Rect.of(point: Point) -> Rect {
+  Rect { left: point.x, bottom: point.y, right: point.x, top: point.y }
+}
+
+pub fn Rect.moved(self, by: Point) -> Rect {
+  Rect { left: @left + by.x, bottom: @bottom + by.y, right: @right + by.x, top: @top + by.y }
+}
+
+// A negative margin shrinks it.
+pub fn Rect.grown(self, margin: Int) -> Rect {
+  Rect {
+    left: @left - margin,
+    bottom: @bottom - margin,
+    right: @right + margin,
+    top: @top + margin,
+  }
 }
 
 pub fn Rect.is_empty(self) -> Bool { @left > @right or @bottom > @top }
@@ -48,7 +74,9 @@ pub fn Rect.intersection(self, other: Rect) -> Rect {
   }
 }
 
-pub fn Rect.meets(self, other: Rect) -> Bool { not @intersection(other).is_empty() }
+pub fn Rect.meets(self, other: Rect) -> Bool {
+  @left <= other.right and other.left <= @right and @bottom <= other.top and other.bottom <= @top
+}
 
 pub data Edge { from: Point, to: Point }
 

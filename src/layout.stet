@@ -1,0 +1,116 @@
+// The pieces of one repeat, and the tiles that they become when the pattern is laid.
+import ./geometry { Point, Rect, Tolerance }
+import ./repeat { Cell, Repeat }
+
+pub data Piece {
+  placement: Int,  // the position in the design of the placement that made it
+  shape: Text,
+  group: Text,
+  corners: List<Point>,
+  bounds: Rect,
+}
+
+pub fn Piece.new(placement: Int, shape: Str, group: Str, take corners: List<Point>) -> Piece {
+  Piece { placement, shape, group, bounds: Rect.around(corners), corners }
+}
+
+pub type Layout {
+  pub readonly repeat: Repeat,
+  pub readonly tolerance: Tolerance,
+  pub readonly pieces: List<Piece>,
+}
+
+// A designer may draw a piece on each side of the repeat that it straddles, and turns and mirrors
+// often put a piece back on itself. Each such piece is kept once.
+pub fn Layout.new(repeat: Repeat, tolerance: Tolerance, drawn: [Piece]) -> Layout {
+  claim result.repeat == repeat and result.tolerance == tolerance
+  claim every later in 0..result.pieces.size {
+    every earlier in 0..later {
+      not is_repeat_of(result.pieces[later], result.pieces[earlier], repeat, tolerance)
+    }
+  }
+
+  // Nothing is made up, and nothing else is dropped.
+  claim every piece in result.pieces { drawn.has(piece) }
+  claim every piece in drawn {
+    any kept in result.pieces {
+      kept == piece or is_repeat_of(piece, kept, repeat, tolerance)
+    }
+  }
+
+  var pieces = List<Piece>()
+  for piece in drawn {
+    if not pieces.any(kept => is_repeat_of(piece, kept, repeat, tolerance)) { pieces.push(piece) }
+  }
+
+  Layout { repeat, tolerance, pieces }
+}
+
+// Returns whether some repeat's copy of `piece` lies on `other`, corner for corner.
+fn is_repeat_of(piece: Piece, other: Piece, repeat: Repeat, tolerance: Tolerance) -> Bool {
+  if piece.shape != other.shape or piece.group != other.group { return false }
+
+  // If the corners match, so do the corners of the bounds.
+  start = Rect.of(Point { x: piece.bounds.left, y: piece.bounds.bottom })
+  target = Rect.of(Point { x: other.bounds.left, y: other.bounds.bottom }).grown(tolerance.units)
+  repeat.cells_reaching(start, target).any(cell => {
+    piece.corners.all(corner => {
+      moved = corner.plus(repeat.offset(cell))
+      other.corners.any(each => each.minus(moved).is_within(tolerance.units))
+    })
+  })
+}
+
+// One repeat's copy of a piece. `piece` is a position in the layout's list.
+pub data Tile { piece: Size, cell: Cell }
+
+pub data TooManyTiles {}
+
+// Returns the tiles whose bounds meet the area.
+pub fn Layout.tiles_in(self, area: Rect, limit: Int) -> List<Tile> {
+  claim if succeeds {
+    every tile: Tile {
+      result.count(each => each == tile) == if @reaches(tile, area) { 1 } else { 0 }
+    }
+  }
+
+  var tiles = List<Tile>()
+  for index, piece in @pieces {
+    invariant every tile: Tile {
+      tiles.count(each => each == tile)
+        == if tile.piece < index and @reaches(tile, area) { 1 } else { 0 }
+    }
+
+    cells = @repeat.cells_reaching(piece.bounds, area)
+    if cells.size > limit - tiles.size { fail TooManyTiles {} }
+    for done, cell in cells {
+      invariant every tile: Tile {
+        tiles.count(each => each == tile)
+          == if tile.piece == index {
+            cells[..done].count(each => each == tile.cell)
+          } else if tile.piece < index and @reaches(tile, area) {
+            1
+          } else {
+            0
+          }
+      }
+
+      tiles.push(Tile { piece: index, cell })
+    }
+  }
+
+  tiles
+}
+
+pub spec fn Layout.reaches(self, tile: Tile, area: Rect) -> Bool {
+  tile.piece < @pieces.size and @repeat.reaches(tile.cell, @pieces[tile.piece].bounds, area)
+}
+
+pub fn Layout.offset(self, tile: Tile) -> Point { @repeat.offset(tile.cell) }
+
+pub fn Layout.bounds(self, tile: Tile) -> Rect { @pieces[tile.piece].bounds.moved(@offset(tile)) }
+
+pub fn Layout.corners(self, tile: Tile) -> List<Point> {
+  offset = @offset(tile)
+  @pieces[tile.piece].corners.map(corner => corner.plus(offset))
+}
