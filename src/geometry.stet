@@ -65,6 +65,20 @@ pub fn Rect.grown(self, margin: Int) -> Rect {
 
 pub fn Rect.is_empty(self) -> Bool { @left > @right or @bottom > @top }
 
+pub fn Rect.center(self) -> Point {
+  Point { x: (@left + @right).floor_div(2), y: (@bottom + @top).floor_div(2) }
+}
+
+// Cuts across the longer side. Each point is in just one of the halves.
+pub fn Rect.halves(self) -> (Rect, Rect) {
+  center = @center()
+  if @right - @left >= @top - @bottom {
+    (Rect { ..self, right: center.x }, Rect { ..self, left: center.x + 1 })
+  } else {
+    (Rect { ..self, top: center.y }, Rect { ..self, bottom: center.y + 1 })
+  }
+}
+
 pub fn Rect.intersection(self, other: Rect) -> Rect {
   Rect {
     left: max(@left, other.left),
