@@ -100,6 +100,10 @@ pub fn edges(corners: [Point]) -> List<Edge> {
 
 pub fn Edge.direction(self) -> Point { @to.minus(@from) }
 
+pub fn Edge.upward(self) -> Edge {
+  if @from.y <= @to.y { self } else { Edge { from: @to, to: @from } }
+}
+
 pub fn Edge.bounds(self) -> Rect { Rect.around([@from, @to]) }
 
 // Returns 1 for a point on the left of the edge's line, -1 on the right, and 0 on the line.

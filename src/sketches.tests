@@ -1,4 +1,5 @@
 // Helpers that draw pieces for the tests, in micrometers.
+import random
 import ./geometry { Point }
 import ./layout { Piece }
 
@@ -11,4 +12,22 @@ pub fn polygon(shape: Str, group: Str, corners: [(Int, Int)]) -> Piece {
 pub fn block(group: Str, left: Int, bottom: Int, width: Int, height: Int) -> Piece {
   (right, top) = (left + width, bottom + height)
   polygon("{width}x{height}", group, [(left, bottom), (right, bottom), (right, top), (left, top)])
+}
+
+// Returns a jagged outline, by adding each random corner that keeps it simple. With a large
+// `grid`, many of its corners are level or in line.
+pub fn jagged(edit rng: random.Rng, grid: Int) -> List<Point> {
+  var corners: List<Point> = [
+    Point { x: 0, y: 0 },
+    Point { x: 6 * mm, y: 0 },
+    Point { x: 0, y: 6 * mm },
+  ]
+  for _ in 0..40 {
+    var tried = copy corners
+    corner = Point { x: rng.below(20 * mm) / grid * grid, y: rng.below(20 * mm) / grid * grid }
+    tried.insert(rng.below(corners.size), corner)
+    if geometry.is_simple(tried) { corners = tried }
+  }
+
+  corners
 }
