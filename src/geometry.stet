@@ -79,6 +79,12 @@ pub fn Rect.halves(self) -> (Rect, Rect) {
   }
 }
 
+pub fn Rect.quarters(self) -> List<Rect> {
+  (first, second) = @halves()
+  ((a, b), (c, d)) = (first.halves(), second.halves())
+  [a, b, c, d]
+}
+
 pub fn Rect.intersection(self, other: Rect) -> Rect {
   Rect {
     left: max(@left, other.left),

@@ -102,6 +102,23 @@ pub fn Layout.tiles_in(self, area: Rect, limit: Int) -> List<Tile> {
   tiles
 }
 
+// This is far more than any real pattern has around one piece, or in a part of its repeat.
+const max_near_tiles = 5_000
+
+// Returns the tiles that may be within the tolerance of the area.
+pub fn Layout.tiles_near(self, area: Rect) -> List<Tile> {
+  @tiles_in(area.grown(@tolerance.units), max_near_tiles)
+}
+
+// Returns the tiles near a piece. Over all of the pieces, each pair of neighbors comes up once.
+pub fn Layout.later_neighbors(self, piece: Size) -> List<Tile> {
+  @tiles_near(@pieces[piece].bounds)
+    .filter(tile => (tile.piece, tile.cell.row, tile.cell.column) > (piece, 0, 0))
+}
+
+// Returns the points that are more than half the tolerance inside the area.
+pub fn Layout.core(self, area: Rect) -> Rect { area.grown(-(@tolerance.units / 2 + 1)) }
+
 pub spec fn Layout.reaches(self, tile: Tile, area: Rect) -> Bool {
   tile.piece < @pieces.size and @repeat.reaches(tile.cell, @pieces[tile.piece].bounds, area)
 }

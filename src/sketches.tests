@@ -31,3 +31,23 @@ pub fn jagged(edit rng: random.Rng, grid: Int) -> List<Point> {
 
   corners
 }
+
+// Khatam stars with crosses between them, which close in a repeat of 100 by 100 mm.
+pub fn star_and_cross() -> List<Piece> {
+  star = [(50_000, 0), (35_355, 14_645), (35_355, 35_355), (14_645, 35_355)]
+  cross = [(50_000, 0), (35_355, 14_645), (14_645, 14_645), (14_645, 35_355)]
+  [
+    polygon("khatam", "star", four_turns(star, 0)),
+    polygon("cross", "ground", four_turns(cross, 50 * mm)),
+  ]
+}
+
+fn four_turns(quarter: [(Int, Int)], center: Int) -> List<(Int, Int)> {
+  var turned = copy quarter, corners = List<(Int, Int)>()
+  for _ in 0..4 {
+    corners += turned.map(((x, y)) => (center + x, center + y))
+    turned = turned.map(((x, y)) => (-y, x))
+  }
+
+  corners
+}

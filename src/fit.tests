@@ -1,0 +1,90 @@
+import random
+import ./geometry { Tolerance }
+import ./layout { Piece }
+import ./plain
+import ./repeat { Repeat }
+import ./sketches { block, mm, polygon, star_and_cross }
+
+const hundred = Repeat { width: 100, height: 100 }
+
+// Returns whether there's a gap, and whether there's an overlap.
+fn faults(repeat: Repeat, drawn: [Piece], tolerance: Tolerance = 0.5) -> (Bool, Bool) {
+  layout = Layout(repeat, tolerance, drawn)
+  survey = Survey(layout)
+  (not survey.gaps().is_empty(), not survey.overlaps(1).is_empty())
+}
+
+test "stars and crosses close, even at the finest tolerance" {
+  expect faults(hundred, star_and_cross(), each(0.01, 0.5, 4)) == (false, false)
+}
+
+test "stars alone leave a gap, and a crowded repeat overlaps" {
+  expect faults(hundred, star_and_cross()[..1]) == (true, false)
+  expect faults(Repeat { width: 98, height: 100 }, star_and_cross()).1
+}
+
+test "a joint may be as wide as the tolerance, and no wider" {
+  expect faults(hundred, [block("a", 0, 0, 100 * mm - 500, 100 * mm)]) == (false, false)
+  expect faults(hundred, [block("a", 0, 0, 100 * mm - 502, 100 * mm)]) == (true, false)
+  expect faults(hundred, [block("a", 0, 0, 100 * mm, 100 * mm + 500)]) == (false, false)
+  expect faults(hundred, [block("a", 0, 0, 100 * mm, 100 * mm + 502)]) == (false, true)
+}
+
+test "a gap is wider where two joints cross" {
+  expect faults(hundred, [block("a", 0, 0, 100 * mm - 340, 100 * mm - 340)]) == (false, false)
+  expect faults(hundred, [block("a", 0, 0, 100 * mm - 360, 100 * mm - 360)]) == (true, false)
+}
+
+test "a gap and an overlap of the same area don't cancel out" {
+  halves = [block("a", 0, 0, 50 * mm, 100 * mm), block("b", 49 * mm, 0, 50 * mm, 100 * mm)]
+  expect faults(hundred, halves) == (true, true)
+}
+
+test "a piece that lies wholly on another is an overlap" {
+  ground = block("a", 0, 0, 100 * mm, 100 * mm)
+  expect faults(hundred, [ground, block("a", 940 * mm, 40 * mm, mm, mm)]) == (false, true)
+  expect faults(hundred, [ground, block("b", 0, 0, 100 * mm, 100 * mm)]) == (false, true)
+}
+
+test "hexagons close only if their rows are shifted" {
+  corners = [(0, 20_000), (17_321, 10_000), (17_321, -10_000)]
+  hexagon = polygon("hexagon", "a", corners + corners.map(((x, y)) => (-x, -y)))
+  honeycomb = Repeat { width: 34.641, height: 30, shift: 17.321 }
+  expect faults(honeycomb, [hexagon], 0.01) == (false, false)
+  expect faults(Repeat { ..honeycomb, shift: 0 }, [hexagon]) == (true, true)
+}
+
+// Returns how far a point is inside the two tiles that it's deepest in, by trying all nearby ones.
+fn deepest_two(point: Point, pieces: [Piece]) -> (F64, F64) {
+  var depths = List<F64>()
+  for x in [-100 * mm, 0, 100 * mm] {
+    for y in [-100 * mm, 0, 100 * mm] {
+      moved = Point { x: point.x + x, y: point.y + y }
+      for piece in pieces { depths.push(plain.depth(moved, piece.corners)) }
+    }
+  }
+
+  depths.sort_by(depth => -depth)
+  (depths[0], depths[1])
+}
+
+test "with one corner out of place, the survey agrees with plain measuring" (seed: u64) {
+  var rng = random.new(seed), pieces = star_and_cross(), corners = pieces[0].corners
+  index = rng.below(corners.size)
+  was = corners[index]
+  corners[index] = Point { x: was.x + rng.below(1_600) - 800, y: was.y + rng.below(1_600) - 800 }
+  pieces[0] = Piece(0, "khatam", "star", corners)
+
+  layout = Layout(hundred, 0.5, pieces)
+  survey = Survey(layout)
+  (gaps, overlaps) = (survey.gaps(), survey.overlaps(9))
+  for at in gaps { expect deepest_two(at, pieces).0 < -245.0 }
+  for overlap in overlaps { expect deepest_two(overlap.at, pieces).1 > 245.0 }
+
+  for _ in 0..100 {
+    point = Point { x: was.x + rng.below(2 * mm) - mm, y: was.y + rng.below(2 * mm) - mm }
+    (first, second) = deepest_two(point, pieces)
+    if first < -250.1 { expect not gaps.is_empty() }
+    if second > 250.1 { expect not overlaps.is_empty() }
+  }
+}
