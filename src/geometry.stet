@@ -98,6 +98,22 @@ pub fn Rect.meets(self, other: Rect) -> Bool {
   @left <= other.right and other.left <= @right and @bottom <= other.top and other.bottom <= @top
 }
 
+pub fn Rect.contains(self, other: Rect) -> Bool {
+  @left <= other.left and other.right <= @right and @bottom <= other.bottom and other.top <= @top
+}
+
+// If no edge of the polygon meets the rectangle, that's either all inside it or all outside.
+pub fn Rect.meets_polygon(self, corners: [Point]) -> Bool {
+  sides = edges(corners)
+  sides.any(side => @meets_edge(side))
+    or sides.count(side => side.passes_right_of(@center())) % 2 == 1
+}
+
+fn Rect.meets_edge(self, edge: Edge) -> Bool {
+  corners = [(@left, @bottom), (@right, @bottom), (@right, @top), (@left, @top)]
+  @meets(edge.bounds()) and corners.sum(((x, y)) => edge.side(Point { x, y })).abs() < 4
+}
+
 pub data Edge { from: Point, to: Point }
 
 pub fn edges(corners: [Point]) -> List<Edge> {
@@ -114,6 +130,11 @@ pub fn Edge.bounds(self) -> Rect { Rect.around([@from, @to]) }
 
 // Returns 1 for a point on the left of the edge's line, -1 on the right, and 0 on the line.
 fn Edge.side(self, point: Point) -> Int { @direction().cross(point.minus(@from)).sign() }
+
+fn Edge.passes_right_of(self, point: Point) -> Bool {
+  edge = @upward()
+  edge.from.y <= point.y < edge.to.y and edge.side(point) > 0
+}
 
 fn Edge.meets(self, other: Edge) -> Bool {
   @bounds().meets(other.bounds())

@@ -1,0 +1,96 @@
+// Counts the tiles that a panel takes.
+import ./fit { Survey }
+import ./geometry { Point, Rect }
+import ./layout { Layout, Tile }
+
+// Enough for 10 by 10 meters of centimeter tiles.
+const max_panel_tiles = 1_100_000
+
+// A border tile is cut down to the panel's edge. Half the tolerance is allowed either way there,
+// so a whole tile may stick out by that much, and a sliver that thin isn't laid.
+pub type Cut = whole | border | sliver | outside
+
+fn cut_of(layout: Layout, tile: Tile, panel: Rect) -> Cut {
+  bounds = layout.bounds(tile)
+  core = layout.core(panel)
+  if core.contains(bounds) { return :whole }
+
+  corners = layout.corners(tile)
+  if core.meets_polygon(corners) {
+    if panel.grown(layout.tolerance.units / 2).contains(bounds) { :whole } else { :border }
+  } else {
+    if panel.grown(-1).meets_polygon(corners) { :sliver } else { :outside }
+  }
+}
+
+pub fn panel_tiles(layout: Layout, panel: Rect) -> List<Tile> {
+  layout.tiles_in(panel, max_panel_tiles)
+}
+
+pub data Count { whole: Int = 0, border: Int = 0 }
+
+// The key is a shape and a group, or after `by_glaze`, a shape and a glaze.
+pub type Counts = Map<(Text, Text), Count>
+
+spec fn count_at(counts: Counts, key: (Text, Text)) -> Count { counts.get(key) else Count {} }
+
+fn kind_of(layout: Layout, tile: Tile) -> (Text, Text) {
+  piece = layout.pieces[tile.piece]
+  (piece.shape, piece.group)
+}
+
+pub fn count(layout: Layout, tiles: [Tile], panel: Rect) -> Counts {
+  claim every kind: (Text, Text) {
+    count_at(result, kind).whole == tiles.count(
+      tile => kind_of(layout, tile) == kind and cut_of(layout, tile, panel) is :whole
+    )
+  }
+
+  claim every kind: (Text, Text) {
+    count_at(result, kind).border == tiles.count(
+      tile => kind_of(layout, tile) == kind and cut_of(layout, tile, panel) is :border
+    )
+  }
+
+  var counts = Counts()
+  for tile in tiles {
+    match cut_of(layout, tile, panel) {
+      :whole => counts.get_or_insert(kind_of(layout, tile), Count {}).whole += 1
+      :border => counts.get_or_insert(kind_of(layout, tile), Count {}).border += 1
+      :sliver | :outside => {}
+    }
+  }
+
+  counts
+}
+
+// Adds up the groups that share a glaze.
+pub fn by_glaze(counts: Counts, glazes: Map<Text, Text>) -> Counts {
+  claim result.values().sum(each => each.whole) == counts.values().sum(each => each.whole)
+  claim result.values().sum(each => each.border) == counts.values().sum(each => each.border)
+
+  var totals = Counts()
+  for (shape, group), each in counts {
+    glaze = glazes.get(group) else panic("a scheme has a glaze for every group")
+    edit total = totals.get_or_insert((shape, glaze), Count {})
+    total.whole += each.whole
+    total.border += each.border
+  }
+
+  totals
+}
+
+// A sliver that isn't laid and the joint next to it may be too wide together, even though the
+// repeat has no gap. Returns a point in the first such gap.
+pub fn edge_gap(survey: Survey, tiles: [Tile], panel: Rect) -> Point? {
+  layout = survey.layout
+  for tile in tiles {
+    if cut_of(layout, tile, panel) is not :sliver { continue }
+
+    area = layout.bounds(tile).grown(layout.tolerance.units).intersection(layout.core(panel))
+    laid = layout.tiles_near(area).filter(near => cut_of(layout, near, panel) is :whole | :border)
+    if survey.gap_in(area, laid) is some(at) { return at }
+  }
+
+  none
+}
