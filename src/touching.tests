@@ -1,0 +1,63 @@
+import ./layout { Piece }
+import ./repeat { Repeat }
+import ./sketches { block, mm, polygon, star_and_cross }
+
+// Marks every pair of groups, and returns those that touch.
+fn touching(drawn: [Piece], repeat: Repeat = Repeat { width: 100, height: 100 }) -> Text {
+  marked: List<(Text, Text)> = drawn.flat_map(a => drawn.map(b => (a.group, b.group)))
+  contacts(Layout(repeat, 0.5, drawn), marked)
+    .map(contact => "{contact.groups.0}/{contact.groups.1}")
+    .sorted()
+    .join(" ")
+}
+
+test "stars touch crosses, and meet each other only at their tips" {
+  expect touching(star_and_cross()) == "ground/star"
+}
+
+test "a checkerboard's diagonals don't touch, even if the tiles are a little large or small" {
+  side = 50 * mm + each(-300, 0, 300, 500)
+  board = [
+    block("black", 0, 0, side, side),
+    block("white", 50 * mm, 0, side, side),
+    block("white", 0, 50 * mm, side, side),
+    block("black", 50 * mm, 50 * mm, side, side),
+  ]
+  expect touching(board) == "black/white"
+}
+
+test "pieces touch across the edge of the repeat" {
+  stripes = [("a", 0), ("b", 25), ("c", 50), ("d", 75)].map(
+    ((group, left)) => block(group, left * mm, 0, 25 * mm, 100 * mm)
+  )
+  expect touching(stripes) == "a/a a/b a/d b/b b/c c/c c/d d/d"
+}
+
+test "pieces touch along part of an edge, and across a joint as wide as the tolerance" {
+  square = block("a", 0, 0, 20 * mm, 20 * mm)
+  expect touching([square, block("b", 20 * mm + 500, 19 * mm, 20 * mm, 20 * mm)]) == "a/b"
+  expect touching([square, block("b", 20 * mm + 510, 0, 20 * mm, 20 * mm)]) == ""
+}
+
+test "a slim ray keeps its neighbors apart" {
+  rays = [
+    polygon("ray", "a", [(0, 0), (40 * mm, 0), (40 * mm, 4 * mm)]),
+    polygon("ray", "b", [(0, 0), (40 * mm, 4 * mm), (40 * mm, 8 * mm)]),
+    polygon("ray", "c", [(0, 0), (40 * mm, 8 * mm), (40 * mm, 12 * mm)]),
+  ]
+  expect touching(rays) == "a/b b/c"
+}
+
+test "pairs that aren't marked are left out" {
+  layout = Layout(Repeat { width: 100, height: 100 }, 0.5, star_and_cross())
+  expect contacts(layout, [("star", "star")]).is_empty()
+  expect contacts(layout, [("star", "ground"), ("ground", "star")]).size == 1
+}
+
+test "pieces touch along a curve whose edges are each shorter than the tolerance" {
+  curve = List.filled_by(20, i => (i * 300, i * i * 5))
+  expect touching([
+    polygon("cup", "a", curve + [(0, 9 * mm)]),
+    polygon("cap", "b", curve + [(6 * mm, -9 * mm)]),
+  ]) == "a/b"
+}
