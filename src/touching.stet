@@ -1,13 +1,14 @@
 // Finds where pieces of contrasting groups touch.
 import ./geometry { Edge, Point }
 import ./layout { Layout }
+import ./materials { Name }
 
 // One of the places where pieces of these two groups touch.
 pub data Contact { groups: (Text, Text), at: Point }
 
 // Returns a contact for each of the marked pairs whose pieces touch, within a repeat or across its
 // edge.
-pub fn contacts(layout: Layout, marked: [(Text, Text)]) -> List<Contact> {
+pub fn contacts(layout: Layout, marked: [(Name, Name)]) -> List<Contact> {
   var unseen = Set.of(marked.map(((first, second)) => in_order(first, second)))
   var found = List<Contact>()
   for index, piece in layout.pieces {

@@ -4,7 +4,7 @@ import ./sketches { block, mm, polygon, star_and_cross }
 
 // Marks every pair of groups, and returns those that touch.
 fn touching(drawn: [Piece], repeat: Repeat = Repeat { width: 100, height: 100 }) -> Text {
-  marked: List<(Text, Text)> = drawn.flat_map(a => drawn.map(b => (a.group, b.group)))
+  marked = drawn.flat_map(a => drawn.map(b => (Name(a.group), Name(b.group))))
   contacts(Layout(repeat, 0.5, drawn), marked)
     .map(contact => "{contact.groups.0}/{contact.groups.1}")
     .sorted()

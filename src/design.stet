@@ -1,0 +1,90 @@
+// What a designer sends: one repeat of a pattern, and the sizes and colors that it's offered in.
+import json { Json }
+import ./geometry { Length, Point, Position, Rect, Tolerance }
+import ./layout { Layout, Piece }
+import ./materials { Name, Outline }
+import ./placing { Placement }
+import ./repeat { Repeat }
+
+// `from` is the place in the pattern where the panel has its bottom left corner.
+pub data PanelSize { name: Name, width: Length, height: Length, from: Position = (0, 0) }
+
+pub fn PanelSize.area(self) -> Rect {
+  Rect { left: 0, bottom: 0, right: @width.units, top: @height.units }.moved(Point.at(@from))
+}
+
+// Gives each group its glaze.
+pub data Scheme { name: Name, glazes: Map<Name, Name> }
+pub Scheme is Json
+
+pub type Title = Text
+  where not it.is_blank() and it.char_count() <= 200, "must be 1 to 200 characters"
+
+pub type Placements = List<Placement>
+  where 1 <= it.size <= 2_000 and it.sum(placement => placement.count()) <= 2_000,
+    "must come to between 1 and 2,000 pieces"
+
+pub type Sizes = List<PanelSize>
+  where 1 <= it.size <= 12 and are_distinct(it.map(size => size.name)),
+    "must be 1 to 12 sizes, with different names"
+
+pub type Schemes = List<Scheme>
+  where 1 <= it.size <= 12 and are_distinct(it.map(scheme => scheme.name)),
+    "must be 1 to 12 schemes, with different names"
+
+// Pairs of groups whose pieces must differ in color wherever they touch.
+pub type Contrasts = List<(Name, Name)> where it.size <= 256
+
+pub data Design {
+  title: Title,
+  repeat: Repeat,
+  placements: Placements,
+  contrast: Contrasts = [],
+  sizes: Sizes,
+  schemes: Schemes,
+}
+  where groups_of(placements).size <= 16, "must have at most 16 groups",
+    are_placed(contrast, placements), "must only contrast groups that it places",
+    color_all(schemes, placements), "must have schemes that glaze just the groups that it places"
+
+pub Design is Json
+
+fn are_distinct(names: [Name]) -> Bool { Set.of(names).size == names.size }
+
+fn groups_of(placements: [Placement]) -> Set<Name> { Set.of(placements.map(each => each.group)) }
+
+fn are_placed(contrast: [(Name, Name)], placements: [Placement]) -> Bool {
+  groups = groups_of(placements)
+  contrast.all(((first, second)) => groups.has(first) and groups.has(second))
+}
+
+pub fn color_all(schemes: [Scheme], placements: [Placement]) -> Bool {
+  groups = groups_of(placements)
+  schemes.all(scheme => Set.of(scheme.glazes.keys()) == groups)
+}
+
+pub fn Design.shapes(self) -> Set<Name> { Set.of(@placements.map(placement => placement.shape)) }
+
+pub fn Design.glazes(self) -> Set<Name> {
+  Set.of(@schemes.flat_map(scheme => scheme.glazes.values()))
+}
+
+// The outlines and colors that a design names.
+pub data Stock { outlines: Map<Text, Outline>, colors: Map<Text, materials.Color> }
+
+pub fn Stock.color(self, scheme: Scheme, group: Str) -> Str {
+  glaze = scheme.glazes.get(group) else panic("a scheme has a glaze for every group")
+  @colors.get(glaze) else panic("the stock has the design's glazes")
+}
+
+pub fn Design.layout(self, stock: Stock, tolerance: Tolerance) -> Layout {
+  var drawn = List<Piece>()
+  for index, placement in @placements {
+    outline = stock.outlines.get(placement.shape) else panic("the stock has the design's shapes")
+    for corners in placement.outlines(outline) {
+      drawn.push(Piece(index, placement.shape, placement.group, corners))
+    }
+  }
+
+  Layout(@repeat, tolerance, drawn)
+}

@@ -1,0 +1,71 @@
+// Checks a whole design, and reports its faults and its cutting counts.
+import json { Json }
+import ./cutting { Counts }
+import ./design { Design, Scheme, Stock }
+import ./fit { Survey }
+import ./geometry { Millimeters, Point, Tolerance }
+import ./touching { Contact }
+
+// A place in the pattern, in the designer's own coordinates.
+pub type Place = (Millimeters, Millimeters)
+
+pub data Gap { at: Place }
+pub data EdgeGap { at: Place, size: Text }
+pub data Overlap { at: Place, placements: (Int, Int) }
+pub data Clash { at: Place, scheme: Text, groups: (Text, Text) }
+
+pub type Fault = gap(Gap) | edge_gap(EdgeGap) | overlap(Overlap) | clash(Clash)
+pub Fault is Json { tag = :member("kind") }
+
+pub data Report {
+  tolerance: Tolerance,
+  pieces_per_repeat: Int,
+  faults: List<Fault>,
+  counts: List<Counts>,  // for each of the design's sizes, or none if the pieces don't fit
+}
+
+const max_overlaps = 20
+
+pub fn inspect(design: Design, stock: Stock, tolerance: Tolerance) -> Report {
+  claim if succeeds { result.tolerance == tolerance }
+
+  layout = design.layout(stock, tolerance)
+  survey = Survey(layout)
+  var faults: List<Fault> = survey.gaps().map(at => :gap(Gap { at: place(at) }))
+  for overlap in survey.overlaps(max_overlaps) {
+    placements = (layout.pieces[overlap.first].placement, layout.pieces[overlap.second].placement)
+    faults.push(:overlap(Overlap { at: place(overlap.at), placements }))
+  }
+
+  // Counts mean nothing for pieces that can't be laid.
+  var counts = List<Counts>()
+  if faults.is_empty() {
+    for size in design.sizes {
+      tiles = cutting.panel_tiles(layout, size.area())
+      counts.push(cutting.count(layout, tiles, size.area()))
+      if cutting.edge_gap(survey, tiles, size.area()) is some(at) {
+        faults.push(:edge_gap(EdgeGap { at: place(at), size: size.name }))
+      }
+    }
+  }
+
+  contacts = touching.contacts(layout, design.contrast)
+  for scheme in design.schemes { faults += clashes(scheme, contacts, stock) }
+
+  Report { tolerance, pieces_per_repeat: layout.pieces.size, faults, counts }
+}
+
+// Colors are compared, and not glazes, since two glazes may look the same.
+fn clashes(scheme: Scheme, contacts: [Contact], stock: Stock) -> List<Fault> {
+  contacts
+    .filter(
+      contact => stock.color(scheme, contact.groups.0) == stock.color(scheme, contact.groups.1)
+    )
+    .map(contact => :clash(Clash {
+      at: place(contact.at),
+      scheme: scheme.name,
+      groups: contact.groups,
+    }))
+}
+
+fn place(point: Point) -> Place { (Millimeters.units(point.x), Millimeters.units(point.y)) }

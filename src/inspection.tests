@@ -1,0 +1,47 @@
+import ./cutting { Count }
+import ./samples { design_of, edited }
+
+fn report_on(text: Str) -> Report { inspect(design_of(text), samples.stock(), 0.5) }
+
+test "the example closes, and its counts are those made by hand" {
+  report = report_on(samples.star_and_cross)
+  expect report.faults == [] and report.pieces_per_repeat == 5
+
+  (small, large) = (report.counts[0], report.counts[1])
+  expect small.get(("khatam", "star")) == Count { whole: 5 * 3, border: 2 * (6 + 4) }
+  expect small.get(("arm", "across")) == Count { whole: 2 * 6 * 4 }
+
+  // This one's sides are a quarter of a repeat from its columns of stars.
+  expect large.get(("khatam", "star")) == Count { whole: 11 * 19, border: 13 * 21 - 11 * 19 }
+  expect large.get(("arm", "across")) == Count { whole: 24 * 20, border: 2 * 20 }
+}
+
+test "a misplaced piece is named, and nothing is counted" {
+  report = report_on(edited(`"at": [50, 50], "turn": 90`, `"at": [52, 50], "turn": 90`))
+  expect report.faults.any(fault => fault is :gap(_))
+  expect report.faults.any(fault => fault is :overlap(Overlap { placements: (0, 2), .. }))
+  expect report.counts.is_empty()
+}
+
+test "touching pieces clash if they're marked, and their glazes look the same" {
+  same = edited(`"across": "cobalt"`, `"across": "green"`)
+  expect report_on(same).faults
+    is [:clash(Clash { scheme: "fez", groups: ("across", "upright"), .. })]
+  expect report_on(same.replace(`, ["across", "upright"]`, "")).faults == []
+
+  var stock = samples.stock()
+  stock.colors["cobalt"] = "#1d6b4f"
+  expect inspect(design_of(samples.star_and_cross), stock, 0.5).faults is [:clash(_)]
+}
+
+test "a size whose edge falls just past a wide joint is a fault" {
+  var stock = samples.stock()
+  stock.outlines["slab"] = [(0, 0), (99.6, 0), (99.6, 100), (0, 100)]
+  slabs = design_of(
+    `{"title": "Slabs", "repeat": {"width": 100, "height": 100}, `
+      + `"placements": [{"shape": "slab", "group": "a"}], `
+      + `"sizes": [{"name": "odd", "width": 100.2, "height": 100}], `
+      + `"schemes": [{"name": "plain", "glazes": {"a": "white"}}]}`
+  )
+  expect inspect(slabs, stock, 0.5).faults is [:edge_gap(EdgeGap { size: "odd", .. })]
+}
