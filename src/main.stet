@@ -10,12 +10,14 @@ import server/http
 import server/members
 import server/saved_state
 import ./accounts
+import ./patterns
 import ./state { database, Role }
 import ./workshop
 
 fn add_routes(edit router: http.Router<Text>) {
   accounts.add_routes(edit router)
   workshop.add_routes(edit router)
+  patterns.add_routes(edit router)
   router.health("/healthz", () => true)
 }
 

@@ -1,6 +1,8 @@
 // These tests run the real server on a simulated network, disk and clock.
 import json
+import tasks
 import server/scenarios { Reply, TestClient, anonymous, as_user, kill, start }
+import ./samples { edited, star_and_cross }
 
 fn with_server(scene: fn()) {
   scenarios.run(main, settings: ["MASTER_NAME=maalem", "MASTER_PASSWORD=maalem password"], scene)
@@ -18,6 +20,11 @@ fn hire(master: TestClient, name: Str) -> TestClient {
   designer = sign_up(name)
   expect master.put("/members/{name}/role", `{"role":"designer"}`).status() == 204
   designer
+}
+
+fn add_glaze(master: TestClient, name: Str, color: Str) {
+  glaze = json.object().put("name", name).put("color", color).finish()
+  expect master.post("/glazes", glaze).status() == 201
 }
 
 test "only the master adds a glaze, and its name stays taken after a crash" with scenarios {
@@ -55,13 +62,69 @@ test "a designer adds shapes for as long as they have the role" with scenarios {
 test "a list comes in pages" with scenarios {
   with_server(() => {
     master = log_in_master()
-    for name in ["a", "b", "c"] {
-      _ = master.post("/glazes", json.object().put("name", name).put("color", "#000000").finish())
-    }
+    for name in ["a", "b", "c"] { add_glaze(master, name, "#000000") }
 
     first = master.get("/glazes?limit=2")
     last = master.get("/glazes?limit=2&from={first.text_at("next")}")
     expect first.int_at("items.size") == 2
     expect last.text_at("items.0.name") == "c" and last.json_at("next") == "null"
+  })
+}
+
+// Stocks the workshop for the example, and returns the master and a designer.
+fn open_workshop() -> (TestClient, TestClient) {
+  master = log_in_master()
+  amina = hire(master, "amina")
+  for (name, color) in samples.glazes { add_glaze(master, name, color) }
+  for shape in samples.shapes { expect amina.post("/shapes", shape).status() == 201 }
+  (master, amina)
+}
+
+const versions = "/patterns/star/versions"
+const first_version = "/patterns/star/versions/1"
+
+// The example, with 2 mm between its columns.
+fn gapped() -> Text { edited(`"width": 100,`, `"width": 102,`) }
+
+test "each design is saved as the next version, with its faults" with scenarios {
+  with_server(() => {
+    (_, amina) = open_workshop()
+    expect amina.post(versions, gapped()).text_at("report.faults.0.kind") == "gap"
+    second = amina.post(versions, star_and_cross)
+    expect second.int_at("number") == 2 and second.int_at("report.faults.size") == 0
+    expect amina.post("/patterns/other/versions", star_and_cross).int_at("number") == 1
+
+    kill()
+    start([])
+    expect amina.get(first_version).json_at("design.repeat.width") == "102.000"
+    expect amina.get(versions).int_at("items.size") == 2
+    expect amina.get("/patterns").int_at("items.size") == 3
+    expect amina.get("{versions}/3").status() == 404
+  })
+}
+
+test "a design that can't be checked is refused" with scenarios {
+  with_server(() => {
+    (_, amina) = open_workshop()
+    expect amina.post(versions, edited("khatam", "saft")).text_at("field") == "placements[0].shape"
+    expect amina.post(versions, edited("honey", "gold")).text_at("field")
+      == "schemes[1].glazes.star"
+
+    _ = amina.post("/shapes", `{"name":"vast","outline":[[0,0],[1000,0],[0,1000]]}`)
+    heaped =
+      edited(`"width": 100, "height": 100`, `"width": 10, "height": 10`).replace("khatam", "vast")
+    expect amina.post(versions, heaped).text_at("error") == "too_many_tiles"
+    expect amina.get("/patterns").int_at("items.size") == 0
+  })
+}
+
+test "versions that are sent at once get different numbers" with scenarios {
+  with_server(() => {
+    (master, amina) = open_workshop()
+    numbers = simulate(only: [], () => {
+      tasks.map([master, amina], client => client.post(versions, star_and_cross).int_at("number"))
+    })
+
+    expect numbers.sorted() == [1, 2]
   })
 }

@@ -15,10 +15,13 @@ fn is_color(text: Str) -> Bool {
 }
 
 pub type Outline = List<Position>
-  where is_outline(it), "must be 3 to 64 corners of a polygon that doesn't touch itself"
+  where is_outline(it),
+    "must be 3 to 64 corners, within 1000 mm, of a polygon that doesn't touch itself"
 
 fn is_outline(corners: [Position]) -> Bool {
-  corners.size <= 64 and geometry.is_simple(corners.map(corner => Point.at(corner)))
+  corners.size <= 64
+    and corners.all(((x, y)) => -1_000 <= x <= 1_000 and -1_000 <= y <= 1_000)
+    and geometry.is_simple(corners.map(corner => Point.at(corner)))
 }
 
 pub data Glaze { color: Color }

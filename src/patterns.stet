@@ -1,0 +1,92 @@
+// The routes by which designers save and read the versions of a pattern.
+import error
+import format
+import json { Json }
+import server/http { Created, Reply, Request, Response }
+import server/verbs { Verbs }
+import ./accounts { Designer }
+import ./design { Design }
+import ./geometry { Tolerance }
+import ./inspection { Fault, Report }
+import ./materials { Name }
+import ./paging { Page, Wanted }
+import ./state { database, State, Version, VersionKey }
+
+// For the routes that lay out or check a design.
+pub const heavy = http.Options { max_body: 2 << 20, time_limit: 5m, memory: 1 << 30 }
+
+pub fn add_routes(edit router: http.Router<Text>) {
+  router.read("GET /patterns", list_all)
+  router.read("GET /patterns/:pattern/versions", list_versions)
+  router.read("GET /patterns/:pattern/versions/:number", show)
+  router.with(heavy, group => group.write("POST /patterns/:pattern/versions", add_version))
+}
+
+pub data ReportView { tolerance: Tolerance, pieces_per_repeat: Int, faults: List<Fault> }
+
+pub fn ReportView.new(report: Report) -> ReportView {
+  ReportView {
+    tolerance: report.tolerance,
+    pieces_per_repeat: report.pieces_per_repeat,
+    faults: report.faults,
+  }
+}
+
+pub data Summary {
+  pattern: Text,
+  number: Int,
+  title: Text,
+  designer: Text,
+  saved_at: Moment,
+  report: ReportView,
+}
+
+pub Summary is Json
+
+pub fn Summary.new(key: VersionKey, version: Version) -> Summary {
+  Summary {
+    pattern: key.0,
+    number: key.1,
+    title: version.design.title,
+    designer: version.designer,
+    saved_at: version.saved_at,
+    report: ReportView(version.report),
+  }
+}
+
+fn list_all(_: Designer, request: Request, wanted: Wanted) -> Page<Summary> {
+  database.read(request, state => {
+    Page.of(
+      state.versions.all().page(wanted.from, wanted.limit, (key, version) => Summary(key, version))
+    )
+  })
+}
+
+fn list_versions(_: Designer, request: Request, pattern: Name, wanted: Wanted) -> Page<Summary> {
+  database.read(request, state => {
+    if state.versions.count_under(pattern) == 0 { fail error.not_found() }
+    rows = state.versions.all().under(pattern)
+    Page.of(rows.page(wanted.from, wanted.limit, (key, version) => Summary(key, version)))
+  })
+}
+
+data Details is Json { summary: format.Flat<Summary>, design: Design }
+
+fn show(_: Designer, request: Request, pattern: Name, number: Int) -> Details {
+  database.read(request, state => {
+    version = error.found(state.versions.get((pattern, number)))
+    Details { summary: format.Flat(Summary((pattern, number), version)), design: version.design }
+  })
+}
+
+// A design with faults is saved too, so that its designer can look at them.
+fn add_version(designer: Designer, request: Request, pattern: Name, design: Design) -> Response {
+  report = database.read(request, state => state.inspect(design, state.tolerance))
+  database.write(request, designer.caller, (state, tx) => {
+    member = tx.members.get(tx.user_id) else panic("the caller is a member")
+    key: VersionKey = (pattern, state.versions.count_under(pattern) + 1)
+    version = Version { design, designer: member.name, saved_at: tx.now, report }
+    state.versions.insert(key, version)
+    Created(Summary(key, version)).respond()
+  })
+}
