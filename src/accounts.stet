@@ -4,6 +4,7 @@ import error
 import json { Json }
 import server/http { Anyone, NoLimit, Request, Response, SignedIn }
 import server/members
+import server/saved_state { Tx }
 import server/verbs { Verbs }
 import ./state { database, Role }
 
@@ -36,6 +37,10 @@ fn log_in(_: Anyone<NoLimit>, request: Request) -> Response {
 
 fn log_out(caller: SignedIn<Text>, request: Request) -> Response {
   members.log_out(request, caller, database)
+}
+
+pub fn caller_name(tx: Tx) -> Text {
+  tx.members.get(tx.user_id)?.name else panic("a signed-in caller is a member")
 }
 
 data NewRole is Json { role: Role }

@@ -10,6 +10,8 @@ import server/http
 import server/members
 import server/saved_state
 import ./accounts
+import ./approvals
+import ./catalog
 import ./patterns
 import ./state { database, Role }
 import ./workshop
@@ -18,6 +20,8 @@ fn add_routes(edit router: http.Router<Text>) {
   accounts.add_routes(edit router)
   workshop.add_routes(edit router)
   patterns.add_routes(edit router)
+  approvals.add_routes(edit router)
+  catalog.add_routes(edit router)
   router.health("/healthz", () => true)
 }
 

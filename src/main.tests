@@ -128,3 +128,55 @@ test "versions that are sent at once get different numbers" with scenarios {
     expect numbers.sorted() == [1, 2]
   })
 }
+
+const approve = "/patterns/star/versions/1/approve"
+
+// Publishes the example, and returns the master and a designer.
+fn publish_example() -> (TestClient, TestClient) {
+  (master, amina) = open_workshop()
+  expect amina.post(versions, star_and_cross).status() == 201
+  expect master.post(approve, "").text_at("status") == "published"
+  (master, amina)
+}
+
+fn catalog_size(client: TestClient) -> Int { client.get("/catalog").int_at("items.size") }
+
+test "dealers see a version from its approval until it's withdrawn" with scenarios {
+  with_server(() => {
+    (master, amina) = open_workshop()
+    dealer = sign_up("dealer")
+    expect amina.post(versions, star_and_cross).text_at("status") == "draft"
+    expect amina.post(approve, "").status() == 403
+    expect master.post("{first_version}/withdraw", "").text_at("error") == "not_published"
+    expect catalog_size(dealer) == 0
+
+    expect master.post(approve, "").status() == 200
+    entry = dealer.get("/catalog")
+    expect entry.text_at("items.0.title") == "Star and cross"
+    expect entry.text_at("items.0.schemes.0.glazes.star") == "white"
+    expect entry.text_at("items.0.colors.white") == "#f4efe1"
+
+    expect master.post("{first_version}/withdraw", "").text_at("status") == "withdrawn"
+    expect catalog_size(dealer) == 0
+    expect master.post(approve, "").text_at("status") == "published"
+    expect catalog_size(dealer) == 1
+  })
+}
+
+test "even the master can't publish a gap, an overlap or a clash" with scenarios {
+  with_server(() => {
+    (master, amina) = open_workshop()
+    faulty = [
+      (gapped(), "gap"),
+      (edited(`"width": 100,`, `"width": 98,`), "overlap"),
+      (edited("cobalt", "white"), "clash"),
+    ]
+    for (design, kind) in faulty {
+      refusal =
+        master.post("{versions}/{amina.post(versions, design).int_at("number")}/approve", "")
+      expect refusal.status() == 409 and refusal.text_at("report.faults.0.kind") == kind
+    }
+
+    expect catalog_size(master) == 0
+  })
+}

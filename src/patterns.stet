@@ -10,7 +10,7 @@ import ./geometry { Tolerance }
 import ./inspection { Fault, Report }
 import ./materials { Name }
 import ./paging { Page, Wanted }
-import ./state { database, State, Version, VersionKey }
+import ./state { database, State, Status, Version, VersionKey, Withdrawal }
 
 // For the routes that lay out or check a design.
 pub const heavy = http.Options { max_body: 2 << 20, time_limit: 5m, memory: 1 << 30 }
@@ -38,26 +38,31 @@ pub data Summary {
   title: Text,
   designer: Text,
   saved_at: Moment,
+  status: Status,
+  withdrawal: Withdrawal?,
   report: ReportView,
 }
 
 pub Summary is Json
 
-pub fn Summary.new(key: VersionKey, version: Version) -> Summary {
+pub fn Summary.new(state: State, key: VersionKey, version: Version) -> Summary {
   Summary {
     pattern: key.0,
     number: key.1,
     title: version.design.title,
     designer: version.designer,
     saved_at: version.saved_at,
-    report: ReportView(version.report),
+    status: state.status(key),
+    withdrawal: state.withdrawn.get(key),
+    report: ReportView(state.latest_report(key, version)),
   }
 }
 
 fn list_all(_: Designer, request: Request, wanted: Wanted) -> Page<Summary> {
   database.read(request, state => {
     Page.of(
-      state.versions.all().page(wanted.from, wanted.limit, (key, version) => Summary(key, version))
+      state.versions.all()
+        .page(wanted.from, wanted.limit, (key, version) => Summary(state, key, version))
     )
   })
 }
@@ -66,7 +71,7 @@ fn list_versions(_: Designer, request: Request, pattern: Name, wanted: Wanted) -
   database.read(request, state => {
     if state.versions.count_under(pattern) == 0 { fail error.not_found() }
     rows = state.versions.all().under(pattern)
-    Page.of(rows.page(wanted.from, wanted.limit, (key, version) => Summary(key, version)))
+    Page.of(rows.page(wanted.from, wanted.limit, (key, version) => Summary(state, key, version)))
   })
 }
 
@@ -75,7 +80,10 @@ data Details is Json { summary: format.Flat<Summary>, design: Design }
 fn show(_: Designer, request: Request, pattern: Name, number: Int) -> Details {
   database.read(request, state => {
     version = error.found(state.versions.get((pattern, number)))
-    Details { summary: format.Flat(Summary((pattern, number), version)), design: version.design }
+    Details {
+      summary: format.Flat(Summary(state, (pattern, number), version)),
+      design: version.design,
+    }
   })
 }
 
@@ -83,10 +91,9 @@ fn show(_: Designer, request: Request, pattern: Name, number: Int) -> Details {
 fn add_version(designer: Designer, request: Request, pattern: Name, design: Design) -> Response {
   report = database.read(request, state => state.inspect(design, state.tolerance))
   database.write(request, designer.caller, (state, tx) => {
-    member = tx.members.get(tx.user_id) else panic("the caller is a member")
     key: VersionKey = (pattern, state.versions.count_under(pattern) + 1)
-    version = Version { design, designer: member.name, saved_at: tx.now, report }
+    version = Version { design, designer: accounts.caller_name(tx), saved_at: tx.now, report }
     state.versions.insert(key, version)
-    Created(Summary(key, version)).respond()
+    Created(Summary(state, key, version)).respond()
   })
 }

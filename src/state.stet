@@ -1,5 +1,6 @@
 // The stored data, and the rules that every change to it has to pass.
 import error
+import json { Json }
 import server/saved_state { Tx }
 import server/store
 import ./design { Design, Stock }
@@ -17,16 +18,41 @@ pub type VersionKey = (Text, Int)
 // `report` is from when the version was saved.
 pub data Version { design: Design, designer: Text, saved_at: Moment, report: Report }
 
+// A version's place in the catalog. `report` is from its latest inspection.
+pub data Listing { report: Report, approved_by: Text, approved_at: Moment }
+  where report.faults.is_empty()
+
+pub type Reason = by_master
+pub data Withdrawal { reason: Reason, at: Moment }
+pub Withdrawal is Json
+
+pub type Status = draft | published | withdrawn
+
 pub type State {
   pub tolerance: Tolerance = 0.5,
   pub glazes: store.Table<Text, Glaze> = store.Table(),
   pub shapes: store.Table<Text, Shape> = store.Table(),
   pub versions: store.Table<VersionKey, Version> = store.Table(),
+  pub published: store.Table<VersionKey, Listing> = store.Table(),
+  pub withdrawn: store.Table<VersionKey, Withdrawal> = store.Table(),
 }
 
 pub State is store.Tables
 
 pub const database = saved_state.Database<State>.new()
+
+pub fn State.status(self, key: VersionKey) -> Status {
+  if @published.has(key) { :published } else if @withdrawn.has(key) { :withdrawn } else { :draft }
+}
+
+pub fn State.latest_report(self, key: VersionKey, version: Version) -> Report {
+  @published.get(key)?.report else version.report
+}
+
+pub fn State.withdraw(edit self, key: VersionKey, take withdrawal: Withdrawal) {
+  @published.remove(key)
+  @withdrawn.put(key, withdrawal)
+}
 
 // Looks up the shapes and glazes that a design names.
 pub fn State.stock(self, design: Design) -> Stock {
@@ -63,7 +89,7 @@ pub State is saved_state.Stored {
 
   fn rules(before: State, after: State, edit tx: Tx) {
     // A new table won't compile until it's listed here.
-    State { tolerance: _, glazes, shapes, versions } = after
+    State { tolerance: _, glazes, shapes, versions, published, withdrawn: _ } = after
 
     glazes_are_fixed = glazes.all_old_rows(before.glazes, _ => false)
     tx.guard_rule("a glaze keeps its color", glazes_are_fixed)
@@ -73,6 +99,16 @@ pub State is saved_state.Stored {
 
     versions_are_fixed = versions.all_old_rows(before.versions, _ => false)
     tx.guard_rule("a version never changes", versions_are_fixed)
+
+    by_master = published.all_changes(before.published, (_, _, _) => tx.role >= Int(Role.master))
+    tx.guard_rule("only the master changes the catalog", by_master)
+
+    within_tolerance = published.all_new_values(
+      before.published,
+      listing => listing.report.tolerance,
+      checked => checked <= after.tolerance,
+    )
+    tx.guard_rule("what's published was checked to the workshop's tolerance", within_tolerance)
 
     tx.guard_rule(
       "there are at most 1,000 glazes, 10,000 shapes and 10,000 versions",

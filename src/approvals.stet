@@ -1,0 +1,63 @@
+// The routes by which the master decides what's in the catalog.
+import error
+import json { Json }
+import server/http { Request, Response }
+import server/verbs { Verbs }
+import ./accounts { Master }
+import ./materials { Name }
+import ./patterns { ReportView, Summary }
+import ./state { database, Listing, VersionKey, Withdrawal }
+
+pub fn add_routes(edit router: http.Router<Text>) {
+  router.write("POST /patterns/:pattern/versions/:number/withdraw", withdraw)
+  router.with(patterns.heavy, group => {
+    group.write("POST /patterns/:pattern/versions/:number/approve", approve)
+  })
+}
+
+// An error's usual body, with the report that explains it.
+data Refusal is Json { error: Text, message: Text, report: ReportView }
+
+// The version is inspected again, since the tolerance may have changed since it was saved.
+fn approve(master: Master, request: Request, pattern: Name, number: Int) -> Response {
+  key: VersionKey = (pattern, number)
+  report = database.read(request, state => {
+    state.inspect(error.found(state.versions.get(key)).design, state.tolerance)
+  })
+
+  database.write(request, master, (state, tx) => {
+    version = error.found(state.versions.get(key))
+    if report.tolerance != state.tolerance { fail changed_meanwhile() }
+    if not report.faults.is_empty() {
+      message = "a version with faults can't be published"
+      refusal = Refusal { error: "has_faults", message, report: ReportView(report) }
+      return http.json(409, json.encode(refusal))
+    }
+
+    state.published.put(key, Listing {
+      report,
+      approved_by: accounts.caller_name(tx),
+      approved_at: tx.now,
+    })
+
+    state.withdrawn.remove(key)
+    http.json_of(200, Summary(state, key, version))
+  })
+}
+
+fn changed_meanwhile() -> error.Error {
+  error.conflict("the workshop changed during the inspection, so try again", code: "try_again")
+}
+
+fn withdraw(master: Master, request: Request, pattern: Name, number: Int) -> Response {
+  database.write(request, master, (state, tx) => {
+    key: VersionKey = (pattern, number)
+    version = error.found(state.versions.get(key))
+    if not state.published.has(key) {
+      fail error.conflict("that version isn't published", code: "not_published")
+    }
+
+    state.withdraw(key, Withdrawal { reason: :by_master, at: tx.now })
+    http.json_of(200, Summary(state, key, version))
+  })
+}
