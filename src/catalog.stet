@@ -1,13 +1,26 @@
-// The routes that dealers browse.
+// The routes that dealers browse. Designers can use them on any version.
+import error
 import json { Json }
 import server/http { Request, SignedIn }
 import server/verbs { Verbs }
-import ./design { Schemes, Sizes }
-import ./materials { Color }
+import ./cutting { Counts }
+import ./design { PanelSize, Scheme, Schemes, Sizes }
+import ./materials { Color, Name }
 import ./paging { Page, Wanted }
-import ./state { database }
+import ./state { database, Role, State, Version, VersionKey }
 
-pub fn add_routes(edit router: http.Router<Text>) { router.read("GET /catalog", list) }
+pub fn add_routes(edit router: http.Router<Text>) {
+  router.read("GET /catalog", list)
+  router.read("GET /patterns/:pattern/versions/:number/counts", show_counts)
+}
+
+// To a dealer, a version that isn't published doesn't exist.
+fn visible_version(state: State, role: Int, key: VersionKey) -> Version {
+  claim if succeeds and role < Int(Role.designer) { state.published.row(key) is not none }
+
+  if role < Int(Role.designer) and not state.published.has(key) { fail error.not_found() }
+  error.found(state.versions.get(key))
+}
 
 data Entry is Json {
   pattern: Text,
@@ -34,4 +47,59 @@ fn list(_: SignedIn<Text>, request: Request, wanted: Wanted) -> Page<Entry> {
       }
     }))
   })
+}
+
+data Choice is http.Query { size: Name?, scheme: Name? }
+
+fn Choice.allows_size(self, size: PanelSize) -> Bool { @size is none or @size == size.name }
+
+fn Choice.allows_scheme(self, scheme: Scheme) -> Bool { @scheme is none or @scheme == scheme.name }
+
+fn not_offered() -> error.Error { error.not_found("that size or scheme isn't offered") }
+
+data CutLine { shape: Text, glaze: Text, whole: Int, border: Int }
+data CutList { size: Text, scheme: Text, whole: Int, border: Int, pieces: List<CutLine> }
+data CutLists is Json { counts: List<CutList> }
+
+fn show_counts(
+  caller: SignedIn<Text>,
+  request: Request,
+  pattern: Name,
+  number: Int,
+  choice: Choice,
+) -> CutLists {
+  database.read(request, state => {
+    version = visible_version(state, caller.role, (pattern, number))
+    report = state.latest_report((pattern, number), version)
+    if report.counts.is_empty() {
+      fail error.conflict("pieces that don't fit aren't counted", code: "has_faults")
+    }
+
+    var counts = List<CutList>()
+    for index, size in version.design.sizes {
+      for scheme in version.design.schemes {
+        if choice.allows_size(size) and choice.allows_scheme(scheme) {
+          counts.push(cut_list(size, scheme, report.counts[index]))
+        }
+      }
+    }
+
+    if counts.is_empty() { fail not_offered() }
+    CutLists { counts }
+  })
+}
+
+fn cut_list(size: PanelSize, scheme: Scheme, counts: Counts) -> CutList {
+  var pieces = cutting.by_glaze(counts, scheme.glazes).map(((shape, glaze), count) => {
+    CutLine { shape, glaze, whole: count.whole, border: count.border }
+  })
+
+  pieces.sort_by(line => (line.shape[..], line.glaze[..]))
+  CutList {
+    size: size.name,
+    scheme: scheme.name,
+    whole: pieces.sum(line => line.whole),
+    border: pieces.sum(line => line.border),
+    pieces,
+  }
 }

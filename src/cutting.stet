@@ -2,6 +2,7 @@
 import ./fit { Survey }
 import ./geometry { Point, Rect }
 import ./layout { Layout, Tile }
+import ./materials { Name }
 
 // Enough for 10 by 10 meters of centimeter tiles.
 const max_panel_tiles = 1_100_000
@@ -65,7 +66,7 @@ pub fn count(layout: Layout, tiles: [Tile], panel: Rect) -> Counts {
 }
 
 // Adds up the groups that share a glaze.
-pub fn by_glaze(counts: Counts, glazes: Map<Text, Text>) -> Counts {
+pub fn by_glaze(counts: Counts, glazes: Map<Name, Name>) -> Counts {
   claim result.values().sum(each => each.whole) == counts.values().sum(each => each.whole)
   claim result.values().sum(each => each.border) == counts.values().sum(each => each.border)
 

@@ -180,3 +180,28 @@ test "even the master can't publish a gap, an overlap or a clash" with scenarios
     expect catalog_size(master) == 0
   })
 }
+
+test "there are cutting counts for each size and scheme" with scenarios {
+  with_server(() => {
+    _ = publish_example()
+    dealer = sign_up("dealer")
+    expect dealer.get("{first_version}/counts").int_at("counts.size") == 4
+    expect dealer.get("{first_version}/counts?size=door").status() == 404
+    expect dealer.get("{first_version}/counts?size=table&scheme=desert").json_at("counts")
+      == `[{"size":"table","scheme":"desert","whole":111,"border":20,"pieces":[`
+        + `{"shape":"arm","glaze":"green","whole":48,"border":0},`
+        + `{"shape":"arm","glaze":"white","whole":48,"border":0},`
+        + `{"shape":"khatam","glaze":"honey","whole":15,"border":20}]}]`
+  })
+}
+
+test "only designers get a draft's counts, and only if its pieces fit" with scenarios {
+  with_server(() => {
+    (_, amina) = open_workshop()
+    _ = amina.post(versions, star_and_cross)
+    _ = amina.post(versions, gapped())
+    expect amina.get("{versions}/1/counts").status() == 200
+    expect amina.get("{versions}/2/counts").text_at("error") == "has_faults"
+    expect sign_up("dealer").get("{versions}/1/counts").status() == 404
+  })
+}
