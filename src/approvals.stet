@@ -27,6 +27,7 @@ fn approve(master: Master, request: Request, pattern: Name, number: Int) -> Resp
 
   database.write(request, master, (state, tx) => {
     version = error.found(state.versions.get(key))
+    state.refuse_retired(version.design)
     if report.tolerance != state.tolerance { fail changed_meanwhile() }
     if not report.faults.is_empty() {
       message = "a version with faults can't be published"

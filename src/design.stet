@@ -2,7 +2,7 @@
 import json { Json }
 import ./geometry { Length, Point, Position, Rect, Tolerance }
 import ./layout { Layout, Piece }
-import ./materials { Name, Outline }
+import ./materials { Color, Material, Name, Outline }
 import ./placing { Placement }
 import ./repeat { Repeat }
 
@@ -63,14 +63,24 @@ pub fn color_all(schemes: [Scheme], placements: [Placement]) -> Bool {
   schemes.all(scheme => Set.of(scheme.glazes.keys()) == groups)
 }
 
-pub fn Design.shapes(self) -> Set<Name> { Set.of(@placements.map(placement => placement.shape)) }
+pub fn Design.needs(self, material: Material) -> Bool {
+  match material.kind {
+    :shape => @placements.any(placement => placement.shape == material.name)
+    :glaze => @schemes.any(scheme => scheme.glazes.values().any(glaze => glaze == material.name))
+  }
+}
 
-pub fn Design.glazes(self) -> Set<Name> {
-  Set.of(@schemes.flat_map(scheme => scheme.glazes.values()))
+// A material is listed each time that it's used.
+pub fn Design.materials(self) -> List<Material> {
+  claim every material: Material { result.has(material) == @needs(material) }
+
+  shapes = @placements.map(placement => Material { kind: :shape, name: placement.shape })
+  glazes = @schemes.flat_map(scheme => scheme.glazes.values())
+  shapes + glazes.map(name => Material { kind: :glaze, name })
 }
 
 // The outlines and colors that a design names.
-pub data Stock { outlines: Map<Text, Outline>, colors: Map<Text, materials.Color> }
+pub data Stock { outlines: Map<Text, Outline>, colors: Map<Text, Color> }
 
 pub fn Stock.color(self, scheme: Scheme, group: Str) -> Str {
   glaze = scheme.glazes.get(group) else panic("a scheme has a glaze for every group")

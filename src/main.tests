@@ -205,3 +205,50 @@ test "only designers get a draft's counts, and only if its pieces fit" with scen
     expect sign_up("dealer").get("{versions}/1/counts").status() == 404
   })
 }
+
+test "retiring withdraws just the versions that need the material, for good" with scenarios {
+  with_server(() => {
+    (master, amina) = publish_example()
+    _ = amina.post(versions, edited("honey", "cobalt"))
+    expect master.post("{versions}/2/approve", "").status() == 200
+    expect master.post("/glazes/gold/retire", "").status() == 404
+
+    // A shape may have the same name as a glaze.
+    _ = amina.post("/shapes", square.replace("square", "honey"))
+    expect master.post("/shapes/honey/retire", "").int_at("withdrawn.size") == 0
+
+    retirement = master.post("/glazes/honey/retire", "")
+    expect retirement.int_at("withdrawn.size") == 1 and retirement.int_at("withdrawn.0.number") == 1
+    expect amina.get(first_version).text_at("withdrawal.reason") == "retired_glaze"
+    expect amina.get("/glazes").json_at("items.2.retired") == "true"
+    expect catalog_size(amina) == 1
+    expect master.post(approve, "").text_at("error") == "retired_material"
+    expect amina.post(versions, star_and_cross).text_at("error") == "retired_material"
+
+    expect master.post("/shapes/arm/retire", "").int_at("withdrawn.0.number") == 2
+    expect catalog_size(amina) == 0
+  })
+}
+
+test "an approval that races with a retirement never stays in the catalog" with scenarios {
+  with_server(() => {
+    (master, amina) = open_workshop()
+    _ = amina.post(versions, star_and_cross)
+    replies = simulate(only: [], () => {
+      tasks.map([approve, "/glazes/honey/retire"], path => master.post(path, ""))
+    })
+
+    expect replies[0].status() == if replies[1].int_at("withdrawn.size") == 1 { 200 } else { 409 }
+    expect catalog_size(master) == 0
+  })
+}
+
+test "whatever fails, a retirement and its withdrawals are saved together" with scenarios {
+  with_server(() => {
+    (master, _) = publish_example()
+    reply = simulate(() => master.post("/glazes/honey/retire", ""))
+    is_retired = master.get("/glazes").json_at("items.2.retired") == "true"
+    expect catalog_size(master) == if is_retired { 0 } else { 1 }
+    if reply.end is :status(200) { expect is_retired }
+  })
+}

@@ -24,6 +24,9 @@ fn is_outline(corners: [Position]) -> Bool {
     and geometry.is_simple(corners.map(corner => Point.at(corner)))
 }
 
+pub type Kind = shape | glaze
+pub data Material { kind: Kind, name: Text }
+
 pub data Glaze { color: Color }
 pub data Shape { outline: Outline }
 

@@ -91,6 +91,7 @@ fn show(_: Designer, request: Request, pattern: Name, number: Int) -> Details {
 fn add_version(designer: Designer, request: Request, pattern: Name, design: Design) -> Response {
   report = database.read(request, state => state.inspect(design, state.tolerance))
   database.write(request, designer.caller, (state, tx) => {
+    state.refuse_retired(design)
     key: VersionKey = (pattern, state.versions.count_under(pattern) + 1)
     version = Version { design, designer: accounts.caller_name(tx), saved_at: tx.now, report }
     state.versions.insert(key, version)

@@ -6,7 +6,7 @@ import server/store
 import ./design { Design, Stock }
 import ./geometry { Tolerance }
 import ./inspection { Report }
-import ./materials { Glaze, Shape }
+import ./materials { Glaze, Kind, Material, Shape }
 import ./layout
 
 // In order of rank. A role's position is the number that the member's account holds.
@@ -22,7 +22,7 @@ pub data Version { design: Design, designer: Text, saved_at: Moment, report: Rep
 pub data Listing { report: Report, approved_by: Text, approved_at: Moment }
   where report.faults.is_empty()
 
-pub type Reason = by_master
+pub type Reason = by_master | retired_shape | retired_glaze
 pub data Withdrawal { reason: Reason, at: Moment }
 pub Withdrawal is Json
 
@@ -32,6 +32,7 @@ pub type State {
   pub tolerance: Tolerance = 0.5,
   pub glazes: store.Table<Text, Glaze> = store.Table(),
   pub shapes: store.Table<Text, Shape> = store.Table(),
+  retired: store.Table<(Text, Text), Material> = store.Table(),  // by kind and name
   pub versions: store.Table<VersionKey, Version> = store.Table(),
   pub published: store.Table<VersionKey, Listing> = store.Table(),
   pub withdrawn: store.Table<VersionKey, Withdrawal> = store.Table(),
@@ -52,6 +53,33 @@ pub fn State.latest_report(self, key: VersionKey, version: Version) -> Report {
 pub fn State.withdraw(edit self, key: VersionKey, take withdrawal: Withdrawal) {
   @published.remove(key)
   @withdrawn.put(key, withdrawal)
+}
+
+pub fn State.is_retired(self, material: Material) -> Bool {
+  @retired.has((material.kind.name, material.name))
+}
+
+pub fn State.needs_retired(self, design: Design) -> Bool {
+  design.materials().any(material => @is_retired(material))
+}
+
+pub fn State.refuse_retired(self, design: Design) {
+  if @needs_retired(design) {
+    fail error.conflict("the design needs a retired shape or glaze", code: "retired_material")
+  }
+}
+
+fn State.version_needs(self, key: VersionKey, material: Material) -> Bool {
+  @versions.read(key, version => version.design.needs(material)) == true
+}
+
+// Returns the versions that this withdraws.
+pub fn State.retire(edit self, material: Material, now: Moment) -> List<VersionKey> {
+  @retired.put((material.kind.name, material.name), material)
+  affected = @published.all().keys().filter(key => @version_needs(key, material))
+  reason: Reason = if material.kind is :shape { :retired_shape } else { :retired_glaze }
+  for key in affected { @withdraw(key, Withdrawal { reason, at: now }) }
+  affected
 }
 
 // Looks up the shapes and glazes that a design names.
@@ -89,7 +117,7 @@ pub State is saved_state.Stored {
 
   fn rules(before: State, after: State, edit tx: Tx) {
     // A new table won't compile until it's listed here.
-    State { tolerance: _, glazes, shapes, versions, published, withdrawn: _ } = after
+    State { tolerance: _, glazes, shapes, retired, versions, published, withdrawn: _ } = after
 
     glazes_are_fixed = glazes.all_old_rows(before.glazes, _ => false)
     tx.guard_rule("a glaze keeps its color", glazes_are_fixed)
@@ -109,6 +137,21 @@ pub State is saved_state.Stored {
       checked => checked <= after.tolerance,
     )
     tx.guard_rule("what's published was checked to the workshop's tolerance", within_tolerance)
+
+    // This takes two rules, since it can be broken by publishing or by retiring.
+    can_be_made = published.all_changes(before.published, (key, _, listing) => {
+      listing is none
+        or (versions.get(key) is some(version) and not after.needs_retired(version.design))
+    })
+
+    tx.guard_rule("nothing that needs a retired material is published", can_be_made)
+
+    is_withdrawn = retired.all_changes(before.retired, (_, _, row) => {
+      row is some(material)
+        and not published.all().keys().any(key => after.version_needs(key, material))
+    })
+
+    tx.guard_rule("retiring is final, and withdraws all that needs the material", is_withdrawn)
 
     tx.guard_rule(
       "there are at most 1,000 glazes, 10,000 shapes and 10,000 versions",

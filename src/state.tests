@@ -12,20 +12,27 @@ fn listing(tolerance: Tolerance = 0.5) -> Listing {
   Listing { report: clean_report(tolerance), approved_by: "maalem", approved_at: Moment.epoch() }
 }
 
-// Returns whether the rules allow this edit, in a workshop that has published one version.
-fn is_allowed(role: Role, make_edit: fn(edit State)) -> Bool {
-  var before = State {}
-  before.glazes.put("white", Glaze { color: "#ffffff" })
-  before.shapes.put("wedge", Shape { outline: [(0, 0), (9, 0), (0, 9)] })
+// A workshop that has published one version.
+fn workshop() -> State {
+  var state = State {}
+  state.glazes.put("white", Glaze { color: "#ffffff" })
+  state.shapes.put("wedge", Shape { outline: [(0, 0), (9, 0), (0, 9)] })
   design = samples.design_of(samples.star_and_cross)
   report = clean_report(0.5)
-  before.versions.put(star, Version { design, designer: "amina", saved_at: Moment.epoch(), report })
-  before.published.put(star, listing())
+  state.versions.put(star, Version { design, designer: "amina", saved_at: Moment.epoch(), report })
+  state.published.put(star, listing())
+  state
+}
 
+fn is_allowed_in(before: State, role: Role, make_edit: fn(edit State)) -> Bool {
   var after = copy before, tx = saved_state.fake_tx("someone", Moment.epoch(), Int(role))
   make_edit(edit after)
   saved_state.run_rules(before, after, edit tx)
   tx.broken_rule is none
+}
+
+fn is_allowed(role: Role, make_edit: fn(edit State)) -> Bool {
+  is_allowed_in(workshop(), role, make_edit)
 }
 
 test "glazes, shapes and versions never change" {
@@ -52,4 +59,17 @@ test "there are at most 1,000 glazes" {
   glaze = Glaze { color: "#000000" }
   expect is_allowed(:master, state => for i in 1..1_000 { state.glazes.put("{i}", glaze) })
   expect not is_allowed(:master, state => for i in 0..1_000 { state.glazes.put("{i}", glaze) })
+}
+
+test "nothing that needs a retired material is in the catalog" {
+  material = each(Material { kind: :glaze, name: "honey" }, Material { kind: :shape, name: "arm" })
+  key = (material.kind.name, material.name)
+  expect is_allowed(:master, state => { expect state.retire(material, Moment.epoch()) == [star] })
+  expect not is_allowed(:master, state => state.retired.put(key, material))
+  expect not is_allowed(:master, state => state.published.put(("nothing", 1), listing()))
+
+  var later = workshop()
+  _ = later.retire(material, Moment.epoch())
+  expect not is_allowed_in(later, :master, state => state.published.put(star, listing()))
+  expect not is_allowed_in(later, :master, state => state.retired.remove(key))
 }

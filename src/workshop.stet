@@ -4,24 +4,31 @@ import json { Json }
 import server/http { Created, Reply, Request, Response, SignedIn }
 import server/verbs { Verbs }
 import ./accounts { Designer, Master }
-import ./materials { Color, Glaze, Name, Outline, Shape }
+import ./materials { Color, Glaze, Material, Name, Outline, Shape }
 import ./paging { Page, Wanted }
 import ./state { database }
 
 pub fn add_routes(edit router: http.Router<Text>) {
   router.read("GET /glazes", list_glazes)
   router.write("POST /glazes", add_glaze)
+  router.write("POST /glazes/:name/retire", retire_glaze)
   router.read("GET /shapes", list_shapes)
   router.write("POST /shapes", add_shape)
+  router.write("POST /shapes/:name/retire", retire_shape)
 }
 
 data NewGlaze is Json { name: Name, color: Color }
-data GlazeView is Json { name: Text, color: Color }
+data GlazeView is Json { name: Text, color: Color, retired: Bool }
 
 fn list_glazes(_: Designer, request: Request, wanted: Wanted) -> Page<GlazeView> {
   database.read(request, state => {
-    Page.of(state.glazes.all()
-      .page(wanted.from, wanted.limit, (name, glaze) => { GlazeView { name, color: glaze.color } }))
+    Page.of(state.glazes.all().page(wanted.from, wanted.limit, (name, glaze) => {
+      GlazeView {
+        name,
+        color: glaze.color,
+        retired: state.is_retired(Material { kind: :glaze, name }),
+      }
+    }))
   })
 }
 
@@ -34,12 +41,16 @@ fn add_glaze(master: Master, request: Request, new: NewGlaze) -> Response {
 }
 
 data NewShape is Json { name: Name, outline: Outline }
-data ShapeView is Json { name: Text, outline: Outline }
+data ShapeView is Json { name: Text, outline: Outline, retired: Bool }
 
 fn list_shapes(_: Designer, request: Request, wanted: Wanted) -> Page<ShapeView> {
   database.read(request, state => {
     Page.of(state.shapes.all().page(wanted.from, wanted.limit, (name, shape) => {
-      ShapeView { name, outline: shape.outline }
+      ShapeView {
+        name,
+        outline: shape.outline,
+        retired: state.is_retired(Material { kind: :shape, name }),
+      }
     }))
   })
 }
@@ -53,3 +64,30 @@ fn add_shape(designer: Designer, request: Request, new: NewShape) -> Response {
 }
 
 fn name_taken() -> error.Error { error.conflict("that name is taken", code: "name_taken") }
+
+data Withdrawn { pattern: Text, number: Int }
+data Retirement is Json { withdrawn: List<Withdrawn> }
+
+fn retire_glaze(master: Master, request: Request, name: Name) -> Response {
+  retire(master, request, Material { kind: :glaze, name })
+}
+
+fn retire_shape(master: Master, request: Request, name: Name) -> Response {
+  retire(master, request, Material { kind: :shape, name })
+}
+
+fn retire(master: Master, request: Request, material: Material) -> Response {
+  database.write(request, master, (state, tx) => {
+    exists = match material.kind {
+      :glaze => state.glazes.has(material.name)
+      :shape => state.shapes.has(material.name)
+    }
+
+    if not exists { fail error.not_found() }
+
+    tx.allow_when_full()
+    withdrawn =
+      state.retire(material, tx.now).map(((pattern, number)) => Withdrawn { pattern, number })
+    http.json_of(200, Retirement { withdrawn })
+  })
+}
