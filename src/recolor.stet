@@ -1,0 +1,165 @@
+// Proposes glazes to stand in for retired ones.
+import ./materials { Color, Name }
+import ./touching { Contact }
+
+pub data Swatch { glaze: Name, color: Color }
+
+// Gives each group a glaze.
+pub type Coloring = Map<Text, Swatch>
+
+// No two groups that touch and must contrast have been given the same color.
+spec fn has_contrast(coloring: Coloring, contacts: [Contact]) -> Bool {
+  every contact in contacts {
+    if coloring.get(contact.groups.0) is some(first)
+        and coloring.get(contact.groups.1) is some(second) {
+      first.color != second.color
+    }
+  }
+}
+
+spec fn is_workable(
+  proposal: Coloring,
+  current: Coloring,
+  contacts: [Contact],
+  palette: [Swatch],
+) -> Bool {
+  has_contrast(proposal, contacts)
+    and every group, _ in current { proposal.get(group) is some(swatch) and palette.has(swatch) }
+}
+
+const max_proposals = 3
+
+// `palette` is the glazes that can still be had. Groups that have one of those keep it, unless
+// nothing works that way. Returns no proposals if there's nothing to replace, or nothing works.
+pub fn propose(current: Coloring, contacts: [Contact], palette: [Swatch]) -> List<Coloring> {
+  claim every proposal in result { is_workable(proposal, current, contacts, palette) }
+
+  modest = search(current, contacts, palette, keeps_others: true)
+  if modest.is_empty() { search(current, contacts, palette, keeps_others: false) } else { modest }
+}
+
+// Each proposal gives another color to the first group that lost its glaze, the nearest first.
+fn search(
+  current: Coloring,
+  contacts: [Contact],
+  palette: [Swatch],
+  keeps_others: Bool,
+) -> List<Coloring> {
+  claim every proposal in result { is_workable(proposal, current, contacts, palette) }
+
+  lead = current.keys().first_where(group => not palette.has(current[group])) else return []
+
+  var slots = slots_for(current, palette, keeps_others)
+
+  // Groups with no choice come first, and among the rest, those with the most neighbors.
+  slots.sort_by(slot => {
+    is_kept = palette.has(current[slot.group])
+    rank = if slot.group == lead {
+      1
+    } else if not is_kept {
+      3
+    } else if keeps_others {
+      0
+    } else {
+      2
+    }
+
+    (
+      rank,
+      -contacts.count(contact => contact.groups.0 == slot.group or contact.groups.1 == slot.group),
+    )
+  })
+
+  var proposals = List<Coloring>()
+  while proposals.size < max_proposals {
+    invariant are_slots_for(slots, current, palette)
+    invariant every proposal in proposals { is_workable(proposal, current, contacts, palette) }
+
+    proposal = complete(Coloring(), slots, contacts) else break
+    at = slots.find_where(slot => slot.group == lead) else panic("each group has a slot")
+    slots[at].options.retain(option => option != proposal[lead])
+    proposals.push(proposal)
+  }
+
+  proposals
+}
+
+// A group, and the glazes that it may be given, in order of preference.
+data Slot { group: Text, options: List<Swatch> }
+
+spec fn are_slots_for(slots: [Slot], current: Coloring, palette: [Swatch]) -> Bool {
+  (every group, _ in current {
+    any slot in slots { slot.group == group }
+  })
+    and every slot in slots {
+      every option in slot.options { palette.has(option) }
+    }
+}
+
+fn slots_for(current: Coloring, palette: [Swatch], keeps_others: Bool) -> List<Slot> {
+  claim are_slots_for(result, current, palette)
+
+  current.map((group, swatch) => {
+    is_fixed = keeps_others and palette.has(swatch)
+    Slot { group, options: if is_fixed { [swatch] } else { nearest_first(swatch, palette) } }
+  })
+}
+
+// Fills the slots by backtracking.
+fn complete(chosen: Coloring, slots: [Slot], contacts: [Contact]) -> Coloring? {
+  proved require has_contrast(chosen, contacts)
+  claim if result is some(coloring) {
+    has_contrast(coloring, contacts)
+      and (every group, _ in chosen { coloring.has(group) })
+      and (every slot in slots { coloring.has(slot.group) })
+      and every group, swatch in coloring {
+        chosen.get(group) == swatch or any slot in slots { slot.options.has(swatch) }
+      }
+  }
+
+  slot = slots.first() else return chosen
+  var has_tried_unused = false
+  for option in slot.options {
+    // The later slots may have any color, so if one unused color leads nowhere, they all do.
+    if not chosen.any((_, swatch) => swatch.color == option.color) {
+      if has_tried_unused { continue }
+      has_tried_unused = true
+    }
+
+    var tried = copy chosen
+    tried[slot.group] = option
+    if contacts.any(contact => clashes(tried, contact)) { continue }
+    if complete(tried, slots[1..], contacts) is some(coloring) { return coloring }
+  }
+
+  none
+}
+
+// Colors are compared, and not glazes, since two glazes may look the same.
+pub fn clashes(coloring: Coloring, contact: Contact) -> Bool {
+  coloring.get(contact.groups.0) is some(first)
+    and coloring.get(contact.groups.1) is some(second)
+    and first.color == second.color
+}
+
+// Returns one glaze of each color, beginning with `wanted` itself if the palette has it.
+fn nearest_first(wanted: Swatch, palette: [Swatch]) -> List<Swatch> {
+  claim every swatch in result { palette.has(swatch) }
+
+  var sorted = palette.sorted_by(
+    swatch => (distance(wanted.color, swatch.color), swatch.color[..], swatch != wanted)
+  )
+  sorted.dedup_by(swatch => swatch.color)
+  sorted
+}
+
+// The eye is most sensitive to green, so a difference there weighs the most.
+fn distance(first: Color, second: Color) -> Int {
+  [(1, 2), (3, 4), (5, 3)].sum(
+    ((at, weight)) => weight * (channel(first, at) - channel(second, at)).pow(2)
+  )
+}
+
+fn channel(color: Color, at: Int) -> Int {
+  Int(color[at..at + 2].parse_digits(16) else panic("a color is hexadecimal"))
+}

@@ -1,0 +1,84 @@
+import ./geometry { Point }
+
+const white = Swatch { glaze: "white", color: "#ffffff" }
+const black = Swatch { glaze: "black", color: "#000000" }
+const navy = Swatch { glaze: "navy", color: "#101060" }
+const sky = Swatch { glaze: "sky", color: "#90c0ff" }
+const snow = Swatch { glaze: "snow", color: "#ffffff" }
+const cobalt = Swatch { glaze: "cobalt", color: "#1f2e9c" }
+
+// Groups are named by their positions.
+fn coloring_of(swatches: [Swatch]) -> Coloring {
+  var coloring = Coloring()
+  for index, swatch in swatches { coloring["{index}"] = swatch }
+  coloring
+}
+
+fn contacts_of(pairs: [(Int, Int)]) -> List<Contact> {
+  pairs.map(((a, b)) => Contact { groups: ("{a}", "{b}"), at: Point { x: 0, y: 0 } })
+}
+
+fn proposed(current: [Swatch], pairs: [(Int, Int)], palette: [Swatch]) -> List<Text> {
+  propose(coloring_of(current), contacts_of(pairs), palette)
+    .map(coloring => List.filled_by(current.size, index => coloring["{index}"].glaze).join(" "))
+}
+
+test "the nearest colors come first, apart from a neighbor's" {
+  palette = [white, black, navy, sky]
+  expect proposed([cobalt, white], [(0, 1)], palette) == ["navy white", "black white", "sky white"]
+  expect proposed([cobalt, navy], [(0, 1)], palette) == ["black navy", "sky navy", "white navy"]
+}
+
+test "another glaze of the same color can stand in, but is no contrast" {
+  expect proposed([white, black], [(0, 1)], [snow, black]) == ["snow black"]
+  expect proposed([cobalt, white], [(0, 1)], [white, snow]).is_empty()
+}
+
+test "other groups change only if they have to" {
+  expect proposed([white, cobalt, black], [(0, 1), (1, 2)], [white, black, sky])
+    == ["white sky black"]
+  expect proposed([white, cobalt, black], [(0, 1), (1, 2)], [white, black])
+    == ["white black white", "black white black"]
+}
+
+test "sixteen groups that all touch are soon found to need sixteen colors" {
+  palette = List.filled_by(16, i => Swatch { glaze: Name("g{i}"), color: Color("#0000{i.hex(2)}") })
+  pairs = List.filled_by(16, a => List.filled_by(a, b => (a, b))).join([])
+  expect proposed(palette, pairs, palette[1..]).is_empty()
+  expect proposed(palette, pairs, palette[1..] + [white]).size == 1
+}
+
+type Group = Int where 0 <= it < 4
+type Pick = Int where 0 <= it < 5
+
+test "there's a proposal whenever trying every coloring finds one" (
+  picks: [Pick; 4],
+  pairs: List<(Group, Group)>,
+  in_stock: [Bool; 5],
+) {
+  all = [cobalt, white, snow, black, navy]
+  current = picks.map(pick => all[pick])
+  palette = List.filled_by(5, i => i).filter(i => in_stock[i]).map(i => all[i])
+  if current.all(swatch => palette.has(swatch)) { return }
+
+  var is_possible = false, is_possible_modestly = false
+  for code in 0..palette.size.pow(4) {
+    tried = List.filled_by(4, group => palette[code / palette.size.pow(group) % palette.size])
+    if pairs.any(((a, b)) => tried[a].color == tried[b].color) { continue }
+    is_possible = true
+    if every i in 0..4 { tried[i] == current[i] or not palette.has(current[i]) } {
+      is_possible_modestly = true
+    }
+  }
+
+  proposals =
+    propose(coloring_of(current), contacts_of(pairs.map(((a, b)) => (Int(a), Int(b)))), palette)
+  expect proposals.is_empty() == not is_possible
+  if is_possible_modestly {
+    for proposal in proposals {
+      for group, swatch in current {
+        expect proposal["{group}"] == swatch or not palette.has(swatch)
+      }
+    }
+  }
+}
