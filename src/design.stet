@@ -4,6 +4,7 @@ import ./geometry { Length, Point, Position, Rect, Tolerance }
 import ./layout { Layout, Piece }
 import ./materials { Color, Material, Name, Outline }
 import ./placing { Placement }
+import ./recolor { Coloring, Swatch }
 import ./repeat { Repeat }
 
 // `from` is the place in the pattern where the panel has its bottom left corner.
@@ -58,9 +59,13 @@ fn are_placed(contrast: [(Name, Name)], placements: [Placement]) -> Bool {
   contrast.all(((first, second)) => groups.has(first) and groups.has(second))
 }
 
-pub fn color_all(schemes: [Scheme], placements: [Placement]) -> Bool {
+fn color_all(schemes: [Scheme], placements: [Placement]) -> Bool {
   groups = groups_of(placements)
   schemes.all(scheme => Set.of(scheme.glazes.keys()) == groups)
+}
+
+pub fn Design.with_schemes(self, schemes: Schemes) -> Design? {
+  if color_all(schemes, @placements) { Design { ..self, schemes } } else { none }
 }
 
 pub fn Design.needs(self, material: Material) -> Bool {
@@ -82,9 +87,14 @@ pub fn Design.materials(self) -> List<Material> {
 // The outlines and colors that a design names.
 pub data Stock { outlines: Map<Text, Outline>, colors: Map<Text, Color> }
 
-pub fn Stock.color(self, scheme: Scheme, group: Str) -> Str {
-  glaze = scheme.glazes.get(group) else panic("a scheme has a glaze for every group")
-  @colors.get(glaze) else panic("the stock has the design's glazes")
+pub fn Stock.coloring(self, scheme: Scheme) -> Coloring {
+  var coloring = Coloring()
+  for group, glaze in scheme.glazes {
+    color = @colors.get(glaze) else panic("the stock has the design's glazes")
+    coloring[group] = Swatch { glaze, color }
+  }
+
+  coloring
 }
 
 pub fn Design.layout(self, stock: Stock, tolerance: Tolerance) -> Layout {

@@ -5,6 +5,7 @@ import ./design { Design, Scheme, Stock }
 import ./fit { Survey }
 import ./geometry { Millimeters, Point, Tolerance }
 import ./touching { Contact }
+import ./recolor
 
 // A place in the pattern, in the designer's own coordinates.
 pub type Place = (Millimeters, Millimeters)
@@ -55,17 +56,13 @@ pub fn inspect(design: Design, stock: Stock, tolerance: Tolerance) -> Report {
   Report { tolerance, pieces_per_repeat: layout.pieces.size, faults, counts }
 }
 
-// Colors are compared, and not glazes, since two glazes may look the same.
 fn clashes(scheme: Scheme, contacts: [Contact], stock: Stock) -> List<Fault> {
-  contacts
-    .filter(
-      contact => stock.color(scheme, contact.groups.0) == stock.color(scheme, contact.groups.1)
-    )
-    .map(contact => :clash(Clash {
-      at: place(contact.at),
-      scheme: scheme.name,
-      groups: contact.groups,
-    }))
+  coloring = stock.coloring(scheme)
+  contacts.filter(contact => recolor.clashes(coloring, contact)).map(contact => :clash(Clash {
+    at: place(contact.at),
+    scheme: scheme.name,
+    groups: contact.groups,
+  }))
 }
 
 fn place(point: Point) -> Place { (Millimeters.units(point.x), Millimeters.units(point.y)) }

@@ -14,6 +14,7 @@ import ./approvals
 import ./catalog
 import ./patterns
 import ./state { database, Role }
+import ./substitutions
 import ./workshop
 
 fn add_routes(edit router: http.Router<Text>) {
@@ -21,6 +22,7 @@ fn add_routes(edit router: http.Router<Text>) {
   workshop.add_routes(edit router)
   patterns.add_routes(edit router)
   approvals.add_routes(edit router)
+  substitutions.add_routes(edit router)
   catalog.add_routes(edit router)
   router.health("/healthz", () => true)
 }

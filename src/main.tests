@@ -252,3 +252,29 @@ test "whatever fails, a retirement and its withdrawals are saved together" with 
     if reply.end is :status(200) { expect is_retired }
   })
 }
+
+test "a proposed substitution can be saved and published as it is" with scenarios {
+  with_server(() => {
+    (master, amina) = publish_example()
+    add_glaze(master, "turquoise", "#2a9db0")
+    path = master.post("/glazes/cobalt/retire", "").text_at("withdrawn.0.substitutions")
+
+    // Green is about as near to cobalt, but the arms that touch these are green.
+    offer = amina.get(path)
+    expect offer.json_at("retired") == `[{"kind":"glaze","name":"cobalt"}]`
+    expect offer.int_at("schemes.size") == 1 and offer.int_at("schemes.0.proposals.size") == 2
+    proposal = offer.json_at("schemes.0.proposals.0")
+    expect proposal
+      == `{"name":"fez","glazes":{"star":"white","across":"turquoise","upright":"green"}}`
+
+    body = `{"schemes":[` + proposal + "]}"
+    expect amina.post("{first_version}/recolor", body.replace("star", "rim")).status() == 400
+    expect amina.post("{first_version}/recolor", body).text_at("status") == "draft"
+    expect master.post("{versions}/2/approve", "").text_at("status") == "published"
+
+    _ = master.post("/glazes/turquoise/retire", "")
+    expect amina.get(path).text_at("schemes.0.proposals.0.glazes.across") == "honey"
+    _ = master.post("/glazes/honey/retire", "")
+    expect amina.get(path).json_at("schemes.0.proposals") == "[]"
+  })
+}

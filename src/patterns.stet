@@ -88,7 +88,12 @@ fn show(_: Designer, request: Request, pattern: Name, number: Int) -> Details {
 }
 
 // A design with faults is saved too, so that its designer can look at them.
-fn add_version(designer: Designer, request: Request, pattern: Name, design: Design) -> Response {
+pub fn add_version(
+  designer: Designer,
+  request: Request,
+  pattern: Name,
+  design: Design,
+) -> Response {
   report = database.read(request, state => state.inspect(design, state.tolerance))
   database.write(request, designer.caller, (state, tx) => {
     state.refuse_retired(design)

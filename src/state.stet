@@ -108,8 +108,12 @@ fn unknown(field: Str) -> error.Error {
 // This can take seconds, so call it in a read and not in a change.
 pub fn State.inspect(self, design: Design, tolerance: Tolerance) -> Report {
   inspection.inspect(design, @stock(design), tolerance) catch layout.TooManyTiles(_) {
-    fail error.new(422, "too many tiles lie in one panel or on one spot", code: "too_many_tiles")
+    fail too_many_tiles()
   }
+}
+
+pub fn too_many_tiles() -> error.Error {
+  error.new(422, "too many tiles lie in one panel or on one spot", code: "too_many_tiles")
 }
 
 pub State is saved_state.Stored {

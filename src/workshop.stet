@@ -65,7 +65,8 @@ fn add_shape(designer: Designer, request: Request, new: NewShape) -> Response {
 
 fn name_taken() -> error.Error { error.conflict("that name is taken", code: "name_taken") }
 
-data Withdrawn { pattern: Text, number: Int }
+// `substitutions` is the path that proposes other colors for the version.
+data Withdrawn { pattern: Text, number: Int, substitutions: Text }
 data Retirement is Json { withdrawn: List<Withdrawn> }
 
 fn retire_glaze(master: Master, request: Request, name: Name) -> Response {
@@ -86,8 +87,14 @@ fn retire(master: Master, request: Request, material: Material) -> Response {
     if not exists { fail error.not_found() }
 
     tx.allow_when_full()
-    withdrawn =
-      state.retire(material, tx.now).map(((pattern, number)) => Withdrawn { pattern, number })
+    withdrawn = state.retire(material, tx.now).map(((pattern, number)) => {
+      Withdrawn {
+        pattern,
+        number,
+        substitutions: "/patterns/{pattern}/versions/{number}/substitutions",
+      }
+    })
+
     http.json_of(200, Retirement { withdrawn })
   })
 }
