@@ -1,18 +1,25 @@
 // The routes by which the master decides what's in the catalog.
 import error
 import json { Json }
-import server/http { Request, Response }
+import server/http { Request, Response, SignedIn }
 import server/verbs { Verbs }
 import ./accounts { Master }
+import ./geometry { Tolerance }
+import ./inspection { Report }
 import ./materials { Name }
 import ./patterns { ReportView, Summary }
-import ./state { database, Listing, VersionKey, Withdrawal }
+import ./state { database, Listing, State, VersionKey, Withdrawal }
 
 pub fn add_routes(edit router: http.Router<Text>) {
   router.write("POST /patterns/:pattern/versions/:number/withdraw", withdraw)
   router.with(patterns.heavy, group => {
     group.write("POST /patterns/:pattern/versions/:number/approve", approve)
+
+    // This may inspect the whole catalog.
+    group.with(http.Options { time_limit: 1h }, slow => slow.write("PUT /tolerance", set_tolerance))
   })
+
+  router.read("GET /tolerance", (_: SignedIn<Text>) => Setting { mm: database.state().tolerance })
 }
 
 // An error's usual body, with the report that explains it.
@@ -61,4 +68,41 @@ fn withdraw(master: Master, request: Request, pattern: Name, number: Int) -> Res
     state.withdraw(key, Withdrawal { reason: :by_master, at: tx.now })
     http.json_of(200, Summary(state, key, version))
   })
+}
+
+data Setting is Json { mm: Tolerance }
+data Withdrawn { pattern: Text, number: Int }
+data Outcome is Json { mm: Tolerance, withdrawn: List<Withdrawn> }
+
+// What's published is inspected again at a tighter tolerance, and stays only if it passes.
+fn set_tolerance(master: Master, request: Request, new: Setting) -> Response {
+  var reports = Map<VersionKey, Report?>()
+  for key in database.read(request, state => state.too_loose_for(new.mm)) {
+    reports[key] = database.read(request, state => clean_report(state, key, new.mm))
+  }
+
+  database.write(request, master, (state, tx) => {
+    var withdrawn = List<Withdrawn>()
+    for key in state.too_loose_for(new.mm) {
+      if (reports.get(key) else fail changed_meanwhile()) is some(report) {
+        _ = state.published.update(key, listing => { listing = Listing { ..listing, report } })
+      } else {
+        state.withdraw(key, Withdrawal { reason: :tighter_tolerance, at: tx.now })
+        withdrawn.push(Withdrawn { pattern: key.0, number: key.1 })
+      }
+    }
+
+    state.tolerance = new.mm
+    http.json_of(200, Outcome { mm: new.mm, withdrawn })
+  })
+}
+
+// Returns none if the version doesn't pass at this tolerance.
+fn clean_report(state: State, key: VersionKey, tolerance: Tolerance) -> Report? {
+  version = state.versions.get(key) else panic("a listing is of a version")
+  report = state.inspect(version.design, tolerance) catch error.Error { status: 422, .. } {
+    return none
+  }
+
+  if report.faults.is_empty() { report } else { none }
 }

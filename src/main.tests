@@ -278,3 +278,40 @@ test "a proposed substitution can be saved and published as it is" with scenario
     expect amina.get(path).json_at("schemes.0.proposals") == "[]"
   })
 }
+
+// The example, with joints that fit a tolerance of 0.5 mm, and not one of 0.1 mm.
+fn loose() -> Text { edited(`"width": 100,`, `"width": 100.25,`) }
+
+test "a tighter tolerance withdraws just what no longer fits, and a looser one lets it back"
+    with scenarios {
+  with_server(() => {
+    (master, amina) = publish_example()
+    _ = amina.post(versions, loose())
+    expect master.post("{versions}/2/approve", "").status() == 200
+    expect amina.put("/tolerance", `{"mm":0.1}`).status() == 403
+    expect master.put("/tolerance", `{"mm":0}`).status() == 400
+
+    expect master.put("/tolerance", `{"mm":0.1}`).json_at("withdrawn")
+      == `[{"pattern":"star","number":2}]`
+    expect amina.get("/tolerance").json_at("mm") == "0.100"
+    expect amina.get(first_version).json_at("report.tolerance") == "0.100"
+    expect catalog_size(amina) == 1
+    expect master.post("{versions}/2/approve", "").text_at("report.faults.0.kind") == "gap"
+
+    expect master.put("/tolerance", `{"mm":1}`).int_at("withdrawn.size") == 0
+    expect master.post("{versions}/2/approve", "").status() == 200
+  })
+}
+
+test "an approval that races with a tighter tolerance never leaves a gap published" with scenarios {
+  with_server(() => {
+    (master, amina) = open_workshop()
+    _ = amina.post(versions, loose())
+    statuses = simulate(only: [], () => tasks.map_index(2, index => {
+      if index == 0 { master.post(approve, "") } else { master.put("/tolerance", `{"mm":0.1}`) }
+    })).map(reply => reply.status())
+
+    expect statuses is [200, 200] | [409, 200] | [200, 409]
+    expect catalog_size(master) == if statuses[1] == 200 { 0 } else { 1 }
+  })
+}

@@ -22,7 +22,7 @@ pub data Version { design: Design, designer: Text, saved_at: Moment, report: Rep
 pub data Listing { report: Report, approved_by: Text, approved_at: Moment }
   where report.faults.is_empty()
 
-pub type Reason = by_master | retired_shape | retired_glaze
+pub type Reason = by_master | retired_shape | retired_glaze | tighter_tolerance
 pub data Withdrawal { reason: Reason, at: Moment }
 pub Withdrawal is Json
 
@@ -53,6 +53,13 @@ pub fn State.latest_report(self, key: VersionKey, version: Version) -> Report {
 pub fn State.withdraw(edit self, key: VersionKey, take withdrawal: Withdrawal) {
   @published.remove(key)
   @withdrawn.put(key, withdrawal)
+}
+
+// Returns the published versions that haven't been checked as closely as this.
+pub fn State.too_loose_for(self, tolerance: Tolerance) -> List<VersionKey> {
+  @published.all().keys().filter(key => {
+    @published.get(key) is some(listing) and listing.report.tolerance > tolerance
+  })
 }
 
 pub fn State.is_retired(self, material: Material) -> Bool {
@@ -121,7 +128,7 @@ pub State is saved_state.Stored {
 
   fn rules(before: State, after: State, edit tx: Tx) {
     // A new table won't compile until it's listed here.
-    State { tolerance: _, glazes, shapes, retired, versions, published, withdrawn: _ } = after
+    State { tolerance, glazes, shapes, retired, versions, published, withdrawn: _ } = after
 
     glazes_are_fixed = glazes.all_old_rows(before.glazes, _ => false)
     tx.guard_rule("a glaze keeps its color", glazes_are_fixed)
@@ -138,8 +145,8 @@ pub State is saved_state.Stored {
     within_tolerance = published.all_new_values(
       before.published,
       listing => listing.report.tolerance,
-      checked => checked <= after.tolerance,
-    )
+      checked => checked <= tolerance,
+    ) and (tolerance >= before.tolerance or after.too_loose_for(tolerance).is_empty())
     tx.guard_rule("what's published was checked to the workshop's tolerance", within_tolerance)
 
     // This takes two rules, since it can be broken by publishing or by retiring.

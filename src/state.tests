@@ -53,6 +53,8 @@ test "only the master changes the catalog" {
 test "what's published was checked to the workshop's tolerance" {
   expect is_allowed(:master, state => state.published.put(star, listing(0.4)))
   expect not is_allowed(:master, state => state.published.put(star, listing(0.6)))
+  expect is_allowed(:master, state => state.tolerance = 0.6)
+  expect not is_allowed(:master, state => state.tolerance = 0.4)
 }
 
 test "there are at most 1,000 glazes" {
