@@ -76,23 +76,16 @@ data Outcome is Json { mm: Tolerance, withdrawn: List<Withdrawn> }
 
 // What's published is inspected again at a tighter tolerance, and stays only if it passes.
 fn set_tolerance(master: Master, request: Request, new: Setting) -> Response {
-  var reports = Map<VersionKey, Report?>()
-  for key in database.read(request, state => state.too_loose_for(new.mm)) {
-    reports[key] = database.read(request, state => clean_report(state, key, new.mm))
+  inspected = Set.of(database.read(request, state => state.too_loose_for(new.mm)))
+  var passed = Map<VersionKey, Report>()
+  for key in inspected {
+    passed[key] = database.read(request, state => clean_report(state, key, new.mm)) else continue
   }
 
   database.write(request, master, (state, tx) => {
-    var withdrawn = List<Withdrawn>()
-    for key in state.too_loose_for(new.mm) {
-      if (reports.get(key) else fail changed_meanwhile()) is some(report) {
-        _ = state.published.update(key, listing => { listing = Listing { ..listing, report } })
-      } else {
-        state.withdraw(key, Withdrawal { reason: :tighter_tolerance, at: tx.now })
-        withdrawn.push(Withdrawn { pattern: key.0, number: key.1 })
-      }
-    }
-
-    state.tolerance = new.mm
+    if not state.too_loose_for(new.mm).all(key => inspected.has(key)) { fail changed_meanwhile() }
+    withdrawn = state.set_tolerance(new.mm, passed, tx.now)
+      .map(((pattern, number)) => Withdrawn { pattern, number })
     http.json_of(200, Outcome { mm: new.mm, withdrawn })
   })
 }

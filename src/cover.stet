@@ -24,7 +24,10 @@ spec fn is_covered(point: Point, regions: [Region]) -> Bool {
 
 // Halves the area until each part is plainly covered or plainly bare. It's exact for any regions,
 // and quick if all of their sides' (a, b) are about as long.
+// allow(deep-input): each level halves the area, so there are fewer than 128.
 pub fn uncovered_point(area: Rect, regions: [Region]) -> Point? {
+  claim terminates
+  decreases area.right - area.left + area.top - area.bottom
   claim if result is some(point) { is_in(point, area) and not is_covered(point, regions) }
   claim if result is none {
     every point: Point {

@@ -106,8 +106,10 @@ fn slots_for(current: Coloring, palette: [Swatch], keeps_others: Bool) -> List<S
 }
 
 // Fills the slots by backtracking.
+// allow(deep-input): there is a level for each group, and a design has at most 16.
 fn complete(chosen: Coloring, slots: [Slot], contacts: [Contact]) -> Coloring? {
   proved require has_contrast(chosen, contacts)
+  claim terminates
   claim if result is some(coloring) {
     has_contrast(coloring, contacts)
       and (every group, _ in chosen { coloring.has(group) })

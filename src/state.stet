@@ -57,9 +57,49 @@ pub fn State.withdraw(edit self, key: VersionKey, take withdrawal: Withdrawal) {
 
 // Returns the published versions that haven't been checked as closely as this.
 pub fn State.too_loose_for(self, tolerance: Tolerance) -> List<VersionKey> {
+  claim every key: VersionKey {
+    result.has(key)
+      == (@published.row(key) is some(listing) and listing.report.tolerance > tolerance)
+  }
+
   @published.all().keys().filter(key => {
     @published.get(key) is some(listing) and listing.report.tolerance > tolerance
   })
+}
+
+// `passed` has the reports of the versions that pass at the new tolerance. Any other that was
+// checked less closely is withdrawn, and returned.
+pub fn State.set_tolerance(
+  edit self,
+  tolerance: Tolerance,
+  passed: Map<VersionKey, Report>,
+  now: Moment,
+) -> List<VersionKey> {
+  require every _, report in passed { report.faults.is_empty() and report.tolerance == tolerance }
+  claim every key: VersionKey {
+    if @published.row(key) is some(listing) {
+      listing.report.tolerance <= tolerance and (old @published).row(key) is not none
+    }
+  }
+
+  loose = @too_loose_for(tolerance)
+  for done, key in loose {
+    invariant every other: VersionKey {
+      if @published.row(other) is some(listing) {
+        (listing.report.tolerance <= tolerance or loose[done..].has(other))
+          and (old @published).row(other) is not none
+      }
+    }
+
+    if passed.get(key) is some(report) {
+      _ = @published.update(key, listing => { listing = Listing { ..listing, report } })
+    } else {
+      @withdraw(key, Withdrawal { reason: :tighter_tolerance, at: now })
+    }
+  }
+
+  @tolerance = tolerance
+  loose.filter(key => not passed.has(key))
 }
 
 pub fn State.is_retired(self, material: Material) -> Bool {
@@ -76,16 +116,40 @@ pub fn State.refuse_retired(self, design: Design) {
   }
 }
 
-fn State.version_needs(self, key: VersionKey, material: Material) -> Bool {
-  @versions.read(key, version => version.design.needs(material)) == true
+spec fn State.version_needs(self, key: VersionKey, material: Material) -> Bool {
+  @versions.row(key) is some(version) and version.design.needs(material)
+}
+
+fn State.published_with(self, material: Material) -> List<VersionKey> {
+  claim every key: VersionKey {
+    result.has(key) == (@published.row(key) is not none and @version_needs(key, material))
+  }
+
+  @published.all()
+    .keys()
+    .filter(key => @versions.get(key) is some(version) and version.design.needs(material))
 }
 
 // Returns the versions that this withdraws.
 pub fn State.retire(edit self, material: Material, now: Moment) -> List<VersionKey> {
+  // Every version that needs the material leaves the catalog, and no other does.
+  claim every key: VersionKey {
+    @published.row(key)
+      == if @version_needs(key, material) { none } else { (old @published).row(key) }
+  }
+
   @retired.put((material.kind.name, material.name), material)
-  affected = @published.all().keys().filter(key => @version_needs(key, material))
+  affected = @published_with(material)
   reason: Reason = if material.kind is :shape { :retired_shape } else { :retired_glaze }
-  for key in affected { @withdraw(key, Withdrawal { reason, at: now }) }
+  for done, key in affected {
+    invariant every other: VersionKey {
+      @published.row(other)
+        == if affected[..done].has(other) { none } else { (old @published).row(other) }
+    }
+
+    @withdraw(key, Withdrawal { reason, at: now })
+  }
+
   affected
 }
 
@@ -131,13 +195,16 @@ pub State is saved_state.Stored {
     State { tolerance, glazes, shapes, retired, versions, published, withdrawn: _ } = after
 
     glazes_are_fixed = glazes.all_old_rows(before.glazes, _ => false)
-    tx.guard_rule("a glaze keeps its color", glazes_are_fixed)
+    kept_glazes_are_fixed = tx.keeps_rule("a glaze keeps its color", glazes_are_fixed)
+    proved require kept_glazes_are_fixed
 
     shapes_are_fixed = shapes.all_old_rows(before.shapes, _ => false)
-    tx.guard_rule("a shape keeps its outline", shapes_are_fixed)
+    kept_shapes_are_fixed = tx.keeps_rule("a shape keeps its outline", shapes_are_fixed)
+    proved require kept_shapes_are_fixed
 
     versions_are_fixed = versions.all_old_rows(before.versions, _ => false)
-    tx.guard_rule("a version never changes", versions_are_fixed)
+    kept_versions_are_fixed = tx.keeps_rule("a version never changes", versions_are_fixed)
+    proved require kept_versions_are_fixed
 
     by_master = published.all_changes(before.published, (_, _, _) => tx.role >= Int(Role.master))
     tx.guard_rule("only the master changes the catalog", by_master)
@@ -147,22 +214,27 @@ pub State is saved_state.Stored {
       listing => listing.report.tolerance,
       checked => checked <= tolerance,
     ) and (tolerance >= before.tolerance or after.too_loose_for(tolerance).is_empty())
-    tx.guard_rule("what's published was checked to the workshop's tolerance", within_tolerance)
+    kept_within_tolerance =
+      tx.keeps_rule("what's published was checked to the workshop's tolerance", within_tolerance)
+    proved require kept_within_tolerance
 
     // This takes two rules, since it can be broken by publishing or by retiring.
-    can_be_made = published.all_changes(before.published, (key, _, listing) => {
-      listing is none
+    can_be_made = published.all_changes(before.published, (key, was_listed, _) => {
+      was_listed is not none
         or (versions.get(key) is some(version) and not after.needs_retired(version.design))
     })
 
-    tx.guard_rule("nothing that needs a retired material is published", can_be_made)
+    kept_can_be_made =
+      tx.keeps_rule("nothing that needs a retired material is published", can_be_made)
+    proved require kept_can_be_made
 
     is_withdrawn = retired.all_changes(before.retired, (_, _, row) => {
-      row is some(material)
-        and not published.all().keys().any(key => after.version_needs(key, material))
+      row is some(material) and after.published_with(material).is_empty()
     })
 
-    tx.guard_rule("retiring is final, and withdraws all that needs the material", is_withdrawn)
+    kept_is_withdrawn =
+      tx.keeps_rule("retiring is final, and withdraws all that needs the material", is_withdrawn)
+    proved require kept_is_withdrawn
 
     tx.guard_rule(
       "there are at most 1,000 glazes, 10,000 shapes and 10,000 versions",
