@@ -1,17 +1,22 @@
 // The routes that dealers browse. Designers can use them on any version.
 import error
 import json { Json }
-import server/http { Request, SignedIn }
+import server/http { Request, Response, SignedIn }
 import server/verbs { Verbs }
 import ./cutting { Counts }
 import ./design { PanelSize, Scheme, Schemes, Sizes }
 import ./materials { Color, Name }
 import ./paging { Page, Wanted }
-import ./state { database, Role, State, Version, VersionKey }
+import ./state { database, Role, State, too_many_tiles, Version, VersionKey }
+import ./patterns
+import ./drawing
 
 pub fn add_routes(edit router: http.Router<Text>) {
   router.read("GET /catalog", list)
   router.read("GET /patterns/:pattern/versions/:number/counts", show_counts)
+  router.with(patterns.heavy, group => {
+    group.read("GET /patterns/:pattern/versions/:number/drawing", show_drawing)
+  })
 }
 
 // To a dealer, a version that isn't published doesn't exist.
@@ -102,4 +107,28 @@ fn cut_list(size: PanelSize, scheme: Scheme, counts: Counts) -> CutList {
     border: pieces.sum(line => line.border),
     pieces,
   }
+}
+
+// Draws the first size and scheme, unless others are chosen.
+fn show_drawing(
+  caller: SignedIn<Text>,
+  request: Request,
+  pattern: Name,
+  number: Int,
+  choice: Choice,
+) -> Response {
+  picture = database.read(request, state => {
+    version = visible_version(state, caller.role, (pattern, number))
+    design = version.design
+    size = design.sizes.first_where(size => choice.allows_size(size)) else fail not_offered()
+    scheme =
+      design.schemes.first_where(scheme => choice.allows_scheme(scheme)) else fail not_offered()
+    stock = state.stock(design)
+    laid = design.layout(stock, state.latest_report((pattern, number), version).tolerance)
+    drawing.draw(design.title, laid, stock.coloring(scheme), size.area()) catch _ {
+      fail too_many_tiles()
+    }
+  })
+
+  http.bytes(200, "image/svg+xml", picture.into_bytes())
 }

@@ -315,3 +315,21 @@ test "an approval that races with a tighter tolerance never leaves a gap publish
     expect catalog_size(master) == if statuses[1] == 200 { 0 } else { 1 }
   })
 }
+
+test "a dealer gets a drawing of a published panel, in the chosen size and scheme" with scenarios {
+  with_server(() => {
+    (master, amina) = open_workshop()
+    dealer = sign_up("dealer")
+    _ = amina.post(versions, edited("Star and cross", "Star <&> cross"))
+    expect dealer.get("{first_version}/drawing").status() == 404
+    expect amina.get("{first_version}/drawing").contains(`viewBox="0 0 600 400"`)
+
+    _ = master.post(approve, "")
+    picture = dealer.get("{first_version}/drawing?size=fountain&scheme=desert")
+    expect picture.header("content-type").starts_with("image/svg+xml")
+    expect picture.body.contains(`viewBox="0 0 1250 2000"`)
+    expect picture.body.contains("Star &lt;&amp;&gt; cross")
+    expect picture.contains("#d99a2b") and not picture.contains("#1f4e9c")
+    expect dealer.get("{first_version}/drawing?scheme=night").status() == 404
+  })
+}
