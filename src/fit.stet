@@ -2,7 +2,7 @@
 // in one of them fits everywhere.
 import ./cover { Region }
 import ./geometry { Point, Rect }
-import ./layout { Layout, Tile }
+import ./layout { Layout, Piece, Tile }
 import ./margins { Margins }
 
 // A layout, with the margins of each of its pieces.
@@ -10,6 +10,19 @@ pub type Survey { pub readonly layout: read Layout, margins: List<Margins> }
 
 pub fn Survey.new(layout: Layout) -> Survey {
   Survey { layout, margins: layout.pieces.map(piece => Margins(piece.corners, layout.tolerance)) }
+}
+
+// Returns the pieces that are nowhere wider than the tolerance. One of those could go missing, or
+// lie on top of another, and make no gap or overlap that's wide enough to find.
+pub fn Survey.thin_pieces(self) -> List<Piece> {
+  var thin = List<Piece>()
+  for index, piece in @layout.pieces {
+    if cover.uncovered_point(@layout.core(piece.bounds), @margins[index].outside) is none {
+      thin.push(piece)
+    }
+  }
+
+  thin
 }
 
 // Returns a point in a gap for each sixteenth of the repeat that has one.

@@ -10,12 +10,13 @@ import ./recolor
 // A place in the pattern, in the designer's own coordinates.
 pub type Place = (Millimeters, Millimeters)
 
+pub data Thin { at: Place, placement: Int }
 pub data Gap { at: Place }
 pub data EdgeGap { at: Place, size: Text }
 pub data Overlap { at: Place, placements: (Int, Int) }
 pub data Clash { at: Place, scheme: Text, groups: (Text, Text) }
 
-pub type Fault = gap(Gap) | edge_gap(EdgeGap) | overlap(Overlap) | clash(Clash)
+pub type Fault = too_thin(Thin) | gap(Gap) | edge_gap(EdgeGap) | overlap(Overlap) | clash(Clash)
 pub Fault is Json { tag = :member("kind") }
 
 pub data Report {
@@ -32,6 +33,16 @@ pub fn inspect(design: Design, stock: Stock, tolerance: Tolerance) -> Report {
 
   layout = design.layout(stock, tolerance)
   survey = Survey(layout)
+  pieces_per_repeat = layout.pieces.size
+
+  var thin = survey.thin_pieces()
+  if not thin.is_empty() {
+    thin.dedup_by(piece => piece.placement)
+    faults: List<Fault> =
+      thin.map(piece => :too_thin(Thin { at: place(piece.corners[0]), placement: piece.placement }))
+    return Report { tolerance, pieces_per_repeat, faults, counts: [] }
+  }
+
   var faults: List<Fault> = survey.gaps().map(at => :gap(Gap { at: place(at) }))
   for overlap in survey.overlaps(max_overlaps) {
     placements = (layout.pieces[overlap.first].placement, layout.pieces[overlap.second].placement)
@@ -53,7 +64,7 @@ pub fn inspect(design: Design, stock: Stock, tolerance: Tolerance) -> Report {
   contacts = touching.contacts(layout, design.contrast)
   for scheme in design.schemes { faults += clashes(scheme, contacts, stock) }
 
-  Report { tolerance, pieces_per_repeat: layout.pieces.size, faults, counts }
+  Report { tolerance, pieces_per_repeat, faults, counts }
 }
 
 fn clashes(scheme: Scheme, contacts: [Contact], stock: Stock) -> List<Fault> {

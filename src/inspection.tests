@@ -45,3 +45,13 @@ test "a size whose edge falls just past a wide joint is a fault" {
   )
   expect inspect(slabs, stock, 0.5).faults is [:edge_gap(EdgeGap { size: "odd", .. })]
 }
+
+test "a piece that's thinner than the tolerance can't hide on top of the others" {
+  var stock = samples.stock()
+  stock.outlines["hair"] = [(0, 0), (0.6, 0), (20.6, 20), (20, 20)]
+  hair =
+    `"placements": [{"shape": "hair", "group": "star", "copies": [{"by": "turn", "count": 3}]},`
+  design = design_of(edited(`"placements": [`, hair))
+  expect inspect(design, stock, 0.5).faults is [:too_thin(Thin { placement: 0, .. })]
+  expect inspect(design, stock, 0.4).faults is [:overlap(_), ..]
+}
