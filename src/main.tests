@@ -1,6 +1,8 @@
 // These tests run the real server on a simulated network, disk and clock.
 import json
 import tasks
+import server/access_test { Customer }
+import server/request_search
 import server/scenarios { Reply, TestClient, anonymous, as_user, kill, start }
 import ./samples { edited, star_and_cross }
 
@@ -332,4 +334,66 @@ test "a dealer gets a drawing of a published panel, in the chosen size and schem
     expect picture.contains("#d99a2b") and not picture.contains("#1f4e9c")
     expect dealer.get("{first_version}/drawing?scheme=night").status() == 404
   })
+}
+
+// A plain square, which is quick to inspect.
+fn squares(name: Str) -> Text {
+  (
+    `{"title":"NAME","repeat":{"width":50,"height":50},"placements":[{"shape":"NAME","group":"a"}],`
+      + `"sizes":[{"name":"small","width":100,"height":100}],`
+      + `"schemes":[{"name":"plain","glazes":{"a":"NAME"}}]}`
+  ).replace("NAME", name)
+}
+
+// Everyone shares one workshop. This passes through each route, so that the next two tests can
+// find a request that works for it.
+fn set_up_team(name: Str) -> Customer {
+  master = log_in_master()
+  (designer, dealer) = (hire(master, name), sign_up("{name}-dealer"))
+  for suffix in ["-old", ""] {
+    (id, path) = ("{name}{suffix}", "/patterns/{name}{suffix}/versions")
+    add_glaze(master, id, "#ffffff")
+    expect designer.post("/shapes", square.replace("square", id)).status() == 201
+    expect designer.post(path, squares(id)).status() == 201
+    expect master.post("{path}/1/approve", "").status() == 200
+  }
+
+  path = "/patterns/{name}-old/versions/1"
+  schemes = `{"schemes":[{"name":"plain","glazes":{"a":"NAME"}}]}`.replace("NAME", name)
+  expect master.post("{path}/withdraw", "").status() == 200
+  expect master.post("/glazes/{name}-old/retire", "").status() == 200
+  expect designer.post("{path}/recolor", schemes).status() == 201
+  expect master.post("/shapes/{name}-old/retire", "").status() == 200
+  expect master.put("/tolerance", `{"mm":0.4}`).status() == 200
+
+  version = "/patterns/:pattern/versions/:number"
+  var refused: List<(TestClient, Text)> = [
+    (
+      dealer,
+      "/* except /catalog /tolerance /join /login /logout /healthz {version}/counts {version}/drawing",
+    ),
+    (dealer, "PUT /tolerance"),
+  ]
+  for route in [
+    "POST /glazes/*",
+    "POST /shapes/:name/retire",
+    "PUT /*",
+    "{version}/approve",
+    "{version}/withdraw",
+  ] {
+    refused.push((designer, route))
+  }
+
+  Customer { people: [master, designer, dealer], refused }
+}
+
+test "each route refuses the roles that may not use it" with scenarios {
+  set_time_limit(5m)
+  access_test.run(with_server, set_up_team, [:shared("/*")])
+}
+
+// This sends thousands of generated requests, and fails if one breaks a rule in state.stet, causes
+// a panic or gets a 500.
+test "no sequence of requests breaks a rule" (seed: request_search.Seed) with scenarios {
+  request_search.run(with_server, seed, set_up_team)
 }
