@@ -1,0 +1,117 @@
+#!/usr/bin/env python3
+"""Sends the largest designs that the limits allow through the built server."""
+import json
+import os
+import subprocess
+import time
+import urllib.error
+import urllib.request
+
+LOGIN = {"name": "maalem", "password": "a long password"}
+GROUPS = [f"g{i}" for i in range(16)]
+token = None
+
+
+def call(method, path, body=None, status=200):
+    data = None if body is None else json.dumps(body).encode()
+    request = urllib.request.Request(os.environ["URL"] + path, data, method=method)
+    request.add_header("content-type", "application/json")
+    if token:
+        request.add_header("authorization", "Bearer " + token)
+    started = time.monotonic()
+    try:
+        reply = urllib.request.urlopen(request, timeout=300)
+    except urllib.error.HTTPError as refusal:
+        reply = refusal
+    text = reply.read()
+    seconds = time.monotonic() - started
+    if seconds > 0.2:
+        print(f"{method} {path}: {seconds:.1f} s, {len(text)} bytes", flush=True)
+    assert reply.status == status, (path, reply.status, text[:300])
+    return json.loads(text) if "json" in reply.headers["content-type"] else text
+
+
+def save(name, repeat, placements, side=10000, contrast=(), status=201):
+    groups = sorted({placement["group"] for placement in placements}, key=GROUPS.index)
+    design = {
+        "title": name,
+        "repeat": {"width": repeat[0], "height": repeat[1]},
+        "placements": placements,
+        "contrast": contrast,
+        "sizes": [{"name": f"s{i}", "width": side, "height": side} for i in range(12)],
+        "schemes": [
+            {"name": f"c{i}", "glazes": {g: f"glaze-{i + n}" for n, g in enumerate(groups)}}
+            for i in range(12)
+        ],
+    }
+    return call("POST", f"/patterns/{name}/versions", design, status)
+
+
+def publish_and_count(name):
+    version = f"/patterns/{name}/versions/1"
+    call("POST", version + "/approve")
+    assert call("GET", version + "/drawing").startswith(b"<svg")
+    counts = call("GET", version + "/counts")["counts"]
+    assert len(counts) == 144
+    return counts[0]["whole"], counts[0]["border"]
+
+
+def most_pieces():
+    """2,000 interlocking pieces of 64 corners, in 16 groups that all must contrast."""
+    teeth = [(i * 1.25, i % 2 * 0.9) for i in range(17)]
+    outline = teeth[:-1] + [(20 + d, t) for t, d in teeth[:-1]]
+    outline += [(t, 20 + d) for t, d in teeth[:0:-1]] + [(d, t) for t, d in teeth[:0:-1]]
+    call("POST", "/shapes", {"name": "toothed", "outline": outline}, 201)
+    placements = [
+        {"shape": "toothed", "group": GROUPS[x % 4 + y % 4 * 4], "at": [x * 20, y * 20]}
+        for x in range(50)
+        for y in range(40)
+    ]
+    contrast = [(a, b) for a in GROUPS for b in GROUPS]
+    report = save("most", (1000, 800), placements, contrast=contrast)["report"]
+    assert report["faults"] == [] and report["pieces_per_repeat"] == 2000, report
+
+    # Teeth stick out of the top and the right, and in from the left and the bottom.
+    assert publish_and_count("most") == (499 * 499, 999 + 1000)
+
+    # All in one heap, they overlap.
+    for index, placement in enumerate(placements):
+        placement["at"], placement["turn"] = [index % 50, index // 50], index % 360
+    faults = save("heap", (1000, 800), placements)["report"]["faults"]
+    assert sum(fault["kind"] == "overlap" for fault in faults) == 20
+
+
+def most_tiles():
+    """A million tiles in each size, with slivers along two of its edges."""
+    call("POST", "/shapes", {"name": "dot", "outline": [[0, 0], [10, 0], [10, 10], [0, 10]]}, 201)
+    save("dots", (10, 10), [{"shape": "dot", "group": "g0"}], side=9990.2)
+    assert publish_and_count("dots") == (999 * 999, 0)
+
+
+def main():
+    global token
+    token = call("POST", "/login", LOGIN)["token"]
+    for i in range(1000):
+        call("POST", "/glazes", {"name": f"glaze-{i}", "color": f"#{i * 16_000:06x}"}, 201)
+    most_pieces()
+    most_tiles()
+
+    withdrawn = call("PUT", "/tolerance", {"mm": 0.01})["withdrawn"]
+    assert withdrawn == [], withdrawn
+    withdrawn = call("POST", "/glazes/glaze-12/retire")["withdrawn"]
+    assert [each["pattern"] for each in withdrawn] == ["most"]
+    offer = call("GET", withdrawn[0]["substitutions"])
+    assert [len(scheme["proposals"]) for scheme in offer["schemes"]] == [3] * 12
+
+
+settings = {"MASTER_NAME": LOGIN["name"], "MASTER_PASSWORD": LOGIN["password"]}
+with open("server.log", "w") as log:
+    server = subprocess.Popen(
+        [os.environ["PROGRAM"]], env=os.environ | settings, stdout=subprocess.PIPE, stderr=log
+    )
+try:
+    assert server.stdout.readline(), "the server didn't start"
+    main()
+finally:
+    server.terminate()
+    server.wait()
