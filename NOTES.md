@@ -13,3 +13,38 @@ SPEC.md is a brief, so these were decided without the owner.
 3. A suggested substitution never gives the same color to touching pieces that are marked as contrasting, and nor does a published scheme.
 4. Nothing in the catalog needs a retired shape or glaze.
 5. Dealers see only what the master approved, and a version never changes once it's saved.
+
+## Other rules
+### Fit
+- A gap is measured to about 0.001 mm along an edge. Among corners, one that's up to 2% under the tolerance may be refused. Overlaps are measured in the same way.
+- The whole repeat has to fit, even a part that no size shows. A one-off panel is a repeat as large as the panel.
+- A report has at most one gap for each sixteenth of the repeat, 20 overlaps, one edge gap for each size, and one clash for each scheme and pair of groups. If a piece is too thin, it has only those faults.
+- Two pieces are the same if they have the same shape and group, and lie corner on corner within the tolerance, in the same repeat or another. In different groups, they overlap.
+
+### Counts
+- A piece is whole if it sticks out of the panel by no more than half the tolerance. One that reaches no further than that into the panel isn't laid, and if that leaves too wide a gap, the size has an `edge_gap`.
+- A tile that the panel's edge cuts is one border piece, even if it's cut in two. Offcuts aren't reused, and nothing is added for breakage.
+- A mirrored piece is counted with its shape, and isn't listed apart.
+- A draft whose repeat doesn't fit has no counts.
+
+### Colors
+- Pieces touch if they run together, no more than the tolerance apart, for longer than the tolerance. If that's spread over edges that are each shorter, it has to come to twice the tolerance.
+- Two glazes with the same color code are the same color. Any other two count as contrasting, however close they are.
+- A group may be marked as contrasting with itself, and then no two of its pieces may touch.
+- A proposal changes only the groups whose glaze is retired, unless nothing works that way. Nearer colors are tried first, and it may give one color to groups that aren't marked.
+- No substitution is proposed for a retired shape, which takes a new design.
+
+### The catalog
+- Several versions of a pattern can be published at once. Any designer may read any version, and add to any pattern.
+- Approving checks the version again, at the tolerance of that moment. A withdrawn version can be approved again, unless it needs a retired material.
+- Retiring is final, and the name stays taken. It withdraws a whole version, even if only one of its schemes has the glaze. No new version may use a retired material.
+- A looser tolerance leaves the catalog and its counts as they were.
+- If an approval and a change of tolerance cross, one may get 409 `try_again`.
+- A master can't change another master's role.
+
+### Limits
+- The tolerance is 0.01 to 4 mm. A repeat's or a panel's side is 10 mm to 10 m. A shape has 3 to 64 corners, each within 1,000 mm of its origin on both axes.
+- A design has up to 2,000 pieces with their copies, 16 groups, 256 contrasts, 12 sizes and 12 schemes. A placement has up to 8 `copies`, each with a `count` of 2 to 64.
+- A panel has up to 1,100,000 tiles. Up to 5,000 may lie near one piece, or in one sixteenth of the repeat. Past either, the design gets 422.
+- A check that takes over five minutes gets 503, and saves nothing.
+- The workshop holds up to 1,000 glazes, 10,000 shapes and 10,000 versions.
