@@ -70,7 +70,7 @@ A fault has a place, `at`, and a `kind`: `gap`, `overlap`, `clash` (of colors), 
 ## What's proved, and what's tested
 **Gaps and overlaps.** It's proved that the search misses no point, on a grid of 0.001 mm, that the regions it's given leave bare, and reports no other. It's also proved that no route lists a report that was made at a looser tolerance than the workshop's. That the report has no faults is checked on every write. Turning pieces into those regions, and choosing where to search, are only tested, in part against plain measuring of distances.
 
-**Counting once.** It's proved that of the pieces that are recognized as the same, just one is kept, and that no other is dropped. Each repeat's copy of a kept piece is listed exactly once if its bounds reach the panel. Each listed tile that's judged whole or border adds exactly one to that count, and adding up by glaze keeps the totals. Recognizing the same piece, judging whole from border, and which glaze's line a piece goes on are only tested.
+**Counting once.** It's proved that of the pieces that are recognized as the same, just one is kept, and that no other is dropped. Each repeat's copy of a kept piece is listed exactly once if its bounds reach the panel. Each listed tile that's judged whole or border adds exactly one to that count, and adding up by glaze keeps the totals. Recognizing the same piece, judging whole from border or mirrored from plain, and which glaze's line a piece goes on are only tested.
 
 **Substitutions.** It's proved that a proposal gives every group a glaze from the palette it was handed, and never gives the same color to contrasting groups that were found to touch. Finding which groups touch, leaving retired glazes out of the palette, writing the reply, and that a proposal is found whenever one exists are only tested. So is finding clashes in a designer's own schemes.
 

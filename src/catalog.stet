@@ -62,7 +62,7 @@ fn Choice.allows_scheme(self, scheme: Scheme) -> Bool { @scheme is none or @sche
 
 fn not_offered() -> error.Error { error.not_found("that size or scheme isn't offered") }
 
-data CutLine { shape: Text, glaze: Text, whole: Int, border: Int }
+data CutLine { shape: Text, glaze: Text, mirrored: Bool, whole: Int, border: Int }
 data CutList { size: Text, scheme: Text, whole: Int, border: Int, pieces: List<CutLine> }
 data CutLists is Json { counts: List<CutList> }
 
@@ -95,11 +95,11 @@ fn show_counts(
 }
 
 fn cut_list(size: PanelSize, scheme: Scheme, counts: Counts) -> CutList {
-  var pieces = cutting.by_glaze(counts, scheme.glazes).map(((shape, glaze), count) => {
-    CutLine { shape, glaze, whole: count.whole, border: count.border }
+  var pieces = cutting.by_glaze(counts, scheme.glazes).map(((shape, glaze, mirrored), count) => {
+    CutLine { shape, glaze, mirrored, whole: count.whole, border: count.border }
   })
 
-  pieces.sort_by(line => (line.shape[..], line.glaze[..]))
+  pieces.sort_by(line => (line.shape[..], line.glaze[..], line.mirrored))
   CutList {
     size: size.name,
     scheme: scheme.name,

@@ -30,24 +30,27 @@ pub fn panel_tiles(layout: Layout, panel: Rect) -> List<Tile> {
 
 pub data Count { whole: Int = 0, border: Int = 0 }
 
-// The key is a shape and a group, or after `by_glaze`, a shape and a glaze.
-pub type Counts = Map<(Text, Text), Count>
+// A shape, a group and whether it's mirrored, since a glazed tile can't be laid face down. After
+// `by_glaze`, there's a glaze in place of the group.
+pub type Kind = (Text, Text, Bool)
 
-spec fn count_at(counts: Counts, key: (Text, Text)) -> Count { counts.get(key) else Count {} }
+pub type Counts = Map<Kind, Count>
 
-fn kind_of(layout: Layout, tile: Tile) -> (Text, Text) {
+spec fn count_at(counts: Counts, key: Kind) -> Count { counts.get(key) else Count {} }
+
+fn kind_of(layout: Layout, tile: Tile) -> Kind {
   piece = layout.pieces[tile.piece]
-  (piece.shape, piece.group)
+  (piece.shape, piece.group, piece.is_mirrored)
 }
 
 pub fn count(layout: Layout, tiles: [Tile], panel: Rect) -> Counts {
-  claim every kind: (Text, Text) {
+  claim every kind: Kind {
     count_at(result, kind).whole == tiles.count(
       tile => kind_of(layout, tile) == kind and cut_of(layout, tile, panel) is :whole
     )
   }
 
-  claim every kind: (Text, Text) {
+  claim every kind: Kind {
     count_at(result, kind).border == tiles.count(
       tile => kind_of(layout, tile) == kind and cut_of(layout, tile, panel) is :border
     )
@@ -71,9 +74,9 @@ pub fn by_glaze(counts: Counts, glazes: Map<Name, Name>) -> Counts {
   claim result.values().sum(each => each.border) == counts.values().sum(each => each.border)
 
   var totals = Counts()
-  for (shape, group), each in counts {
+  for (shape, group, is_mirrored), each in counts {
     glaze = glazes.get(group) else panic("a scheme has a glaze for every group")
-    edit total = totals.get_or_insert((shape, glaze), Count {})
+    edit total = totals.get_or_insert((shape, glaze, is_mirrored), Count {})
     total.whole += each.whole
     total.border += each.border
   }

@@ -11,7 +11,7 @@ fn panel_of(width: Int, height: Int) -> Rect {
 // Returns the whole and border tiles of one group.
 fn tally(layout: Layout, panel: Rect, wanted: Str) -> (Int, Int) {
   counts = count(layout, panel_tiles(layout, panel), panel)
-    .filter_map(((_, group), each) => if group == wanted { each } else { none })
+    .filter_map(((_, group, _), each) => if group == wanted { each } else { none })
   (counts.sum(each => each.whole), counts.sum(each => each.border))
 }
 
@@ -61,10 +61,10 @@ test "a sliver and the joint next to it can be a gap together" {
 
 test "groups that share a glaze share a line" {
   counts: Counts = Map.of_pairs([
-    (("star", "a"), Count { whole: 1, border: 2 }),
-    (("star", "b"), Count { whole: 10, border: 20 }),
-    (("kite", "a"), Count { whole: 5 }),
+    (("star", "a", false), Count { whole: 1, border: 2 }),
+    (("star", "b", false), Count { whole: 10, border: 20 }),
+    (("kite", "a", false), Count { whole: 5 }),
   ])
   totals = by_glaze(counts, Map.of_pairs([("a", "blue"), ("b", "blue")]))
-  expect totals.size == 2 and totals.get(("star", "blue")) == Count { whole: 11, border: 22 }
+  expect totals.size == 2 and totals.get(("star", "blue", false)) == Count { whole: 11, border: 22 }
 }

@@ -101,8 +101,12 @@ pub fn Design.layout(self, stock: Stock, tolerance: Tolerance) -> Layout {
   var drawn = List<Piece>()
   for index, placement in @placements {
     outline = stock.outlines.get(placement.shape) else panic("the stock has the design's shapes")
+    template = outline.map(corner => Point.at(corner))
+    is_lopsided = not geometry.is_symmetrical(template)
     for corners in placement.outlines(outline) {
-      drawn.push(Piece(index, placement.shape, placement.group, corners))
+      is_mirrored =
+        is_lopsided and geometry.is_clockwise(corners) != geometry.is_clockwise(template)
+      drawn.push(Piece { ..Piece(index, placement.shape, placement.group, corners), is_mirrored })
     }
   }
 

@@ -164,3 +164,27 @@ pub fn is_simple(corners: [Point]) -> Bool {
 pub fn nearest(number: F64) -> Int {
   number.round().to_int() else panic("the limits on a design keep its numbers in range")
 }
+
+pub fn is_clockwise(corners: [Point]) -> Bool {
+  edges(corners).sum(edge => edge.from.minus(corners[0]).cross(edge.direction())) < 0
+}
+
+// How far, in micrometers, rounding by a designer may put a symmetrical outline out.
+const symmetry_slack = 50.0
+
+// Returns whether the outline has an axis of symmetry, so that its mirror image is the same cut.
+// It does if, read backward from some corner, all of its corners are as far apart as they were.
+pub fn is_symmetrical(corners: [Point]) -> Bool {
+  any start in 0..corners.size {
+    every i in 0..corners.size {
+      every j in 0..i {
+        (back_i, back_j) =
+          ((start - i).floor_mod(corners.size), (start - j).floor_mod(corners.size))
+        (distance(corners[i], corners[j]) - distance(corners[back_i], corners[back_j])).abs()
+          <= symmetry_slack
+      }
+    }
+  }
+}
+
+fn distance(from: Point, to: Point) -> F64 { F64(to.x - from.x).hypot(F64(to.y - from.y)) }

@@ -14,3 +14,9 @@ test "an outline that crosses, touches or retraces itself isn't simple" {
   expect not is_simple(polygon([(0, 0), (4, 0), (4, 4), (0, 0)]))
   expect not is_simple(polygon([(0, 0), (4, 0)]))
 }
+
+test "a kite is symmetrical, and a slanted bar isn't" {
+  expect is_symmetrical(polygon([(0, 0), (2000, 1000), (0, 5000), (-2000, 1000)]))
+  expect is_symmetrical(polygon([(0, 0), (5000, 0), (4000, 2000), (1000, 2000)]))
+  expect not is_symmetrical(polygon([(0, 0), (5000, 0), (6000, 2000), (1000, 2000)]))
+}

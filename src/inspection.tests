@@ -8,12 +8,12 @@ test "the example closes, and its counts are those made by hand" {
   expect report.faults == [] and report.pieces_per_repeat == 5
 
   (small, large) = (report.counts[0], report.counts[1])
-  expect small.get(("khatam", "star")) == Count { whole: 5 * 3, border: 2 * (6 + 4) }
-  expect small.get(("arm", "across")) == Count { whole: 2 * 6 * 4 }
+  expect small.get(("khatam", "star", false)) == Count { whole: 5 * 3, border: 2 * (6 + 4) }
+  expect small.get(("arm", "across", false)) == Count { whole: 2 * 6 * 4 }
 
   // This one's sides are a quarter of a repeat from its columns of stars.
-  expect large.get(("khatam", "star")) == Count { whole: 11 * 19, border: 13 * 21 - 11 * 19 }
-  expect large.get(("arm", "across")) == Count { whole: 24 * 20, border: 2 * 20 }
+  expect large.get(("khatam", "star", false)) == Count { whole: 11 * 19, border: 13 * 21 - 11 * 19 }
+  expect large.get(("arm", "across", false)) == Count { whole: 24 * 20, border: 2 * 20 }
 }
 
 test "a misplaced piece is named, and nothing is counted" {
@@ -54,4 +54,18 @@ test "a piece that's thinner than the tolerance can't hide on top of the others"
   design = design_of(edited(`"placements": [`, hair))
   expect inspect(design, stock, 0.5).faults is [:too_thin(Thin { placement: 0, .. })]
   expect inspect(design, stock, 0.4).faults is [:overlap(_), ..]
+}
+
+test "a lopsided shape's mirror image is counted apart" {
+  var stock = samples.stock()
+  stock.outlines["bar"] = [(0, 0), (50, 20), (50, 40), (0, 20)]
+  chevrons = design_of(
+    `{"title": "Chevrons", "repeat": {"width": 100, "height": 20}, `
+      + `"placements": [{"shape": "bar", "group": "a", "copies": [{"by": "mirror", "angle": 90}]}], `
+      + `"sizes": [{"name": "step", "width": 150, "height": 60}], `
+      + `"schemes": [{"name": "plain", "glazes": {"a": "white"}}]}`
+  )
+  counts = inspect(chevrons, stock, 0.5).counts[0]
+  expect counts.get(("bar", "a", false)) == Count { whole: 4, border: 4 }
+  expect counts.get(("bar", "a", true)) == Count { whole: 2, border: 2 }
 }

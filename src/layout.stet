@@ -8,6 +8,7 @@ pub data Piece {
   group: Text,
   corners: List<Point>,
   bounds: Rect,
+  is_mirrored: Bool = false,  // it has to be cut from the other side of the shape's template
 }
 
 pub fn Piece.new(placement: Int, shape: Str, group: Str, take corners: List<Point>) -> Piece {

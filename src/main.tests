@@ -191,9 +191,9 @@ test "there are cutting counts for each size and scheme" with scenarios {
     expect dealer.get("{first_version}/counts?size=door").status() == 404
     expect dealer.get("{first_version}/counts?size=table&scheme=desert").json_at("counts")
       == `[{"size":"table","scheme":"desert","whole":111,"border":20,"pieces":[`
-        + `{"shape":"arm","glaze":"green","whole":48,"border":0},`
-        + `{"shape":"arm","glaze":"white","whole":48,"border":0},`
-        + `{"shape":"khatam","glaze":"honey","whole":15,"border":20}]}]`
+        + `{"shape":"arm","glaze":"green","mirrored":false,"whole":48,"border":0},`
+        + `{"shape":"arm","glaze":"white","mirrored":false,"whole":48,"border":0},`
+        + `{"shape":"khatam","glaze":"honey","mirrored":false,"whole":15,"border":20}]}]`
   })
 }
 
