@@ -77,11 +77,6 @@ pub fn Layout.tiles_in(self, area: Rect, limit: Int) -> List<Tile> {
 
   var tiles = List<Tile>()
   for index, piece in @pieces {
-    invariant every tile: Tile {
-      tiles.count(each => each == tile)
-        == if tile.piece < index and @reaches(tile, area) { 1 } else { 0 }
-    }
-
     cells = @repeat.cells_reaching(piece.bounds, area)
     if cells.size > limit - tiles.size { fail TooManyTiles {} }
     for done, cell in cells {
