@@ -1,4 +1,6 @@
 import ./cutting { Count }
+import ./design { Schemes }
+import ./materials { Name }
 import ./samples { design_of, edited }
 
 fn report_on(text: Str) -> Report { inspect(design_of(text), samples.stock(), 0.5) }
@@ -34,13 +36,37 @@ test "touching pieces clash if they're marked, and their glazes look the same" {
   expect inspect(design_of(samples.star_and_cross), stock, 0.5).faults is [:clash(_)]
 }
 
-test "a size whose edge falls just past a wide joint is a fault" {
+test "a clash is found in whichever schemes have one" (has_clash: [Bool; 4]) {
+  var design = design_of(samples.star_and_cross), schemes = List<Scheme>()
+  var expected = List<Text>()
+  for index, clashes in has_clash {
+    var glazes = copy design.schemes[0].glazes
+    if clashes {
+      glazes["across"] = "green"
+      expected.push("scheme-{index}")
+    }
+
+    schemes.push(Scheme { name: Name("scheme-{index}"), glazes })
+  }
+
+  design.schemes = Schemes(schemes)
+  faults = inspect(design, samples.stock(), 0.5).faults
+  expect faults.map(fault => if fault is :clash(clash) { copy clash.scheme } else { "{fault}" })
+    == expected
+}
+
+test "a size whose edge falls just past a wide joint is a fault, wherever it's listed" {
   var stock = samples.stock()
   stock.outlines["slab"] = [(0, 0), (99.6, 0), (99.6, 100), (0, 100)]
+  var sizes: List<Text> = [
+    `{"name": "narrow", "width": 150, "height": 100}`,
+    `{"name": "moved", "width": 100.2, "height": 100, "from": [20, 0]}`,
+  ]
+  sizes.insert(each(0..3), `{"name": "odd", "width": 100.2, "height": 100}`)
   slabs = design_of(
     `{"title": "Slabs", "repeat": {"width": 100, "height": 100}, `
       + `"placements": [{"shape": "slab", "group": "a"}], `
-      + `"sizes": [{"name": "odd", "width": 100.2, "height": 100}], `
+      + "\"sizes\": [{sizes.join(", ")}], "
       + `"schemes": [{"name": "plain", "glazes": {"a": "white"}}]}`
   )
   expect inspect(slabs, stock, 0.5).faults is [:edge_gap(EdgeGap { size: "odd", .. })]

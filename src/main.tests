@@ -197,6 +197,54 @@ test "there are cutting counts for each size and scheme" with scenarios {
   })
 }
 
+// Returns a line for each of a version's cutting lists, with its whole and border pieces.
+fn totals(client: TestClient, path: Str) -> List<Text> {
+  reply = client.get(path)
+  List.filled_by(reply.int_at("counts.size"), index => {
+    at = "counts.{index}"
+    "{reply.text_at("{at}.size")} {reply.text_at("{at}.scheme")}: "
+      + "{reply.int_at("{at}.whole")} + {reply.int_at("{at}.border")}"
+  })
+}
+
+test "each size has its own counts, whether or not it's chosen" with scenarios {
+  with_server(() => {
+    (_, amina) = publish_example()
+
+    // The fountain has 11 by 19 whole stars of 13 by 21, and 24 by 20 whole arms each way. Its
+    // sides cut 40 of the arms that lie across.
+    all: List<Text> = [
+      "table fez: 111 + 20",
+      "table desert: 111 + 20",
+      "fountain fez: 1169 + 104",
+      "fountain desert: 1169 + 104",
+    ]
+    expect totals(amina, "{first_version}/counts") == all
+    expect totals(amina, "{first_version}/counts?size=fountain") == all[2..]
+    expect totals(amina, "{first_version}/counts?scheme=desert") == [all[1], all[3]]
+  })
+}
+
+test "a published version's counts are from its latest inspection" with scenarios {
+  with_server(() => {
+    (master, amina) = open_workshop()
+    counts = "{first_version}/counts?size=table&scheme=fez"
+
+    // The tips of four arms reach 0.2 mm into this table. At 0.5 mm they aren't laid.
+    _ = amina.post(versions, edited(`"width": 600`, `"width": 600.2`))
+    expect master.post(approve, "").status() == 200
+    expect totals(amina, counts) == ["table fez: 111 + 20"]
+
+    expect master.put("/tolerance", `{"mm":0.1}`).status() == 200
+    expect totals(amina, counts) == ["table fez: 111 + 24"]
+
+    expect master.put("/tolerance", `{"mm":1}`).status() == 200
+    expect totals(amina, counts) == ["table fez: 111 + 24"]
+    expect master.post(approve, "").status() == 200
+    expect totals(amina, counts) == ["table fez: 111 + 20"]
+  })
+}
+
 test "only designers get a draft's counts, and only if its pieces fit" with scenarios {
   with_server(() => {
     (_, amina) = open_workshop()
