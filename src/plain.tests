@@ -1,6 +1,8 @@
 // A slow, plain model of the geometry, which shares no code with the real one.
 import math
 import ./geometry { Point }
+import ./layout { Piece }
+import ./repeat { Repeat }
 
 // Returns how far a point is inside a polygon. That's negative if it's outside.
 pub fn depth(point: Point, corners: [Point]) -> F64 {
@@ -16,4 +18,31 @@ pub fn depth(point: Point, corners: [Point]) -> F64 {
   }
 
   if winding.abs() > math.pi { nearest } else { -nearest }
+}
+
+// `piece` is a position in the list of pieces.
+pub data Laid { piece: Int, corners: List<Point> }
+
+// No piece in these tests is wider or taller than this.
+const largest_piece = 40_000
+
+// Lays every tile that comes within `reach` of the center on both axes, and some others.
+pub fn lay(repeat: Repeat, pieces: [Piece], center: Point, reach: Int) -> List<Laid> {
+  (width, height, far) = (repeat.width.units, repeat.height.units, reach + largest_piece)
+  var laid = List<Laid>()
+  for index, piece in pieces {
+    (x, y) = (center.x - piece.corners[0].x, center.y - piece.corners[0].y)
+    for row in (y - far) / height..=(y + far) / height {
+      shift = row * repeat.shift.units
+      for column in (x - shift - far) / width..=(x - shift + far) / width {
+        corners = piece.corners.map(corner => {
+          Point { x: corner.x + column * width + shift, y: corner.y + row * height }
+        })
+
+        laid.push(Laid { piece: index, corners })
+      }
+    }
+  }
+
+  laid
 }
