@@ -1,6 +1,7 @@
 import random
-import ./geometry { Tolerance }
+import ./geometry { Coordinate, Length, Millimeters, Tolerance }
 import ./layout { Piece }
+import ./mosaics { Mosaic }
 import ./plain
 import ./repeat { Repeat }
 import ./sketches { block, mm, polygon, star_and_cross }
@@ -87,4 +88,71 @@ test "with one corner out of place, the survey agrees with plain measuring" (see
     if first < -250.1 { expect not gaps.is_empty() }
     if second > 250.1 { expect not overlaps.is_empty() }
   }
+}
+
+test "a mosaic that closes has no faults, at any tolerance" (seed: u64, tolerance: Tolerance) {
+  var rng = random.new(seed)
+  mosaic = mosaics.closed(edit rng)
+  expect faults(mosaic.repeat, mosaic.pieces, tolerance) == (false, false)
+}
+
+type Slip = corner | piece | extra_piece | width | height | shift
+
+// Returns the mosaic with its first piece or its repeat out by this much.
+fn slipped(mosaic: Mosaic, slip: Slip, by: Point) -> Mosaic {
+  var repeat = mosaic.repeat, pieces = mosaic.pieces, corners = pieces[0].corners
+  moved = corners.map(corner => corner.plus(by))
+  match slip {
+    :corner => corners[0] = moved[0]
+    :piece => corners = moved
+    :extra_piece => pieces.push(Piece(pieces.size, "extra", "extra", moved))
+    :width => repeat.width = Length(repeat.width + Millimeters.units(by.x))
+    :height => repeat.height = Length(repeat.height + Millimeters.units(by.y))
+    :shift => repeat.shift = Coordinate(repeat.shift + Millimeters.units(by.x))
+  }
+
+  pieces[0] = Piece(0, pieces[0].shape, pieces[0].group, corners)
+  Mosaic { repeat, pieces }
+}
+
+// Returns how far a point is inside each tile around it, with that tile's piece, deepest first.
+fn depths(mosaic: Mosaic, point: Point) -> List<(F64, Int)> {
+  plain.lay(mosaic.repeat, mosaic.pieces, point, 4 * mm)
+    .map(tile => (plain.depth(point, tile.corners), tile.piece))
+    .sorted_by(((depth, _)) => -depth)
+}
+
+test "whatever slips in a mosaic, the survey agrees with plain measuring" (seed: u64, slip: Slip) {
+  var rng = random.new(seed)
+  tolerance = rng.between(20, 1_000)
+  mosaic = slipped(mosaics.closed(edit rng), slip, mosaics.nudge(edit rng, 2 * tolerance))
+  layout = Layout(mosaic.repeat, Tolerance(Millimeters.units(tolerance)), mosaic.pieces)
+  survey = Survey(layout)
+  (gaps, overlaps) = (survey.gaps(), survey.overlaps(1_000))
+
+  radius = F64(tolerance) / 2.0
+  for at in gaps { expect depths(mosaic, at)[0].0 < -0.98 * radius }
+  for overlap in overlaps {
+    deep = depths(mosaic, overlap.at).filter(((depth, _)) => depth > 0.98 * radius)
+    expect deep.size >= 2
+    expect [overlap.first, overlap.second].all(piece => deep.any(each => each.1 == piece))
+  }
+
+  // These are near corners, and half of them are near the first piece's first one.
+  for _ in 0..40 {
+    piece = mosaic.pieces[rng.below(mosaic.pieces.size)]
+    corner = if rng.chance(0.5) { mosaic.pieces[0].corners[0] } else { rng.choice(piece.corners) }
+    near = depths(mosaic, (corner else never).plus(mosaics.nudge(edit rng, 3 * tolerance)))
+    if near[0].0 < -radius - 0.1 { expect not gaps.is_empty() }
+    if near[1].0 > radius + 0.1 {
+      pair = (min(near[0].1, near[1].1), max(near[0].1, near[1].1))
+      expect overlaps.any(overlap => (overlap.first, overlap.second) == pair)
+    }
+  }
+}
+
+test "a mosaic that lacks any one piece has a gap" (seed: u64, tolerance: Tolerance) {
+  var rng = random.new(seed)
+  mosaic = mosaics.closed(edit rng)
+  expect faults(mosaic.repeat, mosaic.pieces[1..], tolerance) == (true, false)
 }
