@@ -101,9 +101,12 @@ pub fn Layout.tiles_in(self, area: Rect, limit: Int) -> List<Tile> {
 // This is far more than any real pattern has around one piece, or in a part of its repeat.
 const max_near_tiles = 5_000
 
-// Returns the tiles that may be within the tolerance of the area.
+// The search for gaps is made on a grid, so it can pass a joint that's a little over the tolerance.
+pub fn Layout.widest_joint(self) -> Int { @tolerance.units + 2 }
+
+// Returns the tiles that may be within a joint of the area.
 pub fn Layout.tiles_near(self, area: Rect) -> List<Tile> {
-  @tiles_in(area.grown(@tolerance.units), max_near_tiles)
+  @tiles_in(area.grown(@widest_joint()), max_near_tiles)
 }
 
 // Returns the tiles near a piece. Over all of the pieces, each pair of neighbors comes up once.

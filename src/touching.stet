@@ -16,8 +16,8 @@ pub fn contacts(layout: Layout, marked: [(Name, Name)]) -> List<Contact> {
       groups = in_order(piece.group, layout.pieces[tile.piece].group)
       if not unseen.has(groups) { continue }
 
-      (corners, tolerance) = (layout.corners(tile), layout.tolerance.units)
-      at = (joint(piece.corners, corners, tolerance) else joint(corners, piece.corners, tolerance))
+      corners = layout.corners(tile)
+      at = (joint(layout, piece.corners, corners) else joint(layout, corners, piece.corners))
         else continue
       _ = unseen.swap_remove(groups)
       found.push(Contact { groups, at })
@@ -34,14 +34,15 @@ fn in_order(first: Str, second: Str) -> (Text, Text) {
 // Returns a point on the joint, if the outlines run together for longer than the tolerance. A curve
 // is made of many short edges, so those are added up. Their sum has to be twice as long, since two
 // corners that overlap a little have two short stretches.
-fn joint(corners: [Point], other_corners: [Point], tolerance: Int) -> Point? {
+fn joint(layout: Layout, corners: [Point], other_corners: [Point]) -> Point? {
+  (tolerance, widest) = (layout.tolerance.units, layout.widest_joint())
   others = geometry.edges(other_corners)
   var total = 0.0
   for edge in geometry.edges(corners) {
-    near = edge.bounds().grown(tolerance)
+    near = edge.bounds().grown(widest)
     for other in others {
       if not near.meets(other.bounds()) { continue }
-      (length, middle) = shared_stretch(edge, other, tolerance) else continue
+      (length, middle) = shared_stretch(edge, other, widest) else continue
       total += length
       if length > F64(tolerance) or total > 2.0 * F64(tolerance) { return middle }
     }
@@ -51,8 +52,8 @@ fn joint(corners: [Point], other_corners: [Point], tolerance: Int) -> Point? {
 }
 
 // Returns the length and the middle of the part of `edge` that has `other` alongside it, unless
-// they're more than the tolerance apart there. Edges that only spread from one corner are.
-fn shared_stretch(edge: Edge, other: Edge, tolerance: Int) -> (F64, Point)? {
+// they're more than `widest` apart there. Edges that only spread from one corner are.
+fn shared_stretch(edge: Edge, other: Edge, widest: Int) -> (F64, Point)? {
   direction = edge.direction()
   if direction == Point { x: 0, y: 0 } { return none }  // Rounding can shrink an edge to nothing.
 
@@ -67,7 +68,7 @@ fn shared_stretch(edge: Edge, other: Edge, tolerance: Int) -> (F64, Point)? {
 
   middle = (start + end) / 2.0
   away = from_away + (to_away - from_away) * (middle - from_along) / (to_along - from_along)
-  if away.abs() > F64(tolerance) + rounding { return none }
+  if away.abs() > F64(widest) { return none }
 
   step = Point {
     x: geometry.nearest(F64(direction.x) * middle / length),
@@ -76,6 +77,3 @@ fn shared_stretch(edge: Edge, other: Edge, tolerance: Int) -> (F64, Point)? {
 
   (end - start, edge.from.plus(step))
 }
-
-// The search for gaps can pass a joint that's this many micrometers too wide, so that touches too.
-const rounding = 2.0

@@ -1,3 +1,5 @@
+import ./fit { Survey }
+import ./geometry { Tolerance }
 import ./layout { Piece }
 import ./repeat { Repeat }
 import ./sketches { block, mm, polygon, star_and_cross }
@@ -60,4 +62,35 @@ test "pieces touch along a curve whose edges are each shorter than the tolerance
     polygon("cup", "a", curve + [(0, 9 * mm)]),
     polygon("cap", "b", curve + [(6 * mm, -9 * mm)]),
   ]) == "a/b"
+}
+
+test "pieces touch across a shifted row, whichever of them is drawn first" {
+  var drawn: List<Piece> = [
+    block("low", 0, 0, 20 * mm, 20 * mm),
+    block("high", 30 * mm, 80 * mm, 20 * mm, 20 * mm),
+  ]
+  if each(false, true) { drawn.reverse() }
+  expect touching(drawn, Repeat { width: 100, height: 100, shift: 30 }) == "high/low"
+  expect touching(drawn, Repeat { width: 100, height: 100, shift: -30 }) == ""
+}
+
+test "a joint that's too narrow to be a gap never keeps pieces apart" {
+  tolerance: Tolerance = each(0.01, 0.5, 0.501, 4)
+  joint = tolerance.units + each(-1..=3)
+  stripe = if each(false, true) {
+    block("a", 0, 0, 100 * mm - joint, 100 * mm)
+  } else {
+    block("a", 0, 0, 100 * mm, 100 * mm - joint)
+  }
+
+  // `other` is one joint from each of the stripe's long sides.
+  (width, height) = (stripe.bounds.right, stripe.bounds.top)
+  (repeat, other) = if width < height {
+    (Repeat { width: 200, height: 100 }, block("b", 100 * mm, 0, width, height))
+  } else {
+    (Repeat { width: 100, height: 200 }, block("b", 0, 100 * mm, width, height))
+  }
+
+  layout = Layout(repeat, tolerance, [stripe, other])
+  expect not Survey(layout).gaps().is_empty() or contacts(layout, [("a", "b")]).size == 1
 }
