@@ -49,7 +49,9 @@ pub fn Survey.overlaps(self, limit: Int) -> List<Overlap> {
 
   var found = List<Overlap>()
   for first, piece in @layout.pieces {
-    for tile in @layout.later_neighbors(first) {
+    for tile in @layout.tiles_near(piece.bounds) {
+      if not tile.is_later_than(first) { continue }
+
       area = @layout.core(piece.bounds.intersection(@layout.bounds(tile)))
       if area.is_empty() { continue }
 

@@ -142,6 +142,11 @@ fn Edge.meets(self, other: Edge) -> Bool {
     and other.side(@from) * other.side(@to) <= 0
 }
 
+pub fn Edge.meets_polygon(self, corners: [Point]) -> Bool {
+  sides = edges(corners)
+  sides.any(side => @meets(side)) or sides.count(side => side.passes_right_of(@from)) % 2 == 1
+}
+
 // Returns whether the corners enclose one area, with an outline that never touches itself.
 pub fn is_simple(corners: [Point]) -> Bool {
   if corners.size < 3 { return false }

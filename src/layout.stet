@@ -65,6 +65,14 @@ fn is_repeat_of(piece: Piece, other: Piece, repeat: Repeat, tolerance: Tolerance
 // One repeat's copy of a piece. `piece` is a position in the layout's list.
 pub data Tile { piece: Size, cell: Cell }
 
+// The piece where it was drawn.
+pub fn Tile.of(piece: Size) -> Tile { Tile { piece, cell: Cell { column: 0, row: 0 } } }
+
+// Two neighbors can be seen from either one's piece. This is true from just one of them.
+pub fn Tile.is_later_than(self, piece: Size) -> Bool {
+  (@piece, @cell.row, @cell.column) > (piece, 0, 0)
+}
+
 pub data TooManyTiles {}
 
 // Returns the tiles whose bounds meet the area.
@@ -107,12 +115,6 @@ pub fn Layout.widest_joint(self) -> Int { @tolerance.units + 2 }
 // Returns the tiles that may be within a joint of the area.
 pub fn Layout.tiles_near(self, area: Rect) -> List<Tile> {
   @tiles_in(area.grown(@widest_joint()), max_near_tiles)
-}
-
-// Returns the tiles near a piece. Over all of the pieces, each pair of neighbors comes up once.
-pub fn Layout.later_neighbors(self, piece: Size) -> List<Tile> {
-  @tiles_near(@pieces[piece].bounds)
-    .filter(tile => (tile.piece, tile.cell.row, tile.cell.column) > (piece, 0, 0))
 }
 
 // Returns the points that are more than half the tolerance inside the area.

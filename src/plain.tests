@@ -46,3 +46,21 @@ pub fn lay(repeat: Repeat, pieces: [Piece], center: Point, reach: Int) -> List<L
 
   laid
 }
+
+// Returns the length along which two outlines lie exactly on each other.
+pub fn shared_length(first: [Point], second: [Point]) -> F64 {
+  var total = 0.0
+  for i, from in first {
+    to = first[(i + 1) % first.size]
+    (dx, dy) = (to.x - from.x, to.y - from.y)
+    for j, start in second {
+      ends = [start, second[(j + 1) % second.size]]
+      if ends.any(end => (end.x - from.x) * dy != (end.y - from.y) * dx) { continue }
+      along =
+        ends.map(end => ((end.x - from.x) * dx + (end.y - from.y) * dy).clamp(0, dx * dx + dy * dy))
+      total += F64((along[1] - along[0]).abs()) / F64(dx).hypot(F64(dy))
+    }
+  }
+
+  total
+}

@@ -1,6 +1,6 @@
 // Finds where pieces of contrasting groups touch.
 import ./geometry { Edge, Point }
-import ./layout { Layout }
+import ./layout { Layout, Tile }
 import ./materials { Name }
 
 // One of the places where pieces of these two groups touch.
@@ -12,13 +12,14 @@ pub fn contacts(layout: Layout, marked: [(Name, Name)]) -> List<Contact> {
   var unseen = Set.of(marked.map(((first, second)) => in_order(first, second)))
   var found = List<Contact>()
   for index, piece in layout.pieces {
-    for tile in layout.later_neighbors(index) {
+    near = nearest_first(layout, index)
+    for tile in near {
+      if not tile.is_later_than(index) { continue }
+
       groups = in_order(piece.group, layout.pieces[tile.piece].group)
       if not unseen.has(groups) { continue }
 
-      corners = layout.corners(tile)
-      at = (joint(layout, piece.corners, corners) else joint(layout, corners, piece.corners))
-        else continue
+      at = joint_among(layout, index, tile, near) else continue
       _ = unseen.swap_remove(groups)
       found.push(Contact { groups, at })
     }
@@ -27,37 +28,65 @@ pub fn contacts(layout: Layout, marked: [(Name, Name)]) -> List<Contact> {
   found
 }
 
+// Returns the tiles around a piece. What fills a wedge is usually one of the nearest, so this order
+// saves trying most of them where many rays meet.
+fn nearest_first(layout: Layout, piece: Size) -> List<Tile> {
+  bounds = layout.pieces[piece].bounds
+  var near = layout.tiles_near(bounds)
+  near.sort_by_int(tile => {
+    offset = layout.bounds(tile).center().minus(bounds.center())
+    offset.dot(offset)
+  })
+
+  near
+}
+
 fn in_order(first: Str, second: Str) -> (Text, Text) {
   if first <= second { (first, second) } else { (second, first) }
+}
+
+// Returns a point where a piece touches a tile. `near` is all the tiles around the piece.
+fn joint_among(layout: Layout, piece: Size, tile: Tile, near: [Tile]) -> Point? {
+  pair = [Tile.of(piece), tile]
+  joint(layout, pair, near) else joint(layout, [pair[1], pair[0]], near)
 }
 
 // Returns a point on the joint, if the outlines run together for longer than the tolerance. A curve
 // is made of many short edges, so those are added up. Their sum has to be twice as long, since two
 // corners that overlap a little have two short stretches.
-fn joint(layout: Layout, corners: [Point], other_corners: [Point]) -> Point? {
-  (tolerance, widest) = (layout.tolerance.units, layout.widest_joint())
-  others = geometry.edges(other_corners)
+fn joint(layout: Layout, pair: [Tile; 2], near: [Tile]) -> Point? {
+  (tolerance, widest) = (F64(layout.tolerance.units), layout.widest_joint())
+  others = geometry.edges(layout.corners(pair[1]))
   var total = 0.0
-  for edge in geometry.edges(corners) {
-    near = edge.bounds().grown(widest)
+  for edge in geometry.edges(layout.corners(pair[0])) {
+    around = edge.bounds().grown(widest)
     for other in others {
-      if not near.meets(other.bounds()) { continue }
-      (length, middle) = shared_stretch(edge, other, widest) else continue
+      if not around.meets(other.bounds()) { continue }
+      stretch = Stretch.of(edge, other) else continue
+      (length, at) = stretch.shared(tolerance, F64(widest), across => {
+        near.any(tile => not pair.has(tile) and lies_on(layout, tile, across))
+      }) else continue
+
       total += length
-      if length > F64(tolerance) or total > 2.0 * F64(tolerance) { return middle }
+      if length > tolerance or total > 2.0 * tolerance { return at }
     }
   }
 
   none
 }
 
-// Returns the length and the middle of the part of `edge` that has `other` alongside it, unless
-// they're more than `widest` apart there. Edges that only spread from one corner are.
-fn shared_stretch(edge: Edge, other: Edge, widest: Int) -> (F64, Point)? {
+fn lies_on(layout: Layout, tile: Tile, line: Edge) -> Bool {
+  layout.bounds(tile).meets(line.bounds()) and line.meets_polygon(layout.corners(tile))
+}
+
+// The part of an edge that has another edge alongside it. `start` and `end` are measured along the
+// edge, and the other is `start_away` and `end_away` to the left of those.
+data Stretch { edge: Edge, length: F64, start: F64, end: F64, start_away: F64, end_away: F64 }
+
+fn Stretch.of(edge: Edge, other: Edge) -> Stretch? {
   direction = edge.direction()
   if direction == Point { x: 0, y: 0 } { return none }  // Rounding can shrink an edge to nothing.
 
-  // These measure along `edge` and away from it.
   length = F64(direction.dot(direction)).sqrt()
   (from, to) = (other.from.minus(edge.from), other.to.minus(edge.from))
   (from_along, to_along) = (F64(direction.dot(from)) / length, F64(direction.dot(to)) / length)
@@ -66,14 +95,55 @@ fn shared_stretch(edge: Edge, other: Edge, widest: Int) -> (F64, Point)? {
   (start, end) = (max(min(from_along, to_along), 0.0), min(max(from_along, to_along), length))
   if end <= start { return none }
 
-  middle = (start + end) / 2.0
-  away = from_away + (to_away - from_away) * (middle - from_along) / (to_along - from_along)
-  if away.abs() > F64(widest) { return none }
+  slope = (to_away - from_away) / (to_along - from_along)
+  start_away = from_away + slope * (start - from_along)
+  Stretch { edge, length, start, end, start_away, end_away: start_away + slope * (end - start) }
+}
 
-  step = Point {
-    x: geometry.nearest(F64(direction.x) * middle / length),
-    y: geometry.nearest(F64(direction.y) * middle / length),
+// Returns the length for which the edges run together, and a point there. Edges that spread apart
+// do so until they're more than `widest` apart, unless another piece fills the wedge between them.
+fn Stretch.shared(self, tolerance: F64, widest: F64, is_filled: fn(Edge) -> Bool) -> (F64, Point)? {
+  (low, high) = (min(@start_away, @end_away), max(@start_away, @end_away))
+  if low > widest or high < -widest { return none }
+  if low >= -widest and high <= widest {
+    return (@end - @start, @point((@start + @end) / 2.0, 0.0))
   }
 
-  (end - start, edge.from.plus(step))
+  // If the edges cross, there's a wedge on each side of that.
+  narrowest = @along_at(0.0)
+  var total = 0.0, at: Point? = none
+  for limit in [@along_at(-widest), @along_at(widest)] {
+    length = (limit - narrowest).abs()
+    if length == 0.0 { continue }
+
+    // The piece in the wedge may stop short of its point by the tolerance. The second look is in
+    // case the first one only met the tip of a piece that lies beyond the point.
+    first_look = min(tolerance, length)
+    for look in [first_look, max(first_look, length / 2.0)] {
+      along = narrowest + (limit - narrowest) * look / length
+      across = Edge { from: @point(along, 0.0), to: @point(along, @away_at(along)) }
+      if is_filled(across) { continue }
+      (total, at) = (total + length, across.from)
+      break
+    }
+  }
+
+  (total, try at)
+}
+
+fn Stretch.away_at(self, along: F64) -> F64 {
+  @start_away + (@end_away - @start_away) * (along - @start) / (@end - @start)
+}
+
+// Returns where the other edge is nearest to being this far away. The two mustn't be parallel.
+fn Stretch.along_at(self, away: F64) -> F64 {
+  @start + (@end - @start) * ((away - @start_away) / (@end_away - @start_away)).clamp(0.0, 1.0)
+}
+
+fn Stretch.point(self, along: F64, away: F64) -> Point {
+  (x, y) = (F64(@edge.direction().x) / @length, F64(@edge.direction().y) / @length)
+  @edge.from.plus(Point {
+    x: geometry.nearest(x * along - y * away),
+    y: geometry.nearest(y * along + x * away),
+  })
 }

@@ -1,6 +1,9 @@
+import random
 import ./fit { Survey }
 import ./geometry { Tolerance }
 import ./layout { Piece }
+import ./mosaics
+import ./plain
 import ./repeat { Repeat }
 import ./sketches { block, mm, polygon, star_and_cross }
 
@@ -74,6 +77,36 @@ test "pieces touch across a shifted row, whichever of them is drawn first" {
   expect touching(drawn, Repeat { width: 100, height: 100, shift: -30 }) == ""
 }
 
+test "in a mosaic that closes, pieces touch just if they share an edge" (
+  seed: u64,
+  tolerance: Tolerance,
+) {
+  var rng = random.new(seed)
+  mosaic = mosaics.closed(edit rng)
+  marked = mosaic.pieces.flat_map(a => mosaic.pieces.map(b => (Name(a.group), Name(b.group))))
+  found = contacts(Layout(mosaic.repeat, tolerance, mosaic.pieces), marked)
+
+  piece = mosaic.pieces[rng.below(mosaic.pieces.size)]
+  around = plain.lay(mosaic.repeat, mosaic.pieces, piece.corners[0], 40 * mm)
+    .filter(tile => tile.corners != piece.corners)
+  for index, other in mosaic.pieces {
+    tiles = around.filter(tile => tile.piece == index)
+    lengths = tiles.map(tile => plain.shared_length(piece.corners, tile.corners))
+    count = found.count(contact => {
+      contact.groups == (piece.group, other.group) or contact.groups == (other.group, piece.group)
+    })
+
+    if lengths.any(length => length > F64(tolerance.units + 1)) { expect count == 1 }
+
+    // Where two corners only just miss each other, edges can run together without being shared.
+    is_near_miss = tiles.flat_map(tile => tile.corners).any(corner => {
+      piece.corners.any(own => own != corner and own.minus(corner).is_within(2 * tolerance.units))
+    })
+
+    if lengths.all(length => length == 0.0) and not is_near_miss { expect count == 0 }
+  }
+}
+
 test "a joint that's too narrow to be a gap never keeps pieces apart" {
   tolerance: Tolerance = each(0.01, 0.5, 0.501, 4)
   joint = tolerance.units + each(-1..=3)
@@ -93,4 +126,39 @@ test "a joint that's too narrow to be a gap never keeps pieces apart" {
 
   layout = Layout(repeat, tolerance, [stripe, other])
   expect not Survey(layout).gaps().is_empty() or contacts(layout, [("a", "b")]).size == 1
+}
+
+// The wedge would be a needle that nobody could cut, so it stops short of its point.
+test "pieces touch along a joint that widens, until something comes between them" {
+  low = block("a", 0, -20 * mm, 80 * mm, 20 * mm)
+  high = polygon("slant", "c", [(0, 0), (80 * mm, 2 * mm), (80 * mm, 20 * mm), (0, 20 * mm)])
+  tip = each(mm, 10 * mm, 20 * mm)
+  blunt = polygon("wedge", "b", [(tip, 0), (80 * mm, 0), (80 * mm, 2 * mm), (tip, tip / 40)])
+  sharp = polygon("wedge", "b", [(0, 0), (80 * mm, 0), (80 * mm, 2 * mm)])
+  expect touching([low, high, blunt]) == "a/b a/c b/c"
+  expect touching([low, high, sharp]) == "a/b b/c"
+}
+
+test "a tip that pokes into a widening joint doesn't keep its sides apart" {
+  low = block("a", 0, -20 * mm, 80 * mm, 20 * mm)
+  high = polygon("slant", "c", [(0, 0), (80 * mm, 900), (80 * mm, 20 * mm), (0, 20 * mm)])
+  spike = polygon("spike", "b", [(mm, 0), (-15 * mm, mm), (-15 * mm, -mm)])
+  expect touching([low, high, spike]).contains("a/c")
+}
+
+test "edges that cross touch where they overlap, even if the rest is filled" {
+  low = block("a", 0, -20 * mm, 80 * mm, 20 * mm)
+  high = polygon("slant", "c", [(0, -400), (80 * mm, 3_600), (80 * mm, 20 * mm), (0, 20 * mm)])
+  wedge = polygon("wedge", "b", [(8 * mm, 0), (80 * mm, 0), (80 * mm, 3_600)])
+  expect touching([low, high, wedge]) == "a/b a/c b/c"
+}
+
+test "a tip doesn't touch the edge that it meets, even close to that edge's end" {
+  x = each(300, 1_000, 1_400, 10 * mm)
+  expect touching([
+    block("a", 0, -20 * mm, 40 * mm, 20 * mm),
+    polygon("left", "b", [(x, 0), (x - 20 * mm, 20 * mm), (x - 20 * mm, 0)]),
+    polygon("tip", "c", [(x, 0), (x + 20 * mm, 20 * mm), (x - 20 * mm, 20 * mm)]),
+    polygon("right", "b", [(x, 0), (x + 20 * mm, 0), (x + 20 * mm, 20 * mm)]),
+  ]) == "a/b b/c"
 }

@@ -1,6 +1,7 @@
 #!/usr/bin/env python3
 """Sends the largest designs that the limits allow through the built server."""
 import json
+import math
 import os
 import subprocess
 import time
@@ -88,6 +89,19 @@ def most_tiles():
     assert publish_and_count("dots") == (999 * 999, 0)
 
 
+def most_rays():
+    """2,000 needles that meet at one point, where only those that lie side by side touch."""
+    angle = math.tau / 2000
+    outline = [[0, 0], [900, 0], [round(900 * math.cos(angle), 3), round(900 * math.sin(angle), 3)]]
+    call("POST", "/shapes", {"name": "ray", "outline": outline}, 201)
+    placements = [
+        {"shape": "ray", "group": GROUPS[i % 2], "turn": round(i * 0.18, 2)} for i in range(2000)
+    ]
+    contrast = [("g0", "g0"), ("g1", "g1")]
+    faults = save("rays", (2000, 2000), placements, contrast=contrast)["report"]["faults"]
+    assert {fault["kind"] for fault in faults} == {"gap"}, faults
+
+
 def main():
     global token
     token = call("POST", "/login", LOGIN)["token"]
@@ -95,6 +109,7 @@ def main():
         call("POST", "/glazes", {"name": f"glaze-{i}", "color": f"#{i * 16_000:06x}"}, 201)
     most_pieces()
     most_tiles()
+    most_rays()
 
     withdrawn = call("PUT", "/tolerance", {"mm": 0.01})["withdrawn"]
     assert withdrawn == [], withdrawn
