@@ -19,7 +19,7 @@ SPEC.md is a brief, so these were decided without the owner.
 - A gap is measured to about 0.001 mm along an edge. Among corners, one that's up to 2% under the tolerance may be refused. Overlaps are measured in the same way.
 - The whole repeat has to fit, even a part that no size shows. A one-off panel is a repeat as large as the panel.
 - A report has at most one gap for each sixteenth of the repeat, 20 overlaps, one edge gap for each size, and one clash for each scheme and pair of groups. If a piece is too thin, it has only those faults.
-- Two pieces are the same if they have the same shape and group, and lie corner on corner within the tolerance, in the same repeat or another. In different groups, they overlap.
+- Two pieces are the same if they have the same shape and group, and lie corner on corner, in order, within the tolerance, in the same repeat or another. In different groups, they overlap.
 
 ### Counts
 - A piece is whole if it sticks out of the panel by no more than half the tolerance. One that reaches no further than that into the panel isn't laid, and if that leaves too wide a gap, the size has an `edge_gap`.

@@ -106,7 +106,7 @@ pub fn Design.layout(self, stock: Stock, tolerance: Tolerance) -> Layout {
     for corners in placement.outlines(outline) {
       is_mirrored =
         is_lopsided and geometry.is_clockwise(corners) != geometry.is_clockwise(template)
-      drawn.push(Piece { ..Piece(index, placement.shape, placement.group, corners), is_mirrored })
+      drawn.push(Piece(index, placement.shape, placement.group, corners, is_mirrored))
     }
   }
 

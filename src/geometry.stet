@@ -29,8 +29,22 @@ pub fn Point.is_within(self, distance: Int) -> Bool { @dot(self) <= distance * d
 // A rectangle includes its edges.
 pub data Rect { left: Int, bottom: Int, right: Int, top: Int }
 
+pub spec fn Rect.has(self, point: Point) -> Bool {
+  @left <= point.x <= @right and @bottom <= point.y <= @top
+}
+
+// It's the smallest rectangle that has all of the points.
+pub spec fn Rect.is_around(self, points: [Point]) -> Bool {
+  points.all(point => @has(point))
+    and points.any(point => point.x == @left)
+    and points.any(point => point.y == @bottom)
+    and points.any(point => point.x == @right)
+    and points.any(point => point.y == @top)
+}
+
 pub fn Rect.around(points: [Point]) -> Rect {
   require not points.is_empty()
+  claim result.is_around(points)
 
   var rect = Rect.of(points[0])
   for point in points {

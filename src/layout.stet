@@ -1,18 +1,27 @@
 // The pieces of one repeat, and the tiles that they become when the pattern is laid.
+part proofs/layout
+
 import ./geometry { Point, Rect, Tolerance }
 import ./repeat { Cell, Repeat }
 
-pub data Piece {
-  placement: Int,  // the position in the design of the placement that made it
-  shape: Text,
-  group: Text,
-  corners: List<Point>,
-  bounds: Rect,
-  is_mirrored: Bool = false,  // it has to be cut from the other side of the shape's template
+pub type Piece {
+  pub readonly placement: Int,  // the position in the design of the placement that made it
+  pub readonly shape: Text,
+  pub readonly group: Text,
+  pub readonly corners: List<Point>,
+  pub readonly bounds: Rect,
+  pub readonly is_mirrored: Bool,  // it has to be cut from the other side of the shape's template
 }
+  claim @bounds.is_around(@corners)
 
-pub fn Piece.new(placement: Int, shape: Str, group: Str, take corners: List<Point>) -> Piece {
-  Piece { placement, shape, group, bounds: Rect.around(corners), corners }
+pub fn Piece.new(
+  placement: Int,
+  shape: Str,
+  group: Str,
+  take corners: List<Point>,
+  is_mirrored: Bool = false,
+) -> Piece {
+  Piece { placement, shape, group, bounds: Rect.around(corners), corners, is_mirrored }
 }
 
 pub type Layout {
@@ -27,16 +36,14 @@ pub fn Layout.new(repeat: Repeat, tolerance: Tolerance, drawn: [Piece]) -> Layou
   claim result.repeat == repeat and result.tolerance == tolerance
   claim every later in 0..result.pieces.size {
     every earlier in 0..later {
-      not is_repeat_of(result.pieces[later], result.pieces[earlier], repeat, tolerance)
+      not is_same(result.pieces[later], result.pieces[earlier], repeat, tolerance)
     }
   }
 
   // Nothing is made up, and nothing else is dropped.
   claim every piece in result.pieces { drawn.has(piece) }
   claim every piece in drawn {
-    any kept in result.pieces {
-      kept == piece or is_repeat_of(piece, kept, repeat, tolerance)
-    }
+    any kept in result.pieces { kept == piece or is_same(piece, kept, repeat, tolerance) }
   }
 
   var pieces = List<Piece>()
@@ -47,19 +54,108 @@ pub fn Layout.new(repeat: Repeat, tolerance: Tolerance, drawn: [Piece]) -> Layou
   Layout { repeat, tolerance, pieces }
 }
 
-// Returns whether some repeat's copy of `piece` lies on `other`, corner for corner.
+// Some repeat's copy of `piece` lies on `other`, corner for corner, going round either way.
+spec fn is_same(piece: Piece, other: Piece, repeat: Repeat, tolerance: Tolerance) -> Bool {
+  piece.shape == other.shape and piece.group == other.group and any cell: Cell {
+    x = cell.column * repeat.width.units + cell.row * repeat.shift.units
+    lies_on(piece.corners, x, cell.row * repeat.height.units, other.corners, tolerance.units)
+  }
+}
+
+// Moved by (x, y), each corner is within `distance` of its counterpart.
+spec fn lies_on(corners: [Point], x: Int, y: Int, others: [Point], distance: Int) -> Bool {
+  corners.size == others.size and any start in 0..others.size {
+    lies_in_order(corners, x, y, others, distance, start, 1)
+      or lies_in_order(corners, x, y, others, distance, start, -1)
+  }
+}
+
+spec fn lies_in_order(
+  corners: [Point],
+  x: Int,
+  y: Int,
+  others: [Point],
+  distance: Int,
+  start: Int,
+  step: Int,
+) -> Bool {
+  every index in 0..corners.size {
+    others.get(wrapped(start + step * index, others.size)) is some(other)
+      and is_close(corners[index].x + x - other.x, corners[index].y + y - other.y, distance)
+  }
+}
+
+spec fn wrapped(index: Int, size: Int) -> Int {
+  if index < 0 { index + size } else if index >= size { index - size } else { index }
+}
+
+spec fn is_close(dx: Int, dy: Int, distance: Int) -> Bool {
+  claim if result and distance >= 0 { -distance <= dx <= distance and -distance <= dy <= distance }
+
+  dx * dx + dy * dy <= distance * distance
+}
+
 fn is_repeat_of(piece: Piece, other: Piece, repeat: Repeat, tolerance: Tolerance) -> Bool {
+  claim result == is_same(piece, other, repeat, tolerance)
+
   if piece.shape != other.shape or piece.group != other.group { return false }
 
   // If the corners match, so do the corners of the bounds.
   start = Rect.of(Point { x: piece.bounds.left, y: piece.bounds.bottom })
   target = Rect.of(Point { x: other.bounds.left, y: other.bounds.bottom }).grown(tolerance.units)
+  prove every cell: Cell {
+    x = cell.column * repeat.width.units + cell.row * repeat.shift.units
+    if lies_on(piece.corners, x, cell.row * repeat.height.units, other.corners, tolerance.units) {
+      repeat.reaches(cell, start, target)
+    }
+  } by {
+    bounds_match(
+      piece,
+      cell.column * repeat.width.units + cell.row * repeat.shift.units,
+      cell.row * repeat.height.units,
+      other,
+      tolerance.units,
+    )
+  }
+
   repeat.cells_reaching(start, target).any(cell => {
-    piece.corners.all(corner => {
-      moved = corner.plus(repeat.offset(cell))
-      other.corners.any(each => each.minus(moved).is_within(tolerance.units))
-    })
+    matches(piece.corners, repeat.offset(cell), other.corners, tolerance.units)
   })
+}
+
+// The order matters, since a notched shape can be turned onto its own corners and face another way.
+fn matches(corners: [Point], by: Point, others: [Point], distance: Int) -> Bool {
+  claim result == lies_on(corners, by.x, by.y, others, distance)
+
+  if corners.size != others.size { return false }
+
+  for start in 0..others.size {
+    if matches_from(corners, by, others, distance, start, 1)
+        or matches_from(corners, by, others, distance, start, -1) {
+      return true
+    }
+  }
+
+  false
+}
+
+fn matches_from(
+  corners: [Point],
+  by: Point,
+  others: [Point],
+  distance: Int,
+  start: Int,
+  step: Int,
+) -> Bool {
+  require corners.size == others.size and 0 <= start < others.size and (step == 1 or step == -1)
+  claim result == lies_in_order(corners, by.x, by.y, others, distance, start, step)
+
+  for index, corner in corners {
+    other = others[(start + step * index).floor_mod(others.size)]
+    if not corner.plus(by).minus(other).is_within(distance) { return false }
+  }
+
+  true
 }
 
 // One repeat's copy of a piece. `piece` is a position in the layout's list.

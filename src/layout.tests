@@ -1,3 +1,5 @@
+import random
+import ./mosaics
 import ./sketches { block, mm, polygon }
 
 const bricks = Repeat { width: 100, height: 50, shift: 30 }
@@ -21,6 +23,33 @@ test "a piece is the same whichever corner it starts from, but not if it faces a
   wedge = polygon("wedge", "a", [(0, 0), (9 * mm, 0), (0, 9 * mm)])
   expect kept([wedge, polygon("wedge", "a", [(0, 9 * mm), (9 * mm, 0), (0, 0)])]) == 1
   expect kept([wedge, polygon("wedge", "a", [(0, 0), (9 * mm, 0), (9 * mm, 9 * mm)])]) == 2
+}
+
+test "pieces with the same corners aren't the same if those are joined in another order" {
+  (side, half) = (20 * mm, 10 * mm)
+  up = polygon("notched", "a", [(0, 0), (side, 0), (side, side), (half, half), (0, side)])
+  left = polygon("notched", "a", [(side, 0), (side, side), (0, side), (half, half), (0, 0)])
+  expect kept([up, left]) == 2
+}
+
+test "a piece that's drawn again is dropped just if every corner is within the tolerance" (
+  seed: u64,
+  tolerance: Tolerance,
+) {
+  var rng = random.new(seed)
+  mosaic = mosaics.closed(edit rng)
+  (repeat, piece) = (mosaic.repeat, mosaic.pieces[0])
+  errors = piece.corners.map(_ => mosaics.nudge(edit rng, tolerance.units * 9 / 10))
+  corners = List.filled_by(errors.size, index => piece.corners[index].plus(errors[index]))
+
+  (column, row) = (rng.between(-3, 3), rng.between(-3, 3))
+  x = column * repeat.width.units + row * repeat.shift.units
+  by = Point { x, y: row * repeat.height.units }
+  again = Piece(99, piece.shape, piece.group, mosaics.redrawn(edit rng, corners, by))
+
+  is_same = errors.all(error => F64(error.x).hypot(F64(error.y)) <= F64(tolerance.units) + 1e-9)
+  expect Layout(repeat, tolerance, mosaic.pieces + [again]).pieces
+    == if is_same { mosaic.pieces } else { mosaic.pieces + [again] }
 }
 
 test "pieces of different groups are never the same" {
