@@ -11,7 +11,32 @@ const max_panel_tiles = 1_100_000
 // so a whole tile may stick out by that much, and a sliver that thin isn't laid.
 pub type Cut = whole | border | sliver | outside
 
+// How far a corner of the tile's piece is inside the panel. That's negative if it's outside.
+spec fn depth(layout: Layout, tile: Tile, corner: Point, panel: Rect) -> Int {
+  x = corner.x + layout.repeat.x_of(tile.cell)
+  y = corner.y + layout.repeat.y_of(tile.cell)
+  min(min(x - panel.left, panel.right - x), min(y - panel.bottom, panel.top - y))
+}
+
+spec fn sticks_out(layout: Layout, tile: Tile, panel: Rect) -> Bool {
+  layout.pieces.get(tile.piece) is some(piece) and any corner in piece.corners {
+    -2 * depth(layout, tile, corner, panel) > layout.tolerance.units
+  }
+}
+
+spec fn has_corner_in(layout: Layout, tile: Tile, panel: Rect) -> Bool {
+  layout.pieces.get(tile.piece) is some(piece) and any corner in piece.corners {
+    2 * depth(layout, tile, corner, panel) > layout.tolerance.units
+  }
+}
+
 fn cut_of(layout: Layout, tile: Tile, panel: Rect) -> Cut {
+  claim if result is :whole { not sticks_out(layout, tile, panel) }
+  claim if result is :border { sticks_out(layout, tile, panel) }
+
+  // Whether a tile is laid if it has no corner in the panel is only tested.
+  claim if has_corner_in(layout, tile, panel) { result is :whole | :border }
+
   bounds = layout.bounds(tile)
   core = layout.core(panel)
   if core.contains(bounds) { return :whole }
@@ -25,6 +50,12 @@ fn cut_of(layout: Layout, tile: Tile, panel: Rect) -> Cut {
 }
 
 pub fn panel_tiles(layout: Layout, panel: Rect) -> List<Tile> {
+  claim if succeeds {
+    every tile: Tile {
+      result.count(each => each == tile) == if layout.reaches(tile, panel) { 1 } else { 0 }
+    }
+  }
+
   layout.tiles_in(panel, max_panel_tiles)
 }
 
@@ -36,7 +67,14 @@ pub type Kind = (Text, Text, Bool)
 
 pub type Counts = Map<Kind, Count>
 
-spec fn count_at(counts: Counts, key: Kind) -> Count { counts.get(key) else Count {} }
+pub spec fn count_at(counts: Counts, key: Kind) -> Count { counts.get(key) else Count {} }
+
+spec fn is_of_kind(layout: Layout, tile: Tile, kind: Kind) -> Bool {
+  layout.pieces.get(tile.piece) is some(piece)
+    and piece.shape == kind.0
+    and piece.group == kind.1
+    and piece.is_mirrored == kind.2
+}
 
 fn kind_of(layout: Layout, tile: Tile) -> Kind {
   piece = layout.pieces[tile.piece]
@@ -46,13 +84,13 @@ fn kind_of(layout: Layout, tile: Tile) -> Kind {
 pub fn count(layout: Layout, tiles: [Tile], panel: Rect) -> Counts {
   claim every kind: Kind {
     count_at(result, kind).whole == tiles.count(
-      tile => kind_of(layout, tile) == kind and cut_of(layout, tile, panel) is :whole
+      tile => is_of_kind(layout, tile, kind) and cut_of(layout, tile, panel) is :whole
     )
   }
 
   claim every kind: Kind {
     count_at(result, kind).border == tiles.count(
-      tile => kind_of(layout, tile) == kind and cut_of(layout, tile, panel) is :border
+      tile => is_of_kind(layout, tile, kind) and cut_of(layout, tile, panel) is :border
     )
   }
 
@@ -68,8 +106,25 @@ pub fn count(layout: Layout, tiles: [Tile], panel: Rect) -> Counts {
   counts
 }
 
+// Whether a group's kind of tile belongs on this line of a cutting list.
+spec fn goes_on(kind: Kind, glazes: Map<Name, Name>, line: Kind) -> Bool {
+  kind.0 == line.0 and glazes.get(kind.1) is some(glaze) and glaze == line.1 and kind.2 == line.2
+}
+
 // Adds up the groups that share a glaze.
 pub fn by_glaze(counts: Counts, glazes: Map<Name, Name>) -> Counts {
+  claim every line: Kind {
+    count_at(result, line).whole
+      == counts.entry_list()
+        .sum(entry => if goes_on(entry.key, glazes, line) { entry.value.whole } else { 0 })
+  }
+
+  claim every line: Kind {
+    count_at(result, line).border
+      == counts.entry_list()
+        .sum(entry => if goes_on(entry.key, glazes, line) { entry.value.border } else { 0 })
+  }
+
   claim result.values().sum(each => each.whole) == counts.values().sum(each => each.whole)
   claim result.values().sum(each => each.border) == counts.values().sum(each => each.border)
 

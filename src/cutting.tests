@@ -1,4 +1,8 @@
+import random
+import ./geometry { Millimeters, Tolerance }
 import ./layout { Piece }
+import ./mosaics { Mosaic }
+import ./plain { Laid }
 import ./repeat { Repeat }
 import ./sketches { block, mm, polygon, star_and_cross }
 
@@ -67,4 +71,84 @@ test "groups that share a glaze share a line" {
   ])
   totals = by_glaze(counts, Map.of_pairs([("a", "blue"), ("b", "blue")]))
   expect totals.size == 2 and totals.get(("star", "blue", false)) == Count { whole: 11, border: 22 }
+}
+
+// Moves a panel so that two of its edges pass close to a corner of the mosaic.
+fn grazing_panel(edit rng: random.Rng, mosaic: Mosaic, tolerance: Int) -> Rect {
+  panel = mosaics.panel(edit rng)
+  own = Point {
+    x: if rng.chance(0.5) { panel.left } else { panel.right },
+    y: if rng.chance(0.5) { panel.bottom } else { panel.top },
+  }
+
+  panel.moved(mosaic.pieces[0].corners[0].plus(mosaics.nudge(edit rng, tolerance)).minus(own))
+}
+
+fn reaches_in(tile: Laid, panel: Rect, by: F64) -> Bool {
+  (left, bottom) = (F64(panel.left) + by, F64(panel.bottom) + by)
+  plain.reaches_into(tile.corners, left, bottom, F64(panel.right) - by, F64(panel.top) - by)
+}
+
+// Returns the tiles that reach more than half the tolerance into the panel. Returns none if there's
+// one that's too close to call on a grid of micrometers.
+fn laid_by_hand(mosaic: Mosaic, panel: Rect, tolerance: Int) -> List<Laid>? {
+  near = plain.lay(mosaic.repeat, mosaic.pieces, panel.center(), 51 * mm)
+    .filter(tile => reaches_in(tile, panel, F64(tolerance) / 2.0))
+  if near.all(tile => reaches_in(tile, panel, F64(tolerance) / 2.0 + 1.1)) { near } else { none }
+}
+
+test "a mosaic's counts are those of laying it by hand" (seed: u64, tolerance: Tolerance) {
+  var rng = random.new(seed)
+  mosaic = mosaics.closed(edit rng)
+  panel = grazing_panel(edit rng, mosaic, tolerance.units)
+  laid = laid_by_hand(mosaic, panel, tolerance.units) else return
+
+  // Every piece is drawn again in the row above.
+  up = Point { x: mosaic.repeat.shift.units, y: mosaic.repeat.height.units }
+  again = mosaic.pieces.map(piece => {
+    Piece(0, piece.shape, piece.group, piece.corners.map(corner => corner.plus(up)))
+  })
+
+  var expected = Counts()
+  for tile in laid {
+    overhang = tile.corners.flat_map(corner => {
+      [panel.left - corner.x, corner.x - panel.right, panel.bottom - corner.y, corner.y - panel.top]
+    })
+
+    piece = mosaic.pieces[tile.piece]
+    edit line = expected.get_or_insert((piece.shape, piece.group, false), Count {})
+    if overhang.all(by => 2 * by <= tolerance.units) { line.whole += 1 } else { line.border += 1 }
+  }
+
+  layout = Layout(mosaic.repeat, tolerance, mosaic.pieces + again)
+  expect count(layout, panel_tiles(layout, panel), panel) == expected
+}
+
+test "the tiles that are laid leave a gap in a panel just if it's reported" (seed: u64) {
+  var rng = random.new(seed), mosaic = mosaics.closed(edit rng)
+  tolerance = rng.between(100, 1_000)
+
+  // With the first piece moved, some of its joints are nearly as wide as the tolerance.
+  first = mosaic.pieces[0]
+  by = mosaics.nudge(edit rng, tolerance * 2 / 3)
+  mosaic.pieces[0] = Piece(0, first.shape, first.group, first.corners.map(each => each.plus(by)))
+  layout = Layout(mosaic.repeat, Tolerance(Millimeters.units(tolerance)), mosaic.pieces)
+  survey = Survey(layout)
+  if not survey.gaps().is_empty() { return }
+
+  panel = grazing_panel(edit rng, mosaic, 2 * tolerance)
+  laid = laid_by_hand(mosaic, panel, tolerance) else return
+  found = edge_gap(survey, panel_tiles(layout, panel), panel)
+  (radius, core) = (F64(tolerance) / 2.0, panel.grown(-tolerance / 2 - 1))
+  if found is some(at) {
+    expect core.meets(Rect.of(at))
+    expect laid.all(tile => plain.depth(at, tile.corners) < -0.98 * radius)
+    return
+  }
+
+  for _ in 0..20 {
+    near = mosaic.pieces[0].corners[0].plus(mosaics.nudge(edit rng, 4 * tolerance))
+    at = Point { x: near.x.clamp(core.left, core.right), y: near.y.clamp(core.bottom, core.top) }
+    expect laid.any(tile => plain.depth(at, tile.corners) > -radius - 0.1)
+  }
 }

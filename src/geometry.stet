@@ -118,12 +118,16 @@ pub fn Rect.contains(self, other: Rect) -> Bool {
 
 // If no edge of the polygon meets the rectangle, that's either all inside it or all outside.
 pub fn Rect.meets_polygon(self, corners: [Point]) -> Bool {
+  claim if corners.any(corner => @has(corner)) { result }
+
   sides = edges(corners)
   sides.any(side => @meets_edge(side))
     or sides.count(side => side.passes_right_of(@center())) % 2 == 1
 }
 
 fn Rect.meets_edge(self, edge: Edge) -> Bool {
+  claim if @has(edge.from) { result }
+
   corners = [(@left, @bottom), (@right, @bottom), (@right, @top), (@left, @top)]
   @meets(edge.bounds()) and corners.sum(((x, y)) => edge.side(Point { x, y })).abs() < 4
 }

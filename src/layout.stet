@@ -57,8 +57,7 @@ pub fn Layout.new(repeat: Repeat, tolerance: Tolerance, drawn: [Piece]) -> Layou
 // Some repeat's copy of `piece` lies on `other`, corner for corner, going round either way.
 spec fn is_same(piece: Piece, other: Piece, repeat: Repeat, tolerance: Tolerance) -> Bool {
   piece.shape == other.shape and piece.group == other.group and any cell: Cell {
-    x = cell.column * repeat.width.units + cell.row * repeat.shift.units
-    lies_on(piece.corners, x, cell.row * repeat.height.units, other.corners, tolerance.units)
+    lies_on(piece.corners, repeat.x_of(cell), repeat.y_of(cell), other.corners, tolerance.units)
   }
 }
 
@@ -104,18 +103,17 @@ fn is_repeat_of(piece: Piece, other: Piece, repeat: Repeat, tolerance: Tolerance
   start = Rect.of(Point { x: piece.bounds.left, y: piece.bounds.bottom })
   target = Rect.of(Point { x: other.bounds.left, y: other.bounds.bottom }).grown(tolerance.units)
   prove every cell: Cell {
-    x = cell.column * repeat.width.units + cell.row * repeat.shift.units
-    if lies_on(piece.corners, x, cell.row * repeat.height.units, other.corners, tolerance.units) {
+    if lies_on(
+      piece.corners,
+      repeat.x_of(cell),
+      repeat.y_of(cell),
+      other.corners,
+      tolerance.units,
+    ) {
       repeat.reaches(cell, start, target)
     }
   } by {
-    bounds_match(
-      piece,
-      cell.column * repeat.width.units + cell.row * repeat.shift.units,
-      cell.row * repeat.height.units,
-      other,
-      tolerance.units,
-    )
+    bounds_match(piece, repeat.x_of(cell), repeat.y_of(cell), other, tolerance.units)
   }
 
   repeat.cells_reaching(start, target).any(cell => {

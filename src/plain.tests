@@ -64,3 +64,35 @@ pub fn shared_length(first: [Point], second: [Point]) -> F64 {
 
   total
 }
+
+// Returns whether any of a polygon's area is in the rectangle, by cutting it down to each side.
+pub fn reaches_into(corners: [Point], left: F64, bottom: F64, right: F64, top: F64) -> Bool {
+  var kept = corners.map(corner => (F64(corner.x) - left, F64(corner.y) - bottom))
+  for (a, b, c) in [
+    (-1.0, 0.0, 0.0),
+    (0.0, -1.0, 0.0),
+    (1.0, 0.0, right - left),
+    (0.0, 1.0, top - bottom),
+  ] {
+    var cut = List<(F64, F64)>()
+    for index, from in kept {
+      to = kept[(index + 1) % kept.size]
+      (from_out, to_out) = (a * from.0 + b * from.1 - c, a * to.0 + b * to.1 - c)
+      if from_out <= 0.0 { cut.push(from) }
+      if (from_out <= 0.0) != (to_out <= 0.0) {
+        part = from_out / (from_out - to_out)
+        cut.push((from.0 + part * (to.0 - from.0), from.1 + part * (to.1 - from.1)))
+      }
+    }
+
+    kept = cut
+  }
+
+  var area = 0.0
+  for index, from in kept {
+    to = kept[(index + 1) % kept.size]
+    area += (from.0 - kept[0].0) * (to.1 - from.1) - (from.1 - kept[0].1) * (to.0 - from.0)
+  }
+
+  area.abs() > 0.000_1
+}

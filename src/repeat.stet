@@ -18,10 +18,16 @@ pub fn Repeat.offset(self, cell: Cell) -> Point {
   Point { x: cell.column * @width.units + cell.row * @shift.units, y: cell.row * @height.units }
 }
 
+// How far a cell is from the one that the designer draws in.
+pub spec fn Repeat.x_of(self, cell: Cell) -> Int {
+  cell.column * @width.units + cell.row * @shift.units
+}
+
+pub spec fn Repeat.y_of(self, cell: Cell) -> Int { cell.row * @height.units }
+
 // Whether this cell's copy of `bounds` meets the area.
 pub spec fn Repeat.reaches(self, cell: Cell, bounds: Rect, area: Rect) -> Bool {
-  x = cell.column * @width.units + cell.row * @shift.units
-  y = cell.row * @height.units
+  (x, y) = (@x_of(cell), @y_of(cell))
   bounds.left + x <= area.right
     and area.left <= bounds.right + x
     and bounds.bottom + y <= area.top
