@@ -8,18 +8,14 @@ pub data HalfPlane { a: Int, b: Int, c: Int }
 // The points that are in all of its sides.
 pub data Region { sides: List<HalfPlane> }
 
-spec fn HalfPlane.has(self, point: Point) -> Bool { @a * point.x + @b * point.y <= @c }
+spec fn HalfPlane.has(self, x: Int, y: Int) -> Bool { @a * x + @b * y <= @c }
 
-spec fn Region.has(self, point: Point) -> Bool {
-  every side in @sides { side.has(point) }
+spec fn Region.has(self, x: Int, y: Int) -> Bool {
+  every side in @sides { side.has(x, y) }
 }
 
-spec fn is_in(point: Point, rect: Rect) -> Bool {
-  rect.left <= point.x <= rect.right and rect.bottom <= point.y <= rect.top
-}
-
-spec fn is_covered(point: Point, regions: [Region]) -> Bool {
-  any region in regions { region.has(point) }
+pub spec fn is_covered(x: Int, y: Int, regions: [Region]) -> Bool {
+  any region in regions { region.has(x, y) }
 }
 
 // Halves the area until each part is plainly covered or plainly bare. It's exact for any regions,
@@ -28,10 +24,13 @@ spec fn is_covered(point: Point, regions: [Region]) -> Bool {
 pub fn uncovered_point(area: Rect, regions: [Region]) -> Point? {
   claim terminates
   decreases area.right - area.left + area.top - area.bottom
-  claim if result is some(point) { is_in(point, area) and not is_covered(point, regions) }
+  claim if result is some(point) {
+    area.has(point) and not is_covered(point.x, point.y, regions)
+  }
+
   claim if result is none {
     every point: Point {
-      if is_in(point, area) { is_covered(point, regions) }
+      if area.has(point) { is_covered(point.x, point.y, regions) }
     }
   }
 
@@ -48,7 +47,9 @@ pub fn uncovered_point(area: Rect, regions: [Region]) -> Point? {
 // Keeps just the regions and the sides that make a difference within the area.
 fn trim_all(regions: [Region], area: Rect) -> List<Region> {
   claim every point: Point {
-    if is_in(point, area) { is_covered(point, result) == is_covered(point, regions) }
+    if area.has(point) {
+      is_covered(point.x, point.y, result) == is_covered(point.x, point.y, regions)
+    }
   }
 
   regions.filter_map(region => region.trimmed(area))
@@ -56,7 +57,9 @@ fn trim_all(regions: [Region], area: Rect) -> List<Region> {
 
 fn Region.trimmed(self, area: Rect) -> Region? {
   claim every point: Point {
-    if is_in(point, area) { @has(point) == (result is some(kept) and kept.has(point)) }
+    if area.has(point) {
+      @has(point.x, point.y) == (result is some(kept) and kept.has(point.x, point.y))
+    }
   }
 
   if @sides.any(side => side.misses(area)) { return none }
@@ -66,7 +69,7 @@ fn Region.trimmed(self, area: Rect) -> Region? {
 // Without this, a joint between two regions would be followed in steps as small as their overlap.
 fn two_cover(regions: [Region], area: Rect) -> Bool {
   claim every point: Point {
-    if result and is_in(point, area) { is_covered(point, regions) }
+    if result and area.has(point) { is_covered(point.x, point.y, regions) }
   }
 
   // So many regions are seldom one joint, and the pairs would take longer than halving does.
@@ -82,7 +85,7 @@ fn two_cover(regions: [Region], area: Rect) -> Bool {
 // A point that's outside both regions is outside a side of each, and so outside those sides' sum.
 fn Region.covers_with(self, other: Region, area: Rect) -> Bool {
   claim every point: Point {
-    if result and is_in(point, area) { @has(point) or other.has(point) }
+    if result and area.has(point) { @has(point.x, point.y) or other.has(point.x, point.y) }
   }
 
   @sides.all(one => {
@@ -94,7 +97,7 @@ fn Region.covers_with(self, other: Region, area: Rect) -> Bool {
 
 fn HalfPlane.covers(self, area: Rect) -> Bool {
   claim every point: Point {
-    if result and is_in(point, area) { @has(point) }
+    if result and area.has(point) { @has(point.x, point.y) }
   }
 
   max(@a * area.left, @a * area.right) + max(@b * area.bottom, @b * area.top) <= @c
@@ -102,13 +105,25 @@ fn HalfPlane.covers(self, area: Rect) -> Bool {
 
 fn HalfPlane.misses(self, area: Rect) -> Bool {
   claim every point: Point {
-    if result and is_in(point, area) { not @has(point) }
+    if result and area.has(point) { not @has(point.x, point.y) }
   }
 
   min(@a * area.left, @a * area.right) + min(@b * area.bottom, @b * area.top) > @c
 }
 
-pub fn Region.moved(self, by: Point) -> Region {
+pub fn moved(regions: [Region], by: Point) -> List<Region> {
+  claim every point: Point {
+    is_covered(point.x, point.y, result) == is_covered(point.x - by.x, point.y - by.y, regions)
+  }
+
+  regions.map(region => region.moved(by))
+}
+
+fn Region.moved(self, by: Point) -> Region {
+  claim every point: Point {
+    result.has(point.x, point.y) == @has(point.x - by.x, point.y - by.y)
+  }
+
   Region {
     sides: @sides.map(side => HalfPlane { ..side, c: side.c + side.a * by.x + side.b * by.y }),
   }

@@ -94,6 +94,12 @@ pub fn Rect.halves(self) -> (Rect, Rect) {
 }
 
 pub fn Rect.quarters(self) -> List<Rect> {
+  claim every point: Point {
+    if @has(point) {
+      any quarter in result { quarter.has(point) }
+    }
+  }
+
   (first, second) = @halves()
   ((a, b), (c, d)) = (first.halves(), second.halves())
   [a, b, c, d]

@@ -167,6 +167,17 @@ pub fn Tile.is_later_than(self, piece: Size) -> Bool {
   (@piece, @cell.row, @cell.column) > (piece, 0, 0)
 }
 
+// `back` is where the piece lies, as seen from the tile.
+pub proof fn each_pair_comes_up_once(piece: Size, tile: Tile, back: Tile) {
+  require back.piece == piece
+  require back.cell.column == -tile.cell.column and back.cell.row == -tile.cell.row
+  claim if tile == Tile.of(piece) {
+    not tile.is_later_than(piece)
+  } else {
+    tile.is_later_than(piece) != back.is_later_than(tile.piece)
+  }
+}
+
 pub data TooManyTiles {}
 
 // Returns the tiles whose bounds meet the area.
@@ -208,7 +219,20 @@ pub fn Layout.widest_joint(self) -> Int { @tolerance.units + 2 }
 
 // Returns the tiles that may be within a joint of the area.
 pub fn Layout.tiles_near(self, area: Rect) -> List<Tile> {
+  claim if succeeds {
+    every tile: Tile { result.has(tile) == @is_near(tile, area) }
+  }
+
   @tiles_in(area.grown(@widest_joint()), max_near_tiles)
+}
+
+pub spec fn Layout.is_near(self, tile: Tile, area: Rect) -> Bool {
+  piece = @pieces.get(tile.piece) else return false
+  (x, y, reach) = (@repeat.x_of(tile.cell), @repeat.y_of(tile.cell), @tolerance.units + 2)
+  piece.bounds.left + x <= area.right + reach
+    and area.left - reach <= piece.bounds.right + x
+    and piece.bounds.bottom + y <= area.top + reach
+    and area.bottom - reach <= piece.bounds.top + y
 }
 
 // Returns the points that are more than half the tolerance inside the area.
