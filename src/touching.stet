@@ -6,31 +6,91 @@ import ./materials { Name }
 // One of the places where pieces of these two groups touch.
 pub data Contact { groups: (Text, Text), at: Point }
 
+// Pieces of these groups touch somewhere, and are marked as contrasting.
+pub spec fn must_differ(layout: Layout, marked: [(Name, Name)], first: Text, second: Text) -> Bool {
+  is_marked(marked, first, second) and any piece in 0..layout.pieces.size {
+    any tile: Tile { touches(layout, piece, tile, first, second) }
+  }
+}
+
+spec fn is_marked(marked: [(Name, Name)], first: Text, second: Text) -> Bool {
+  any pair in marked { is_pair(pair.0, pair.1, first, second) }
+}
+
+pub spec fn is_pair(one: Text, other: Text, first: Text, second: Text) -> Bool {
+  (one == first and other == second) or (one == second and other == first)
+}
+
+// A piece of one of these groups has a joint with a tile of the other. Each two tiles are judged
+// from one side, as `each_pair_comes_up_once` shows.
+spec fn touches(layout: Layout, piece: Size, tile: Tile, first: Text, second: Text) -> Bool {
+  layout.pieces.get(piece) is some(own)
+    and layout.pieces.get(tile.piece) is some(other)
+    and is_pair(own.group, other.group, first, second)
+    and tile.is_later_than(piece)
+    and layout.is_near(tile, own.bounds)
+    and joint_of(layout, piece, tile) is not none
+}
+
+fn joint_of(layout: Layout, piece: Size, tile: Tile) -> Point? {
+  joint_among(layout, piece, tile, nearest_first(layout, piece) catch _ { return none })
+}
+
+pub spec fn is_listed(contacts: [Contact], first: Text, second: Text) -> Bool {
+  any contact in contacts { is_pair(contact.groups.0, contact.groups.1, first, second) }
+}
+
 // Returns a contact for each of the marked pairs whose pieces touch, within a repeat or across its
 // edge.
 pub fn contacts(layout: Layout, marked: [(Name, Name)]) -> List<Contact> {
-  var unseen = Set.of(marked.map(((first, second)) => in_order(first, second)))
-  var found = List<Contact>()
-  for index, piece in layout.pieces {
-    near = nearest_first(layout, index)
-    for tile in near {
-      if not tile.is_later_than(index) { continue }
-
-      groups = in_order(piece.group, layout.pieces[tile.piece].group)
-      if not unseen.has(groups) { continue }
-
-      at = joint_among(layout, index, tile, near) else continue
-      _ = unseen.swap_remove(groups)
-      found.push(Contact { groups, at })
+  claim if succeeds {
+    every first: Text {
+      every second: Text {
+        is_listed(result, first, second) == must_differ(layout, marked, first, second)
+      }
     }
   }
 
-  found
+  wanted = Set.of(marked.map(((first, second)) => in_order(first, second)))
+  var found = Map<(Text, Text), Point>()
+  for index, piece in layout.pieces {
+    invariant every groups: (Text, Text) {
+      found.has(groups)
+        == (wanted.has(groups) and any earlier in 0..index {
+          any tile: Tile { touches(layout, earlier, tile, groups.0, groups.1) }
+        })
+    }
+
+    near = nearest_first(layout, index)
+    spec before = found
+    for done, tile in near {
+      invariant every groups: (Text, Text) {
+        found.has(groups)
+          == (before.has(groups)
+            or (wanted.has(groups)
+              and any seen in near[..done] { touches(layout, index, seen, groups.0, groups.1) }))
+      }
+
+      if not tile.is_later_than(index) { continue }
+
+      groups = in_order(piece.group, layout.pieces[tile.piece].group)
+      if not wanted.has(groups) or found.has(groups) { continue }
+      found[groups] = joint_among(layout, index, tile, near) else continue
+    }
+  }
+
+  found.map((groups, at) => Contact { groups, at })
 }
 
 // Returns the tiles around a piece. What fills a wedge is usually one of the nearest, so this order
 // saves trying most of them where many rays meet.
 fn nearest_first(layout: Layout, piece: Size) -> List<Tile> {
+  claim if succeeds {
+    every tile: Tile {
+      result.has(tile) == layout.is_near(tile, layout.pieces[piece].bounds)
+    }
+  }
+
   bounds = layout.pieces[piece].bounds
   var near = layout.tiles_near(bounds)
   near.sort_by_int(tile => {
@@ -42,6 +102,8 @@ fn nearest_first(layout: Layout, piece: Size) -> List<Tile> {
 }
 
 fn in_order(first: Str, second: Str) -> (Text, Text) {
+  claim is_pair(result.0, result.1, first, second) and result.0 <= result.1
+
   if first <= second { (first, second) } else { (second, first) }
 }
 
