@@ -11,11 +11,9 @@ const max_panel_tiles = 1_100_000
 // so a whole tile may stick out by that much, and a sliver that thin isn't laid.
 pub type Cut = whole | border | sliver | outside
 
-// How far a corner of the tile's piece is inside the panel. That's negative if it's outside.
+// How far a corner of the tile's piece is inside the panel.
 spec fn depth(layout: Layout, tile: Tile, corner: Point, panel: Rect) -> Int {
-  x = corner.x + layout.repeat.x_of(tile.cell)
-  y = corner.y + layout.repeat.y_of(tile.cell)
-  min(min(x - panel.left, panel.right - x), min(y - panel.bottom, panel.top - y))
+  panel.depth(corner.x + layout.repeat.x_of(tile.cell), corner.y + layout.repeat.y_of(tile.cell))
 }
 
 spec fn sticks_out(layout: Layout, tile: Tile, panel: Rect) -> Bool {
@@ -142,14 +140,41 @@ pub fn by_glaze(counts: Counts, glazes: Map<Name, Name>) -> Counts {
 // A sliver that isn't laid and the joint next to it may be too wide together, even though the
 // repeat has no gap. Returns a point in the first such gap.
 pub fn edge_gap(survey: Survey, tiles: [Tile], panel: Rect) -> Point? {
-  layout = survey.layout
-  for tile in tiles {
-    if cut_of(layout, tile, panel) is not :sliver { continue }
+  claim if succeeds and result is none {
+    every tile in tiles {
+      if cut_of(survey.layout, tile, panel) is :sliver { gap_beside(survey, tile, panel) is none }
+    }
+  }
 
-    area = layout.bounds(tile).grown(layout.tolerance.units).intersection(layout.core(panel))
-    laid = layout.tiles_near(area).filter(near => cut_of(layout, near, panel) is :whole | :border)
-    if survey.gap_in(area, laid) is some(at) { return at }
+  for tile in tiles {
+    if cut_of(survey.layout, tile, panel) is not :sliver { continue }
+    if gap_beside(survey, tile, panel) is some(at) { return at }
   }
 
   none
+}
+
+// The point is more than half the tolerance inside the panel, and near the tile's bounds.
+spec fn is_beside(layout: Layout, tile: Tile, panel: Rect, point: Point) -> Bool {
+  bounds = layout.pieces.get(tile.piece)?.bounds else return false
+  (x, y) = (point.x - layout.repeat.x_of(tile.cell), point.y - layout.repeat.y_of(tile.cell))
+  tolerance = layout.tolerance.units
+  2 * panel.depth(point.x, point.y) > tolerance and bounds.depth(x, y) >= -tolerance
+}
+
+fn gap_beside(survey: Survey, sliver: Tile, panel: Rect) -> Point? {
+  claim if succeeds and result is none {
+    every point: Point {
+      if is_beside(survey.layout, sliver, panel, point) {
+        any tile: Tile {
+          survey.is_close_to(tile, point) and cut_of(survey.layout, tile, panel) is :whole | :border
+        }
+      }
+    }
+  }
+
+  layout = survey.layout
+  area = layout.bounds(sliver).grown(layout.tolerance.units).intersection(layout.core(panel))
+  laid = layout.tiles_near(area).filter(near => cut_of(layout, near, panel) is :whole | :border)
+  survey.gap_in(area, laid)
 }

@@ -6,6 +6,7 @@ import ./materials { Color, Material, Name, Outline }
 import ./placing { Placement }
 import ./recolor { Coloring, Swatch }
 import ./repeat { Repeat }
+import ./touching
 
 // `from` is the place in the pattern where the panel has its bottom left corner.
 pub data PanelSize { name: Name, width: Length, height: Length, from: Position = (0, 0) }
@@ -87,7 +88,29 @@ pub fn Design.materials(self) -> List<Material> {
 // The outlines and colors that a design names.
 pub data Stock { outlines: Map<Text, Outline>, colors: Map<Text, Color> }
 
+// The scheme never gives one color to touching pieces that are marked as contrasting.
+pub spec fn Scheme.has_contrast(
+  self,
+  colors: Map<Text, Color>,
+  layout: Layout,
+  marked: Contrasts,
+) -> Bool {
+  every first, first_glaze in @glazes {
+    every second, second_glaze in @glazes {
+      if touching.must_differ(layout, marked, first, second) {
+        colors.get(first_glaze) != colors.get(second_glaze)
+      }
+    }
+  }
+}
+
 pub fn Stock.coloring(self, scheme: Scheme) -> Coloring {
+  claim every group, glaze in scheme.glazes {
+    result.get(group) is some(swatch)
+      and swatch.glaze == glaze
+      and @colors.get(glaze) == swatch.color
+  }
+
   var coloring = Coloring()
   for group, glaze in scheme.glazes {
     color = @colors.get(glaze) else panic("the stock has the design's glazes")
@@ -98,6 +121,13 @@ pub fn Stock.coloring(self, scheme: Scheme) -> Coloring {
 }
 
 pub fn Design.layout(self, stock: Stock, tolerance: Tolerance) -> Layout {
+  claim result.repeat == @repeat and result.tolerance == tolerance
+  claim every piece in result.pieces {
+    @placements.get(piece.placement) is some(placement)
+      and piece.shape == placement.shape
+      and piece.group == placement.group
+  }
+
   var drawn = List<Piece>()
   for index, placement in @placements {
     outline = stock.outlines.get(placement.shape) else panic("the stock has the design's shapes")

@@ -31,8 +31,7 @@ spec fn Survey.is_deep_in(self, piece: Int, cell: Cell, point: Point) -> Bool {
   bounds = @layout.pieces.get(piece)?.bounds else return false
   x = point.x - @layout.repeat.x_of(cell)
   y = point.y - @layout.repeat.y_of(cell)
-  depth = min(min(x - bounds.left, bounds.right - x), min(y - bounds.bottom, bounds.top - y))
-  2 * depth > @layout.tolerance.units
+  2 * bounds.depth(x, y) > @layout.tolerance.units
     and @margins.get(piece) is some(own)
     and not cover.is_covered(x, y, own.outside)
 }

@@ -33,6 +33,11 @@ pub spec fn Rect.has(self, point: Point) -> Bool {
   @left <= point.x <= @right and @bottom <= point.y <= @top
 }
 
+// How far a point is inside the rectangle. That's negative if it's outside.
+pub spec fn Rect.depth(self, x: Int, y: Int) -> Int {
+  min(min(x - @left, @right - x), min(y - @bottom, @top - y))
+}
+
 // It's the smallest rectangle that has all of the points.
 pub spec fn Rect.is_around(self, points: [Point]) -> Bool {
   points.all(point => @has(point))

@@ -31,6 +31,29 @@ const max_overlaps = 20
 pub fn inspect(design: Design, stock: Stock, tolerance: Tolerance) -> Report {
   claim if succeeds { result.tolerance == tolerance }
 
+  // With no faults, the whole repeat fits.
+  claim if succeeds and result.faults.is_empty() {
+    surveyed = Survey(design.layout(stock, tolerance))
+    surveyed.has_no_thin_piece() and surveyed.has_no_gap() and surveyed.has_no_overlap()
+  }
+
+  // With no faults, each size closes along its edge, and has its own counts.
+  claim if succeeds and result.faults.is_empty() {
+    laid = design.layout(stock, tolerance)
+    result.counts.size == design.sizes.size and every index, size in design.sizes {
+      tiles = cutting.panel_tiles(laid, size.area())
+      cutting.edge_gap(Survey(laid), tiles, size.area()) is none
+        and result.counts[index] == cutting.count(laid, tiles, size.area())
+    }
+  }
+
+  // With no faults, no scheme gives one color to touching pieces that have to contrast.
+  claim if succeeds and result.faults.is_empty() {
+    every scheme in design.schemes {
+      scheme.has_contrast(stock.colors, design.layout(stock, tolerance), design.contrast)
+    }
+  }
+
   layout = design.layout(stock, tolerance)
   survey = Survey(layout)
   pieces_per_repeat = layout.pieces.size
@@ -68,6 +91,16 @@ pub fn inspect(design: Design, stock: Stock, tolerance: Tolerance) -> Report {
 }
 
 fn clashes(scheme: Scheme, contacts: [Contact], stock: Stock) -> List<Fault> {
+  claim if result.is_empty() {
+    every first, first_glaze in scheme.glazes {
+      every second, second_glaze in scheme.glazes {
+        if touching.is_listed(contacts, first, second) {
+          stock.colors.get(first_glaze) != stock.colors.get(second_glaze)
+        }
+      }
+    }
+  }
+
   coloring = stock.coloring(scheme)
   contacts.filter(contact => recolor.clashes(coloring, contact)).map(contact => :clash(Clash {
     at: place(contact.at),
