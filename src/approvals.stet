@@ -5,10 +5,10 @@ import server/http { Request, Response, SignedIn }
 import server/verbs { Verbs }
 import ./accounts { Master }
 import ./geometry { Tolerance }
-import ./inspection { Report }
 import ./materials { Name }
 import ./patterns { ReportView, Summary }
-import ./state { database, Listing, State, VersionKey, Withdrawal }
+import ./state { database, State, VersionKey, Withdrawal }
+import ./verdicts { Verdict }
 
 pub fn add_routes(edit router: http.Router<Text>) {
   router.write("POST /patterns/:pattern/versions/:number/withdraw", withdraw)
@@ -27,12 +27,9 @@ data Refusal is Json { error: Text, message: Text, report: ReportView }
 
 // The version is inspected again, since the tolerance may have changed since it was saved.
 fn approve(master: Master, request: Request, pattern: Name, number: Int) -> Response {
-  key: VersionKey = (pattern, number)
-  report = database.read(request, state => {
-    state.inspect(error.found(state.versions.get(key)).design, state.tolerance)
-  })
-
+  verdict = database.read(request, state => Verdict(state, (pattern, number), state.tolerance))
   database.write(request, master, (state, tx) => {
+    (key, report) = (verdict.key, verdict.report)
     version = error.found(state.versions.get(key))
     state.refuse_retired(version.design)
     if report.tolerance != state.tolerance { fail changed_meanwhile() }
@@ -42,13 +39,7 @@ fn approve(master: Master, request: Request, pattern: Name, number: Int) -> Resp
       return http.json(409, json.encode(refusal))
     }
 
-    state.published.put(key, Listing {
-      report,
-      approved_by: accounts.caller_name(tx),
-      approved_at: tx.now,
-    })
-
-    state.withdrawn.remove(key)
+    state.publish(verdict, accounts.caller_name(tx), tx.now)
     http.json_of(200, Summary(state, key, version))
   })
 }
@@ -77,9 +68,9 @@ data Outcome is Json { mm: Tolerance, withdrawn: List<Withdrawn> }
 // What's published is inspected again at a tighter tolerance, and stays only if it passes.
 fn set_tolerance(master: Master, request: Request, new: Setting) -> Response {
   inspected = Set.of(database.read(request, state => state.too_loose_for(new.mm)))
-  var passed = Map<VersionKey, Report>()
+  var passed = Map<VersionKey, Verdict>()
   for key in inspected {
-    passed[key] = database.read(request, state => clean_report(state, key, new.mm)) else continue
+    passed[key] = database.read(request, state => clean_verdict(state, key, new.mm)) else continue
   }
 
   database.write(request, master, (state, tx) => {
@@ -91,11 +82,7 @@ fn set_tolerance(master: Master, request: Request, new: Setting) -> Response {
 }
 
 // Returns none if the version doesn't pass at this tolerance.
-fn clean_report(state: State, key: VersionKey, tolerance: Tolerance) -> Report? {
-  version = state.versions.get(key) else panic("a listing is of a version")
-  report = state.inspect(version.design, tolerance) catch error.Error { status: 422, .. } {
-    return none
-  }
-
-  if report.faults.is_empty() { report } else { none }
+fn clean_verdict(state: State, key: VersionKey, tolerance: Tolerance) -> Verdict? {
+  verdict = Verdict(state, key, tolerance) catch error.Error { status: 422, .. } { return none }
+  if verdict.report.faults.is_empty() { verdict } else { none }
 }

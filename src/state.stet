@@ -7,6 +7,7 @@ import ./design { Design, Stock }
 import ./geometry { Tolerance }
 import ./inspection { Report }
 import ./materials { Glaze, Kind, Material, Shape }
+import ./verdicts { Verdict }
 import ./layout
 
 // In order of rank. A role's position is the number that the member's account holds.
@@ -34,7 +35,7 @@ pub type State {
   pub shapes: store.Table<Text, Shape> = store.Table(),
   retired: store.Table<(Text, Text), Material> = store.Table(),  // by kind and name
   pub versions: store.Table<VersionKey, Version> = store.Table(),
-  pub published: store.Table<VersionKey, Listing> = store.Table(),
+  pub readonly published: store.Table<VersionKey, Listing> = store.Table(),
   pub withdrawn: store.Table<VersionKey, Withdrawal> = store.Table(),
 }
 
@@ -50,7 +51,18 @@ pub fn State.latest_report(self, key: VersionKey, version: Version) -> Report {
   @published.get(key)?.report else version.report
 }
 
+pub fn State.publish(edit self, verdict: Verdict, approved_by: Text, approved_at: Moment) {
+  // The report is listed under the version that it's of, and no other listing changes.
+  claim @published.row(verdict.key) is some(listing) and identical(listing.report, verdict.report)
+  claim @published.differs_only_at(old @published, verdict.key)
+
+  @published.put(verdict.key, Listing { report: verdict.report, approved_by, approved_at })
+  @withdrawn.remove(verdict.key)
+}
+
 pub fn State.withdraw(edit self, key: VersionKey, take withdrawal: Withdrawal) {
+  claim @published.row(key) is none and @published.differs_only_at(old @published, key)
+
   @published.remove(key)
   @withdrawn.put(key, withdrawal)
 }
@@ -67,18 +79,31 @@ pub fn State.too_loose_for(self, tolerance: Tolerance) -> List<VersionKey> {
   })
 }
 
-// `passed` has the reports of the versions that pass at the new tolerance. Any other that was
+// `passed` has the verdicts on the versions that pass at the new tolerance. Any other that was
 // checked less closely is withdrawn, and returned.
 pub fn State.set_tolerance(
   edit self,
   tolerance: Tolerance,
-  passed: Map<VersionKey, Report>,
+  passed: Map<VersionKey, Verdict>,
   now: Moment,
 ) -> List<VersionKey> {
-  require every _, report in passed { report.faults.is_empty() and report.tolerance == tolerance }
+  require every key, verdict in passed {
+    verdict.key == key
+      and verdict.report.faults.is_empty()
+      and verdict.report.tolerance == tolerance
+  }
+
   claim every key: VersionKey {
     if @published.row(key) is some(listing) {
       listing.report.tolerance <= tolerance and (old @published).row(key) is not none
+    }
+  }
+
+  // A listing keeps its report, or gets the one from its own version's verdict.
+  claim every key: VersionKey {
+    if @published.row(key) is some(listing) {
+      identical((old @published).row(key), some(listing))
+        or (passed.get(key) is some(verdict) and identical(listing.report, verdict.report))
     }
   }
 
@@ -86,13 +111,22 @@ pub fn State.set_tolerance(
   for done, key in loose {
     invariant every other: VersionKey {
       if @published.row(other) is some(listing) {
+        identical((old @published).row(other), some(listing))
+          or (passed.get(other) is some(verdict) and identical(listing.report, verdict.report))
+      }
+    }
+
+    invariant every other: VersionKey {
+      if @published.row(other) is some(listing) {
         (listing.report.tolerance <= tolerance or loose[done..].has(other))
           and (old @published).row(other) is not none
       }
     }
 
-    if passed.get(key) is some(report) {
-      _ = @published.update(key, listing => { listing = Listing { ..listing, report } })
+    if passed.get(key) is some(verdict) {
+      _ = @published.update(key, listing => {
+        listing = Listing { ..listing, report: verdict.report }
+      })
     } else {
       @withdraw(key, Withdrawal { reason: :tighter_tolerance, at: now })
     }
@@ -155,6 +189,14 @@ pub fn State.retire(edit self, material: Material, now: Moment) -> List<VersionK
 
 // Looks up the shapes and glazes that a design names.
 pub fn State.stock(self, design: Design) -> Stock {
+  claim if succeeds {
+    every name, outline in result.outlines { @shapes.row(name)?.outline == outline }
+  }
+
+  claim if succeeds {
+    every name, color in result.colors { @glazes.row(name)?.color == color }
+  }
+
   var stock = Stock { outlines: Map(), colors: Map() }
   for index, placement in design.placements {
     if stock.outlines.has(placement.shape) { continue }
@@ -178,6 +220,12 @@ fn unknown(field: Str) -> error.Error {
 
 // This can take seconds, so call it in a read and not in a change.
 pub fn State.inspect(self, design: Design, tolerance: Tolerance) -> Report {
+  claim if succeeds {
+    identical(result, inspection.inspect(design, @stock(design), tolerance))
+  }
+
+  claim if succeeds { result.tolerance == tolerance }
+
   inspection.inspect(design, @stock(design), tolerance) catch layout.TooManyTiles(_) {
     fail too_many_tiles()
   }
