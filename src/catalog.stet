@@ -4,7 +4,8 @@ import json { Json }
 import server/http { Request, Response, SignedIn }
 import server/verbs { Verbs }
 import ./cutting { Counts }
-import ./design { PanelSize, Scheme, Schemes, Sizes }
+import ./design { Design, PanelSize, Scheme, Schemes, Sizes }
+import ./inspection { Report }
 import ./materials { Color, Name }
 import ./paging { Page, Wanted }
 import ./state { database, Role, State, too_many_tiles, Version, VersionKey }
@@ -73,28 +74,64 @@ fn show_counts(
   number: Int,
   choice: Choice,
 ) -> CutLists {
-  database.read(request, state => {
-    version = visible_version(state, caller.role, (pattern, number))
-    report = state.latest_report((pattern, number), version)
-    if report.counts.is_empty() {
-      fail error.conflict("pieces that don't fit aren't counted", code: "has_faults")
-    }
+  database.read(request, state => counts_for(state, caller.role, (pattern, number), choice))
+}
 
-    var counts = List<CutList>()
-    for index, size in version.design.sizes {
-      for scheme in version.design.schemes {
-        if choice.allows_size(size) and choice.allows_scheme(scheme) {
-          counts.push(cut_list(size, scheme, report.counts[index]))
-        }
+fn counts_for(state: State, role: Int, key: VersionKey, choice: Choice) -> CutLists {
+  // A published version's counts are those of its listing, which has its latest inspection.
+  claim if succeeds and state.published.row(key) is some(listing) {
+    state.versions.row(key) is some(version)
+      and result.counts == cut_lists(version.design, listing.report, choice)
+  }
+
+  version = visible_version(state, role, key)
+  report = state.latest_report(key, version)
+  if report.counts.is_empty() {
+    fail error.conflict("pieces that don't fit aren't counted", code: "has_faults")
+  }
+
+  counts = cut_lists(version.design, report, choice)
+  if counts.is_empty() { fail not_offered() }
+  CutLists { counts }
+}
+
+fn cut_lists(design: Design, report: Report, choice: Choice) -> List<CutList> {
+  require report.counts.size == design.sizes.size
+
+  // Each chosen size and scheme has a list, made from that size's counts, and there's no other.
+  claim every each: CutList {
+    result.has(each) == any index, size in design.sizes {
+      any scheme in design.schemes {
+        (choice.size is none or choice.size == size.name)
+          and (choice.scheme is none or choice.scheme == scheme.name)
+          and each == cut_list(size, scheme, report.counts[index])
       }
     }
+  }
 
-    if counts.is_empty() { fail not_offered() }
-    CutLists { counts }
-  })
+  var lists = List<CutList>()
+  for index, size in design.sizes {
+    for scheme in design.schemes {
+      if choice.allows_size(size) and choice.allows_scheme(scheme) {
+        lists.push(cut_list(size, scheme, report.counts[index]))
+      }
+    }
+  }
+
+  lists
 }
 
 fn cut_list(size: PanelSize, scheme: Scheme, counts: Counts) -> CutList {
+  claim result.size == size.name and result.scheme == scheme.name
+  claim result.whole == counts.values().sum(each => each.whole)
+  claim result.border == counts.values().sum(each => each.border)
+  claim every line in result.pieces {
+    cutting.by_glaze(counts, scheme.glazes).get((line.shape, line.glaze, line.mirrored))
+        is some(count)
+      and line.whole == count.whole
+      and line.border == count.border
+  }
+
   var pieces = cutting.by_glaze(counts, scheme.glazes).map(((shape, glaze, mirrored), count) => {
     CutLine { shape, glaze, mirrored, whole: count.whole, border: count.border }
   })
