@@ -329,6 +329,28 @@ test "a proposed substitution can be saved and published as it is" with scenario
   })
 }
 
+test "each scheme that lost a glaze gets proposals that keep its own groups apart" with scenarios {
+  with_server(() => {
+    (master, amina) = publish_example()
+    add_glaze(master, "snow", "#f4efe1")
+    add_glaze(master, "turquoise", "#2a9db0")
+    _ = master.post("/glazes/green/retire", "")
+
+    // Snow is white's color, and every group touches both of the others.
+    offer = amina.get("{first_version}/substitutions")
+    expect offer.int_at("schemes.size") == 2
+    for index, (scheme, free) in [("fez", "honey"), ("desert", "cobalt")] {
+      at = "schemes.{index}"
+      expect offer.text_at("{at}.scheme") == scheme
+      glazes = List.filled_by(offer.int_at("{at}.proposals.size"), number => {
+        offer.text_at("{at}.proposals.{number}.glazes.upright")
+      })
+
+      expect glazes.sorted() == [free, "turquoise"]
+    }
+  })
+}
+
 // The example, with joints that fit a tolerance of 0.5 mm, and not one of 0.1 mm.
 fn loose() -> Text { edited(`"width": 100,`, `"width": 100.25,`) }
 

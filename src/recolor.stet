@@ -8,7 +8,7 @@ pub data Swatch { glaze: Name, color: Color }
 pub type Coloring = Map<Text, Swatch>
 
 // No two groups that touch and must contrast have been given the same color.
-spec fn has_contrast(coloring: Coloring, contacts: [Contact]) -> Bool {
+pub spec fn has_contrast(coloring: Coloring, contacts: [Contact]) -> Bool {
   every contact in contacts {
     if coloring.get(contact.groups.0) is some(first)
         and coloring.get(contact.groups.1) is some(second) {

@@ -1,16 +1,18 @@
 // The routes that bring a version back in other colors, once one of its glazes is retired.
+part proofs/substitutions
+
 import error
 import json { Json }
 import server/http { Request, Response }
 import server/verbs { Verbs }
 import ./accounts { Designer }
-import ./design { Design, Scheme, Schemes }
+import ./design { Contrasts, Design, Scheme, Schemes }
+import ./layout { Layout }
 import ./materials { Material, Name }
 import ./recolor { Coloring, Swatch }
 import ./state { database, State, too_many_tiles }
 import ./patterns
-import ./touching
-import ./layout
+import ./touching { Contact }
 
 pub fn add_routes(edit router: http.Router<Text>) {
   router.with(patterns.heavy, group => {
@@ -31,23 +33,7 @@ data Substitutions is Json { retired: List<Retired>, schemes: List<Remedy> }
 fn show(_: Designer, request: Request, pattern: Name, number: Int) -> Substitutions {
   database.read(request, state => {
     design = error.found(state.versions.get((pattern, number))).design
-    stock = state.stock(design)
-    contacts = touching.contacts(
-      design.layout(stock, state.tolerance),
-      design.contrast,
-    ) catch layout.TooManyTiles(_) {
-      fail too_many_tiles()
-    }
-
-    palette = palette_of(state)
-    var schemes = List<Remedy>()
-    for scheme in design.schemes {
-      current = stock.coloring(scheme)
-      if current.all((_, swatch) => palette.has(swatch)) { continue }
-      proposals = recolor.propose(current, contacts, palette).map(each => recolored(scheme, each))
-      schemes.push(Remedy { scheme: scheme.name, proposals })
-    }
-
+    schemes = remedies(state, design) catch layout.TooManyTiles(_) { fail too_many_tiles() }
     retired = Set.of(design.materials())
       .filter(material => state.is_retired(material))
       .map(material => Retired { kind: material.kind, name: material.name })
@@ -55,7 +41,78 @@ fn show(_: Designer, request: Request, pattern: Name, number: Int) -> Substituti
   })
 }
 
+spec fn is_in_stock(state: State, glaze: Text) -> Bool {
+  state.glazes.row(glaze) is not none
+    and not state.is_retired(Material { kind: :glaze, name: glaze })
+}
+
+// The proposal gives each of the scheme's groups a glaze that's in stock, and never gives one color
+// to touching pieces that are marked as contrasting.
+spec fn is_workable(
+  state: State,
+  laid: Layout,
+  marked: Contrasts,
+  scheme: Scheme,
+  proposal: Scheme,
+) -> Bool {
+  proposal.name == scheme.name
+    and (every group: Name { proposal.glazes.has(group) == scheme.glazes.has(group) })
+    and (every _, glaze in proposal.glazes { is_in_stock(state, glaze) })
+    and every first, first_glaze in proposal.glazes {
+      every second, second_glaze in proposal.glazes {
+        if touching.must_differ(laid, marked, first, second) {
+          state.glazes.row(first_glaze)?.color != state.glazes.row(second_glaze)?.color
+        }
+      }
+    }
+}
+
+// Returns a remedy for each scheme that has a retired glaze.
+fn remedies(state: State, design: Design) -> List<Remedy> {
+  claim if succeeds {
+    pieces = design.layout(state.stock(design), state.tolerance)
+    every remedy in result {
+      any scheme in design.schemes {
+        remedy.scheme == scheme.name and every proposal in remedy.proposals {
+          is_workable(state, pieces, design.contrast, scheme, proposal)
+        }
+      }
+    }
+  }
+
+  stock = state.stock(design)
+  laid = design.layout(stock, state.tolerance)
+  contacts = touching.contacts(laid, design.contrast)
+  palette = palette_of(state)
+  var found = List<Remedy>()
+  for scheme in design.schemes {
+    current = stock.coloring(scheme)
+    if current.all((_, swatch) => palette.has(swatch)) { continue }
+    var proposals = List<Scheme>()
+    for coloring in recolor.propose(current, contacts, palette) {
+      invariant every each in proposals { is_workable(state, laid, design.contrast, scheme, each) }
+
+      proposal = recolored(scheme, coloring)
+      prove every group, _ in proposal.glazes { current.has(group) }
+      prove every group, glaze in proposal.glazes {
+        coloring.get(group) is some(swatch) and swatch.glaze == glaze and palette.has(swatch)
+      }
+
+      proof stays_workable(state, laid, design.contrast, contacts, scheme, coloring, proposal)
+      proposals.push(proposal)
+    }
+
+    found.push(Remedy { scheme: scheme.name, proposals })
+  }
+
+  found
+}
+
 fn palette_of(state: State) -> List<Swatch> {
+  claim every swatch in result {
+    is_in_stock(state, swatch.glaze) and state.glazes.row(swatch.glaze)?.color == swatch.color
+  }
+
   state.glazes.all()
     .to_list()
     .filter(((name, _)) => not state.is_retired(Material { kind: :glaze, name }))
@@ -63,6 +120,10 @@ fn palette_of(state: State) -> List<Swatch> {
 }
 
 fn recolored(scheme: Scheme, coloring: Coloring) -> Scheme {
+  claim result.name == scheme.name
+  claim every group: Name { result.glazes.has(group) == scheme.glazes.has(group) }
+  claim every group, glaze in result.glazes { coloring.get(group)?.glaze == glaze }
+
   var glazes = copy scheme.glazes
   for group, _ in scheme.glazes { glazes[group] = coloring[group].glaze }
   Scheme { name: scheme.name, glazes }
