@@ -38,6 +38,7 @@ SPEC.md is a brief, so these were decided without the owner.
 
 ### The catalog
 - Several versions of a pattern can be published at once. Any designer may read any version, and add to any pattern.
+- A dealer can tell from a published version's number that the pattern has earlier ones, but learns nothing else about those that aren't published.
 - Approving checks the version again, at the tolerance of that moment. A withdrawn version can be approved again, unless it needs a retired material.
 - Retiring is final, and the name stays taken. It withdraws a whole version, even if only one of its schemes has the glaze. No new version may use a retired material.
 - A looser tolerance leaves the catalog and its counts as they were.

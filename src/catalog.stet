@@ -154,18 +154,63 @@ fn show_drawing(
   number: Int,
   choice: Choice,
 ) -> Response {
-  picture = database.read(request, state => {
-    version = visible_version(state, caller.role, (pattern, number))
-    design = version.design
-    size = design.sizes.first_where(size => choice.allows_size(size)) else fail not_offered()
-    scheme =
-      design.schemes.first_where(scheme => choice.allows_scheme(scheme)) else fail not_offered()
-    stock = state.stock(design)
-    laid = design.layout(stock, state.latest_report((pattern, number), version).tolerance)
-    drawing.draw(design.title, laid, stock.coloring(scheme), size.area()) catch _ {
-      fail too_many_tiles()
-    }
-  })
-
+  picture =
+    database.read(request, state => drawing_for(state, caller.role, (pattern, number), choice))
   http.bytes(200, "image/svg+xml", picture.into_bytes())
+}
+
+fn drawing_for(state: State, role: Int, key: VersionKey, choice: Choice) -> Text {
+  version = visible_version(state, role, key)
+  design = version.design
+  size = design.sizes.first_where(size => choice.allows_size(size)) else fail not_offered()
+  scheme =
+    design.schemes.first_where(scheme => choice.allows_scheme(scheme)) else fail not_offered()
+  stock = state.stock(design)
+  laid = design.layout(stock, state.latest_report(key, version).tolerance)
+  drawing.draw(design.title, laid, stock.coloring(scheme), size.area()) catch _ {
+    fail too_many_tiles()
+  }
+}
+
+// Whatever is saved under a version that isn't published, a dealer who asks for any counts gets the
+// same answer, or the same refusal. Only the proof uses this.
+pub fn counts_hide_drafts(
+  edit state: State,
+  asked: VersionKey,
+  size: Name?,
+  scheme: Name?,
+  hidden: VersionKey,
+  draft: Version,
+) -> ProofOnly<Bool> fails nothing {
+  claim result
+
+  if state.published.has(hidden) { return proof_only(true) }
+  before = outcome(() => counts_for(state, Int(Role.dealer), asked, Choice { size, scheme }))
+  state.versions.put(hidden, draft)
+  after = outcome(() => counts_for(state, Int(Role.dealer), asked, Choice { size, scheme }))
+  proof_only(identical(before, after))
+}
+
+// The same goes for drawings.
+pub fn drawings_hide_drafts(
+  edit state: State,
+  asked: VersionKey,
+  size: Name?,
+  scheme: Name?,
+  hidden: VersionKey,
+  draft: Version,
+) -> ProofOnly<Bool> fails nothing {
+  claim result
+
+  if state.published.has(hidden) { return proof_only(true) }
+  before = outcome(() => drawing_for(state, Int(Role.dealer), asked, Choice { size, scheme }))
+  state.versions.put(hidden, draft)
+  after = outcome(() => drawing_for(state, Int(Role.dealer), asked, Choice { size, scheme }))
+  proof_only(identical(before, after))
+}
+
+type Outcome<T, E> = replied(T) | refused(E)
+
+fn outcome<T, E>(reply: fn() -> T fails E) -> Outcome<T, E> {
+  :replied(reply() catch failure { return :refused(failure) })
 }

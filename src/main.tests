@@ -4,6 +4,7 @@ import tasks
 import server/access_test { Customer }
 import server/request_search
 import server/scenarios { Reply, TestClient, anonymous, as_user, kill, start }
+import server/two_worlds
 import ./samples { edited, star_and_cross }
 
 fn with_server(scene: fn()) {
@@ -403,6 +404,33 @@ test "a dealer gets a drawing of a published panel, in the chosen size and schem
     expect picture.body.contains("Star &lt;&amp;&gt; cross")
     expect picture.contains("#d99a2b") and not picture.contains("#1f4e9c")
     expect dealer.get("{first_version}/drawing?scheme=night").status() == 404
+  })
+}
+
+test "a dealer can't tell that there's a draft, or a version that was withdrawn" with scenarios {
+  set_time_limit(5m)
+  two_worlds.run(with_server, worlds => {
+    (master, amina) = publish_example()
+    dealer = sign_up("dealer")
+    _ = worlds.secretly(owner: amina, outsiders: [dealer, anonymous()], () => {
+      _ = amina.post("/patterns/secret/versions", gapped())
+      saved = amina.post(versions, edited("Star and cross", "Unveiled in spring"))
+      for step in ["approve", "withdraw"] {
+        expect master.post("{versions}/2/{step}", "").status() == 200
+      }
+
+      saved
+    })
+
+    schemes =
+      `{"schemes":[{"name":"a","glazes":{"star":"white","across":"honey","upright":"green"}}]}`
+    expect dealer.post("{versions}/2/recolor", schemes).status() == 403
+    expect anonymous().post("{versions}/2/recolor", schemes).status() == 401
+
+    worlds.also_get(["/catalog?limit=1"])
+    for path in ["{versions}/2", "/patterns/secret/versions/1"] {
+      worlds.also_get([path, "{path}/counts", "{path}/counts?size=door", "{path}/drawing"])
+    }
   })
 }
 
