@@ -208,7 +208,8 @@ const symmetry_slack = 50.0
 
 // Returns whether the outline has an axis of symmetry, so that its mirror image is the same cut.
 // It does if, read backward from some corner, all of its corners are as far apart as they were.
-pub fn is_symmetrical(corners: [Point]) -> Bool {
+pub fn is_symmetrical(outline: [Point]) -> Bool {
+  corners = bends(outline)
   any start in 0..corners.size {
     every i in 0..corners.size {
       every j in 0..i {
@@ -219,6 +220,16 @@ pub fn is_symmetrical(corners: [Point]) -> Bool {
       }
     }
   }
+}
+
+// Leaves out the corners where the outline runs straight on.
+fn bends(corners: [Point]) -> List<Point> {
+  var bent = List<Point>()
+  for index, edge in edges(corners) {
+    if edge.side(corners[(index + 2) % corners.size]) != 0 { bent.push(edge.to) }
+  }
+
+  bent
 }
 
 fn distance(from: Point, to: Point) -> F64 { F64(to.x - from.x).hypot(F64(to.y - from.y)) }

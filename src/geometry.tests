@@ -20,3 +20,8 @@ test "a kite is symmetrical, and a slanted bar isn't" {
   expect is_symmetrical(polygon([(0, 0), (5000, 0), (4000, 2000), (1000, 2000)]))
   expect not is_symmetrical(polygon([(0, 0), (5000, 0), (6000, 2000), (1000, 2000)]))
 }
+
+test "a corner in the middle of a straight edge doesn't make a shape lopsided" {
+  expect is_symmetrical(polygon([(0, 0), (1000, 0), (5000, 0), (5000, 2000), (0, 2000)]))
+  expect not is_symmetrical(polygon([(0, 0), (1000, 0), (5000, 0), (6000, 2000), (1000, 2000)]))
+}
