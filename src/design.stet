@@ -12,6 +12,9 @@ import ./touching
 pub data PanelSize { name: Name, width: Length, height: Length, from: Position = (0, 0) }
 
 pub fn PanelSize.area(self) -> Rect {
+  claim result.left == @from.0.units and result.right - result.left == @width.units
+  claim result.bottom == @from.1.units and result.top - result.bottom == @height.units
+
   Rect { left: 0, bottom: 0, right: @width.units, top: @height.units }.moved(Point.at(@from))
 }
 

@@ -408,6 +408,29 @@ test "a dealer gets a drawing of a published panel, in the chosen size and schem
   })
 }
 
+test "a drawing shows its size's part of the pattern, as it was when it was inspected"
+    with scenarios {
+  with_server(() => {
+    (master, amina) = open_workshop()
+
+    // At 4 mm, each of these 16 squares would be taken for a copy of its neighbor.
+    _ = amina.post("/shapes", square.replace("50", "2.5"))
+    design = `{"title":"Crumbs","repeat":{"width":10,"height":10},"placements":[{"shape":"square",`
+      + `"group":"a","copies":[{"by":"step","offset":[2.5,0],"count":4},`
+      + `{"by":"step","offset":[0,2.5],"count":4}]}],`
+      + `"sizes":[{"name":"small","width":20,"height":10,"from":[1,-7]}],`
+      + `"schemes":[{"name":"plain","glazes":{"a":"white"}}]}`
+    expect amina.post(versions, design).int_at("report.pieces_per_repeat") == 16
+    expect master.post(approve, "").status() == 200
+    expect totals(amina, "{first_version}/counts") == ["small plain: {7 * 3} + {9 * 5 - 7 * 3}"]
+
+    picture = amina.get("{first_version}/drawing").body
+    expect picture.contains("translate(-1,3) scale(1,-1)")
+    expect master.put("/tolerance", `{"mm":4}`).status() == 200
+    expect amina.get("{first_version}/drawing").body == picture
+  })
+}
+
 // A tolerance, and a joint in micrometers that fits it but no finer one.
 table Fineness | mm: Str | joint: Int {
   fine         | "0.1"   | 0

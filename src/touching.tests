@@ -162,3 +162,13 @@ test "a tip doesn't touch the edge that it meets, even close to that edge's end"
     polygon("right", "b", [(x, 0), (x + 20 * mm, 0), (x + 20 * mm, 20 * mm)]),
   ]) == "a/b b/c"
 }
+
+test "whether two pieces touch doesn't depend on which is drawn first" (seed: u64) {
+  var rng = random.new(seed)
+  drawn = List.filled_by(2, index => {
+    Piece(0, "chip", "g{index}", List.filled_by(3, _ => mosaics.nudge(edit rng, mm)))
+  })
+
+  if drawn.any(piece => not geometry.is_simple(piece.corners)) { return }
+  expect touching(drawn) == touching(drawn.reversed())
+}
