@@ -68,12 +68,23 @@ examples/star-and-cross.json is a whole one. Lengths are millimeters, to three p
 A fault has a place, `at`, and a `kind`: `gap`, `overlap`, `clash` (of colors), `edge_gap` (along one size's edge) or `too_thin` (a piece that's no wider than the tolerance). NOTES.md says how each is judged, and lists the limits.
 
 ## What's proved, and what's tested
-**Gaps and overlaps.** It's proved that the search misses no point, on a grid of 0.001 mm, that the regions it's given leave bare, and reports no other. It's also proved that no route lists a report that was made at a looser tolerance than the workshop's. That the report has no faults is checked on every write. Turning pieces into those regions, and choosing where to search, are only tested, in part against plain measuring of distances.
+The proofs are about calls that return, and take the store's word that it keeps its rows. They stop wherever floating point is used, as each part below says. There, made-up mosaics with shifted rows are compared with a plain model that shares no code with the service (src/mosaics.tests and src/plain.tests).
 
-**Counting once.** It's proved that of the pieces that are recognized as the same, just one is kept, and that no other is dropped. Each repeat's copy of a kept piece is listed exactly once if its bounds reach the panel. Each listed tile that's judged whole or border adds exactly one to that count, and adding up by glaze keeps the totals. Recognizing the same piece, judging whole from border or mirrored from plain, and which glaze's line a piece goes on are only tested.
+**Gaps and overlaps.** Each piece is turned into regions that reach half the tolerance past its outline, on both sides. Going by those, and on a grid of 0.001 mm, it's proved that a report with no faults means all of this:
+- Every point of the repeat is within half the tolerance of a tile.
+- No point is more than half the tolerance inside two tiles, and no piece is too thin.
+- In every size, the part of the panel around each sliver that isn't laid is that close to a tile that is.
 
-**Substitutions.** It's proved that a proposal gives every group a glaze from the palette it was handed, and never gives the same color to contrasting groups that were found to touch. Finding which groups touch, leaving retired glazes out of the palette, writing the reply, and that a proposal is found whenever one exists are only tested. So is finding clashes in a designer's own schemes.
+Placing pieces by turns, mirrors and steps, and making their regions, are only tested. So is that a panel's edge makes no gap except beside a sliver, and that a design that fits isn't refused.
 
-**The catalog.** It's proved that no route publishes a version that needs a retired shape or glaze, that retiring withdraws just the versions that need it, and that no saved version, outline or color ever changes. That only the master changes the catalog is checked on every write. That dealers see nothing unpublished is proved of the lookup behind counts and drawings, and tested for the routes.
+**What's published.** A report gets into the catalog in a verdict, which is proved to be the inspection of that version's own design, outlines and colors. Approving is proved to list it under that version. When the tolerance is tightened, that match is checked on every call. It's proved that no route lists a report that was made at a looser tolerance than the workshop's. That the report has no faults is checked on every write.
 
-Crashes, a failing disk and racing requests are tested in simulation. test/largest.py runs the largest designs through the built server, where 2,000 pieces of 64 corners take about 2 seconds to check.
+**Counting once.** It's proved that of the drawn pieces that lie corner on corner, in any repeat, no two are kept, and that no other piece is dropped. Each repeat's copy of a kept piece is listed exactly once if its bounds reach the panel. A listed tile with a corner more than half the tolerance inside the panel is laid. One that's laid adds exactly one to the count of its shape and group, as a border piece just if it sticks out by more than half the tolerance. For a published version, each size's cutting list is proved to come from that size's counts in the latest inspection, and each of its lines to add up the groups that have that shape, glaze and side. Whether any other tile is laid, and telling mirrored from plain, are only tested.
+
+**Colors.** It's proved that every two neighboring tiles of contrasting groups are tried, until a place is found where those groups touch. Groups that are found to touch never get the same color, in any scheme of a report with no faults or in any proposal. A proposal is also proved to give each of its scheme's groups a glaze that isn't retired. Judging whether two given tiles touch is only tested. So is that each scheme that lost a glaze gets a proposal whenever one exists.
+
+**The catalog.** It's proved that no route publishes a version that needs a retired shape or glaze, that retiring withdraws just the versions that need it, and that no saved version, outline or color ever changes. That only the master changes the catalog is checked on every write. It's proved that the counts, the drawings and the refusals that are made for a dealer don't depend on the design or report of any version that isn't published. That the routes pass on the caller's real role, and that no other route gives such a version away, are tested by running the server with and without one.
+
+**Drawings** are only tested, by reading the SVG back and comparing its colors with tiles laid by hand. Reading requests and writing JSON are only tested too.
+
+The catalog and its counts are compared with a plain list through generated saves, approvals, retirements, tolerances and crashes. Crashes, a failing disk and racing requests are tested in simulation. test/largest.py runs the largest designs through the built server, where 2,000 pieces of 64 corners take about 2 seconds to check.
