@@ -151,6 +151,8 @@ pub fn Survey.overlaps(self, limit: Int) -> List<Overlap> {
     invariant found.is_empty() == every earlier in 0..first { @is_clear_of_later(earlier) }
 
     near = @layout.tiles_near(piece.bounds)
+
+    // Any other tile is too far off to overlap the piece.
     prove every tile: Tile { near.has(tile) or @is_clear_of(first, tile) }
     spec was_empty = found.is_empty()
     for done, tile in near {

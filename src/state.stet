@@ -111,13 +111,6 @@ pub fn State.set_tolerance(
   for done, key in loose {
     invariant every other: VersionKey {
       if @published.row(other) is some(listing) {
-        identical((old @published).row(other), some(listing))
-          or (passed.get(other) is some(verdict) and identical(listing.report, verdict.report))
-      }
-    }
-
-    invariant every other: VersionKey {
-      if @published.row(other) is some(listing) {
         (listing.report.tolerance <= tolerance or loose[done..].has(other))
           and (old @published).row(other) is not none
       }

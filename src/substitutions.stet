@@ -93,7 +93,6 @@ fn remedies(state: State, design: Design) -> List<Remedy> {
       invariant every each in proposals { is_workable(state, laid, design.contrast, scheme, each) }
 
       proposal = recolored(scheme, coloring)
-      prove every group, _ in proposal.glazes { current.has(group) }
       prove every group, glaze in proposal.glazes {
         coloring.get(group) is some(swatch) and swatch.glaze == glaze and palette.has(swatch)
       }

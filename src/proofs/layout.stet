@@ -30,11 +30,6 @@ proof fn bounds_match(piece: Piece, x: Int, y: Int, other: Piece, distance: Int)
     } by {
       own = wrapped(step * (index - start), size)
       prove 0 <= own < size and wrapped(start + step * own, size) == index
-      prove is_close(
-        piece.corners[own].x + x - other.corners[index].x,
-        piece.corners[own].y + y - other.corners[index].y,
-        distance,
-      )
     }
   }
 }
