@@ -146,6 +146,14 @@ test "a tip that pokes into a widening joint doesn't keep its sides apart" {
   expect touching([low, high, spike]).contains("a/c")
 }
 
+test "a joint is found between a piece that laps over its end and one that fills the rest" {
+  low = block("a", 0, -20 * mm, 80 * mm, 20 * mm)
+  high = polygon("slant", "c", [(0, 0), (80 * mm, 2 * mm), (80 * mm, 20 * mm), (0, 20 * mm)])
+  blunt = polygon("wedge", "b", [(9 * mm, 0), (80 * mm, 0), (80 * mm, 2 * mm), (9 * mm, 225)])
+  lapping = block("d", -10 * mm, -20 * mm, 10 * mm + 500, 40 * mm)
+  expect touching([low, high, blunt, lapping]).contains("a/c")
+}
+
 test "edges that cross touch where they overlap, even if the rest is filled" {
   low = block("a", 0, -20 * mm, 80 * mm, 20 * mm)
   high = polygon("slant", "c", [(0, -400), (80 * mm, 3_600), (80 * mm, 20 * mm), (0, 20 * mm)])
