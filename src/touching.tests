@@ -154,6 +154,38 @@ test "a joint is found between a piece that laps over its end and one that fills
   expect touching([low, high, blunt, lapping]).contains("a/c")
 }
 
+fn turned(piece: Piece, angle: F64) -> Piece {
+  polygon(piece.shape, piece.group, piece.corners.map(corner => {
+    (x, y) = (F64(corner.x), F64(corner.y))
+    (
+      geometry.nearest(x * angle.cos() - y * angle.sin()),
+      geometry.nearest(x * angle.sin() + y * angle.cos()),
+    )
+  }))
+}
+
+test "a wedge's sides touch wherever it's bare for longer than the tolerance" (seed: u64) {
+  var rng = random.new(seed)
+  run = rng.between(4, 80)
+  (end, narrow) = (80 * mm, 500 * run)  // The wedge is 0.5 mm wide at `narrow`.
+
+  // It's bare from `from` to `to`, and other pieces fill the rest.
+  from = if rng.chance(0.2) { 0 } else { rng.below(narrow - 600) }
+  is_bare = rng.chance(0.8)
+  to = if is_bare { min(from + rng.between(520, 3 * mm), narrow) } else { from }
+  var drawn: List<Piece> = [
+    block("a", 0, -20 * mm, end, 20 * mm),
+    polygon("slant", "c", [(0, 0), (end, end / run), (end, 30 * mm), (0, 30 * mm)]),
+    polygon("spike", "b", [(from, -5), (from, from / run + 5), (-9 * mm, mm), (-9 * mm, -mm)]),
+    polygon("wedge", "b", [(to - 5, -5), (end, 0), (end, end / run), (to - 5, to / run + 5)]),
+  ]
+  rng.shuffle(edit drawn)
+
+  angle = rng.float() * 7.0
+  pairs = touching(drawn.map(piece => turned(piece, angle)), Repeat { width: 300, height: 300 })
+  expect pairs.contains("a/c") == is_bare
+}
+
 test "edges that cross touch where they overlap, even if the rest is filled" {
   low = block("a", 0, -20 * mm, 80 * mm, 20 * mm)
   high = polygon("slant", "c", [(0, -400), (80 * mm, 3_600), (80 * mm, 20 * mm), (0, 20 * mm)])
