@@ -29,7 +29,7 @@ SPEC.md is a brief, so these were decided without the owner.
 
 ### Colors
 - Pieces touch if they run together, no more than the tolerance apart, for longer than the tolerance. If that's spread over edges that are each shorter, it has to come to twice the tolerance.
-- Edges that spread to more than the tolerance apart, as a slim ray's two neighbors do, don't touch if another piece fills the wedge between them to within the tolerance of its point.
+- Edges that spread to more than the tolerance apart, as a slim ray's two neighbors do, don't touch if other pieces fill the wedge between them to within the tolerance of its point. They always touch if any part of it is bare for longer than the tolerance.
 - Two glazes with the same color code are the same color. Any other two count as contrasting, however close they are.
 - A group may be marked as contrasting with itself, and then no two of its pieces may touch.
 - A proposal changes only the groups whose glaze is retired, unless nothing works that way. Nearer colors are tried first, and it may give one color to groups that aren't marked.

@@ -163,7 +163,7 @@ fn Stretch.of(edge: Edge, other: Edge) -> Stretch? {
 }
 
 // Returns the length for which the edges run together, and a point there. Edges that spread apart
-// do so until they're more than `widest` apart, unless another piece fills the wedge between them.
+// do so until they're more than `widest` apart, unless other pieces fill the wedge between them.
 fn Stretch.shared(self, tolerance: F64, widest: F64, is_filled: fn(Edge) -> Bool) -> (F64, Point)? {
   (low, high) = (min(@start_away, @end_away), max(@start_away, @end_away))
   if low > widest or high < -widest { return none }
@@ -178,11 +178,9 @@ fn Stretch.shared(self, tolerance: F64, widest: F64, is_filled: fn(Edge) -> Bool
     length = (limit - narrowest).abs()
     if length == 0.0 { continue }
 
-    // The piece in the wedge may stop short of its point by the tolerance. The second look is in
-    // case the first one only met the tip of a piece that lies beyond the point.
-    first_look = min(tolerance, length)
-    for look in [first_look, max(first_look, length / 2.0)] {
-      along = narrowest + (limit - narrowest) * look / length
+    // Looking once in every tolerance finds any part that's bare for longer than that.
+    for step in 1..=max(geometry.nearest((length / tolerance).floor()), 1) {
+      along = narrowest + (limit - narrowest) * min(F64(step) * tolerance / length, 1.0)
       across = Edge { from: @point(along, 0.0), to: @point(along, @away_at(along)) }
       if is_filled(across) { continue }
       (total, at) = (total + length, across.from)
