@@ -353,6 +353,32 @@ test "each scheme that lost a glaze gets proposals that keep its own groups apar
   })
 }
 
+// White and honey squares that must contrast, laid this many micrometers apart.
+fn checkerboard(pitch: Int) -> Text {
+  (
+    `{"title":"Board","repeat":{"width":TWICE,"height":PITCH,"shift":PITCH},"placements":[`
+      + `{"shape":"square","group":"a"},{"shape":"square","group":"b","at":[PITCH,0]}],`
+      + `"contrast":[["a","b"]],"sizes":[{"name":"small","width":70,"height":70}],`
+      + `"schemes":[{"name":"plain","glazes":{"a":"white","b":"honey"}}]}`
+  )
+    .replace("TWICE", Millimeters.units(2 * pitch).text())
+    .replace("PITCH", Millimeters.units(pitch).text())
+}
+
+test "a tighter tolerance doesn't lead to proposing one color for a whole checkerboard"
+    with scenarios {
+  with_server(() => {
+    (master, amina) = open_workshop()
+    _ = amina.post("/shapes", square.replace("50", "49.7"))
+    expect amina.post(versions, checkerboard(50_000)).status() == 201
+    expect master.post(approve, "").status() == 200
+    expect master.put("/tolerance", `{"mm":0.1}`).int_at("withdrawn.size") == 1
+    _ = master.post("/glazes/honey/retire", "")
+
+    expect not amina.get("{first_version}/substitutions").body.contains(`"a":"white","b":"white"`)
+  })
+}
+
 // The example, with joints that fit a tolerance of 0.5 mm, and not one of 0.1 mm.
 fn loose() -> Text { edited(`"width": 100,`, `"width": 100.25,`) }
 
