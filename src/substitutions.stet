@@ -7,6 +7,7 @@ import server/http { Request, Response }
 import server/verbs { Verbs }
 import ./accounts { Designer }
 import ./design { Contrasts, Design, Scheme, Schemes }
+import ./fit { Survey }
 import ./layout { Layout }
 import ./materials { Material, Name }
 import ./recolor { Coloring, Swatch }
@@ -69,6 +70,12 @@ spec fn is_workable(
 
 // Returns a remedy for each scheme that has a retired glaze.
 fn remedies(state: State, design: Design) -> List<Remedy> {
+  // Neighbors aren't found to touch across a gap or an overlap, so the pieces have to fit.
+  claim if succeeds and not result.is_empty() {
+    surveyed = Survey(design.layout(state.stock(design), state.tolerance))
+    surveyed.has_no_thin_piece() and surveyed.has_no_gap() and surveyed.has_no_overlap()
+  }
+
   claim if succeeds {
     pieces = design.layout(state.stock(design), state.tolerance)
     every remedy in result {
