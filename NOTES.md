@@ -33,7 +33,7 @@ SPEC.md is a brief, so these were decided without the owner.
 - Two glazes with the same color code are the same color. Any other two count as contrasting, however close they are.
 - A group may be marked as contrasting with itself, and then no two of its pieces may touch.
 - A proposal changes only the groups whose glaze is retired, unless nothing works that way. Nearer colors are tried first, and it may give one color to groups that aren't marked.
-- Proposals go by which pieces touch at the tolerance of that moment, as an approval would.
+- Proposals go by which pieces touch at the tolerance of that moment, as an approval would. If the pieces don't fit at that tolerance, asking for proposals gets 409 `has_faults`.
 - No substitution is proposed for a retired shape, which takes a new design.
 
 ### The catalog

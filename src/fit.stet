@@ -77,6 +77,12 @@ spec fn Survey.is_clear_of(self, piece: Int, tile: Tile) -> Bool {
   }
 }
 
+pub fn Survey.fits(self) -> Bool {
+  claim if succeeds and result { @has_no_thin_piece() and @has_no_gap() and @has_no_overlap() }
+
+  @thin_pieces().is_empty() and @gaps().is_empty() and @overlaps(1).is_empty()
+}
+
 // Returns the pieces that are nowhere wider than the tolerance. One of those could go missing, or
 // lie on top of another, and make no gap or overlap that's wide enough to find.
 pub fn Survey.thin_pieces(self) -> List<Piece> {

@@ -369,13 +369,20 @@ test "a tighter tolerance doesn't lead to proposing one color for a whole checke
     with scenarios {
   with_server(() => {
     (master, amina) = open_workshop()
-    _ = amina.post("/shapes", square.replace("50", "49.7"))
-    expect amina.post(versions, checkerboard(50_000)).status() == 201
+    _ = amina.post("/shapes", square)
+    expect amina.post(versions, checkerboard(50_000 + each(300, -300))).status() == 201
     expect master.post(approve, "").status() == 200
     expect master.put("/tolerance", `{"mm":0.1}`).int_at("withdrawn.size") == 1
-    _ = master.post("/glazes/honey/retire", "")
+    path = "{first_version}/substitutions"
+    expect amina.get(path).json_at("schemes") == "[]"
 
-    expect not amina.get("{first_version}/substitutions").body.contains(`"a":"white","b":"white"`)
+    _ = master.post("/glazes/honey/retire", "")
+    expect amina.get(path).text_at("error") == "has_faults"
+
+    expect master.put("/tolerance", `{"mm":0.5}`).status() == 200
+    offer = amina.get(path)
+    expect offer.int_at("schemes.0.proposals.size") == 2
+    expect not offer.body.contains(`"a":"white","b":"white"`)
   })
 }
 

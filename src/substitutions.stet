@@ -111,6 +111,10 @@ fn remedies(state: State, design: Design) -> List<Remedy> {
     found.push(Remedy { scheme: scheme.name, proposals })
   }
 
+  if not found.is_empty() and not Survey(laid).fits() {
+    fail error.conflict("no colors would work, since the pieces don't fit", code: "has_faults")
+  }
+
   found
 }
 
