@@ -25,3 +25,17 @@ test "a corner in the middle of a straight edge doesn't make a shape lopsided" {
   expect is_symmetrical(polygon([(0, 0), (1000, 0), (5000, 0), (5000, 2000), (0, 2000)]))
   expect not is_symmetrical(polygon([(0, 0), (1000, 0), (5000, 0), (6000, 2000), (1000, 2000)]))
 }
+
+test "a corner that was rounded onto a slanted edge doesn't make a rhombus lopsided" {
+  expect is_symmetrical(polygon([
+    (0, 0),
+    (50_000, 0),
+    (75_000, 43_301),
+    (25_000, 43_301),
+    (8_333, 14_434),
+  ]))
+}
+
+test "a slim shape that's a millimeter higher at one end is lopsided" {
+  expect not is_symmetrical(polygon([(0, 0), (90_000, 3_000), (210_000, 4_000), (300_000, 0)]))
+}
