@@ -1,3 +1,7 @@
+import random
+import ./mosaics
+import ./sketches { mm }
+
 fn polygon(pairs: [(Int, Int)]) -> List<Point> { pairs.map(((x, y)) => Point { x, y }) }
 
 test "convex and notched outlines are simple, either way round" {
@@ -38,4 +42,45 @@ test "a corner that was rounded onto a slanted edge doesn't make a rhombus lopsi
 
 test "a slim shape that's a millimeter higher at one end is lopsided" {
   expect not is_symmetrical(polygon([(0, 0), (90_000, 3_000), (210_000, 4_000), (300_000, 0)]))
+}
+
+test "an outline can be lopsided even if its corners alone are symmetrical" {
+  zed = [(0, 0), (9, 0), (9, 1), (3, 1), (9, 8), (9, 9), (0, 9), (0, 8), (6, 8), (0, 1)]
+  expect not is_symmetrical(polygon(zed.map(((x, y)) => (x * mm, y * mm))))
+}
+
+// One side of a leaf, from its point at the origin to its blunt end. It's 25 mm to 1 m long.
+fn half_leaf(edit rng: random.Rng) -> List<Point> {
+  pace = rng.between(5 * mm, 100 * mm)
+  spread = if rng.chance(0.5) { 2 * mm } else { pace }
+  List.filled_by(rng.between(5, 10), index => {
+    Point { x: (index + 1) * pace, y: mm + rng.below(spread) }
+  })
+}
+
+test "a shape is symmetrical just if its sides match, however it's drawn" (
+  seed: u64,
+  is_even: Bool,
+) {
+  var rng = random.new(seed), upper = half_leaf(edit rng)
+  lower = upper.reversed().map(corner => Point { ..corner, y: -corner.y })
+  at = rng.below(upper.size - 1)
+  if not is_even { upper[at].y += rng.between(500, mm) }
+
+  // Some edges have a corner along them, and all corners are a little out.
+  var corners = List<Point>()
+  for edge in edges([Point { x: 0, y: 0 }] + upper + lower) {
+    corners.push(edge.from)
+    if rng.chance(0.2) {
+      (part, direction) = (rng.between(1, 99), edge.direction())
+      corners.push(edge.from.plus(Point {
+        x: direction.x * part / 100,
+        y: direction.y * part / 100,
+      }))
+    }
+  }
+
+  drawn = sketches.turned(corners, rng.float() * 7.0)
+    .map(corner => corner.plus(mosaics.nudge(edit rng, 5)))
+  expect is_symmetrical(mosaics.redrawn(edit rng, drawn, mosaics.nudge(edit rng, mm))) == is_even
 }

@@ -14,6 +14,14 @@ pub fn block(group: Str, left: Int, bottom: Int, width: Int, height: Int) -> Pie
   polygon("{width}x{height}", group, [(left, bottom), (right, bottom), (right, top), (left, top)])
 }
 
+// The angle is in radians.
+pub fn turned(corners: [Point], angle: F64) -> List<Point> {
+  corners.map(corner => Point {
+    x: geometry.nearest(F64(corner.x) * angle.cos() - F64(corner.y) * angle.sin()),
+    y: geometry.nearest(F64(corner.x) * angle.sin() + F64(corner.y) * angle.cos()),
+  })
+}
+
 // Returns a jagged outline, by adding each random corner that keeps it simple. With a large
 // `grid`, many of its corners are level or in line.
 pub fn jagged(edit rng: random.Rng, grid: Int) -> List<Point> {

@@ -154,16 +154,6 @@ test "a joint is found between a piece that laps over its end and one that fills
   expect touching([low, high, blunt, lapping]).contains("a/c")
 }
 
-fn turned(piece: Piece, angle: F64) -> Piece {
-  polygon(piece.shape, piece.group, piece.corners.map(corner => {
-    (x, y) = (F64(corner.x), F64(corner.y))
-    (
-      geometry.nearest(x * angle.cos() - y * angle.sin()),
-      geometry.nearest(x * angle.sin() + y * angle.cos()),
-    )
-  }))
-}
-
 test "a wedge's sides touch wherever it's bare for longer than the tolerance" (seed: u64) {
   var rng = random.new(seed)
   run = rng.between(4, 80)
@@ -182,8 +172,9 @@ test "a wedge's sides touch wherever it's bare for longer than the tolerance" (s
   rng.shuffle(edit drawn)
 
   angle = rng.float() * 7.0
-  pairs = touching(drawn.map(piece => turned(piece, angle)), Repeat { width: 300, height: 300 })
-  expect pairs.contains("a/c") == is_bare
+  turned =
+    drawn.map(piece => Piece(0, piece.shape, piece.group, sketches.turned(piece.corners, angle)))
+  expect touching(turned, Repeat { width: 300, height: 300 }).contains("a/c") == is_bare
 }
 
 test "edges that cross touch where they overlap, even if the rest is filled" {
