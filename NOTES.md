@@ -24,7 +24,7 @@ SPEC.md is a brief, so these were decided without the owner.
 ### Counts
 - A piece is whole if it sticks out of the panel by no more than half the tolerance. One that reaches no further than that into the panel isn't laid, and if that leaves too wide a gap, the size has an `edge_gap`.
 - A tile that the panel's edge cuts is one border piece, even if it's cut in two. Offcuts aren't reused, and nothing is added for breakage.
-- A glazed tile can't be laid face down, so a reflected piece is listed apart, as `mirrored`, unless its shape is symmetrical to within 0.05 mm.
+- A glazed tile can't be laid face down, so a reflected piece is listed apart, as `mirrored`, unless its mirror image lies on its shape to within 0.05 mm all the way round.
 - A draft whose repeat doesn't fit has no counts.
 
 ### Colors

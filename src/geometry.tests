@@ -1,3 +1,4 @@
+import math
 import random
 import ./mosaics
 import ./sketches { mm }
@@ -44,6 +45,16 @@ test "a slim shape that's a millimeter higher at one end is lopsided" {
   expect not is_symmetrical(polygon([(0, 0), (90_000, 3_000), (210_000, 4_000), (300_000, 0)]))
 }
 
+test "a corner close to a sharp tip isn't taken for one on the other side" {
+  dart = [(0, 0), (1_000, 4), (100_000, 1_000), (100_000, -1_000), (each(500, 2_000), -2)]
+  expect is_symmetrical(polygon(dart))
+}
+
+test "a needle is symmetrical even if its farthest corner is one along its blunt end" {
+  needle = [(0, 0), (300_000, -1_000), (300_004, 200), (300_000, 1_000)]
+  expect is_symmetrical(polygon(needle))
+}
+
 test "an outline can be lopsided even if its corners alone are symmetrical" {
   zed = [(0, 0), (9, 0), (9, 1), (3, 1), (9, 8), (9, 9), (0, 9), (0, 8), (6, 8), (0, 1)]
   expect not is_symmetrical(polygon(zed.map(((x, y)) => (x * mm, y * mm))))
@@ -83,4 +94,16 @@ test "a shape is symmetrical just if its sides match, however it's drawn" (
   drawn = sketches.turned(corners, rng.float() * 7.0)
     .map(corner => corner.plus(mosaics.nudge(edit rng, 5)))
   expect is_symmetrical(mosaics.redrawn(edit rng, drawn, mosaics.nudge(edit rng, mm))) == is_even
+}
+
+test "a star or a disk that's drawn to 0.01 mm is symmetrical" (seed: u64, is_star: Bool) {
+  var rng = random.new(seed)
+  (count, radius, start) = (2 * rng.between(3, 32), rng.between(3 * mm, 900 * mm), rng.float())
+  corners = List.filled_by(count, index => {
+    reach = if is_star and index % 2 == 0 { radius / 2 } else { radius }
+    angle = start + math.tau * F64(index) / F64(count)
+    sketches.turned([Point { x: reach, y: 0 }], angle)[0].plus(mosaics.nudge(edit rng, 5))
+  })
+
+  expect is_symmetrical(corners)
 }
