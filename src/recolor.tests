@@ -41,11 +41,31 @@ test "other groups change only if they have to" {
     == ["white black white", "black white black"]
 }
 
+fn blues(count: Int) -> List<Swatch> {
+  List.filled_by(count, i => Swatch { glaze: Name("g{i}"), color: Color("#0000{i.hex(2)}") })
+}
+
+fn all_pairs(count: Int) -> List<(Int, Int)> {
+  List.filled_by(count, a => List.filled_by(a, b => (a, b))).join([])
+}
+
 test "sixteen groups that all touch are soon found to need sixteen colors" {
-  palette = List.filled_by(16, i => Swatch { glaze: Name("g{i}"), color: Color("#0000{i.hex(2)}") })
-  pairs = List.filled_by(16, a => List.filled_by(a, b => (a, b))).join([])
+  (palette, pairs) = (blues(16), all_pairs(16))
   expect proposed(palette, pairs, palette[1..]).is_empty()
   expect proposed(palette, pairs, palette[1..] + [white]).size == 1
+}
+
+test "six groups that all touch are soon found to need six colors, among ten that touch none" {
+  palette = blues(6)
+  current = [palette[0]] + List.filled(9, palette[1]) + palette
+  pairs = all_pairs(6).map(((a, b)) => (10 + a, 10 + b))
+  for _scheme in 0..12 { expect proposed(current, pairs, palette[1..]).is_empty() }
+}
+
+test "a group that has to contrast with itself is soon found to have no color" {
+  palette = blues(12)
+  current = [palette[0]] + List.filled(14, palette[1]) + [palette[0]]
+  expect proposed(current, [(15, 15)], palette[1..]).is_empty()
 }
 
 type Group = Int where 0 <= it < 4
