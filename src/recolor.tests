@@ -1,3 +1,4 @@
+import random
 import ./geometry { Point }
 
 const white = Swatch { glaze: "white", color: "#ffffff" }
@@ -66,6 +67,26 @@ test "a group that has to contrast with itself is soon found to have no color" {
   palette = blues(12)
   current = [palette[0]] + List.filled(14, palette[1]) + [palette[0]]
   expect proposed(current, [(15, 15)], palette[1..]).is_empty()
+}
+
+test "any sixteen groups are soon colored, or found to need more colors" (seed: u64) {
+  (colors, is_short) = (each(2..=15), each(false, true))
+  var rng = random.new(seed), order = List.filled_by(16, group => group)
+  rng.shuffle(edit order)
+  density = each(0.1, 0.7)
+
+  // Only groups that differ in `hidden` touch, so that would work, unless too many all touch.
+  hidden = List.filled_by(16, _ => rng.below(colors))
+  var pairs = all_pairs(16).filter(((a, b)) => hidden[a] != hidden[b] and rng.chance(density))
+  if is_short {
+    pairs += all_pairs(colors + 1).map(((a, b)) => (order[a], order[b]))
+  }
+
+  palette = blues(colors + 1)
+  var current = List.filled_by(16, _ => palette[rng.between(1, colors)])
+  current[order[0]] = palette[0]
+  for _ in 0..each(1, 16) { current[rng.below(16)] = palette[0] }
+  expect proposed(current, pairs, palette[1..]).is_empty() == is_short
 }
 
 type Group = Int where 0 <= it < 4
