@@ -1,4 +1,5 @@
 // Proposes glazes to stand in for retired ones.
+import ./lookahead { Groups }
 import ./materials { Color, Name }
 import ./touching { Contact }
 
@@ -105,7 +106,7 @@ fn slots_for(current: Coloring, palette: [Swatch], keeps_others: Bool) -> List<S
   })
 }
 
-// Fills the slots by backtracking.
+// Gives each slot the first of its options that leaves a way to fill the rest.
 // allow(deep-input): there is a level for each group, and a design has at most 16.
 fn complete(chosen: Coloring, slots: [Slot], contacts: [Contact]) -> Coloring? {
   proved require has_contrast(chosen, contacts)
@@ -120,14 +121,9 @@ fn complete(chosen: Coloring, slots: [Slot], contacts: [Contact]) -> Coloring? {
   }
 
   slot = slots.first() else return chosen
-  var has_tried_unused = false
-  for option in slot.options {
-    // The later slots may have any color, so if one unused color leads nowhere, they all do.
-    if not chosen.any((_, swatch) => swatch.color == option.color) {
-      if has_tried_unused { continue }
-      has_tried_unused = true
-    }
+  if not can_complete(chosen, slots, contacts) { return none }
 
+  for option in slot.options {
     var tried = copy chosen
     tried[slot.group] = option
     if contacts.any(contact => clashes(tried, contact)) { continue }
@@ -135,6 +131,34 @@ fn complete(chosen: Coloring, slots: [Slot], contacts: [Contact]) -> Coloring? {
   }
 
   none
+}
+
+fn can_complete(chosen: Coloring, slots: [Slot], contacts: [Contact]) -> Bool {
+  claim terminates
+
+  var positions = Map<Text, Int>(), takers = Map<Text, Groups>()
+  for group, swatch in chosen {
+    takers.get_or_insert(swatch.color, 0) |= lookahead.only(positions.size)
+    positions[group] = positions.size
+  }
+
+  // With as many options as there are groups, one is always free, so any more make no difference.
+  for slot in slots {
+    for option in slot.options.first_items(chosen.size + slots.size) {
+      takers.get_or_insert(option.color, 0) |= lookahead.only(positions.size)
+    }
+
+    positions[slot.group] = positions.size
+  }
+
+  var neighbors = List.filled(positions.size, Groups(0))
+  for contact in contacts {
+    (first, second) = (positions[contact.groups.0], positions[contact.groups.1])
+    neighbors[first] |= lookahead.only(second)
+    neighbors[second] |= lookahead.only(first)
+  }
+
+  lookahead.is_colorable(neighbors, takers.values())
 }
 
 // Colors are compared, and not glazes, since two glazes may look the same.
