@@ -10,6 +10,7 @@ import urllib.request
 
 LOGIN = {"name": "maalem", "password": "a long password"}
 GROUPS = [f"g{i}" for i in range(16)]
+SQUARE = [[0, 0], [10, 0], [10, 10], [0, 10]]
 token = None
 
 
@@ -84,7 +85,7 @@ def most_pieces():
 
 def most_tiles():
     """A million tiles in each size, with slivers along two of its edges."""
-    call("POST", "/shapes", {"name": "dot", "outline": [[0, 0], [10, 0], [10, 10], [0, 10]]}, 201)
+    call("POST", "/shapes", {"name": "dot", "outline": SQUARE}, 201)
     save("dots", (10, 10), [{"shape": "dot", "group": "g0"}], side=9990.2)
     assert publish_and_count("dots") == (999 * 999, 0)
 
@@ -102,6 +103,20 @@ def most_rays():
     assert {fault["kind"] for fault in faults} == {"gap"}, faults
 
 
+def most_counts():
+    """Forty versions of 2,000 shapes each, whose counts come to more than one change may save."""
+    names = [f"{i:064}" for i in range(2000)]
+    for name in names:
+        call("POST", "/shapes", {"name": name, "outline": SQUARE}, 201)
+    placements = [
+        {"shape": name, "group": "g0", "at": [i % 50 * 10, i // 50 * 10]}
+        for i, name in enumerate(names)
+    ]
+    for number in range(1, 41):
+        save("freeform", (500, 400), placements, side=500)
+        call("POST", f"/patterns/freeform/versions/{number}/approve")
+
+
 def main():
     global token
     token = call("POST", "/login", LOGIN)["token"]
@@ -110,6 +125,7 @@ def main():
     most_pieces()
     most_tiles()
     most_rays()
+    most_counts()
 
     withdrawn = call("PUT", "/tolerance", {"mm": 0.01})["withdrawn"]
     assert withdrawn == [], withdrawn
