@@ -1,5 +1,6 @@
 // Decides whether some groups can be colored at all. It goes color by color, and remembers which
-// groups were left each time, so its work is bounded by the sets of groups and not by their colorings.
+// groups were left each time, so its work is bounded by the sets of groups and not by their
+// colorings.
 
 // A set of groups, with a bit for each one's position.
 pub type Groups = u16

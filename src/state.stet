@@ -277,6 +277,15 @@ pub State is saved_state.Stored {
       tx.keeps_rule("retiring is final, and withdraws all that needs the material", is_withdrawn)
     proved require kept_is_withdrawn
 
+    // A report can take megabytes, so a change that saved many would fail once the catalog grew.
+    var reports = 0
+    _ = published.all_changes(before.published, (_, _, listing) => {
+      if listing is not none { reports += 1 }
+      true
+    })
+
+    tx.guard_rule("a change lists at most one report", reports <= 1)
+
     tx.guard_rule(
       "there are at most 1,000 glazes, 10,000 shapes and 10,000 versions",
       glazes.size() <= 1_000 and shapes.size() <= 10_000 and versions.size() <= 10_000,

@@ -57,6 +57,15 @@ test "what's published was checked to the workshop's tolerance" {
   expect not is_allowed(:master, state => state.tolerance = 0.4)
 }
 
+test "a change lists at most one report" {
+  var two = workshop()
+  two.versions.put(("star", 2), two.versions.get(star) else never)
+  expect is_allowed_in(two, :master, state => state.published.put(("star", 2), listing()))
+  expect not is_allowed_in(two, :master, state => {
+    for number in 1..=2 { state.published.put(("star", number), listing(0.4)) }
+  })
+}
+
 test "there are at most 1,000 glazes" {
   glaze = Glaze { color: "#000000" }
   expect is_allowed(:master, state => for i in 1..1_000 { state.glazes.put("{i}", glaze) })
