@@ -42,6 +42,7 @@ SPEC.md is a brief, so these were decided without the owner.
 - Approving checks the version again, at the tolerance of that moment. A withdrawn version can be approved again, unless it needs a retired material.
 - Retiring is final, and the name stays taken. It withdraws a whole version, even if only one of its schemes has the glaze. No new version may use a retired material.
 - A looser tolerance leaves the catalog and its counts as they were.
+- If tightening the tolerance is cut short or refused, the tolerance stays as it was and nothing is withdrawn, but versions that had already passed keep their new counts. Sending it again checks only the rest.
 - If an approval and a change of tolerance cross, one may get 409 `try_again`.
 - A master can't change another master's role.
 

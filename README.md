@@ -77,7 +77,7 @@ The proofs are about calls that return, and take the store's word that it keeps 
 
 Placing pieces by turns, mirrors and steps, and making their regions, are only tested. So is that a panel's edge makes no gap except beside a sliver, and that a design that fits isn't refused.
 
-**What's published.** A report gets into the catalog in a verdict, which is proved to be the inspection of that version's own design, outlines and colors. Approving is proved to list it under that version. When the tolerance is tightened, that match is checked on every call. It's proved that no route lists a report that was made at a looser tolerance than the workshop's. That the report has no faults is checked on every write.
+**What's published.** A report gets into the catalog in a verdict, which is proved to be the inspection of that version's own design, outlines and colors. Approving, and tightening the tolerance, are proved to list it under that version. It's proved that no route lists a report that was made at a looser tolerance than the workshop's. That the report has no faults is checked on every write.
 
 **Counting once.** It's proved that of the drawn pieces that lie corner on corner, in any repeat, no two are kept, and that no other piece is dropped. Each repeat's copy of a kept piece is listed exactly once if its bounds reach the panel. A listed tile with a corner more than half the tolerance inside the panel is laid. One that's laid adds exactly one to the count of its shape and group, as a border piece just if it sticks out by more than half the tolerance. For a published version, each size's cutting list is proved to come from that size's counts in the latest inspection, and each of its lines to add up the groups that have that shape, glaze and side. Whether any other tile is laid, and telling mirrored from plain, are only tested.
 

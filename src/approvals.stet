@@ -65,18 +65,22 @@ data Setting is Json { mm: Tolerance }
 data Withdrawn { pattern: Text, number: Int }
 data Outcome is Json { mm: Tolerance, withdrawn: List<Withdrawn> }
 
-// What's published is inspected again at a tighter tolerance, and stays only if it passes.
+// What's published is inspected again at a tighter tolerance, and stays only if it passes. Each new
+// report is saved at once, so a request that's sent again goes on from where the last one stopped.
 fn set_tolerance(master: Master, request: Request, new: Setting) -> Response {
-  inspected = Set.of(database.read(request, state => state.too_loose_for(new.mm)))
-  var passed = Map<VersionKey, Verdict>()
-  for key in inspected {
-    passed[key] = database.read(request, state => clean_verdict(state, key, new.mm)) else continue
+  var failed = Set<VersionKey>()
+  for key in database.read(request, state => state.too_loose_for(new.mm)) {
+    if database.read(request, state => clean_verdict(state, key, new.mm)) is some(verdict) {
+      database.change(master, (state, _) => state.tighten_listing(verdict))
+    } else {
+      failed.add(key)
+    }
   }
 
   database.write(request, master, (state, tx) => {
-    if not state.too_loose_for(new.mm).all(key => inspected.has(key)) { fail changed_meanwhile() }
-    withdrawn = state.set_tolerance(new.mm, passed, tx.now)
-      .map(((pattern, number)) => Withdrawn { pattern, number })
+    if not state.too_loose_for(new.mm).all(key => failed.has(key)) { fail changed_meanwhile() }
+    withdrawn =
+      state.set_tolerance(new.mm, tx.now).map(((pattern, number)) => Withdrawn { pattern, number })
     http.json_of(200, Outcome { mm: new.mm, withdrawn })
   })
 }

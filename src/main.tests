@@ -423,6 +423,38 @@ test "an approval that races with a tighter tolerance never leaves a gap publish
   })
 }
 
+test "a withdrawal that races with a tighter tolerance is never undone" with scenarios {
+  with_server(() => {
+    (master, _) = publish_example()
+    statuses = simulate(only: [], () => tasks.map_index(2, index => {
+      if index == 0 {
+        master.post("{first_version}/withdraw", "")
+      } else {
+        master.put("/tolerance", `{"mm":0.1}`)
+      }
+    })).map(reply => reply.status())
+
+    expect statuses == [200, 200] and catalog_size(master) == 0
+  })
+}
+
+test "whatever fails, a tighter tolerance and its withdrawals are saved together" with scenarios {
+  with_server(() => {
+    (master, amina) = publish_example()
+    _ = amina.post(versions, loose())
+    expect master.post("{versions}/2/approve", "").status() == 200
+
+    reply = simulate(() => master.put("/tolerance", `{"mm":0.1}`))
+    is_tighter = master.get("/tolerance").json_at("mm") == "0.100"
+    expect catalog_size(master) == if is_tighter { 1 } else { 2 }
+    if reply.end is :status(200) { expect is_tighter }
+
+    expect master.put("/tolerance", `{"mm":0.1}`).status() == 200
+    expect catalog_size(master) == 1
+    expect amina.get(first_version).json_at("report.tolerance") == "0.100"
+  })
+}
+
 test "a dealer gets a drawing of a published panel, in the chosen size and scheme" with scenarios {
   with_server(() => {
     (master, amina) = open_workshop()

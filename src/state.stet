@@ -75,58 +75,51 @@ pub fn State.too_loose_for(self, tolerance: Tolerance) -> List<VersionKey> {
   }
 
   @published.all().keys().filter(key => {
-    @published.get(key) is some(listing) and listing.report.tolerance > tolerance
+    @published.read(key, listing => listing.report.tolerance > tolerance) == true
   })
 }
 
-// `passed` has the verdicts on the versions that pass at the new tolerance. Any other that was
-// checked less closely is withdrawn, and returned.
-pub fn State.set_tolerance(
-  edit self,
-  tolerance: Tolerance,
-  passed: Map<VersionKey, Verdict>,
-  now: Moment,
-) -> List<VersionKey> {
-  require every key, verdict in passed {
-    verdict.key == key
-      and verdict.report.faults.is_empty()
-      and verdict.report.tolerance == tolerance
-  }
+// Gives a version's listing the verdict's report, if it's still listed with a looser one.
+pub fn State.tighten_listing(edit self, verdict: Verdict) {
+  // The report is listed under the version that it's of, and nothing enters or leaves the catalog.
+  claim @published.differs_only_at(old @published, verdict.key)
+  claim identical(@published.row(verdict.key), (old @published).row(verdict.key))
+    or ((old @published).row(verdict.key) is not none
+      and @published.row(verdict.key) is some(listing)
+      and identical(listing.report, verdict.report))
 
-  claim every key: VersionKey {
-    if @published.row(key) is some(listing) {
-      listing.report.tolerance <= tolerance and (old @published).row(key) is not none
-    }
+  listing = @published.get(verdict.key) else return
+  if verdict.report.tolerance < min(listing.report.tolerance, @tolerance) {
+    @published.put(verdict.key, Listing { ..listing, report: verdict.report })
   }
+}
 
-  // A listing keeps its report, or gets the one from its own version's verdict.
+// Any version that was checked less closely than this is withdrawn, and returned.
+pub fn State.set_tolerance(edit self, tolerance: Tolerance, now: Moment) -> List<VersionKey> {
+  // Just those leave the catalog, and the others keep their listings.
   claim every key: VersionKey {
-    if @published.row(key) is some(listing) {
-      identical((old @published).row(key), some(listing))
-        or (passed.get(key) is some(verdict) and identical(listing.report, verdict.report))
+    if (old @published).row(key) is some(listing) and listing.report.tolerance <= tolerance {
+      identical(@published.row(key), some(listing))
+    } else {
+      @published.row(key) is none
     }
   }
 
   loose = @too_loose_for(tolerance)
   for done, key in loose {
     invariant every other: VersionKey {
-      if @published.row(other) is some(listing) {
-        (listing.report.tolerance <= tolerance or loose[done..].has(other))
-          and (old @published).row(other) is not none
+      if loose[..done].has(other) {
+        @published.row(other) is none
+      } else {
+        identical(@published.row(other), (old @published).row(other))
       }
     }
 
-    if passed.get(key) is some(verdict) {
-      _ = @published.update(key, listing => {
-        listing = Listing { ..listing, report: verdict.report }
-      })
-    } else {
-      @withdraw(key, Withdrawal { reason: :tighter_tolerance, at: now })
-    }
+    @withdraw(key, Withdrawal { reason: :tighter_tolerance, at: now })
   }
 
   @tolerance = tolerance
-  loose.filter(key => not passed.has(key))
+  loose
 }
 
 pub fn State.is_retired(self, material: Material) -> Bool {
