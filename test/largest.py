@@ -1,36 +1,11 @@
 #!/usr/bin/env python3
 """Sends the largest designs that the limits allow through the built server."""
-import json
 import math
-import os
-import subprocess
-import time
-import urllib.error
-import urllib.request
 
-LOGIN = {"name": "maalem", "password": "a long password"}
+from served import call, run
+
 GROUPS = [f"g{i}" for i in range(16)]
 SQUARE = [[0, 0], [10, 0], [10, 10], [0, 10]]
-token = None
-
-
-def call(method, path, body=None, status=200):
-    data = None if body is None else json.dumps(body).encode()
-    request = urllib.request.Request(os.environ["URL"] + path, data, method=method)
-    request.add_header("content-type", "application/json")
-    if token:
-        request.add_header("authorization", "Bearer " + token)
-    started = time.monotonic()
-    try:
-        reply = urllib.request.urlopen(request, timeout=300)
-    except urllib.error.HTTPError as refusal:
-        reply = refusal
-    text = reply.read()
-    seconds = time.monotonic() - started
-    if seconds > 0.2:
-        print(f"{method} {path}: {seconds:.1f} s, {len(text)} bytes", flush=True)
-    assert reply.status == status, (path, reply.status, text[:300])
-    return json.loads(text) if "json" in reply.headers["content-type"] else text
 
 
 def save(name, repeat, placements, side=10000, contrast=(), status=201):
@@ -118,8 +93,6 @@ def most_counts():
 
 
 def main():
-    global token
-    token = call("POST", "/login", LOGIN)["token"]
     for i in range(1000):
         call("POST", "/glazes", {"name": f"glaze-{i}", "color": f"#{i * 16_000:06x}"}, 201)
     most_pieces()
@@ -135,14 +108,4 @@ def main():
     assert [len(scheme["proposals"]) for scheme in offer["schemes"]] == [3] * 12
 
 
-settings = {"MASTER_NAME": LOGIN["name"], "MASTER_PASSWORD": LOGIN["password"]}
-with open("server.log", "w") as log:
-    server = subprocess.Popen(
-        [os.environ["PROGRAM"]], env=os.environ | settings, stdout=subprocess.PIPE, stderr=log
-    )
-try:
-    assert server.stdout.readline(), "the server didn't start"
-    main()
-finally:
-    server.terminate()
-    server.wait()
+run(main)
