@@ -1,0 +1,48 @@
+#!/usr/bin/env python3
+"""Publishes as many versions as the workshop holds, and then uses the routes that span them all.
+
+It takes some minutes and about 5 GB. After `stet build`, run it in an empty folder, with the
+program's path in PROGRAM, a free port in PORT, and that port's http address in URL.
+"""
+import os
+import sys
+from concurrent.futures import ThreadPoolExecutor
+
+sys.path.append(os.path.join(os.path.dirname(__file__), "..", "test"))
+from served import call, run
+
+VERSIONS = 10_000
+
+# 128 kinds of square, each drawn in several repeats, so it's large to store and quick to inspect.
+DESIGN = {
+    "title": "Squares",
+    "repeat": {"width": 160, "height": 80},
+    "placements": [
+        {"shape": f"shape-{i // 16 % 8}", "group": f"g{i % 16}", "at": [i % 16 * 10, i // 16 * 10]}
+        for i in range(1000)
+    ],
+    "sizes": [{"name": f"s{i}", "width": 160 + i, "height": 80} for i in range(12)],
+    "schemes": [
+        {"name": f"c{i}", "glazes": {f"g{n}": f"glaze-{(i + n) % 16}" for n in range(16)}}
+        for i in range(12)
+    ],
+}
+
+
+def publish(index):
+    call("POST", f"/patterns/p{index}/versions", DESIGN, 201)
+    call("POST", f"/patterns/p{index}/versions/1/approve")
+
+
+def main():
+    square = [[0, 0], [10, 0], [10, 10], [0, 10]]
+    for i in range(17):
+        call("POST", "/glazes", {"name": f"glaze-{i}", "color": f"#0000{i:02x}"}, 201)
+        call("POST", "/shapes", {"name": f"shape-{i}", "outline": square}, 201)
+    with ThreadPoolExecutor(4) as pool:
+        list(pool.map(publish, range(VERSIONS)))
+
+    assert call("POST", "/glazes/glaze-16/retire")["withdrawn"] == []
+
+
+run(main)
