@@ -7,6 +7,7 @@ program's path in PROGRAM, a free port in PORT, and that port's http address in 
 import os
 import sys
 from concurrent.futures import ThreadPoolExecutor
+from urllib.parse import quote
 
 sys.path.append(os.path.join(os.path.dirname(__file__), "..", "test"))
 from served import call, run
@@ -34,6 +35,14 @@ def publish(index):
     call("POST", f"/patterns/p{index}/versions/1/approve")
 
 
+def listed(path):
+    count, cursor = 0, ""
+    while cursor is not None:
+        page = call("GET", f"{path}?limit=200&from={quote(cursor)}")
+        count, cursor = count + len(page["items"]), page["next"]
+    return count
+
+
 def main():
     square = [[0, 0], [10, 0], [10, 10], [0, 10]]
     for i in range(17):
@@ -43,6 +52,13 @@ def main():
         list(pool.map(publish, range(VERSIONS)))
 
     assert call("POST", "/glazes/glaze-16/retire")["withdrawn"] == []
+    assert call("POST", "/shapes/shape-16/retire")["withdrawn"] == []
+    for mm in [0.4, 0.6]:
+        assert call("PUT", "/tolerance", {"mm": mm})["withdrawn"] == []
+    assert listed("/catalog") == listed("/patterns") == VERSIONS
+
+    assert len(call("POST", "/shapes/shape-7/retire")["withdrawn"]) == VERSIONS
+    assert listed("/catalog") == 0
 
 
 run(main)
