@@ -27,6 +27,8 @@ fn is_outline(corners: [Position]) -> Bool {
 pub type Kind = shape | glaze
 pub data Material { kind: Kind, name: Text }
 
+pub fn Material.key(self) -> (Text, Text) { (@kind.name, @name) }
+
 pub data Glaze { color: Color }
 pub data Shape { outline: Outline }
 

@@ -19,8 +19,31 @@ pub type VersionKey = (Text, Int)
 // `report` is from when the version was saved.
 pub data Version { design: Design, designer: Text, saved_at: Moment, report: Report }
 
-// A version's place in the catalog. `report` is from its latest inspection.
-pub data Listing { report: Report, approved_by: Text, approved_at: Moment }
+// Retiring can't read every design, since a change only gets about a second.
+pub data VersionIndexes { material: store.Index<(Text, Text)> }
+
+pub VersionIndexes is store.Indexes<VersionKey, Version> {
+  fn add_keys(edit self, _key: VersionKey, version: Version) {
+    claim every material: Material {
+      @material.has(material.key())
+        == ((old @material).has(material.key()) or version.design.needs(material))
+    }
+
+    materials = Set.of(version.design.materials()).keys()
+    for done, material in materials {
+      invariant every other: Material {
+        @material.has(other.key())
+          == ((old @material).has(other.key()) or materials[..done].has(other))
+      }
+
+      @material.add(material.key())
+    }
+  }
+}
+
+// A version's place in the catalog. `report` is from its latest inspection. It's shared, since the
+// rules are given a copy of each listing, and one retirement may withdraw thousands.
+pub data Listing { report: Frozen<Report>, approved_by: Text, approved_at: Moment }
   where report.faults.is_empty()
 
 pub type Reason = by_master | retired_shape | retired_glaze | tighter_tolerance
@@ -34,7 +57,7 @@ pub type State {
   pub glazes: store.Table<Text, Glaze> = store.Table(),
   pub shapes: store.Table<Text, Shape> = store.Table(),
   retired: store.Table<(Text, Text), Material> = store.Table(),  // by kind and name
-  pub versions: store.Table<VersionKey, Version> = store.Table(),
+  pub versions: store.Table<VersionKey, Version, store.InMemory, VersionIndexes> = store.Table(),
   pub readonly published: store.Table<VersionKey, Listing> = store.Table(),
   pub withdrawn: store.Table<VersionKey, Withdrawal> = store.Table(),
 }
@@ -56,7 +79,12 @@ pub fn State.publish(edit self, verdict: Verdict, approved_by: Text, approved_at
   claim @published.row(verdict.key) is some(listing) and identical(listing.report, verdict.report)
   claim @published.differs_only_at(old @published, verdict.key)
 
-  @published.put(verdict.key, Listing { report: verdict.report, approved_by, approved_at })
+  @published.put(verdict.key, Listing {
+    report: Frozen.of(verdict.report),
+    approved_by,
+    approved_at,
+  })
+
   @withdrawn.remove(verdict.key)
 }
 
@@ -90,7 +118,7 @@ pub fn State.tighten_listing(edit self, verdict: Verdict) {
 
   listing = @published.get(verdict.key) else return
   if verdict.report.tolerance < min(listing.report.tolerance, @tolerance) {
-    @published.put(verdict.key, Listing { ..listing, report: verdict.report })
+    @published.put(verdict.key, Listing { ..listing, report: Frozen.of(verdict.report) })
   }
 }
 
@@ -122,9 +150,7 @@ pub fn State.set_tolerance(edit self, tolerance: Tolerance, now: Moment) -> List
   loose
 }
 
-pub fn State.is_retired(self, material: Material) -> Bool {
-  @retired.has((material.kind.name, material.name))
-}
+pub fn State.is_retired(self, material: Material) -> Bool { @retired.has(material.key()) }
 
 pub fn State.needs_retired(self, design: Design) -> Bool {
   design.materials().any(material => @is_retired(material))
@@ -145,9 +171,10 @@ fn State.published_with(self, material: Material) -> List<VersionKey> {
     result.has(key) == (@published.row(key) is not none and @version_needs(key, material))
   }
 
-  @published.all()
+  @versions
+    .all_with_key(it => it.material, material.key())
     .keys()
-    .filter(key => @versions.get(key) is some(version) and version.design.needs(material))
+    .filter(key => @published.has(key))
 }
 
 // Returns the versions that this withdraws.
@@ -158,7 +185,7 @@ pub fn State.retire(edit self, material: Material, now: Moment) -> List<VersionK
       == if @version_needs(key, material) { none } else { (old @published).row(key) }
   }
 
-  @retired.put((material.kind.name, material.name), material)
+  @retired.put(material.key(), material)
   affected = @published_with(material)
   reason: Reason = if material.kind is :shape { :retired_shape } else { :retired_glaze }
   for done, key in affected {

@@ -9,7 +9,11 @@ fn clean_report(tolerance: Tolerance) -> Report {
 }
 
 fn listing(tolerance: Tolerance = 0.5) -> Listing {
-  Listing { report: clean_report(tolerance), approved_by: "maalem", approved_at: Moment.epoch() }
+  Listing {
+    report: Frozen.of(clean_report(tolerance)),
+    approved_by: "maalem",
+    approved_at: Moment.epoch(),
+  }
 }
 
 // A workshop that has published one version.
