@@ -6,6 +6,13 @@ SPEC.md is a brief, so these were decided without the owner.
 - **What is a "size"?** A panel's width and height. Shapes are real tiles, so they are never scaled.
 - **Do pieces that meet only at a corner touch?** No, or no checkerboard could be laid.
 - **Who is a dealer?** Anyone who signs up. The master can't yet vet or remove dealers.
+- **Should a new release check the catalog again?** It doesn't, so a version keeps the report and counts that an earlier release made, even if this one would find a fault. Approving it again rechecks it, but if that's refused it stays listed until the master withdraws it.
+- **How different must contrasting colors be?** Any two color codes will do, so #fffffe can be proposed next to #ffffff. The alternative is a least difference.
+- **Should a looser tolerance let short joints share a color?** It does: at 4 mm, pieces that share 3 mm of an edge don't touch. The alternative is a length of its own.
+- **Do round tiles that meet at one point touch?** They do if their edges there are short enough to end less than the tolerance apart, even with a piece between them. So disks of 64 corners clash at 100 mm across, and don't at 120 mm. The alternative would refuse fewer designs, and could miss a joint along a curve.
+- **Should a version that isn't published be checked again when it's read?** It shows the report and counts from when it was saved. So one that a tighter tolerance withdrew lists no faults, and its designer has to save it again to see them.
+- **Can drafts be deleted?** No, and each check saves one, so after 10,000 checks the workshop can save no more.
+- **Can a master be demoted?** No, not even one who was promoted by mistake.
 
 ## Rules that must always hold
 1. No published panel has a gap or an overlap wider than the workshop's tolerance.
@@ -44,7 +51,6 @@ SPEC.md is a brief, so these were decided without the owner.
 - A looser tolerance leaves the catalog and its counts as they were.
 - If tightening the tolerance is cut short or refused, the tolerance stays as it was and nothing is withdrawn, but versions that had already passed keep their new counts. Sending it again checks only the rest.
 - If an approval and a change of tolerance cross, one may get 409 `try_again`.
-- A master can't change another master's role.
 
 ### Limits
 - The tolerance is 0.01 to 4 mm. A repeat's or a panel's side is 10 mm to 10 m. A shape has 3 to 64 corners, each within 1,000 mm of its origin on both axes.

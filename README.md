@@ -43,7 +43,7 @@ Whoever joins is a dealer. A designer may do all that a dealer may, and the mast
 | Designer | `GET /glazes`, `GET /shapes`, `POST /shapes` | A shape is `{name, outline}` |
 | Designer | `POST /patterns/:pattern/versions` | Checks a design, and saves it as the pattern's next version, with a `report` of its faults |
 | Designer | `GET /patterns`, `GET /patterns/:pattern/versions`, `GET V` | Lists versions, or returns one with its design |
-| Designer | `GET V/substitutions` | Proposes up to three schemes for each one that has a retired glaze |
+| Designer | `GET V/substitutions` | Proposes up to three schemes for each one that has a retired glaze, if the pieces fit |
 | Designer | `POST V/recolor` | Takes `{schemes}`, and saves the same design with just those as a new draft |
 | Master | `POST V/approve`, `POST V/withdraw` | Puts a version in the catalog if it has no faults, or takes it out |
 | Master | `POST /glazes` | Takes `{name, color}` |
@@ -87,4 +87,4 @@ Placing pieces by turns, mirrors and steps, and making their regions, are only t
 
 **Drawings** are only tested, by reading the SVG back and comparing its colors with tiles laid by hand. Reading requests and writing JSON are only tested too.
 
-The catalog and its counts are compared with a plain list through generated saves, approvals, retirements, tolerances and crashes. Crashes, a failing disk and racing requests are tested in simulation. test/largest.py runs the largest designs through the built server, where 2,000 pieces of 64 corners take about 2 seconds to check.
+The catalog and its counts are compared with a plain list through generated saves, approvals, retirements, tolerances and crashes. Crashes, a failing disk and racing requests are tested in simulation. test/largest.py runs the largest designs through the built server, where 2,000 pieces of 64 corners take about 2 seconds to check. slow/fullest.py, which is run by hand, fills the catalog with 10,000 versions and then lists them, tightens the tolerance and retires materials.
