@@ -410,6 +410,59 @@ test "a tighter tolerance withdraws just what no longer fits, and a looser one l
   })
 }
 
+table Paint | color: Str {
+  black     | "#101010"
+  white     | "#f4efe1"
+}
+
+// Stocks an empty workshop for bars, and returns the master.
+fn open_for_bars(paints: [Paint]) -> TestClient {
+  master = log_in_master()
+  for paint in paints { add_glaze(master, paint.name, paint.color) }
+  bar = `{"name":"bar","outline":[[0,0],[49.6,0],[49.6,100],[0,100]]}`
+  expect master.post("/shapes", bar).status() == 201
+  master
+}
+
+// Two bars that must contrast, with joints of 0.4 mm.
+fn bars(a: Paint = :black, b: Paint = :white) -> Text {
+  (
+    `{"title":"Bars","repeat":{"width":100,"height":100},"placements":[`
+      + `{"shape":"bar","group":"a"},{"shape":"bar","group":"b","at":[50,0]}],`
+      + `"contrast":[["a","b"]],"sizes":[{"name":"table","width":600,"height":400}],`
+      + `"schemes":[{"name":"plain","glazes":{"a":"FIRST","b":"SECOND"}}]}`
+  )
+    .replace("FIRST", a.name)
+    .replace("SECOND", b.name)
+}
+
+fn publish_first(master: TestClient, design: Str) {
+  expect master.post(versions, design).int_at("report.faults.size") == 0
+  expect master.post(approve, "").status() == 200
+}
+
+test "a version that a tighter tolerance withdrew shows its gaps, until it fits again"
+    with scenarios {
+  with_server(() => {
+    master = open_for_bars([:black, :white])
+    publish_first(master, bars())
+
+    expect master.put("/tolerance", `{"mm":0.3}`).status() == 200
+    tight = master.get(first_version)
+    expect tight.text_at("status") == "withdrawn"
+    expect tight.json_at("report.tolerance") == "0.300"
+    expect tight.text_at("report.faults.0.kind") == "gap"
+    refusal = master.get("{first_version}/counts")
+    expect refusal.status() == 409 and refusal.text_at("error") == "has_faults"
+
+    expect master.put("/tolerance", `{"mm":0.6}`).status() == 200
+    eased = master.get(first_version)
+    expect eased.text_at("status") == "withdrawn"
+    expect eased.json_at("report.tolerance") == "0.600" and eased.json_at("report.faults") == "[]"
+    expect totals(master, "{first_version}/counts") == ["table plain: 48 + 0"]
+  })
+}
+
 test "an approval that races with a tighter tolerance never leaves a gap published" with scenarios {
   with_server(() => {
     (master, amina) = open_workshop()
