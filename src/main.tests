@@ -526,19 +526,20 @@ test "a dealer gets a drawing of a published panel, in the chosen size and schem
   })
 }
 
+// Sixteen squares of 2.5 mm. At a tolerance of 4 mm, each is taken for a copy of its neighbor.
+const crumbs: Text =
+  `{"title":"Crumbs","repeat":{"width":10,"height":10},"placements":[{"shape":"square",`
+    + `"group":"a","copies":[{"by":"step","offset":[2.5,0],"count":4},`
+    + `{"by":"step","offset":[0,2.5],"count":4}]}],`
+    + `"sizes":[{"name":"small","width":20,"height":10,"from":[1,-7]}],`
+    + `"schemes":[{"name":"plain","glazes":{"a":"white"}}]}`
+
 test "a drawing shows its size's part of the pattern, as it was when it was inspected"
     with scenarios {
   with_server(() => {
     (master, amina) = open_workshop()
-
-    // At 4 mm, each of these 16 squares would be taken for a copy of its neighbor.
     _ = amina.post("/shapes", square.replace("50", "2.5"))
-    design = `{"title":"Crumbs","repeat":{"width":10,"height":10},"placements":[{"shape":"square",`
-      + `"group":"a","copies":[{"by":"step","offset":[2.5,0],"count":4},`
-      + `{"by":"step","offset":[0,2.5],"count":4}]}],`
-      + `"sizes":[{"name":"small","width":20,"height":10,"from":[1,-7]}],`
-      + `"schemes":[{"name":"plain","glazes":{"a":"white"}}]}`
-    expect amina.post(versions, design).int_at("report.pieces_per_repeat") == 16
+    expect amina.post(versions, crumbs).int_at("report.pieces_per_repeat") == 16
     expect master.post(approve, "").status() == 200
     expect totals(amina, "{first_version}/counts") == ["small plain: {7 * 3} + {9 * 5 - 7 * 3}"]
 
@@ -546,6 +547,48 @@ test "a drawing shows its size's part of the pattern, as it was when it was insp
     expect picture.contains("translate(-1,3) scale(1,-1)")
     expect master.put("/tolerance", `{"mm":4}`).status() == 200
     expect amina.get("{first_version}/drawing").body == picture
+  })
+}
+
+fn set_tolerance(master: TestClient, mm: Str) {
+  expect master.put("/tolerance", "\{\"mm\":{mm}}").status() == 200
+}
+
+test "an unpublished version reads as if it had just been saved, and as approving it finds"
+    with scenarios {
+  with_server(() => {
+    master = open_for_bars([:black, :white])
+    _ = master.post("/shapes", square.replace("50", "2.5"))
+
+    // Between them, these have gaps, overlaps, clashes, slivers and thin pieces that come and go.
+    design = each(
+      bars(),
+      bars().replace("[50,0]", "[49.4,0]").replace(`"width":100`, `"width":99`),
+      bars(:white, :white),
+      bars().replace("600", "600.22"),
+      crumbs,
+    )
+    set_tolerance(master, each("0.1", "0.5"))
+    saved = master.post(versions, design).json_at("report")
+    if each(false, true) and master.post(approve, "").status() == 200 {
+      expect master.post("{first_version}/withdraw", "").status() == 200
+    }
+
+    for mm in ["0.1", "0.42", "4", "0.5"] {
+      set_tolerance(master, mm)
+      fresh = master.post(versions, design)
+      twin = "{versions}/{fresh.int_at("number")}"
+      report = master.get(first_version).json_at("report")
+      expect report == fresh.json_at("report")
+      expect report == master.post("{twin}/approve", "").json_at("report")
+      for part in ["counts", "drawing"] {
+        expect master.get("{first_version}/{part}").body == master.get("{twin}/{part}").body
+      }
+
+      for list in [versions, "/patterns"] {
+        expect master.get(list).json_at("items.0.report") == saved
+      }
+    }
   })
 }
 
@@ -622,7 +665,7 @@ fn Model.act(edit self, master: TestClient, action: Action) {
       }
     }
     :set(tolerance) => {
-      expect master.put("/tolerance", "\{\"mm\":{tolerance.mm}}").status() == 200
+      set_tolerance(master, tolerance.mm)
       @tolerance = tolerance
       for edit version in @versions {
         if version.listed_at is some(was) and Int(tolerance) < Int(was) {

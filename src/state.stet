@@ -71,6 +71,13 @@ pub fn State.status(self, key: VersionKey) -> Status {
 }
 
 pub fn State.latest_report(self, key: VersionKey, version: Version) -> Report {
+  // An unpublished version has the report that approving it now would go by.
+  claim if succeeds
+      and @published.row(key) is none
+      and @inspect(version.design, @tolerance) returns made {
+    identical(result, made)
+  }
+
   @published.get(key)?.report else version.report
 }
 
