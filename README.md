@@ -42,7 +42,7 @@ Whoever joins is a dealer. A designer may do all that a dealer may, and the mast
 | Dealer | `GET /tolerance` | Returns `{mm}`, which starts at 0.5 |
 | Designer | `GET /glazes`, `GET /shapes`, `POST /shapes` | A shape is `{name, outline}` |
 | Designer | `POST /patterns/:pattern/versions` | Checks a design, and saves it as the pattern's next version, with a `report` of its faults |
-| Designer | `GET /patterns`, `GET /patterns/:pattern/versions`, `GET V` | Lists versions, or returns one with its design |
+| Designer | `GET /patterns`, `GET /patterns/:pattern/versions`, `GET V` | Lists versions, or returns one with its design. One that isn't published is checked again at the tolerance of that moment, as it is for its counts and drawing |
 | Designer | `GET V/substitutions` | Proposes up to three schemes for each one that has a retired glaze, if the pieces fit |
 | Designer | `POST V/recolor` | Takes `{schemes}`, and saves the same design with just those as a new draft |
 | Master | `POST V/approve`, `POST V/withdraw` | Puts a version in the catalog if it has no faults, or takes it out |
@@ -78,6 +78,8 @@ The proofs are about calls that return, and take the store's word that it keeps 
 Placing pieces by turns, mirrors and steps, and making their regions, are only tested. So is that a panel's edge makes no gap except beside a sliver, and that a design that fits isn't refused.
 
 **What's published.** A report gets into the catalog in a verdict, which is proved to be the inspection of that version's own design, outlines and colors. Approving, and tightening the tolerance, are proved to list it under that version. It's proved that no route lists a report that was made at a looser tolerance than the workshop's. That the report has no faults is checked on every write.
+
+**What isn't published.** The report that's made for reading one such version is proved to be the inspection that approving it would make, unless that's past a limit, and its counts to come from that report. That the reply and the drawing go by that report, and by the saved one past a limit, is only tested.
 
 **Counting once.** It's proved that of the drawn pieces that lie corner on corner, in any repeat, no two are kept, and that no other piece is dropped. Each repeat's copy of a kept piece is listed exactly once if its bounds reach the panel. A listed tile with a corner more than half the tolerance inside the panel is laid. One that's laid adds exactly one to the count of its shape and group, as a border piece just if it sticks out by more than half the tolerance. For a published version, each size's cutting list is proved to come from that size's counts in the latest inspection, and each of its lines to add up the groups that have that shape, glaze and side. Whether any other tile is laid, and telling mirrored from plain, are only tested.
 

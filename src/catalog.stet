@@ -14,8 +14,8 @@ import ./drawing
 
 pub fn add_routes(edit router: http.Router<Text>) {
   router.read("GET /catalog", list)
-  router.read("GET /patterns/:pattern/versions/:number/counts", show_counts)
   router.with(patterns.heavy, group => {
+    group.read("GET /patterns/:pattern/versions/:number/counts", show_counts)
     group.read("GET /patterns/:pattern/versions/:number/drawing", show_drawing)
   })
 }
@@ -84,8 +84,16 @@ fn counts_for(state: State, role: Int, key: VersionKey, choice: Choice) -> CutLi
       and result.counts == cut_lists(version.design, listing.report, choice)
   }
 
+  // Any other's are from an inspection at the workshop's tolerance.
+  claim if succeeds
+      and state.published.row(key) is none
+      and state.versions.row(key) is some(version)
+      and state.inspect(version.design, state.tolerance) returns made {
+    result.counts == cut_lists(version.design, made, choice)
+  }
+
   version = visible_version(state, role, key)
-  report = state.latest_report(key, version)
+  report = state.current_report(key, version)
   if report.counts.is_empty() {
     fail error.conflict("pieces that don't fit aren't counted", code: "has_faults")
   }
@@ -166,7 +174,7 @@ fn drawing_for(state: State, role: Int, key: VersionKey, choice: Choice) -> Text
   scheme =
     design.schemes.first_where(scheme => choice.allows_scheme(scheme)) else fail not_offered()
   stock = state.stock(design)
-  laid = design.layout(stock, state.latest_report(key, version).tolerance)
+  laid = design.layout(stock, state.current_report(key, version).tolerance)
   drawing.draw(design.title, laid, stock.coloring(scheme), size.area()) catch _ {
     fail too_many_tiles()
   }

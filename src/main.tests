@@ -592,6 +592,27 @@ test "an unpublished version reads as if it had just been saved, and as approvin
   })
 }
 
+test "a draft that's past a limit at the new tolerance is read as it was saved" with scenarios {
+  with_server(() => {
+    (master, amina) = open_workshop()
+
+    // These are one piece at 0.5 mm. At 0.1 mm they're two, and over 5,000 tiles lie near each.
+    _ = amina.post("/shapes", square.replace("50", "250"))
+    heap = `{"title":"Heap","repeat":{"width":10,"height":10},"placements":[`
+      + `{"shape":"square","group":"a"},{"shape":"square","group":"a","at":[0.3,0]}],`
+      + `"sizes":[{"name":"small","width":10,"height":10}],`
+      + `"schemes":[{"name":"plain","glazes":{"a":"white"}}]}`
+    expect amina.post(versions, heap).text_at("report.faults.0.kind") == "overlap"
+    paths = ["", "/counts", "/drawing"].map(part => "{first_version}{part}")
+    replies = paths.map(path => amina.get(path))
+    expect replies.map(reply => reply.status()) == [200, 409, 200]
+
+    set_tolerance(master, "0.1")
+    expect master.post(approve, "").text_at("error") == "too_many_tiles"
+    expect paths.map(path => amina.get(path).body) == replies.map(reply => reply.body)
+  })
+}
+
 // A tolerance, and a joint in micrometers that fits it but no finer one.
 table Fineness | mm: Str | joint: Int {
   fine         | "0.1"   | 0

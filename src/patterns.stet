@@ -18,8 +18,10 @@ pub const heavy = http.Options { max_body: 2 << 20, time_limit: 5m, memory: 1 <<
 pub fn add_routes(edit router: http.Router<Text>) {
   router.read("GET /patterns", list_all)
   router.read("GET /patterns/:pattern/versions", list_versions)
-  router.read("GET /patterns/:pattern/versions/:number", show)
-  router.with(heavy, group => group.write("POST /patterns/:pattern/versions", add_version))
+  router.with(heavy, group => {
+    group.read("GET /patterns/:pattern/versions/:number", show)
+    group.write("POST /patterns/:pattern/versions", add_version)
+  })
 }
 
 pub data ReportView { tolerance: Tolerance, pieces_per_repeat: Int, faults: List<Fault> }
@@ -54,7 +56,7 @@ pub fn Summary.new(state: State, key: VersionKey, version: Version) -> Summary {
     saved_at: version.saved_at,
     status: state.status(key),
     withdrawal: state.withdrawn.get(key),
-    report: ReportView(state.latest_report(key, version)),
+    report: ReportView(state.saved_report(key, version)),
   }
 }
 
@@ -79,9 +81,11 @@ data Details is Json { summary: format.Flat<Summary>, design: Design }
 
 fn show(_: Designer, request: Request, pattern: Name, number: Int) -> Details {
   database.read(request, state => {
-    version = error.found(state.versions.get((pattern, number)))
+    key: VersionKey = (pattern, number)
+    version = error.found(state.versions.get(key))
+    report = ReportView(state.current_report(key, version))
     Details {
-      summary: format.Flat(Summary(state, (pattern, number), version)),
+      summary: format.Flat(Summary { ..Summary(state, key, version), report }),
       design: version.design,
     }
   })

@@ -70,7 +70,15 @@ pub fn State.status(self, key: VersionKey) -> Status {
   if @published.has(key) { :published } else if @withdrawn.has(key) { :withdrawn } else { :draft }
 }
 
-pub fn State.latest_report(self, key: VersionKey, version: Version) -> Report {
+// The lists show this, since they can't wait for an inspection of each version.
+pub fn State.saved_report(self, key: VersionKey, version: Version) -> Report {
+  @published.get(key)?.report else version.report
+}
+
+// The report of a version that's read by itself. It can take as long as `inspect` does.
+pub fn State.current_report(self, key: VersionKey, version: Version) -> Report {
+  claim if @published.row(key) is some(listing) { succeeds and identical(result, listing.report) }
+
   // An unpublished version has the report that approving it now would go by.
   claim if succeeds
       and @published.row(key) is none
@@ -78,7 +86,14 @@ pub fn State.latest_report(self, key: VersionKey, version: Version) -> Report {
     identical(result, made)
   }
 
-  @published.get(key)?.report else version.report
+  if @published.get(key) is some(listing) { return listing.report }
+  inspection.inspect(
+    version.design,
+    @stock(version.design),
+    @tolerance,
+  ) catch layout.TooManyTiles(_) {
+    version.report
+  }
 }
 
 pub fn State.publish(edit self, verdict: Verdict, approved_by: Text, approved_at: Moment) {
