@@ -43,6 +43,7 @@ Whoever joins is a dealer. A designer may do all that a dealer may, and the mast
 | Designer | `GET /glazes`, `GET /shapes`, `POST /shapes` | A shape is `{name, outline}` |
 | Designer | `POST /patterns/:pattern/versions` | Checks a design, and saves it as the pattern's next version, with a `report` of its faults |
 | Designer | `GET /patterns`, `GET /patterns/:pattern/versions`, `GET V` | Lists versions, or returns one with its design. One that isn't published is checked again at the tolerance of that moment, as it is for its counts and drawing |
+| Designer | `DELETE V` | Removes a draft that they saved, or for the master any draft. One that has ever been published gets 409 `not_draft` |
 | Designer | `GET V/substitutions` | Proposes up to three schemes for each one that has a retired glaze, if the pieces fit |
 | Designer | `POST V/recolor` | Takes `{schemes}`, and saves the same design with just those as a new draft |
 | Master | `POST V/approve`, `POST V/withdraw` | Puts a version in the catalog if it has no faults, or takes it out |
@@ -85,8 +86,8 @@ Placing pieces by turns, mirrors and steps, and making their regions, are only t
 
 **Colors.** It's proved that every two neighboring tiles of contrasting groups are tried, until a place is found where those groups touch. Groups that are found to touch never get the same color, in any scheme of a report with no faults or in any proposal. A proposal is also proved to give each of its scheme's groups a glaze that isn't retired, and to be made only for pieces that fit. Judging whether two given tiles touch is only tested. So is that each scheme that lost a glaze gets a proposal whenever one exists.
 
-**The catalog.** It's proved that no route publishes a version that needs a retired shape or glaze, that retiring withdraws just the versions that need it, and that no saved version, outline or color ever changes. That only the master changes the catalog is checked on every write. It's proved that the counts, the drawings and the refusals that are made for a dealer don't depend on the design or report of any version that isn't published. That the routes pass on the caller's real role, and that no other route gives such a version away, are tested by running the server with and without one.
+**The catalog.** It's proved that no route publishes a version that needs a retired shape or glaze, that retiring withdraws just the versions that need it, and that no saved version, outline or color ever changes. It's also proved that no route deletes a version that has ever been published, or gives a deleted draft's number again. Who may delete a draft is only tested. That only the master changes the catalog is checked on every write. It's proved that the counts, the drawings and the refusals that are made for a dealer don't depend on the design or report of any version that isn't published. That the routes pass on the caller's real role, and that no other route gives such a version away, are tested by running the server with and without one.
 
 **Drawings** are only tested, by reading the SVG back and comparing its colors with tiles laid by hand. Reading requests and writing JSON are only tested too.
 
-The catalog and its counts are compared with a plain list through generated saves, approvals, retirements, tolerances and crashes. Crashes, a failing disk and racing requests are tested in simulation. test/largest.py runs the largest designs through the built server, where 2,000 pieces of 64 corners take about 2 seconds to check. slow/fullest.py, which is run by hand, fills the catalog with 10,000 versions and then lists them, tightens the tolerance and retires materials.
+The catalog and its counts are compared with a plain list through generated saves, deletions, approvals, retirements, tolerances and crashes. Crashes, a failing disk and racing requests are tested in simulation. test/largest.py runs the largest designs through the built server, where 2,000 pieces of 64 corners take about 2 seconds to check. test/room.py deletes one of 10,000 drafts. slow/fullest.py, which is run by hand, fills the catalog with 10,000 versions and then lists them, tightens the tolerance and retires materials.

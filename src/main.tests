@@ -613,6 +613,92 @@ test "a draft that's past a limit at the new tolerance is read as it was saved" 
   })
 }
 
+test "a draft is deleted by its designer or the master, and its number stays taken" with scenarios {
+  with_server(() => {
+    master = open_for_bars([:black, :white])
+    (amina, driss, dealer) = (hire(master, "amina"), hire(master, "driss"), sign_up("dealer"))
+    publish_first(master, bars())
+    expect master.delete(first_version).text_at("error") == "not_draft"
+    for mm in ["0.3", "0.6"] { set_tolerance(master, mm) }
+    for number in 2..=3 {
+      expect amina.post(versions, bars()).int_at("number") == number
+    }
+
+    statuses = [dealer, driss, amina, amina, driss, dealer].map(
+      client => client.delete("{versions}/3").status()
+    )
+    expect statuses == [403, 403, 204, 404, 404, 403]
+    expect master.delete("{versions}/2").status() == 204
+    refusal = master.delete(first_version)
+    expect refusal.status() == 409 and refusal.text_at("error") == "not_draft"
+    expect driss.delete(first_version).status() == 403
+
+    kill()
+    start([])
+    expect amina.post(versions, bars()).int_at("number") == 4
+
+    other = "/patterns/other/versions"
+    expect amina.post(other, bars()).int_at("number") == 1
+    expect amina.delete("{other}/1").status() == 204
+    expect amina.get(other).status() == 404
+    expect amina.post(other, bars()).int_at("number") == 2
+
+    expect master.put("/members/amina/role", `{"role":"dealer"}`).status() == 204
+    expect amina.delete("{other}/2").status() == 403
+  })
+}
+
+test "a deleted draft is in no list, and can't be read, recolored or approved" with scenarios {
+  with_server(() => {
+    master = open_for_bars([:black, :white])
+    for _ in 0..2 { _ = master.post(versions, bars()) }
+    expect master.delete(first_version).status() == 204
+
+    for list in [versions, "/patterns"] {
+      page = master.get(list)
+      expect page.int_at("items.size") == 1 and page.int_at("items.0.number") == 2
+    }
+
+    for part in ["", "/counts", "/drawing", "/substitutions"] {
+      expect master.get("{first_version}{part}").status() == 404
+    }
+
+    schemes = `{"schemes":[{"name":"plain","glazes":{"a":"white","b":"black"}}]}`
+    expect master.post("{first_version}/recolor", schemes).status() == 404
+    expect master.post(approve, "").status() == 404
+    expect master.post(versions, bars()).int_at("number") == 3
+  })
+}
+
+test "if a deletion and an approval cross, just one succeeds" with scenarios {
+  with_server(() => {
+    (master, amina) = open_workshop()
+    _ = amina.post(versions, star_and_cross)
+
+    // The designer goes on to save a design with gaps, which the approval mustn't be taken for.
+    statuses = simulate(only: [], () => tasks.map_index(2, index => {
+      if index == 0 { return master.post(approve, "").status() }
+      status = amina.delete(first_version).status()
+      expect amina.post(versions, gapped()).int_at("number") == 2
+      status
+    }))
+
+    expect statuses is [200, 409] | [404, 204]
+    expect master.get(first_version).status() == statuses[0]
+    expect catalog_size(master) == if statuses[0] == 200 { 1 } else { 0 }
+  })
+}
+
+test "whatever fails during a deletion, the draft's number stays taken" with scenarios {
+  with_server(() => {
+    master = open_for_bars([:black, :white])
+    _ = master.post(versions, bars())
+    reply = simulate(() => master.delete(first_version))
+    if reply.end is :status(204) { expect master.get(first_version).status() == 404 }
+    expect master.post(versions, bars()).int_at("number") == 2
+  })
+}
+
 // A tolerance, and a joint in micrometers that fits it but no finer one.
 table Fineness | mm: Str | joint: Int {
   fine         | "0.1"   | 0
@@ -627,6 +713,7 @@ type Action =
   | save(Fineness, Dye)
   | approve(Pick)
   | withdraw(Pick)
+  | delete(Pick)
   | retire(Dye)
   | set(Fineness)
   | crash
@@ -634,7 +721,13 @@ type Action =
 type Actions = List<Action> where it.size <= 14
 
 // `listed_at` is the tolerance that it was last checked to, if it's in the catalog.
-data ModelVersion { needs: Fineness, dye: Dye, listed_at: Fineness? = none }
+data ModelVersion {
+  needs: Fineness,
+  dye: Dye,
+  listed_at: Fineness? = none,
+  was_approved: Bool = false,
+  is_deleted: Bool = false,
+}
 
 // A row of as many squares as its number, which ends 0.2 mm into one more.
 fn row_of_squares(number: Int, version: ModelVersion) -> Text {
@@ -660,23 +753,43 @@ fn Model.act(edit self, master: TestClient, action: Action) {
   match action {
     :save(needs, dye) => {
       version = ModelVersion { needs, dye }
-      status = master.post(versions, row_of_squares(@versions.size + 1, version)).status()
-      expect status == if @retired.has(dye) { 409 } else { 201 }
-      if status == 201 { @versions.push(version) }
+      reply = master.post(versions, row_of_squares(@versions.size + 1, version))
+      expect reply.status() == if @retired.has(dye) { 409 } else { 201 }
+      if reply.status() == 201 {
+        @versions.push(version)
+        expect reply.int_at("number") == @versions.size
+      }
     }
     :approve(pick) => {
       index = pick % @versions.size
       edit version = @versions[index]
       is_fit = Int(version.needs) <= Int(@tolerance) and not @retired.has(version.dye)
-      expect master.post("{versions}/{index + 1}/approve", "").status()
-        == if is_fit { 200 } else { 409 }
-      if is_fit { version.listed_at = @tolerance }
+      status = master.post("{versions}/{index + 1}/approve", "").status()
+      expect status == if version.is_deleted { 404 } else if is_fit { 200 } else { 409 }
+      if status == 200 {
+        (version.listed_at, version.was_approved) = (@tolerance, true)
+      }
     }
     :withdraw(pick) => {
       index = pick % @versions.size
       expect master.post("{versions}/{index + 1}/withdraw", "").status()
-        == if @versions[index].listed_at is none { 409 } else { 200 }
+        == if @versions[index].is_deleted {
+          404
+        } else if @versions[index].listed_at is none {
+          409
+        } else {
+          200
+        }
+
       @versions[index].listed_at = none
+    }
+    :delete(pick) => {
+      index = @versions.size - 1 - pick % @versions.size
+      edit version = @versions[index]
+      status = master.delete("{versions}/{index + 1}").status()
+      expect status
+        == if version.is_deleted { 404 } else if version.was_approved { 409 } else { 204 }
+      if status == 204 { version.is_deleted = true }
     }
     :retire(dye) => {
       expect master.post("/glazes/{dye.name}/retire", "").status() == 200
@@ -707,7 +820,13 @@ test "what a dealer sees agrees with a plain list of versions" (actions: Actions
     dealer = sign_up("dealer")
     expect master.post("/shapes", square).status() == 201
 
-    opening: List<Action> = [:save(:fine, :white), :save(:usual, :cobalt), :approve(0), :approve(1)]
+    opening: List<Action> = [
+      :save(:fine, :white),
+      :save(:usual, :cobalt),
+      :approve(0),
+      :approve(1),
+      :save(:usual, :green),
+    ]
     var model = Model {}
     for action in opening + actions {
       model.act(master, action)
@@ -778,6 +897,8 @@ fn set_up_team(name: Str) -> Customer {
   schemes = `{"schemes":[{"name":"plain","glazes":{"a":"NAME"}}]}`.replace("NAME", name)
   expect master.post("{path}/withdraw", "").status() == 200
   expect master.post("/glazes/{name}-old/retire", "").status() == 200
+  expect designer.post("{path}/recolor", schemes).status() == 201
+  expect designer.delete("/patterns/{name}-old/versions/2").status() == 204
   expect designer.post("{path}/recolor", schemes).status() == 201
   expect master.post("/shapes/{name}-old/retire", "").status() == 200
   expect master.put("/tolerance", `{"mm":0.4}`).status() == 200

@@ -1,4 +1,4 @@
-// The routes by which designers save and read the versions of a pattern.
+// The routes by which designers save, read and delete the versions of a pattern.
 import error
 import format
 import json { Json }
@@ -10,7 +10,7 @@ import ./geometry { Tolerance }
 import ./inspection { Fault, Report }
 import ./materials { Name }
 import ./paging { Page, Wanted }
-import ./state { database, State, Status, Version, VersionKey, Withdrawal }
+import ./state { database, Role, State, Status, Version, VersionKey, Withdrawal }
 
 // For the routes that lay out or check a design.
 pub const heavy = http.Options { max_body: 2 << 20, time_limit: 5m, memory: 1 << 30 }
@@ -18,6 +18,7 @@ pub const heavy = http.Options { max_body: 2 << 20, time_limit: 5m, memory: 1 <<
 pub fn add_routes(edit router: http.Router<Text>) {
   router.read("GET /patterns", list_all)
   router.read("GET /patterns/:pattern/versions", list_versions)
+  router.write("DELETE /patterns/:pattern/versions/:number", delete_draft)
   router.with(heavy, group => {
     group.read("GET /patterns/:pattern/versions/:number", show)
     group.write("POST /patterns/:pattern/versions", add_version)
@@ -101,9 +102,23 @@ pub fn add_version(
   report = database.read(request, state => state.inspect(design, state.tolerance))
   database.write(request, designer.caller, (state, tx) => {
     state.refuse_retired(design)
-    key: VersionKey = (pattern, state.versions.count_under(pattern) + 1)
+    key = state.next_key(pattern)
     version = Version { design, designer: accounts.caller_name(tx), saved_at: tx.now, report }
     state.versions.insert(key, version)
     Created(Summary(state, key, version)).respond()
+  })
+}
+
+fn delete_draft(designer: Designer, request: Request, pattern: Name, number: Int) -> Response {
+  database.write(request, designer.caller, (state, tx) => {
+    key: VersionKey = (pattern, number)
+    saved_by = error.found(state.versions.get(key)).designer
+    if tx.role < Int(Role.master) and saved_by != accounts.caller_name(tx) {
+      fail error.forbidden()
+    }
+
+    tx.allow_when_full()
+    state.delete_draft(key)
+    http.empty(204)
   })
 }

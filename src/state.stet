@@ -60,6 +60,7 @@ pub type State {
   pub versions: store.Table<VersionKey, Version, store.InMemory, VersionIndexes> = store.Table(),
   pub readonly published: store.Table<VersionKey, Listing> = store.Table(),
   pub withdrawn: store.Table<VersionKey, Withdrawal> = store.Table(),
+  highest_deleted: store.Table<Text, Int> = store.Table(),  // a version's number, by pattern
 }
 
 pub State is store.Tables
@@ -68,6 +69,29 @@ pub const database = saved_state.Database<State>.new()
 
 pub fn State.status(self, key: VersionKey) -> Status {
   if @published.has(key) { :published } else if @withdrawn.has(key) { :withdrawn } else { :draft }
+}
+
+// A new version can't have this number, since a draft with that or a later one has been deleted.
+fn State.is_spent(self, key: VersionKey) -> Bool {
+  @highest_deleted.get(key.0) is some(highest) and key.1 <= highest
+}
+
+pub fn State.next_key(self, pattern: Str) -> VersionKey {
+  latest = @versions.all().under(pattern).reversed().limit(1).keys().first()?.1 else 0
+  (pattern, max(latest, @highest_deleted.get(pattern) else 0) + 1)
+}
+
+pub fn State.delete_draft(edit self, key: VersionKey) {
+  claim fails == ((old self).status(key) is not :draft)
+  claim if succeeds { @versions.row(key) is none }
+  claim @versions.differs_only_at(old @versions, key)
+
+  if @status(key) is not :draft {
+    fail error.conflict("a version that has been published can't be deleted", code: "not_draft")
+  }
+
+  @versions.remove(key)
+  if not @is_spent(key) { @highest_deleted.put(key.0, key.1) }
 }
 
 // The lists show this, since they can't wait for an inspection of each version.
@@ -275,7 +299,8 @@ pub State is saved_state.Stored {
 
   fn rules(before: State, after: State, edit tx: Tx) {
     // A new table won't compile until it's listed here.
-    State { tolerance, glazes, shapes, retired, versions, published, withdrawn: _ } = after
+    State { tolerance, glazes, shapes, retired, versions, published, withdrawn, highest_deleted } =
+      after
 
     glazes_are_fixed = glazes.all_old_rows(before.glazes, _ => false)
     kept_glazes_are_fixed = tx.keeps_rule("a glaze keeps its color", glazes_are_fixed)
@@ -285,9 +310,30 @@ pub State is saved_state.Stored {
     kept_shapes_are_fixed = tx.keeps_rule("a shape keeps its outline", shapes_are_fixed)
     proved require kept_shapes_are_fixed
 
-    versions_are_fixed = versions.all_old_rows(before.versions, _ => false)
+    versions_are_fixed =
+      versions.all_changes(before.versions, (_, was, now) => was is none or now is none)
     kept_versions_are_fixed = tx.keeps_rule("a version never changes", versions_are_fixed)
     proved require kept_versions_are_fixed
+
+    // Only a draft is deleted, and nothing turns back into one.
+    none_is_lost = versions.all_changes(before.versions, (key, _, now) => {
+      now is not none or (before.status(key) is :draft and after.status(key) is :draft)
+    })
+      and published.all_changes(before.published, (key, _, _) => after.status(key) is not :draft)
+      and withdrawn.all_changes(before.withdrawn, (key, _, _) => after.status(key) is not :draft)
+    kept_none_is_lost = tx.keeps_rule("what has been published is never lost", none_is_lost)
+    proved require kept_none_is_lost
+
+    // A deleted version's number is spent for good, and a new version's isn't spent.
+    numbers_are_new = versions.all_changes(before.versions, (key, _, now) => {
+      if now is none { after.is_spent(key) } else { not before.is_spent(key) }
+    })
+      and highest_deleted.all_changes(before.highest_deleted, (pattern, was, _) => {
+        if was is some(number) { after.is_spent((pattern, number)) } else { true }
+      })
+
+    kept_numbers_are_new = tx.keeps_rule("a number is never given again", numbers_are_new)
+    proved require kept_numbers_are_new
 
     by_master = published.all_changes(before.published, (_, _, _) => tx.role >= Int(Role.master))
     tx.guard_rule("only the master changes the catalog", by_master)

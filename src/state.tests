@@ -3,6 +3,7 @@
 import ./samples
 
 const star: VersionKey = ("star", 1)
+const by_master = Withdrawal { reason: :by_master, at: Moment.epoch() }
 
 fn clean_report(tolerance: Tolerance) -> Report {
   Report { tolerance, pieces_per_repeat: 5, faults: [], counts: [] }
@@ -48,9 +49,41 @@ test "glazes, shapes and versions never change" {
   })
 }
 
+test "a version that has been published is never lost" {
+  expect not is_allowed(:master, state => {
+    state.versions.remove(star)
+    state.highest_deleted.put("star", 1)
+  })
+
+  expect not is_allowed(:master, state => state.published.remove(star))
+
+  var later = workshop()
+  later.withdraw(star, by_master)
+  expect not is_allowed_in(later, :master, state => state.withdrawn.remove(star))
+  expect not is_allowed_in(later, :master, state => {
+    state.versions.remove(star)
+    state.highest_deleted.put("star", 1)
+  })
+}
+
+test "a number is never given again" {
+  draft: VersionKey = ("star", 2)
+  var two = workshop()
+  version = two.versions.get(star) else never
+  two.versions.put(draft, version)
+  expect is_allowed_in(two, :designer, state => state.delete_draft(draft) catch _ { never })
+  expect not is_allowed_in(two, :master, state => state.versions.remove(draft))
+
+  two.delete_draft(draft)
+  expect is_allowed_in(two, :designer, state => state.versions.put(("star", 3), version))
+  expect not is_allowed_in(two, :master, state => state.versions.put(draft, version))
+  expect not is_allowed_in(two, :master, state => state.highest_deleted.put("star", 1))
+  expect not is_allowed_in(two, :master, state => state.highest_deleted.remove("star"))
+}
+
 test "only the master changes the catalog" {
-  expect is_allowed(:master, state => state.published.remove(star))
-  expect not is_allowed(:designer, state => state.published.remove(star))
+  expect is_allowed(:master, state => state.withdraw(star, by_master))
+  expect not is_allowed(:designer, state => state.withdraw(star, by_master))
   expect not is_allowed(:designer, state => state.published.put(star, listing(0.4)))
 }
 

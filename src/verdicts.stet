@@ -1,5 +1,6 @@
 // The only way to get a report into the catalog. An inspection is too slow to make during a change,
-// so a verdict carries it there. It stays true, since no version, outline or color ever changes.
+// so a verdict carries it there. It stays true, since no version, outline or color ever changes,
+// and a deleted draft's number is never given again.
 import error
 import ./geometry { Tolerance }
 import ./inspection { Report }

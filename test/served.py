@@ -26,7 +26,7 @@ def call(method, path, body=None, status=200):
     if seconds > 0.2:
         print(f"{method} {path}: {seconds:.1f} s, {len(text)} bytes", flush=True)
     assert reply.status == status, (path, reply.status, text[:300])
-    return json.loads(text) if "json" in reply.headers["content-type"] else text
+    return json.loads(text) if "json" in reply.headers.get("content-type", "") else text
 
 
 def run(script):
