@@ -20,5 +20,6 @@ test "groups are colorable just if trying every coloring finds one" (seed: u64) 
       and every group, color in given { (takers[color] & only(group)) != 0 }
   }
 
-  expect is_colorable(neighbors, takers) == is_possible
+  var budget = Budget { steps: 1_000_000 }
+  expect is_colorable(only(count) - 1, neighbors, takers, edit budget) == is_possible
 }

@@ -158,7 +158,11 @@ fn can_complete(chosen: Coloring, slots: [Slot], contacts: [Contact]) -> Bool {
     neighbors[second] |= lookahead.only(first)
   }
 
-  lookahead.is_colorable(neighbors, takers.values())
+  var budget = lookahead.Budget { steps: Int.max_value() }
+  all = Groups((1 << positions.size) - 1)
+  lookahead.is_colorable(all, neighbors, takers.values(), edit budget) catch _ {
+    panic("this budget has no limit")
+  }
 }
 
 // Colors are compared, and not glazes, since two glazes may look the same.
