@@ -412,7 +412,11 @@ test "a tighter tolerance withdraws just what no longer fits, and a looser one l
 
 table Paint | color: Str {
   black     | "#101010"
+  coal      | "#151515"
+  soot      | "#232323"
+  slate     | "#242424"
   white     | "#f4efe1"
+  honey     | "#d99a2b"
 }
 
 // Stocks an empty workshop for bars, and returns the master.
@@ -439,6 +443,53 @@ fn bars(a: Paint = :black, b: Paint = :white) -> Text {
 fn publish_first(master: TestClient, design: Str) {
   expect master.post(versions, design).int_at("report.faults.size") == 0
   expect master.post(approve, "").status() == 200
+}
+
+// Retires a glaze, and returns the glazes of each proposal for the one scheme that had it.
+fn proposals_without(master: TestClient, glaze: Str) -> List<Text> {
+  offer = master.get(master.post("/glazes/{glaze}/retire", "").text_at("withdrawn.0.substitutions"))
+  expect offer.int_at("schemes.size") == 1
+  List.filled_by(offer.int_at("schemes.0.proposals.size"), index => {
+    offer.json_at("schemes.0.proposals.{index}.glazes")
+  })
+}
+
+test "emerald isn't proposed next to green" with scenarios {
+  with_server(() => {
+    (master, _) = publish_example()
+    add_glaze(master, "emerald", "#1d6b52")
+    expect proposals_without(master, "cobalt")
+      == [`{"star":"white","across":"honey","upright":"green"}`]
+  })
+}
+
+test "tone on tone can be published, but a proposal's colors are 3,600 apart" with scenarios {
+  with_server(() => {
+    master = open_for_bars([:black, :coal, :soot, :slate])
+    publish_first(master, bars(:black, :coal))
+    expect proposals_without(master, "coal") == [`{"a":"black","b":"slate"}`]
+  })
+}
+
+test "a proposal leaves the designer's own tone on tone alone" with scenarios {
+  with_server(() => {
+    master = open_for_bars([:black, :coal, :white, :honey])
+    three = bars(:black, :coal)
+      .replace(`"width":100`, `"width":150`)
+      .replace(`[50,0]}`, `[50,0]},{"shape":"bar","group":"c","at":[100,0]}`)
+      .replace(`["a","b"]`, `["a","b"],["a","c"],["b","c"]`)
+      .replace(`"b":"coal"`, `"b":"coal","c":"white"`)
+    publish_first(master, three)
+    expect proposals_without(master, "white") == [`{"a":"black","b":"coal","c":"honey"}`]
+  })
+}
+
+test "nothing is proposed if only close colors are left" with scenarios {
+  with_server(() => {
+    master = open_for_bars([:black, :coal, :white])
+    publish_first(master, bars())
+    expect proposals_without(master, "white").is_empty()
+  })
 }
 
 test "a version that a tighter tolerance withdrew shows its gaps, until it fits again"
