@@ -8,6 +8,19 @@ pub data Swatch { glaze: Name, color: Color }
 // Gives each group a glaze.
 pub type Coloring = Map<Text, Swatch>
 
+pub spec fn are_close(first: Color, second: Color) -> Bool {
+  (r, g, b) = (
+    level(first, 1) - level(second, 1),
+    level(first, 3) - level(second, 3),
+    level(first, 5) - level(second, 5),
+  )
+  2 * r * r + 4 * g * g + 3 * b * b < 3_600
+}
+
+spec fn level(color: Color, at: Int) -> Int {
+  color.bytes.slice(at, at + 2)?.parse_digits(16) else 0
+}
+
 // No two groups that touch and must contrast have been given the same color.
 pub spec fn has_contrast(coloring: Coloring, contacts: [Contact]) -> Bool {
   every contact in contacts {

@@ -1,3 +1,4 @@
+import codec
 import random
 import ./geometry { Point }
 
@@ -121,5 +122,79 @@ test "there's a proposal whenever trying every coloring finds one" (
         expect proposal["{group}"] == swatch or not palette.has(swatch)
       }
     }
+  }
+}
+
+// The rest is a plain model, which tries every coloring in order.
+fn difference(first: Swatch, second: Swatch) -> Int {
+  [one, other] =
+    [first, second].map(swatch => codec.from_hex(swatch.color[1..]) else never) else never
+  (r, g, b) = (Int(one[0]) - other[0], Int(one[1]) - other[1], Int(one[2]) - other[2])
+  2 * r * r + 4 * g * g + 3 * b * b
+}
+
+data Case { current: List<Swatch>, pairs: List<(Int, Int)>, palette: List<Swatch> }
+
+fn Case.options(self, group: Int, keeps_others: Bool) -> List<Swatch> {
+  own = @current[group]
+  if keeps_others and @palette.has(own) { return [own] }
+  var options = List<Swatch>()
+  for swatch in @palette.sorted_by(each => (each != own, difference(own, each), each.color[..])) {
+    if options.all(each => each.color != swatch.color) { options.push(swatch) }
+  }
+
+  options
+}
+
+fn Case.first_way(self, given: Map<Int, Swatch>, rest: [(Int, List<Swatch>)]) -> Text? {
+  for (a, b) in @pairs {
+    if given.get(a) is some(first) and given.get(b) is some(second) {
+      are_kept = first == @current[a] and second == @current[b]
+      if difference(first, second) < if are_kept { 1 } else { 3_600 } { return none }
+    }
+  }
+
+  (group, options) =
+    rest.first() else return List.filled_by(given.size, i => given[i].glaze).join(" ")
+  for option in options {
+    var more = copy given
+    more[group] = option
+    if @first_way(more, rest[1..]) is some(way) { return way }
+  }
+
+  none
+}
+
+fn Case.proposals(self) -> List<Text> {
+  lead = @current.find_where(swatch => not @palette.has(swatch)) else return []
+  others = List.filled_by(@current.size, i => i).filter(i => i != lead).sorted_by(group => {
+    (not @palette.has(@current[group]), -@pairs.count(((a, b)) => a == group or b == group))
+  })
+
+  for keeps_others in [true, false] {
+    rest = others.map(group => (group, @options(group, keeps_others)))
+    ways = @options(lead, keeps_others)
+      .filter_map(option => @first_way(Map.of_pairs([(Int(lead), option)]), rest))
+    if not ways.is_empty() { return ways.first_items(3) }
+  }
+
+  []
+}
+
+test "among close colors, the proposals are those that trying every coloring finds" (seed: u64) {
+  var rng = random.new(seed)
+  for _ in 0..5 {
+    // Channels go in tens, so some colors are the same, and some are exactly 3,600 apart.
+    (groups, range, density) = (rng.between(2, 5), rng.between(2, 7), rng.float())
+    all = List.filled_by(rng.between(3, 8), i => {
+      channels = List.filled_by(3, _ => (rng.below(range) * 10).hex(2)).join("")
+      Swatch { glaze: Name("g{i}"), color: Color("#{channels}") }
+    })
+
+    var current = List.filled_by(groups, _ => all[rng.below(all.size)])
+    current[rng.below(groups)] = all[0]
+    pairs = all_pairs(groups).filter(_ => rng.chance(density))
+    palette = all[rng.between(1, 2)..]
+    expect proposed(current, pairs, palette) == Case { current, pairs, palette }.proposals()
   }
 }

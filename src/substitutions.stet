@@ -47,8 +47,15 @@ spec fn is_in_stock(state: State, glaze: Text) -> Bool {
     and not state.is_retired(Material { kind: :glaze, name: glaze })
 }
 
+spec fn are_far_apart(state: State, first: Text, second: Text) -> Bool {
+  state.glazes.row(first) is some(one)
+    and state.glazes.row(second) is some(other)
+    and not recolor.are_close(one.color, other.color)
+}
+
 // The proposal gives each of the scheme's groups a glaze that's in stock, and never gives one color
-// to touching pieces that are marked as contrasting.
+// to touching pieces that are marked as contrasting. Nor does it give them close colors, unless
+// both keep the scheme's glazes.
 spec fn is_workable(
   state: State,
   laid: Layout,
@@ -63,6 +70,9 @@ spec fn is_workable(
       every second, second_glaze in proposal.glazes {
         if touching.must_differ(laid, marked, first, second) {
           state.glazes.row(first_glaze)?.color != state.glazes.row(second_glaze)?.color
+            and ((scheme.glazes.get(first) == first_glaze
+                and scheme.glazes.get(second) == second_glaze)
+              or are_far_apart(state, first_glaze, second_glaze))
         }
       }
     }
