@@ -36,7 +36,7 @@ None.
 - Two colors are close if 2r² + 4g² + 3b² is under 3,600, where r, g and b are the differences in their channels. A proposal leaves close colors on touching, contrasting groups only if both keep the very glazes that their scheme gave them, and even those never share a color.
 - A group may be marked as contrasting with itself, and then no two of its pieces may touch.
 - A proposal changes only the groups whose glaze is retired, unless nothing works that way. Nearer colors are tried first, and it may give one color to groups that aren't marked.
-- A scheme's proposals are `complete` unless the search had to stop early. So if they're complete and there are none, none exists.
+- A scheme's proposals are `complete` unless the search had to stop early. So if they're complete and there are none, none exists. A search that stops before it knows whether the other groups can keep their glazes doesn't go on to change them.
 - Proposals go by which pieces touch at the tolerance of that moment, as an approval would. If the pieces don't fit at that tolerance, asking for proposals gets 409 `has_faults`.
 - No substitution is proposed for a retired shape, which takes a new design.
 

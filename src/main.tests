@@ -448,7 +448,7 @@ fn publish_first(master: TestClient, design: Str) {
 // Retires a glaze, and returns the glazes of each proposal for the one scheme that had it.
 fn proposals_without(master: TestClient, glaze: Str) -> List<Text> {
   offer = master.get(master.post("/glazes/{glaze}/retire", "").text_at("withdrawn.0.substitutions"))
-  expect offer.int_at("schemes.size") == 1
+  expect offer.int_at("schemes.size") == 1 and offer.json_at("schemes.0.complete") == "true"
   List.filled_by(offer.int_at("schemes.0.proposals.size"), index => {
     offer.json_at("schemes.0.proposals.{index}.glazes")
   })

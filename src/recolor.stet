@@ -1,6 +1,8 @@
 // Proposes glazes to stand in for retired ones.
-import ./lookahead { Groups }
+import bitset { BitSet }
+import ./lookahead { Budget, Groups }
 import ./materials { Color, Name }
+import ./planning { Plan, Puzzle }
 import ./touching { Contact }
 
 pub data Swatch { glaze: Name, color: Color }
@@ -21,12 +23,15 @@ spec fn level(color: Color, at: Int) -> Int {
   color.bytes.slice(at, at + 2)?.parse_digits(16) else 0
 }
 
-// No two groups that touch and must contrast have been given the same color.
-pub spec fn has_contrast(coloring: Coloring, contacts: [Contact]) -> Bool {
+// No two groups that touch and must contrast have been given the same color, or close ones
+// unless both keep what they have in `current`.
+pub spec fn has_contrast(coloring: Coloring, current: Coloring, contacts: [Contact]) -> Bool {
   every contact in contacts {
     if coloring.get(contact.groups.0) is some(first)
         and coloring.get(contact.groups.1) is some(second) {
       first.color != second.color
+        and ((current.get(contact.groups.0) == first and current.get(contact.groups.1) == second)
+          or not are_close(first.color, second.color))
     }
   }
 }
@@ -37,7 +42,7 @@ spec fn is_workable(
   contacts: [Contact],
   palette: [Swatch],
 ) -> Bool {
-  has_contrast(proposal, contacts)
+  has_contrast(proposal, current, contacts)
     and every group, _ in current { proposal.get(group) is some(swatch) and palette.has(swatch) }
 }
 
@@ -45,11 +50,21 @@ const max_proposals = 3
 
 // `palette` is the glazes that can still be had. Groups that have one of those keep it, unless
 // nothing works that way. Returns no proposals if there's nothing to replace, or nothing works.
-pub fn propose(current: Coloring, contacts: [Contact], palette: [Swatch]) -> List<Coloring> {
+// If the budget runs out, it returns those that it has found.
+pub fn propose(
+  current: Coloring,
+  contacts: [Contact],
+  palette: [Swatch],
+  edit budget: Budget,
+) -> List<Coloring> {
   claim every proposal in result { is_workable(proposal, current, contacts, palette) }
 
-  modest = search(current, contacts, palette, keeps_others: true)
-  if modest.is_empty() { search(current, contacts, palette, keeps_others: false) } else { modest }
+  modest = search(current, contacts, palette, edit budget, keeps_others: true)
+  if modest.is_empty() {
+    search(current, contacts, palette, edit budget, keeps_others: false)
+  } else {
+    modest
+  }
 }
 
 // Each proposal gives another color to the first group that lost its glaze, the nearest first.
@@ -57,6 +72,7 @@ fn search(
   current: Coloring,
   contacts: [Contact],
   palette: [Swatch],
+  edit budget: Budget,
   keeps_others: Bool,
 ) -> List<Coloring> {
   claim every proposal in result { is_workable(proposal, current, contacts, palette) }
@@ -84,14 +100,19 @@ fn search(
     )
   })
 
-  var proposals = List<Coloring>()
+  var puzzle = puzzle_of(slots, current, contacts), proposals = List<Coloring>()
   while proposals.size < max_proposals {
     invariant are_slots_for(slots, current, palette)
     invariant every proposal in proposals { is_workable(proposal, current, contacts, palette) }
 
-    proposal = complete(Coloring(), slots, contacts) else break
+    plan = puzzle.plan(edit budget) else break
+    proposal = complete(Coloring(), slots, current, contacts, puzzle, plan, edit budget)
+      else panic("a plan can be followed to its end")
+    prove is_workable(proposal, current, contacts, palette)
     at = slots.find_where(slot => slot.group == lead) else panic("each group has a slot")
-    slots[at].options.retain(option => option != proposal[lead])
+    used = slots[at].options.find(proposal[lead]) else panic("a group gets one of its options")
+    slots[at].options.remove(used)
+    puzzle.preferences[at].remove(used)
     proposals.push(proposal)
   }
 
@@ -121,11 +142,19 @@ fn slots_for(current: Coloring, palette: [Swatch], keeps_others: Bool) -> List<S
 
 // Gives each slot the first of its options that leaves a way to fill the rest.
 // allow(deep-input): there is a level for each group, and a design has at most 16.
-fn complete(chosen: Coloring, slots: [Slot], contacts: [Contact]) -> Coloring? {
-  proved require has_contrast(chosen, contacts)
+fn complete(
+  chosen: Coloring,
+  slots: [Slot],
+  current: Coloring,
+  contacts: [Contact],
+  puzzle: Puzzle,
+  take plan: Plan,
+  edit budget: Budget,
+) -> Coloring? {
+  proved require has_contrast(chosen, current, contacts)
   claim terminates
   claim if result is some(coloring) {
-    has_contrast(coloring, contacts)
+    has_contrast(coloring, current, contacts)
       and (every group, _ in chosen { coloring.has(group) })
       and (every slot in slots { coloring.has(slot.group) })
       and every group, swatch in coloring {
@@ -134,47 +163,73 @@ fn complete(chosen: Coloring, slots: [Slot], contacts: [Contact]) -> Coloring? {
   }
 
   slot = slots.first() else return chosen
-  if not can_complete(chosen, slots, contacts) { return none }
-
-  for option in slot.options {
+  position = chosen.size
+  for index, option in slot.options {
+    shade = puzzle.preferences[position][index]
+    rest = puzzle.give(edit plan, position, shade, edit budget) else continue
     var tried = copy chosen
     tried[slot.group] = option
-    if contacts.any(contact => clashes(tried, contact)) { continue }
-    if complete(tried, slots[1..], contacts) is some(coloring) { return coloring }
+    if contacts.any(contact => blends(tried, current, contact)) { continue }
+    return complete(tried, slots[1..], current, contacts, puzzle, rest, edit budget)
   }
 
   none
 }
 
-fn can_complete(chosen: Coloring, slots: [Slot], contacts: [Contact]) -> Bool {
-  claim terminates
+// All that matters about a group's glaze to its neighbors.
+data Shade { color: Color, is_kept: Bool }
 
-  var positions = Map<Text, Int>(), takers = Map<Text, Groups>()
-  for group, swatch in chosen {
-    takers.get_or_insert(swatch.color, 0) |= lookahead.only(positions.size)
-    positions[group] = positions.size
+fn Shade.new(current: Coloring, group: Str, swatch: Swatch) -> Shade {
+  Shade { color: swatch.color, is_kept: current.get(group) == swatch }
+}
+
+fn Shade.conflicts_with(self, other: Shade) -> Bool {
+  claim result
+    == (@color == other.color
+      or (not (@is_kept and other.is_kept) and are_close(@color, other.color)))
+
+  if @is_kept and other.is_kept {
+    @color == other.color
+  } else {
+    distance(@color, other.color) < 3_600
   }
+}
 
-  // With as many options as there are groups, one is always free, so any more make no difference.
-  for slot in slots {
-    for option in slot.options.first_items(chosen.size + slots.size) {
-      takers.get_or_insert(option.color, 0) |= lookahead.only(positions.size)
+fn blends(coloring: Coloring, current: Coloring, contact: Contact) -> Bool {
+  (one, other) = contact.groups
+  coloring.get(one) is some(first)
+    and coloring.get(other) is some(second)
+    and Shade(current, one, first).conflicts_with(Shade(current, other, second))
+}
+
+// The puzzle's groups and their preferences are in the order of the slots and their options.
+fn puzzle_of(slots: [Slot], current: Coloring, contacts: [Contact]) -> Puzzle {
+  offered = slots.map(slot => slot.options.map(option => Shade(current, slot.group, option)))
+
+  // The search does better if similar shades have nearby numbers.
+  shades = Set.of(offered.join([])).keys().sorted_by(shade => shade.color[..])
+  var numbers = Map<Shade, Size>(), conflicts = List.filled(shades.size, BitSet())
+  for number, shade in shades {
+    numbers[shade] = number
+    for earlier in 0..=number {
+      if not shade.conflicts_with(shades[earlier]) { continue }
+      conflicts[number].add(earlier)
+      conflicts[earlier].add(number)
     }
-
-    positions[slot.group] = positions.size
   }
 
-  var neighbors = List.filled(positions.size, Groups(0))
+  var positions = Map<Text, Int>(), neighbors = List.filled(slots.size, Groups(0))
+  for position, slot in slots { positions[slot.group] = position }
   for contact in contacts {
     (first, second) = (positions[contact.groups.0], positions[contact.groups.1])
     neighbors[first] |= lookahead.only(second)
     neighbors[second] |= lookahead.only(first)
   }
 
-  var budget = lookahead.Budget { steps: Int.max_value() }
-  all = Groups((1 << positions.size) - 1)
-  lookahead.is_colorable(all, neighbors, takers.values(), edit budget) catch _ {
-    panic("this budget has no limit")
+  Puzzle {
+    neighbors,
+    preferences: offered.map(each => each.map(shade => numbers[shade])),
+    conflicts,
   }
 }
 

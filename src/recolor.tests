@@ -20,8 +20,16 @@ fn contacts_of(pairs: [(Int, Int)]) -> List<Contact> {
   pairs.map(((a, b)) => Contact { groups: ("{a}", "{b}"), at: Point { x: 0, y: 0 } })
 }
 
+// This has to finish within the steps that each of a design's twelve schemes would get.
+fn colorings(current: [Swatch], pairs: [(Int, Int)], palette: [Swatch]) -> List<Coloring> {
+  var budget = Budget { steps: 25_000_000 }
+  proposals = propose(coloring_of(current), contacts_of(pairs), palette, edit budget)
+  expect not budget.has_run_out()
+  proposals
+}
+
 fn proposed(current: [Swatch], pairs: [(Int, Int)], palette: [Swatch]) -> List<Text> {
-  propose(coloring_of(current), contacts_of(pairs), palette)
+  colorings(current, pairs, palette)
     .map(coloring => List.filled_by(current.size, index => coloring["{index}"].glaze).join(" "))
 }
 
@@ -43,8 +51,11 @@ test "other groups change only if they have to" {
     == ["white black white", "black white black"]
 }
 
+// No two of these are close.
 fn blues(count: Int) -> List<Swatch> {
-  List.filled_by(count, i => Swatch { glaze: Name("g{i}"), color: Color("#0000{i.hex(2)}") })
+  List.filled_by(count, i => {
+    Swatch { glaze: Name("g{i}"), color: Color("#00{(i / 4 * 40).hex(2)}{(i % 4 * 40).hex(2)}") }
+  })
 }
 
 fn all_pairs(count: Int) -> List<(Int, Int)> {
@@ -113,8 +124,7 @@ test "there's a proposal whenever trying every coloring finds one" (
     }
   }
 
-  proposals =
-    propose(coloring_of(current), contacts_of(pairs.map(((a, b)) => (Int(a), Int(b)))), palette)
+  proposals = colorings(current, pairs.map(((a, b)) => (Int(a), Int(b))), palette)
   expect proposals.is_empty() == not is_possible
   if is_possible_modestly {
     for proposal in proposals {

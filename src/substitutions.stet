@@ -9,6 +9,7 @@ import ./accounts { Designer }
 import ./design { Contrasts, Design, Scheme, Schemes }
 import ./fit { Survey }
 import ./layout { Layout }
+import ./lookahead { Budget }
 import ./materials { Material, Name }
 import ./recolor { Coloring, Swatch }
 import ./state { database, State, too_many_tiles }
@@ -22,8 +23,12 @@ pub fn add_routes(edit router: http.Router<Text>) {
   })
 }
 
-// `proposals` is empty if no glazes in stock would work.
-data Remedy { scheme: Text, proposals: List<Scheme> }
+// A design's schemes share these equally, so a request's search takes a few seconds at most.
+const max_steps = 300_000_000
+
+// `complete` is false if the search ran out of steps. Otherwise, `proposals` is empty only if no
+// glazes in stock would work.
+data Remedy { scheme: Text, proposals: List<Scheme>, complete: Bool }
 
 data Retired { kind: materials.Kind, name: Text }
 
@@ -34,7 +39,10 @@ data Substitutions is Json { retired: List<Retired>, schemes: List<Remedy> }
 fn show(_: Designer, request: Request, pattern: Name, number: Int) -> Substitutions {
   database.read(request, state => {
     design = error.found(state.versions.get((pattern, number))).design
-    schemes = remedies(state, design) catch layout.TooManyTiles(_) { fail too_many_tiles() }
+    schemes = remedies(state, design, max_steps) catch layout.TooManyTiles(_) {
+      fail too_many_tiles()
+    }
+
     retired = Set.of(design.materials())
       .filter(material => state.is_retired(material))
       .map(material => Retired { kind: material.kind, name: material.name })
@@ -79,7 +87,7 @@ spec fn is_workable(
 }
 
 // Returns a remedy for each scheme that has a retired glaze.
-fn remedies(state: State, design: Design) -> List<Remedy> {
+fn remedies(state: State, design: Design, steps: Int) -> List<Remedy> {
   // Neighbors aren't found to touch across a gap or an overlap, so the pieces have to fit.
   claim if succeeds and not result.is_empty() {
     surveyed = Survey(design.layout(state.stock(design), state.tolerance))
@@ -105,8 +113,8 @@ fn remedies(state: State, design: Design) -> List<Remedy> {
   for scheme in design.schemes {
     current = stock.coloring(scheme)
     if current.all((_, swatch) => palette.has(swatch)) { continue }
-    var proposals = List<Scheme>()
-    for coloring in recolor.propose(current, contacts, palette) {
+    var proposals = List<Scheme>(), budget = Budget { steps: steps / design.schemes.size }
+    for coloring in recolor.propose(current, contacts, palette, edit budget) {
       invariant every each in proposals { is_workable(state, laid, design.contrast, scheme, each) }
 
       proposal = recolored(scheme, coloring)
@@ -114,11 +122,13 @@ fn remedies(state: State, design: Design) -> List<Remedy> {
         coloring.get(group) is some(swatch) and swatch.glaze == glaze and palette.has(swatch)
       }
 
-      proof stays_workable(state, laid, design.contrast, contacts, scheme, coloring, proposal)
+      proof stays_workable(
+        state, laid, design.contrast, contacts, scheme, current, coloring, proposal,
+      )
       proposals.push(proposal)
     }
 
-    found.push(Remedy { scheme: scheme.name, proposals })
+    found.push(Remedy { scheme: scheme.name, proposals, complete: not budget.has_run_out() })
   }
 
   if not found.is_empty() and not Survey(laid).fits() {

@@ -7,6 +7,7 @@ proof fn stays_workable(
   marked: Contrasts,
   contacts: [Contact],
   scheme: Scheme,
+  current: Coloring,
   coloring: Coloring,
   proposal: Scheme,
 ) {
@@ -18,7 +19,8 @@ proof fn stays_workable(
     }
   }
 
-  require recolor.has_contrast(coloring, contacts)
+  require recolor.has_contrast(coloring, current, contacts)
+  require every group, glaze in scheme.glazes { current.get(group)?.glaze == glaze }
   require proposal.name == scheme.name
   require every group: Name { proposal.glazes.has(group) == scheme.glazes.has(group) }
   require every group, glaze in proposal.glazes {
