@@ -101,6 +101,51 @@ test "any sixteen groups are soon colored, or found to need more colors" (seed: 
   expect proposed(current, pairs, palette[1..]).is_empty() == is_short
 }
 
+test "a thousand glazes in fifteen families are soon found to be too few for sixteen groups" {
+  families = each(15, 16)
+  palette = List.filled_by(999, i => {
+    tint = blues(16)[i % families].color.replace("#00", "#{(i / families / 2).hex(2)}")
+    Swatch { glaze: Name("g{i}"), color: Color(tint) }
+  })
+
+  expect proposed(List.filled(16, cobalt), all_pairs(16), palette).size
+    == if families == 16 { 3 } else { 0 }
+}
+
+test "the grays are soon found to have room for thirteen groups that all touch" {
+  grays =
+    List.filled_by(256, i => Swatch { glaze: Name("g{i}"), color: Color("#{i.hex(2).repeat(3)}") })
+  expect proposed(List.filled(13, cobalt), all_pairs(13), grays).size == 3
+  expect proposed(List.filled(14, cobalt), all_pairs(14), grays).is_empty()
+}
+
+test "tone on tone stays only if both groups keep their very glazes" {
+  cream = Swatch { glaze: "cream", color: "#fffff0" }
+  expect proposed([white, cream], [(0, 1)], [snow, cream, black]) == ["black cream"]
+
+  // The last group has to change here, and the first two still needn't.
+  expect proposed(
+    [white, cream, cobalt, black],
+    [(0, 1), (0, 2), (1, 2), (2, 3)],
+    [white, cream, black],
+  ) == ["white cream black cream"]
+  expect proposed([white, white, cobalt], [(0, 1)], [white, cream]).is_empty()
+}
+
+test "a search that stops early says so, and keeps what it has found" {
+  (current, palette) = ([cobalt, white], [white, black, navy, sky])
+  all = colorings(current, [(0, 1)], palette)
+  var seen = List<(Int, Bool)>()
+  for steps in 0..300 {
+    var budget = Budget { steps }
+    found = propose(coloring_of(current), contacts_of([(0, 1)]), palette, edit budget)
+    expect found == all[..found.size]
+    seen.push_unique((found.size, budget.has_run_out()))
+  }
+
+  expect seen == [(0, true), (1, true), (2, true), (3, false)]
+}
+
 type Group = Int where 0 <= it < 4
 type Pick = Int where 0 <= it < 5
 

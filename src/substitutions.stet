@@ -39,10 +39,7 @@ data Substitutions is Json { retired: List<Retired>, schemes: List<Remedy> }
 fn show(_: Designer, request: Request, pattern: Name, number: Int) -> Substitutions {
   database.read(request, state => {
     design = error.found(state.versions.get((pattern, number))).design
-    schemes = remedies(state, design, max_steps) catch layout.TooManyTiles(_) {
-      fail too_many_tiles()
-    }
-
+    schemes = remedies(state, design) catch layout.TooManyTiles(_) { fail too_many_tiles() }
     retired = Set.of(design.materials())
       .filter(material => state.is_retired(material))
       .map(material => Retired { kind: material.kind, name: material.name })
@@ -87,7 +84,7 @@ spec fn is_workable(
 }
 
 // Returns a remedy for each scheme that has a retired glaze.
-fn remedies(state: State, design: Design, steps: Int) -> List<Remedy> {
+fn remedies(state: State, design: Design) -> List<Remedy> {
   // Neighbors aren't found to touch across a gap or an overlap, so the pieces have to fit.
   claim if succeeds and not result.is_empty() {
     surveyed = Survey(design.layout(state.stock(design), state.tolerance))
@@ -113,7 +110,7 @@ fn remedies(state: State, design: Design, steps: Int) -> List<Remedy> {
   for scheme in design.schemes {
     current = stock.coloring(scheme)
     if current.all((_, swatch) => palette.has(swatch)) { continue }
-    var proposals = List<Scheme>(), budget = Budget { steps: steps / design.schemes.size }
+    var proposals = List<Scheme>(), budget = Budget { steps: max_steps / design.schemes.size }
     for coloring in recolor.propose(current, contacts, palette, edit budget) {
       invariant every each in proposals { is_workable(state, laid, design.contrast, scheme, each) }
 

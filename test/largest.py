@@ -26,7 +26,10 @@ def save(name, repeat, placements, side=10000, contrast=(), status=201):
 
 def publish_and_count(name):
     version = f"/patterns/{name}/versions/1"
+    assert call("GET", version)["report"]["faults"] == []
+    as_draft = [call("GET", version + part) for part in ["/counts", "/drawing"]]
     call("POST", version + "/approve")
+    assert as_draft == [call("GET", version + part) for part in ["/counts", "/drawing"]]
     assert call("GET", version + "/drawing").startswith(b"<svg")
     counts = call("GET", version + "/counts")["counts"]
     assert len(counts) == 144
@@ -106,6 +109,10 @@ def main():
     assert [each["pattern"] for each in withdrawn] == ["most"]
     offer = call("GET", withdrawn[0]["substitutions"])
     assert [len(scheme["proposals"]) for scheme in offer["schemes"]] == [3] * 12
+    assert all(scheme["complete"] for scheme in offer["schemes"])
+
+    for name in ["most", "heap", "rays"]:
+        assert call("GET", f"/patterns/{name}/versions/1")["report"]["tolerance"] == 0.01
 
 
 run(main)
