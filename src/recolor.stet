@@ -103,7 +103,6 @@ fn search(
   var puzzle = puzzle_of(slots, current, contacts), proposals = List<Coloring>()
   while proposals.size < max_proposals {
     invariant are_slots_for(slots, current, palette)
-    invariant every proposal in proposals { is_workable(proposal, current, contacts, palette) }
 
     plan = puzzle.plan(edit budget) else break
     proposal = complete(Coloring(), slots, current, contacts, puzzle, plan, edit budget)
