@@ -1,7 +1,7 @@
 # Notes
 
 ## Open questions
-None.
+- **Is the five minutes that a check may take one of the limits past which a version is read with its saved report?** It isn't: only the limits on tiles are, and a read that runs out of time gets 503, as saving would. The alternative could show an old, clean report just because the server was busy.
 
 ## Rules that must always hold
 1. No published panel has a gap or an overlap wider than the workshop's tolerance.
@@ -52,9 +52,10 @@ None.
 - If an approval and a change of tolerance cross, one may get 409 `try_again`.
 
 ### Unpublished versions
-- Reading one, or its counts or drawing, goes by the tolerance of that moment, and saves nothing. If the design is past a limit at that tolerance, it goes by the report that it was saved with, as the lists always do.
+- Reading one, or its counts or drawing, goes by the tolerance of that moment, and saves nothing. If the design is past a limit on tiles at that tolerance, it goes by the report that it was saved with, as the lists always do.
 - The master, or the designer who saved it, may delete a version that has never been published. That frees its room, and its number is never given again.
 - A deletion is refused in this order: 403 for a dealer, 404 if there's no such version, 403 for another designer, and 409 `not_draft`.
+- A recoloring that has begun still saves its new draft if the old one is deleted meanwhile.
 
 ### Limits
 - The tolerance is 0.01 to 4 mm. A repeat's or a panel's side is 10 mm to 10 m. A shape has 3 to 64 corners, each within 1,000 mm of its origin on both axes.

@@ -89,7 +89,7 @@ Placing pieces by turns, mirrors and steps, and making their regions, are only t
 
 **Counting once.** It's proved that of the drawn pieces that lie corner on corner, in any repeat, no two are kept, and that no other piece is dropped. Each repeat's copy of a kept piece is listed exactly once if its bounds reach the panel. A listed tile with a corner more than half the tolerance inside the panel is laid. One that's laid adds exactly one to the count of its shape and group, as a border piece just if it sticks out by more than half the tolerance. For a published version, each size's cutting list is proved to come from that size's counts in the latest inspection, and each of its lines to add up the groups that have that shape, glaze and side. Whether any other tile is laid, and telling mirrored from plain, are only tested.
 
-**Colors.** It's proved that every two neighboring tiles of contrasting groups are tried, until a place is found where those groups touch. Groups that are found to touch never get the same color, in any scheme of a report with no faults or in any proposal. Nor does a proposal give them close colors, unless both keep their scheme's glazes. Those two rules are checked on every call, as each glaze is chosen, so they don't rest on the search, which is only tested. A proposal is also proved to give each of its scheme's groups a glaze that isn't retired, and to be made only for pieces that fit. Judging whether two given tiles touch is only tested. So are the order of the proposals, and that a `complete` entry has one whenever one exists, by comparing them with a model that tries every coloring.
+**Colors.** It's proved that every two neighboring tiles of contrasting groups are tried, until a place is found where those groups touch. Groups that are found to touch never get the same color, in any scheme of a report with no faults or in any proposal. Nor does a proposal give them close colors, unless both keep their scheme's glazes. For a proposal, those two rules are checked on every call, as each glaze is chosen, so they don't rest on the search, which is only tested. A proposal is also proved to give each of its scheme's groups a glaze that isn't retired, and to be made only for pieces that fit. Judging whether two given tiles touch is only tested. So are the order of the proposals, and that a `complete` entry has one whenever one exists, by comparing them with a model that tries every coloring.
 
 **The catalog.** It's proved that no route publishes a version that needs a retired shape or glaze, that retiring withdraws just the versions that need it, and that no saved version, outline or color ever changes. It's also proved that no route deletes a version that has ever been published, or gives a deleted draft's number again. Who may delete a draft is only tested. That only the master changes the catalog is checked on every write. It's proved that the counts, the drawings and the refusals that are made for a dealer don't depend on the design or report of any version that isn't published. That the routes pass on the caller's real role, and that no other route gives such a version away, are tested by running the server with and without one.
 
