@@ -1,32 +1,42 @@
 # Notes
 
 ## Open questions
-- **Is the five minutes that a check may take one of the limits past which a version is read with its saved report?** It isn't: only the limits on tiles are, and a read that runs out of time gets 503, as saving would. The alternative could show an old, clean report just because the server was busy.
+- **What is the border list of a version that an earlier release counted differently?** Earlier releases told mirrored from plain in another way, and a published version keeps its counts. A list that would disagree with them gets 409 `stale_counts`, until the master approves the version again. That's the one refusal that the counts don't share. The alternative would send the cutter a list that doesn't add up.
 
 ## Rules that must always hold
-1. No published panel has a gap or an overlap wider than the workshop's tolerance.
-2. A piece that neighboring repeats share is counted exactly once.
+1. No published panel has a gap or an overlap wider than the workshop's tolerance, along its outline and its openings as anywhere else.
+2. Every tile that a panel needs is counted exactly once, even one that neighboring repeats share, and no other is.
 3. A suggested substitution never gives the same color to touching pieces that are marked as contrasting, and nor does a published scheme.
 4. Nothing in the catalog needs a retired shape or glaze.
 5. Dealers see only what the master approved, and a version never changes once it's saved.
 6. A proposal never brings close colors together on touching pieces that are marked as contrasting.
 7. A version that has ever been published is never lost, and a pattern's version number never names two designs.
 8. An unpublished version, read by itself, shows the faults that approving it then would find.
+9. The border list always agrees with the counts, for each shape, glaze and side.
 
 ## Other rules
 ### Fit
 - A gap or an overlap goes by its width: the widest circle that fits in it. A long hairline joint passes, and a small missing tile doesn't.
-- A size is a panel's width and height. Shapes are real tiles, so they are never scaled.
+- Shapes are real tiles, so they are never scaled to a size.
 - A gap is measured to about 0.001 mm along an edge. Among corners, one that's up to 2% under the tolerance may be refused. Overlaps are measured in the same way.
 - The whole repeat has to fit, even a part that no size shows. A one-off panel is a repeat as large as the panel.
 - A report has at most one gap for each sixteenth of the repeat, 20 overlaps, one edge gap for each size, and one clash for each scheme and pair of groups. If a piece is too thin, it has only those faults.
 - Two pieces are the same if they have the same shape and group, and lie corner on corner, in order, within the tolerance, in the same repeat or another. In different groups, they overlap.
 
+### Shaped sizes
+- The panel is what's inside a size's outline, or its rectangle if there's none, and outside every opening. Its edge includes the openings' edges.
+- An outline lies within the rectangle, and may touch it. An opening lies inside the panel's outer edge, and neither touches that nor shares a point with another opening. That's judged exactly, with no tolerance.
+- Distances go in a straight line to a figure's nearest point, and are measured as closely as gaps are. Past a corner of the rectangle itself, they go along each axis.
+- A fault's place is in the pattern, as the placements are, even in a shaped size. Only figures and the border list are measured from the size's corner.
+
 ### Counts
-- A piece is whole if it sticks out of the panel by no more than half the tolerance. One that reaches no further than that into the panel isn't laid, and if that leaves too wide a gap, the size has an `edge_gap`.
-- A tile that the panel's edge cuts is one border piece, even if it's cut in two. Offcuts aren't reused, and nothing is added for breakage.
+- A tile is laid if any part of it is more than half the tolerance inside the panel. It's then whole if no part is more than that outside, so an opening or a notch that's no wider than the tolerance cuts nothing.
+- A size has an `edge_gap` if a point more than half the tolerance inside the panel is further than that from every laid tile, or if no tile is laid.
+- A tile that the panel's edge cuts is one border piece, however many parts it's cut into. Offcuts aren't reused, and nothing is added for breakage.
 - A glazed tile can't be laid face down, so a reflected piece is listed apart, as `mirrored`, unless its mirror image lies on its shape to within 0.05 mm all the way round.
-- An unpublished version whose repeat doesn't fit has no counts.
+- An unpublished version whose repeat doesn't fit has no counts, and no border list.
+- The border list goes by the tolerance that the counts do. An `area` is rounded to the nearest square millimeter, so it may be 0.
+- A `from` that isn't of that version's and size's border list gets its first page, as in the other lists.
 
 ### Colors
 - Pieces touch if they run together, no more than the tolerance apart, for longer than the tolerance. If that's spread over edges that are each shorter, it has to come to twice the tolerance. So pieces that meet only at a corner don't touch, and at 4 mm nor do those that share 3 mm of an edge.
@@ -52,7 +62,7 @@
 - If an approval and a change of tolerance cross, one may get 409 `try_again`.
 
 ### Unpublished versions
-- Reading one, or its counts or drawing, goes by the tolerance of that moment, and saves nothing. If the design is past a limit on tiles at that tolerance, it goes by the report that it was saved with, as the lists always do.
+- Reading one, or its counts, border list or drawing, goes by the tolerance of that moment, and saves nothing. If the design is past a limit on tiles at that tolerance, it goes by the report that it was saved with, as the lists always do.
 - The master, or the designer who saved it, may delete a version that has never been published. That frees its room, and its number is never given again.
 - A deletion is refused in this order: 403 for a dealer, 404 if there's no such version, 403 for another designer, and 409 `not_draft`.
 - A recoloring that has begun still saves its new draft if the old one is deleted meanwhile.
@@ -60,6 +70,7 @@
 ### Limits
 - The tolerance is 0.01 to 4 mm. A repeat's or a panel's side is 10 mm to 10 m. A shape has 3 to 64 corners, each within 1,000 mm of its origin on both axes.
 - A design has up to 2,000 pieces with their copies, 16 groups, 256 contrasts, 12 sizes and 12 schemes. A placement has up to 8 `copies`, each with a `count` of 2 to 64.
-- A panel has up to 1,100,000 tiles. Up to 5,000 may lie near one piece, or in one sixteenth of the repeat. Past either, the design gets 422.
-- A check that takes over five minutes gets 503, and saves nothing.
+- A size has up to 8 openings. A circle is at least 5 mm across, and a figure's polygon has 3 to 256 corners.
+- A size's rectangle has up to 1,100,000 tiles, whatever its figures leave of it. Up to 5,000 may lie near one piece, or in one sixteenth of the repeat. Past either, the design gets 422.
+- A check that takes over five minutes gets 503, and saves nothing. So does a read, which doesn't fall back on the saved report.
 - The workshop holds up to 1,000 glazes, 10,000 shapes and 10,000 versions.
