@@ -1,17 +1,32 @@
-// Decides whether convex regions cover a rectangle, down to its last point. The searches for gaps
+// Decides whether regions cover a rectangle, down to its last point. The searches for gaps
 // and for overlaps both come down to this.
 import ./geometry { Point, Rect }
 
 // The points where `a * x + b * y <= c`.
 pub data HalfPlane { a: Int, b: Int, c: Int }
 
-// The points that are in all of its sides.
-pub data Region { sides: List<HalfPlane> }
+// A circle and what's inside it, or if it's hollow, the circle and what's outside it.
+pub data Round { center: Point, diameter: Int, is_hollow: Bool = false }
+
+// The points that are in all of its sides, and in its round if it has one.
+pub data Region { sides: List<HalfPlane> = [], round: Round? = none }
 
 spec fn HalfPlane.has(self, x: Int, y: Int) -> Bool { @a * x + @b * y <= @c }
 
+// This is positive outside the circle, and negative inside it.
+spec fn Round.excess(self, x: Int, y: Int) -> Int {
+  4 * (square(x - @center.x) + square(y - @center.y)) - @diameter * @diameter
+}
+
+spec fn square(n: Int) -> Int { n * n }
+
+spec fn Round.has(self, x: Int, y: Int) -> Bool {
+  if @is_hollow { @excess(x, y) >= 0 } else { @excess(x, y) <= 0 }
+}
+
 spec fn Region.has(self, x: Int, y: Int) -> Bool {
-  every side in @sides { side.has(x, y) }
+  (every side in @sides { side.has(x, y) })
+    and (if @round is some(round) { round.has(x, y) } else { true })
 }
 
 pub spec fn is_covered(x: Int, y: Int, regions: [Region]) -> Bool {
@@ -38,11 +53,13 @@ pub fn uncovered_point(area: Rect, regions: [Region]) -> Point? {
 
   near = trim_all(regions, area)
   if near.is_empty() { return area.center() }
-  if near.any(region => region.sides.is_empty()) or two_cover(near, area) { return none }
+  if near.any(region => region.is_everywhere()) or two_cover(near, area) { return none }
 
   (first, second) = area.halves()
   uncovered_point(first, near) else uncovered_point(second, near)
 }
+
+fn Region.is_everywhere(self) -> Bool { @sides.is_empty() and @round is none }
 
 // Keeps just the regions and the sides that make a difference within the area.
 fn trim_all(regions: [Region], area: Rect) -> List<Region> {
@@ -62,8 +79,20 @@ fn Region.trimmed(self, area: Rect) -> Region? {
     }
   }
 
+  // One point is either in a region or not, which is what ends the search.
+  claim if area.left == area.right and area.bottom == area.top and result is some(kept) {
+    kept.is_everywhere()
+  }
+
   if @sides.any(side => side.misses(area)) { return none }
-  Region { sides: @sides.filter(side => not side.covers(area)) }
+
+  var kept = @round
+  if @round is some(round) {
+    if round.misses(area) { return none }
+    if round.covers(area) { kept = none }
+  }
+
+  Region { sides: @sides.filter(side => not side.covers(area)), round: kept }
 }
 
 // Without this, a joint between two regions would be followed in steps as small as their overlap.
@@ -88,7 +117,7 @@ fn Region.covers_with(self, other: Region, area: Rect) -> Bool {
     if result and area.has(point) { @has(point.x, point.y) or other.has(point.x, point.y) }
   }
 
-  @sides.all(one => {
+  @round is none and other.round is none and @sides.all(one => {
     other.sides.all(two => {
       HalfPlane { a: one.a + two.a, b: one.b + two.b, c: one.c + two.c }.covers(area)
     })
@@ -111,6 +140,47 @@ fn HalfPlane.misses(self, area: Rect) -> Bool {
   min(@a * area.left, @a * area.right) + min(@b * area.bottom, @b * area.top) > @c
 }
 
+fn Round.covers(self, area: Rect) -> Bool {
+  claim every point: Point {
+    if result and area.has(point) { @has(point.x, point.y) }
+  }
+
+  (least, most) = @excesses(area)
+  if @is_hollow { least >= 0 } else { most <= 0 }
+}
+
+fn Round.misses(self, area: Rect) -> Bool {
+  claim every point: Point {
+    if result and area.has(point) { not @has(point.x, point.y) }
+  }
+
+  (least, most) = @excesses(area)
+  if @is_hollow { most < 0 } else { least > 0 }
+}
+
+// Returns the excess at the area's nearest point, and at its farthest.
+fn Round.excesses(self, area: Rect) -> (Int, Int) {
+  claim every point: Point {
+    if area.has(point) { result.0 <= @excess(point.x, point.y) <= result.1 }
+  }
+
+  claim if area.left == area.right and area.bottom == area.top { result.0 == result.1 }
+
+  (near_x, far_x) = squares(area.left - @center.x, area.right - @center.x)
+  (near_y, far_y) = squares(area.bottom - @center.y, area.top - @center.y)
+  limit = @diameter * @diameter
+  (4 * (near_x + near_y) - limit, 4 * (far_x + far_y) - limit)
+}
+
+// Returns the least and the greatest square of a number from `low` to `high`.
+fn squares(low: Int, high: Int) -> (Int, Int) {
+  claim every n in low..=high { result.0 <= square(n) <= result.1 }
+  claim if low == high { result.0 == result.1 }
+
+  (near, far) = (max(0, max(low, -high)), max(-low, high))
+  (near * near, far * far)
+}
+
 pub fn moved(regions: [Region], by: Point) -> List<Region> {
   claim every point: Point {
     is_covered(point.x, point.y, result) == is_covered(point.x - by.x, point.y - by.y, regions)
@@ -126,5 +196,6 @@ fn Region.moved(self, by: Point) -> Region {
 
   Region {
     sides: @sides.map(side => HalfPlane { ..side, c: side.c + side.a * by.x + side.b * by.y }),
+    round: @round.map(round => Round { ..round, center: round.center.plus(by) }),
   }
 }

@@ -26,3 +26,41 @@ test "the search ends, whatever the regions" (regions: List<List<(i8, i8, i8)>>)
 
   expect (found is not none) == is_bare
 }
+
+test "a circle is true to its last point" {
+  center = Point { x: 5_000_000, y: 5_000_000 }
+  (disc, table) = (Round { center, diameter: 10_000_000 }, Round { center, diameter: 9_999_999 })
+
+  // This corner is 3 m across and 4 m up from the center.
+  corner = Point { x: 8_000_000, y: 9_000_000 }
+  square = Rect.around([center, corner])
+  expect uncovered_point(square, [Region { round: disc }]) is none
+  expect uncovered_point(square, [Region { round: table }]) == corner
+}
+
+type Near = Int where -12 <= it <= 12
+
+test "discs and what's outside them leave just the points that are in none" (
+  drawn: List<(Near, Near, Near, Bool)>,
+) {
+  rounds = drawn.map(((x, y, size, is_hollow)) => {
+    Round { center: Point { x, y }, diameter: 12 + size, is_hollow }
+  })
+
+  var bare = List<Point>()
+  for x in -4..=4 {
+    for y in -4..=4 {
+      is_in = rounds.any(round => {
+        across = 2.0 * F64((x - round.center.x).pow(2) + (y - round.center.y).pow(2)).sqrt()
+        if round.is_hollow { across >= F64(round.diameter) } else { across <= F64(round.diameter) }
+      })
+
+      if not is_in { bare.push(Point { x: x + 30, y: y - 7 }) }
+    }
+  }
+
+  by = Point { x: 30, y: -7 }
+  area = Rect { left: -4, bottom: -4, right: 4, top: 4 }.moved(by)
+  found = uncovered_point(area, moved(rounds.map(round => Region { round }), by))
+  expect if found is some(at) { bare.has(at) } else { bare.is_empty() }
+}
