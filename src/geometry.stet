@@ -176,6 +176,24 @@ pub fn Edge.meets_polygon(self, corners: [Point]) -> Bool {
   sides.any(side => @meets(side)) or sides.count(side => side.passes_right_of(@from)) % 2 == 1
 }
 
+// Returns whether the edge shares a point with the circle itself, and not just with its inside.
+pub fn Edge.meets_circle(self, center: Point, diameter: Int) -> Bool {
+  (from, to, direction) = (@from.minus(center), @to.minus(center), @direction())
+  (first, last, limit) = (4 * from.dot(from), 4 * to.dot(to), diameter * diameter)
+  if min(first, last) <= limit { return limit <= max(first, last) }
+
+  // Both ends are outside, so it has to pass close enough between them.
+  twice = i128(2 * from.cross(to))
+  from.dot(direction) < 0
+    and to.dot(direction) > 0
+    and twice * twice <= i128(limit) * i128(direction.dot(direction))
+}
+
+pub fn outlines_meet(first: [Point], second: [Point]) -> Bool {
+  sides = edges(second)
+  edges(first).any(edge => sides.any(side => edge.meets(side)))
+}
+
 // Returns whether the corners enclose one area, with an outline that never touches itself.
 pub fn is_simple(corners: [Point]) -> Bool {
   if corners.size < 3 { return false }

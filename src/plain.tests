@@ -1,5 +1,6 @@
 // A slow, plain model of the geometry, which shares no code with the real one.
 import math
+import ./figures { Figure }
 import ./geometry { Point }
 import ./layout { Piece }
 import ./repeat { Repeat }
@@ -18,6 +19,49 @@ pub fn depth(point: Point, corners: [Point]) -> F64 {
   }
 
   if winding.abs() > math.pi { nearest } else { -nearest }
+}
+
+// Returns how far a point is inside a figure, in the same way.
+pub fn depth_in(figure: Figure, point: Point) -> F64 {
+  match figure {
+    :circle(circle) => {
+      (x, y) = (point.x - circle.center.0.units, point.y - circle.center.1.units)
+      F64(circle.diameter.units) / 2.0 - F64(x).hypot(F64(y))
+    }
+    :polygon(polygon) => depth(point, polygon.corners.map(corner => Point.at(corner)))
+  }
+}
+
+// Returns points all round a figure's edge, about `step` apart at most.
+pub fn along(figure: Figure, step: Int) -> List<Point> {
+  match figure {
+    :circle(circle) => {
+      (count, radius) = (4 * circle.diameter.units / step, F64(circle.diameter.units) / 2.0)
+      List.filled_by(count, index => {
+        angle = math.tau * F64(index) / F64(count)
+        Point {
+          x: circle.center.0.units + geometry.nearest(radius * angle.cos()),
+          y: circle.center.1.units + geometry.nearest(radius * angle.sin()),
+        }
+      })
+    }
+    :polygon(polygon) => around(polygon.corners.map(corner => Point.at(corner)), step)
+  }
+}
+
+pub fn around(corners: [Point], step: Int) -> List<Point> {
+  var points = List<Point>()
+  for index, from in corners {
+    to = corners[(index + 1) % corners.size]
+    (dx, dy) = (to.x - from.x, to.y - from.y)
+    count = (dx * dx + dy * dy).isqrt() / step + 1
+    points += List.filled_by(count, at => Point {
+      x: from.x + dx * at / count,
+      y: from.y + dy * at / count,
+    })
+  }
+
+  points
 }
 
 // `piece` is a position in the list of pieces.
