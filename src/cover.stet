@@ -11,7 +11,7 @@ pub data Round { center: Point, diameter: Int, is_hollow: Bool = false }
 // The points that are in all of its sides, and in its round if it has one.
 pub data Region { sides: List<HalfPlane> = [], round: Round? = none }
 
-spec fn HalfPlane.has(self, x: Int, y: Int) -> Bool { @a * x + @b * y <= @c }
+pub spec fn HalfPlane.has(self, x: Int, y: Int) -> Bool { @a * x + @b * y <= @c }
 
 // This is positive outside the circle, and negative inside it.
 spec fn Round.excess(self, x: Int, y: Int) -> Int {
@@ -59,10 +59,10 @@ pub fn uncovered_point(area: Rect, regions: [Region]) -> Point? {
   uncovered_point(first, near) else uncovered_point(second, near)
 }
 
-fn Region.is_everywhere(self) -> Bool { @sides.is_empty() and @round is none }
+pub fn Region.is_everywhere(self) -> Bool { @sides.is_empty() and @round is none }
 
 // Keeps just the regions and the sides that make a difference within the area.
-fn trim_all(regions: [Region], area: Rect) -> List<Region> {
+pub fn trim_all(regions: [Region], area: Rect) -> List<Region> {
   claim every point: Point {
     if area.has(point) {
       is_covered(point.x, point.y, result) == is_covered(point.x, point.y, regions)
@@ -112,6 +112,7 @@ fn two_cover(regions: [Region], area: Rect) -> Bool {
 }
 
 // A point that's outside both regions is outside a side of each, and so outside those sides' sum.
+// It's outside each by at least 1, which settles a joint where the two only just meet.
 fn Region.covers_with(self, other: Region, area: Rect) -> Bool {
   claim every point: Point {
     if result and area.has(point) { @has(point.x, point.y) or other.has(point.x, point.y) }
@@ -119,7 +120,7 @@ fn Region.covers_with(self, other: Region, area: Rect) -> Bool {
 
   @round is none and other.round is none and @sides.all(one => {
     other.sides.all(two => {
-      HalfPlane { a: one.a + two.a, b: one.b + two.b, c: one.c + two.c }.covers(area)
+      HalfPlane { a: one.a + two.a, b: one.b + two.b, c: one.c + two.c + 1 }.covers(area)
     })
   })
 }
@@ -179,6 +180,15 @@ fn squares(low: Int, high: Int) -> (Int, Int) {
 
   (near, far) = (max(0, max(low, -high)), max(-low, high))
   (near * near, far * far)
+}
+
+// Returns regions that cover just the points which aren't in all of these sides.
+pub fn outside_of(sides: [HalfPlane]) -> List<Region> {
+  claim every point: Point {
+    is_covered(point.x, point.y, result) == any side in sides { not side.has(point.x, point.y) }
+  }
+
+  sides.map(side => Region { sides: [HalfPlane { a: -side.a, b: -side.b, c: -side.c - 1 }] })
 }
 
 pub fn moved(regions: [Region], by: Point) -> List<Region> {

@@ -6,6 +6,11 @@ test "a long joint with nothing to spare is settled at once" {
   expect uncovered_point(wall, [half(1, -1, 0), half(-1, 1, 0)]) is none
 }
 
+test "so is one between a region and all that's outside it" {
+  region = half(16_777_215, -11_863_283, 5)
+  expect uncovered_point(wall, [region] + outside_of(region.sides)) is none
+}
+
 test "one bare point is found in a whole wall" {
   around = [half(1, 0, 776), half(-1, 0, -778), half(0, 1, 4_000_000), half(0, -1, -4_000_002)]
   expect uncovered_point(wall, around) == Point { x: 777, y: 4_000_001 }

@@ -19,6 +19,13 @@ pub fn Margins.new(corners: [Point], tolerance: Tolerance) -> Margins {
   }
 }
 
+// Cuts a polygon into convex parts that aren't grown, and returns the sides of each.
+pub fn parts(corners: [Point]) -> List<List<HalfPlane>> {
+  trapezoids(corners)
+    .filter(part => part.is_inside)
+    .map(part => part.facings()[..4].map(facing => part.side(facing, 0.0)))
+}
+
 // What lies between two upward edges, from one height to another.
 data Trapezoid { left: Edge, right: Edge, bottom: Int, top: Int, is_inside: Bool }
 
@@ -60,9 +67,14 @@ fn x_at(wall: Edge, y: Int) -> F64 {
 // The widest angle that one chord of a rounded corner spans. It falls short by 1 - cos(pi / 16).
 const chord_angle = pi / 8.0
 
+// The angles that its sides face, from the bottom round to the bottom again.
+fn Trapezoid.facings(self) -> [F64; 5] {
+  [-pi / 2.0, right_of(@right), pi / 2.0, right_of(@left) + pi, 1.5 * pi]
+}
+
 // Moves each side out by the radius, and rounds each corner with chords.
 fn Trapezoid.grown(self, radius: F64) -> Region {
-  facings = [-pi / 2.0, right_of(@right), pi / 2.0, right_of(@left) + pi, 1.5 * pi]
+  facings = @facings()
   var sides = List<HalfPlane>()
   for index in 0..4 {
     sides.push(@side(facings[index], radius))
