@@ -3,6 +3,8 @@ import ./fit { Survey }
 import ./geometry { Point, Rect }
 import ./layout { Layout, Tile }
 import ./materials { Name }
+import ./panel { Panel }
+import ./zones
 
 // Enough for 10 by 10 meters of centimeter tiles.
 const max_panel_tiles = 1_100_000
@@ -28,7 +30,8 @@ spec fn has_corner_in(layout: Layout, tile: Tile, panel: Rect) -> Bool {
   }
 }
 
-fn cut_of(layout: Layout, tile: Tile, panel: Rect) -> Cut {
+// How a panel's rectangle alone would cut the tile.
+fn square_cut(layout: Layout, tile: Tile, panel: Rect) -> Cut {
   claim if result is :whole { not sticks_out(layout, tile, panel) }
   claim if result is :border { sticks_out(layout, tile, panel) }
 
@@ -45,6 +48,53 @@ fn cut_of(layout: Layout, tile: Tile, panel: Rect) -> Cut {
   } else {
     if panel.grown(-1).meets_polygon(corners) { :sliver } else { :outside }
   }
+}
+
+spec fn has_point_in_core(layout: Layout, tile: Tile, panel: Panel) -> Bool {
+  any point: Point {
+    zones.is_in(point, layout.corners(tile)) and panel.core.is_bare(point)
+  }
+}
+
+spec fn has_point_beyond(layout: Layout, tile: Tile, panel: Panel) -> Bool {
+  any point: Point {
+    zones.is_in(point, layout.corners(tile)) and panel.is_beyond(point)
+  }
+}
+
+// Figures only take away from the rectangle. Beside one, any tile that isn't laid counts as a
+// sliver if it may be the only one that's close to some point of the panel.
+fn cut_of(layout: Layout, tile: Tile, panel: Panel) -> Cut {
+  claim if not panel.is_shaped() { result == square_cut(layout, tile, panel.area) }
+  claim if panel.is_shaped() {
+    (result is :whole | :border)
+      == (square_cut(layout, tile, panel.area) is :whole | :border
+        and has_point_in_core(layout, tile, panel))
+  }
+
+  claim if result is :whole | :border {
+    (result is :border)
+      == (sticks_out(layout, tile, panel.area) or has_point_beyond(layout, tile, panel))
+  }
+
+  // A tile that the figures rule out is too far off for the panel to miss it.
+  claim if result is :outside and square_cut(layout, tile, panel.area) is not :outside {
+    every point: Point { not is_beside(layout, tile, panel, point) }
+  }
+
+  cut = square_cut(layout, tile, panel.area)
+  if not panel.is_shaped() or cut is :sliver | :outside { return cut }
+
+  corners = layout.corners(tile)
+  if panel.core.bares(corners) {
+    if panel.beyond.any(zone => zone.bares(corners)) { :border } else { cut }
+  } else {
+    if panel.core.bare_point(surroundings(layout, tile)) is none { :outside } else { :sliver }
+  }
+}
+
+fn surroundings(layout: Layout, tile: Tile) -> Rect {
+  layout.bounds(tile).grown(layout.tolerance.units)
 }
 
 pub fn panel_tiles(layout: Layout, panel: Rect) -> List<Tile> {
@@ -79,7 +129,7 @@ fn kind_of(layout: Layout, tile: Tile) -> Kind {
   (piece.shape, piece.group, piece.is_mirrored)
 }
 
-pub fn count(layout: Layout, tiles: [Tile], panel: Rect) -> Counts {
+pub fn count(layout: Layout, tiles: [Tile], panel: Panel) -> Counts {
   claim every kind: Kind {
     count_at(result, kind).whole == tiles.count(
       tile => is_of_kind(layout, tile, kind) and cut_of(layout, tile, panel) is :whole
@@ -138,12 +188,17 @@ pub fn by_glaze(counts: Counts, glazes: Map<Name, Name>) -> Counts {
 }
 
 // A sliver that isn't laid and the joint next to it may be too wide together, even though the
-// repeat has no gap. Returns a point in the first such gap.
-pub fn edge_gap(survey: Survey, tiles: [Tile], panel: Rect) -> Point? {
+// repeat has no gap. Returns a point in the first such gap, or on the edge of a panel that's too
+// narrow to take any tile.
+pub fn edge_gap(survey: Survey, tiles: [Tile], panel: Panel) -> Point? {
   claim if succeeds and result is none {
     every tile in tiles {
       if cut_of(survey.layout, tile, panel) is :sliver { gap_beside(survey, tile, panel) is none }
     }
+  }
+
+  claim if succeeds and result is none {
+    any tile in tiles { cut_of(survey.layout, tile, panel) is :whole | :border }
   }
 
   for tile in tiles {
@@ -151,18 +206,18 @@ pub fn edge_gap(survey: Survey, tiles: [Tile], panel: Rect) -> Point? {
     if gap_beside(survey, tile, panel) is some(at) { return at }
   }
 
-  none
+  is_tiled = tiles.any(tile => cut_of(survey.layout, tile, panel) is :whole | :border)
+  if is_tiled { none } else { panel.rim_point }
 }
 
 // The point is more than half the tolerance inside the panel, and near the tile's bounds.
-spec fn is_beside(layout: Layout, tile: Tile, panel: Rect, point: Point) -> Bool {
+spec fn is_beside(layout: Layout, tile: Tile, panel: Panel, point: Point) -> Bool {
   bounds = layout.pieces.get(tile.piece)?.bounds else return false
   (x, y) = (point.x - layout.repeat.x_of(tile.cell), point.y - layout.repeat.y_of(tile.cell))
-  tolerance = layout.tolerance.units
-  2 * panel.depth(point.x, point.y) > tolerance and bounds.depth(x, y) >= -tolerance
+  panel.core.is_bare(point) and bounds.depth(x, y) >= -layout.tolerance.units
 }
 
-fn gap_beside(survey: Survey, sliver: Tile, panel: Rect) -> Point? {
+fn gap_beside(survey: Survey, sliver: Tile, panel: Panel) -> Point? {
   claim if succeeds and result is none {
     every point: Point {
       if is_beside(survey.layout, sliver, panel, point) {
@@ -174,7 +229,7 @@ fn gap_beside(survey: Survey, sliver: Tile, panel: Rect) -> Point? {
   }
 
   layout = survey.layout
-  area = layout.bounds(sliver).grown(layout.tolerance.units).intersection(layout.core(panel))
+  area = surroundings(layout, sliver).intersection(panel.core.area)
   laid = layout.tiles_near(area).filter(near => cut_of(layout, near, panel) is :whole | :border)
-  survey.gap_in(area, laid)
+  panel.core.bare_point(area, survey.reach_of(laid))
 }

@@ -1,10 +1,12 @@
 import random
+import ./figures { Figure }
 import ./geometry { Millimeters, Tolerance }
 import ./layout { Piece }
 import ./mosaics { Mosaic }
 import ./plain { Laid }
 import ./repeat { Repeat }
 import ./sketches { block, mm, polygon, star_and_cross }
+import ./stencils { box, circle }
 
 const hundred = Repeat { width: 100, height: 100 }
 
@@ -14,7 +16,7 @@ fn panel_of(width: Int, height: Int) -> Rect {
 
 // Returns the whole and border tiles of one group.
 fn tally(layout: Layout, panel: Rect, wanted: Str) -> (Int, Int) {
-  counts = count(layout, panel_tiles(layout, panel), panel)
+  counts = count(layout, panel_tiles(layout, panel), Panel(panel, layout.tolerance))
     .filter_map(((_, group, _), each) => if group == wanted { each } else { none })
   (counts.sum(each => each.whole), counts.sum(each => each.border))
 }
@@ -59,8 +61,9 @@ test "a tile counts only if it's really in the panel, even a panel that's all in
 test "a sliver and the joint next to it can be a gap together" {
   layout = Layout(hundred, 0.5, [block("a", 0, 0, 100 * mm - 400, 100 * mm)])
   (narrow, wide) = (panel_of(100 * mm + 90, 50 * mm), panel_of(100 * mm + 200, 50 * mm))
-  expect edge_gap(Survey(layout), panel_tiles(layout, narrow), narrow) is none
-  expect edge_gap(Survey(layout), panel_tiles(layout, wide), wide) is some(at) and at.x > 99 * mm
+  expect edge_gap(Survey(layout), panel_tiles(layout, narrow), Panel(narrow, 0.5)) is none
+  expect edge_gap(Survey(layout), panel_tiles(layout, wide), Panel(wide, 0.5)) is some(at)
+    and at.x > 99 * mm
 }
 
 test "groups that share a glaze share a line" {
@@ -121,7 +124,7 @@ test "a mosaic's counts are those of laying it by hand" (seed: u64, tolerance: T
   }
 
   layout = Layout(mosaic.repeat, tolerance, mosaic.pieces + again)
-  expect count(layout, panel_tiles(layout, panel), panel) == expected
+  expect count(layout, panel_tiles(layout, panel), Panel(panel, layout.tolerance)) == expected
 }
 
 test "the tiles that are laid leave a gap in a panel just if it's reported" (seed: u64) {
@@ -138,7 +141,7 @@ test "the tiles that are laid leave a gap in a panel just if it's reported" (see
 
   panel = grazing_panel(edit rng, mosaic, 2 * tolerance)
   laid = laid_by_hand(mosaic, panel, tolerance) else return
-  found = edge_gap(survey, panel_tiles(layout, panel), panel)
+  found = edge_gap(survey, panel_tiles(layout, panel), Panel(panel, layout.tolerance))
   (radius, core) = (F64(tolerance) / 2.0, panel.grown(-tolerance / 2 - 1))
   if found is some(at) {
     expect core.meets(Rect.of(at))
@@ -151,4 +154,66 @@ test "the tiles that are laid leave a gap in a panel just if it's reported" (see
     at = Point { x: near.x.clamp(core.left, core.right), y: near.y.clamp(core.bottom, core.top) }
     expect laid.any(tile => plain.depth(at, tile.corners) > -radius - 0.1)
   }
+}
+
+// Returns the whole and border squares of a shaped panel of 300 by 300 mm, which has no gap.
+fn tally_squares(outline: Figure?, openings: [Figure]) -> (Int, Int) {
+  squares = Layout(hundred, 0.5, [block("a", 0, 0, 100 * mm, 100 * mm)])
+  panel = Panel(panel_of(300 * mm, 300 * mm), 0.5, outline, openings)
+  tiles = panel_tiles(squares, panel.area)
+  expect edge_gap(Survey(squares), tiles, panel) is none
+  total = count(squares, tiles, panel).values()[0]
+  (total.whole, total.border)
+}
+
+test "half the tolerance is allowed either way at an outline and at an opening" {
+  for (right, expected) in [(-251, (3, 3)), (-250, (6, 0)), (250, (6, 0)), (251, (6, 3))] {
+    expect tally_squares(box(0, 0, 200 * mm + right, 300 * mm), []) == expected
+  }
+
+  for (top, expected) in [(-251, (8, 1)), (-250, (8, 0)), (250, (8, 0)), (251, (7, 1))] {
+    expect tally_squares(none, [box(100 * mm, 100 * mm, 200 * mm, 200 * mm + top)]) == expected
+  }
+
+  // This circle comes nearest to four squares in the middle of their edges.
+  expect tally_squares(none, [circle(150 * mm, 150 * mm, 100 * mm + 500)]) == (8, 1)
+  expect tally_squares(none, [circle(150 * mm, 150 * mm, 100 * mm + 501)]) == (4, 5)
+  expect tally_squares(circle(150 * mm, 150 * mm, 100 * mm + 500), []) == (0, 1)
+  expect tally_squares(circle(150 * mm, 150 * mm, 100 * mm + 501), []) == (0, 5)
+}
+
+test "an opening cuts the tile that it lies in, unless it's no wider than the tolerance" {
+  expect tally_squares(none, [circle(150 * mm, 150 * mm, 5 * mm)]) == (8, 1)
+  expect tally_squares(none, [box(150 * mm, 50 * mm, 150 * mm + 500, 250 * mm)]) == (9, 0)
+  expect tally_squares(none, [box(150 * mm, 50 * mm, 150 * mm + 502, 250 * mm)]) == (6, 3)
+}
+
+test "a strip between two openings takes a tile only if it's wider than the tolerance" {
+  left = box(100 * mm, 100 * mm, 150 * mm, 200 * mm)
+  expect tally_squares(none, [left, box(150 * mm + 300, 100 * mm, 200 * mm, 200 * mm)]) == (8, 0)
+  expect tally_squares(none, [left, box(150 * mm + 502, 100 * mm, 200 * mm, 200 * mm)]) == (8, 1)
+}
+
+test "past a corner of an outline the distance is a straight line, unlike at the rectangle's" {
+  squares = Layout(hundred, 0.5, [block("a", 0, 0, 100 * mm, 100 * mm)])
+  side = 100 * mm - 200
+  expect tally(squares, panel_of(side, side), "a") == (1, 0)
+  expect tally_squares(box(0, 0, side, side), []) == (0, 1)
+
+  pierced = Panel(panel_of(side + 100 * mm, side), 0.5, none, [circle(50 * mm, 50 * mm, 5 * mm)])
+  expect count(squares, panel_tiles(squares, pierced.area), pierced).values()
+    == [Count { whole: 1, border: 1 }]
+}
+
+test "a panel that's too narrow for any tile has a gap" {
+  squares = Layout(hundred, 0.5, [block("a", 0, 0, 100 * mm, 100 * mm)])
+  (area, table) = (panel_of(100 * mm, 100 * mm), circle(50 * mm, 50 * mm, 80 * mm))
+  panel = each(
+    Panel(area, 0.5, box(10 * mm, 0, 10 * mm + 500, 100 * mm)),
+    Panel(area, 0.5, table, [circle(50 * mm, 50 * mm, 80 * mm - 900)]),
+    Panel(area, 0.5, none, [box(100, 100, 100 * mm - 100, 100 * mm - 100)]),
+  )
+  tiles = panel_tiles(squares, area)
+  expect count(squares, tiles, panel).is_empty()
+  expect edge_gap(Survey(squares), tiles, panel) is not none
 }

@@ -3,6 +3,7 @@ import json { Json }
 import ./geometry { Length, Point, Position, Rect, Tolerance }
 import ./layout { Layout, Piece }
 import ./materials { Color, Material, Name, Outline }
+import ./panel { Panel }
 import ./placing { Placement }
 import ./recolor { Coloring, Swatch }
 import ./repeat { Repeat }
@@ -17,6 +18,8 @@ pub fn PanelSize.area(self) -> Rect {
 
   Rect { left: 0, bottom: 0, right: @width.units, top: @height.units }.moved(Point.at(@from))
 }
+
+pub fn PanelSize.panel(self, tolerance: Tolerance) -> Panel { Panel(@area(), tolerance) }
 
 // Gives each group its glaze.
 pub data Scheme { name: Name, glazes: Map<Name, Name> }

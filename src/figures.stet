@@ -37,11 +37,11 @@ pub fn Figure.is_apart_from(self, other: Figure) -> Bool {
     or not (@edge_meets(other) or @has(other.anchor()) or other.has(@anchor()))
 }
 
-// Returns a point of the figure. If two edges don't meet, either the figures are apart or the wider
-// surrounds the other, and this tells which.
+// Returns a point of the figure, at its edge. If two edges don't meet, either the figures are apart
+// or the wider surrounds the other, and this tells which.
 pub fn Figure.anchor(self) -> Point {
   match self {
-    :circle(circle) => Point.at(circle.center)
+    :circle(circle) => Point.at(circle.center).plus(Point { x: circle.diameter.units / 2, y: 0 })
     :polygon(polygon) => Point.at(polygon.corners[0])
   }
 }

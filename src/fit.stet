@@ -139,8 +139,16 @@ pub fn Survey.gap_in(self, area: Rect, tiles: [Tile]) -> Point? {
     }
   }
 
-  regions = tiles.flat_map(tile => cover.moved(@margins[tile.piece].inside, @layout.offset(tile)))
-  cover.uncovered_point(area, regions)
+  cover.uncovered_point(area, @reach_of(tiles))
+}
+
+// Returns regions that cover what's within half the tolerance of these tiles.
+pub fn Survey.reach_of(self, tiles: [Tile]) -> List<Region> {
+  claim every point: Point {
+    cover.is_covered(point.x, point.y, result) == any tile in tiles { @is_close_to(tile, point) }
+  }
+
+  tiles.flat_map(tile => cover.moved(@margins[tile.piece].inside, @layout.offset(tile)))
 }
 
 // `at` is more than half the tolerance inside both pieces, which are positions in the layout's

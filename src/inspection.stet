@@ -42,8 +42,8 @@ pub fn inspect(design: Design, stock: Stock, tolerance: Tolerance) -> Report {
     laid = design.layout(stock, tolerance)
     result.counts.size == design.sizes.size and every index, size in design.sizes {
       tiles = cutting.panel_tiles(laid, size.area())
-      cutting.edge_gap(Survey(laid), tiles, size.area()) is none
-        and result.counts[index] == cutting.count(laid, tiles, size.area())
+      cutting.edge_gap(Survey(laid), tiles, size.panel(tolerance)) is none
+        and result.counts[index] == cutting.count(laid, tiles, size.panel(tolerance))
     }
   }
 
@@ -77,8 +77,9 @@ pub fn inspect(design: Design, stock: Stock, tolerance: Tolerance) -> Report {
   if faults.is_empty() {
     for size in design.sizes {
       tiles = cutting.panel_tiles(layout, size.area())
-      counts.push(cutting.count(layout, tiles, size.area()))
-      if cutting.edge_gap(survey, tiles, size.area()) is some(at) {
+      panel = size.panel(tolerance)
+      counts.push(cutting.count(layout, tiles, panel))
+      if cutting.edge_gap(survey, tiles, panel) is some(at) {
         faults.push(:edge_gap(EdgeGap { at: place(at), size: size.name }))
       }
     }

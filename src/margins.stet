@@ -26,6 +26,16 @@ pub fn parts(corners: [Point]) -> List<List<HalfPlane>> {
     .map(part => part.facings()[..4].map(facing => part.side(facing, 0.0)))
 }
 
+pub fn sides_of(rect: Rect) -> List<HalfPlane> {
+  unit = geometry.nearest(normal_length)
+  [
+    HalfPlane { a: -unit, b: 0, c: -unit * rect.left },
+    HalfPlane { a: 0, b: -unit, c: -unit * rect.bottom },
+    HalfPlane { a: unit, b: 0, c: unit * rect.right },
+    HalfPlane { a: 0, b: unit, c: unit * rect.top },
+  ]
+}
+
 // What lies between two upward edges, from one height to another.
 data Trapezoid { left: Edge, right: Edge, bottom: Int, top: Int, is_inside: Bool }
 

@@ -5,7 +5,7 @@ import ./geometry { Point, Rect }
 import ./margins
 
 // It has either its regions or its two halves.
-pub type Zone { area: Rect, regions: List<Region>, halves: List<Zone> }
+pub type Zone { pub readonly area: Rect, regions: List<Region>, halves: List<Zone> }
 
 // The point is in the zone's area, and none of the regions that it was made from covers it.
 pub spec fn Zone.is_bare(self, point: Point) -> Bool {
