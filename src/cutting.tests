@@ -3,7 +3,7 @@ import ./figures { Figure }
 import ./geometry { Millimeters, Tolerance }
 import ./layout { Piece }
 import ./mosaics { Mosaic }
-import ./plain { Laid }
+import ./plain { Laid, Shaped }
 import ./repeat { Repeat }
 import ./sketches { block, mm, polygon, star_and_cross }
 import ./stencils { box, circle }
@@ -216,4 +216,84 @@ test "a panel that's too narrow for any tile has a gap" {
   tiles = panel_tiles(squares, area)
   expect count(squares, tiles, panel).is_empty()
   expect edge_gap(Survey(squares), tiles, panel) is not none
+}
+
+fn prepared(shaped: Shaped, tolerance: Tolerance) -> Panel {
+  Panel(shaped.area, tolerance, shaped.outline, shaped.openings)
+}
+
+// Returns each tile that's laid, and whether it's whole, or none if one is too close to call.
+fn shaped_by_hand(mosaic: Mosaic, shaped: Shaped, tolerance: Int) -> List<(Laid, Bool)>? {
+  var laid = List<(Laid, Bool)>()
+  for tile in plain.lay(mosaic.repeat, mosaic.pieces, shaped.area.center(), 41 * mm) {
+    if not try plain.scores_over(tile.corners, tolerance, point => shaped.depth(point)) { continue }
+    is_cut = try plain.scores_over(tile.corners, tolerance, point => -shaped.depth(point))
+    laid.push((tile, not is_cut))
+  }
+
+  laid
+}
+
+test "a shaped mosaic's counts are those of laying it by hand" (seed: u64, tolerance: Tolerance) {
+  var rng = random.new(seed), expected = Counts()
+  mosaic = mosaics.closed(edit rng)
+  shaped = stencils.grazing_panel(edit rng, mosaic.pieces[0].corners[0], tolerance.units)
+  for (tile, is_whole) in shaped_by_hand(mosaic, shaped, tolerance.units) else return {
+    piece = mosaic.pieces[tile.piece]
+    edit line = expected.get_or_insert((piece.shape, piece.group, false), Count {})
+    if is_whole { line.whole += 1 } else { line.border += 1 }
+  }
+
+  layout = Layout(mosaic.repeat, tolerance, mosaic.pieces)
+  expect count(layout, panel_tiles(layout, shaped.area), prepared(shaped, tolerance)) == expected
+}
+
+// Returns a panel whose opening is the piece's outline, up to `miss` out of place.
+fn panel_without(edit rng: random.Rng, piece: Piece, miss: Int) -> Shaped {
+  area = piece.bounds.grown(10 * mm)
+  by = mosaics.nudge(edit rng, miss).minus(Point { x: area.left, y: area.bottom })
+  Shaped {
+    area,
+    outline: none,
+    openings: [stencils.through(piece.corners.map(corner => corner.plus(by)))],
+  }
+}
+
+test "the tiles that are laid leave a gap in a shaped panel just if it's reported" (seed: u64) {
+  var rng = random.new(seed), mosaic = mosaics.closed(edit rng)
+  tolerance = rng.between(1_000, 4_000)
+
+  // With the first piece moved, some of its joints are nearly as wide as the tolerance.
+  first = mosaic.pieces[0]
+  by = sketches.turned([Point { x: tolerance * 19 / 20, y: 0 }], rng.float() * 7.0)[0]
+  mosaic.pieces[0] = Piece(0, first.shape, first.group, first.corners.map(each => each.plus(by)))
+  layout = Layout(mosaic.repeat, Tolerance(Millimeters.units(tolerance)), mosaic.pieces)
+  survey = Survey(layout)
+  if not survey.gaps().is_empty() { return }
+
+  shaped = if rng.chance(0.5) {
+    stencils.grazing_panel(edit rng, first.corners[0], tolerance)
+  } else {
+    panel_without(edit rng, mosaic.pieces[0], tolerance / 3)
+  }
+
+  laid = (shaped_by_hand(mosaic, shaped, tolerance) else return).map(((tile, _)) => tile.corners)
+  radius = F64(tolerance) / 2.0
+  found = edge_gap(survey, panel_tiles(layout, shaped.area), prepared(shaped, layout.tolerance))
+  if found is some(at) {
+    if laid.is_empty() { return }
+    expect shaped.depth(at) > 0.98 * radius
+    expect laid.all(corners => plain.depth(at, corners) < -0.98 * radius)
+    return
+  }
+
+  // A gap can only be in one of the joints that were opened.
+  expect not laid.is_empty()
+  for tile in plain.lay(mosaic.repeat, [first], shaped.area.center(), 41 * mm) {
+    for near in plain.around(tile.corners, tolerance / 4) {
+      point = near.plus(mosaics.nudge(edit rng, tolerance / 2))
+      if shaped.depth(point) <= radius + 0.1 { continue }
+      expect laid.any(corners => plain.depth(point, corners) > -radius - 0.1)
+    }
+  }
 }

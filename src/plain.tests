@@ -1,7 +1,7 @@
 // A slow, plain model of the geometry, which shares no code with the real one.
 import math
 import ./figures { Figure }
-import ./geometry { Point }
+import ./geometry { Point, Rect }
 import ./layout { Piece }
 import ./repeat { Repeat }
 
@@ -30,6 +30,42 @@ pub fn depth_in(figure: Figure, point: Point) -> F64 {
     }
     :polygon(polygon) => depth(point, polygon.corners.map(corner => Point.at(corner)))
   }
+}
+
+pub data Shaped { area: Rect, outline: Figure?, openings: List<Figure> }
+
+// Returns how far a point of the pattern is inside the panel. That's negative if it's outside.
+pub fn Shaped.depth(self, point: Point) -> F64 {
+  own = Point { x: point.x - @area.left, y: point.y - @area.bottom }
+  var least = F64(min(min(own.x, own.y), min(@area.right - point.x, @area.top - point.y)))
+  if @outline is some(outline) { least = depth_in(outline, own) }
+  for opening in @openings { least = min(least, -depth_in(opening, own)) }
+  least
+}
+
+// Returns whether some point of a polygon scores more than half the tolerance, or none if that's
+// too close to call. Scores are distances, so one point's limits those of all the points near it.
+pub fn scores_over(corners: [Point], tolerance: Int, score: fn(Point) -> F64) -> Bool? {
+  radius = F64(tolerance) / 2.0
+  var squares: List<(Point, Int)> = [(corners[0], 65_536)], answer: Bool? = false
+  while squares.pop() is some((center, half)) {
+    (inside, reach) = (depth(center, corners), 1.42 * F64(half))
+    if inside + reach < 0.0 { continue }
+
+    scored = score(center)
+    if inside >= 0.0 and scored > radius + 1.0 { return true }
+    if scored + reach < 0.98 * radius - 1.0 { continue }
+    if reach < 0.01 * radius + 2.0 {
+      answer = none
+      continue
+    }
+
+    for (x, y) in [(-1, -1), (-1, 1), (1, -1), (1, 1)] {
+      squares.push((Point { x: center.x + x * half / 2, y: center.y + y * half / 2 }, half / 2))
+    }
+  }
+
+  answer
 }
 
 // Returns points all round a figure's edge, about `step` apart at most.

@@ -2,8 +2,10 @@
 import math
 import random
 import ./figures { Circle, Corners, Diameter, Figure, Polygon }
-import ./geometry { Coordinate, Millimeters, Point, Position }
+import ./geometry { Coordinate, Millimeters, Point, Position, Rect }
 import ./mosaics
+import ./plain { Shaped }
+import ./sketches { mm }
 
 fn position(point: Point) -> Position {
   (Coordinate(Millimeters.units(point.x)), Coordinate(Millimeters.units(point.y)))
@@ -40,4 +42,32 @@ pub fn any_figure(edit rng: random.Rng, center: Point, reach: Int) -> Figure {
   })
 
   through(mosaics.redrawn(edit rng, corners, center))
+}
+
+// Returns a panel with an outline, openings or both, one of which passes within `miss` of a point.
+pub fn grazing_panel(edit rng: random.Rng, near: Point, miss: Int) -> Shaped {
+  side = rng.between(40 * mm, 80 * mm)
+  center = Point { x: side / 2, y: side / 2 }
+  outline = if rng.chance(0.7) { some(any_figure(edit rng, center, side / 2)) } else { none }
+  outer = outline else box(0, 0, side, side)
+
+  var openings = List<Figure>()
+  for _ in 0..6 {
+    opening = any_figure(
+      edit rng,
+      center.plus(mosaics.nudge(edit rng, side / 4)),
+      rng.between(3 * mm, side / 5),
+    )
+    if outer.surrounds(opening) and openings.all(other => other.is_apart_from(opening)) {
+      openings.push(opening)
+    }
+  }
+
+  edge = (openings + [outer]).flat_map(figure => plain.along(figure, 5 * mm))
+  from = near.plus(mosaics.nudge(edit rng, miss)).minus(edge[rng.below(edge.size)])
+  Shaped {
+    area: Rect { left: 0, bottom: 0, right: side, top: side }.moved(from),
+    outline,
+    openings,
+  }
 }
