@@ -3,6 +3,7 @@ import ./materials { Color }
 import ./mosaics
 import ./plain
 import ./recolor { Swatch }
+import ./stencils
 
 // A polygon as a viewer shows it, in micrometers from the picture's top left corner.
 data Patch { corners: List<Point>, fill: Text }
@@ -91,5 +92,49 @@ test "each spot of a drawing has the color of the tile that's laid there" (seed:
     tile = laid.first_where(tile => plain.depth(point, tile.corners) > 1.0) else continue
     top = patches.last_where(patch => plain.depth(spot, patch.corners) > 0.0)
     expect top?.fill == color_of(tile.piece)
+  }
+}
+
+// Returns whether a spot is inside one closed path, which is all lines or two halves of a circle.
+fn encloses(path: Str, spot: Point) -> Bool {
+  words = path.words().list()
+  if words is ["M", from, "A", radii, "0", "0", "0", to, "A", same, "0", "0", "0", back] {
+    (start, end, radius) = (point_of(from), point_of(to), point_of(radii))
+    expect same == radii and back == from and radius.x == radius.y and start.y == end.y
+    expect (end.x - start.x - 2 * radius.x).abs() <= 2
+    return spot.minus(Point { ..start, x: start.x + radius.x }).is_within(radius.x)
+  }
+
+  corners = path.trim().trim_prefix("M ").split_text(" L ").map(pair => point_of(pair))
+  plain.depth(spot, corners) > 0.0
+}
+
+test "a shaped drawing is the plain one, clipped to the panel" (seed: u64) {
+  var rng = random.new(seed), coloring = Coloring()
+  mosaic = mosaics.closed(edit rng)
+  for piece in mosaic.pieces {
+    coloring[piece.group] = Swatch { glaze: "any", color: color_of(0) }
+  }
+
+  shaped = stencils.grazing_panel(edit rng, Point { x: 0, y: 0 }, 100_000)
+  (area, side) = (shaped.area, shaped.area.top - shaped.area.bottom)
+  edges = [shaped.outline else stencils.box(0, 0, side, side)] + shaped.openings
+  layout = Layout(mosaic.repeat, 0.5, mosaic.pieces)
+  picture = draw("Mosaic", layout, coloring, area, edges)
+  path = attribute(picture, "d") else panic("a path")
+
+  // Even the mortar is clipped.
+  stencil = "<clipPath id='panel'><path d='{path}' clip-rule='evenodd'/></clipPath>"
+  expect picture
+    == draw("Mosaic", layout, coloring, area)
+      .replace("</defs>", "{stencil}</defs>")
+      .replace("<rect", "<g clip-path='url(#panel)'><rect")
+      .replace("</g>\n</svg>", "</g></g>\n</svg>")
+
+  for _ in 0..60 {
+    spot = Point { x: rng.below(side), y: rng.below(side) }
+    depth = shaped.depth(Point { x: area.left + spot.x, y: area.top - spot.y })
+    crossed = path.trim_suffix(" Z").split_text(" Z ").list().count(part => encloses(part, spot))
+    if depth.abs() > 2.0 { expect (crossed % 2 == 1) == (depth > 0.0) }
   }
 }

@@ -44,6 +44,7 @@ pub fn Zone.new(area: Rect, regions: [Region], levels: Int = max_levels) -> Zone
 
 // Returns a bare point of the window that the other regions don't cover either.
 pub fn Zone.bare_point(self, window: Rect, others: [Region] = []) -> Point? {
+  claim terminates
   claim if result is some(point) {
     window.has(point) and @is_bare(point) and not cover.is_covered(point.x, point.y, others)
   }
