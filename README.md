@@ -63,10 +63,29 @@ examples/star-and-cross.json is a whole one. Lengths are millimeters, to three p
   - `{"by": "mirror", "through": [x, y], "angle": 45}`
   - `{"by": "step", "offset": [x, y], "count": 3}`
 - `contrast` lists the pairs of groups whose pieces must differ in color wherever they touch.
-- Each of `sizes` is `{name, width, height, from}`, where `from` is the panel's bottom left corner in the pattern.
+- Each of `sizes` is `{name, width, height, from, outline, openings}`, where `from` is the place in the pattern of that rectangle's bottom left corner. Without the last two, the panel is the rectangle.
 - Each of `schemes` is `{name, glazes}`, which gives every group a glaze.
 
 A fault has a place, `at`, and a `kind`: `gap`, `overlap`, `clash` (of colors), `edge_gap` (along one size's edge) or `too_thin` (a piece that's no wider than the tolerance). NOTES.md says how each is judged, and lists the limits.
+
+## Round tables and other shapes
+A size's `outline` is one figure, and its `openings` are up to eight. The panel is what's inside the outline and outside every opening, and the rest of its drawing is transparent. A figure is one of these:
+- `{"kind": "circle", "center": [x, y], "diameter": d}`
+- `{"kind": "polygon", "corners": [[x, y], ...]}`, which may be concave, and go either way round
+
+Figures are measured from the rectangle's bottom left corner, so changing `from` slides the pattern under them. One that touches itself or is out of place gets 400, with a `field` such as `sizes[1].openings[0]`.
+
+This makes the star a round table with a hole for a parasol. Run it before cobalt is retired. The table takes 124 whole and 41 border pieces, where a square one takes 169 and 24.
+
+```sh
+jq '.sizes = [{
+  "name": "round", "width": 600, "height": 600,
+  "outline": {"kind": "circle", "center": [300, 300], "diameter": 600},
+  "openings": [{"kind": "circle", "center": [300, 300], "diameter": 40}]
+}]' examples/star-and-cross.json | api /patterns/round-star/versions --json @-
+api '/patterns/round-star/versions/1/counts?scheme=fez'
+api /patterns/round-star/versions/1/drawing > tmp/round.svg
+```
 
 ## Substitutions
 Each scheme that lost a glaze gets `{scheme, proposals, complete}`. No proposal brings close colors together on touching pieces that must contrast, and NOTES.md says which colors are close.

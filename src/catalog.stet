@@ -175,7 +175,13 @@ fn drawing_for(state: State, role: Int, key: VersionKey, choice: Choice) -> Text
     design.schemes.first_where(scheme => choice.allows_scheme(scheme)) else fail not_offered()
   stock = state.stock(design)
   laid = design.layout(stock, state.current_report(key, version).tolerance)
-  drawing.draw(design.title, laid, stock.coloring(scheme), size.area()) catch _ {
+  drawing.draw(
+    design.title,
+    laid,
+    stock.coloring(scheme),
+    size.area(),
+    size.shaped_edges(),
+  ) catch _ {
     fail too_many_tiles()
   }
 }

@@ -1,5 +1,7 @@
 // What a designer sends: one repeat of a pattern, and the sizes and colors that it's offered in.
+import error
 import json { Json }
+import ./figures { Figure, Polygon }
 import ./geometry { Length, Point, Position, Rect, Tolerance }
 import ./layout { Layout, Piece }
 import ./materials { Color, Material, Name, Outline }
@@ -9,8 +11,18 @@ import ./recolor { Coloring, Swatch }
 import ./repeat { Repeat }
 import ./touching
 
-// `from` is the place in the pattern where the panel has its bottom left corner.
-pub data PanelSize { name: Name, width: Length, height: Length, from: Position = (0, 0) }
+pub type Openings = List<Figure> where it.size <= 8, "must be at most 8 figures"
+
+// `from` is the place in the pattern where the panel has its bottom left corner. The figures are
+// measured from that corner.
+pub data PanelSize {
+  name: Name,
+  width: Length,
+  height: Length,
+  from: Position = (0, 0),
+  outline: Figure? = none,
+  openings: Openings? = none,  // This is optional so that a size without any doesn't show it.
+}
 
 pub fn PanelSize.area(self) -> Rect {
   claim result.left == @from.0.units and result.right - result.left == @width.units
@@ -19,7 +31,48 @@ pub fn PanelSize.area(self) -> Rect {
   Rect { left: 0, bottom: 0, right: @width.units, top: @height.units }.moved(Point.at(@from))
 }
 
-pub fn PanelSize.panel(self, tolerance: Tolerance) -> Panel { Panel(@area(), tolerance) }
+pub fn PanelSize.holes(self) -> [Figure] { @openings else [] }
+
+// Returns the outline, or the rectangle if there's none.
+pub fn PanelSize.outer(self) -> Figure {
+  @outline
+    else :polygon(Polygon { corners: [(0, 0), (@width, 0), (@width, @height), (0, @height)] })
+}
+
+// Returns the outer edge and the openings, or nothing for a plain rectangle.
+pub fn PanelSize.shaped_edges(self) -> List<Figure> {
+  if @outline is none and @holes().is_empty() { [] } else { [@outer()] + @holes() }
+}
+
+pub fn PanelSize.panel(self, tolerance: Tolerance) -> Panel {
+  Panel(@area(), tolerance, @outline, @holes())
+}
+
+// `field` is where the size is in the request.
+fn PanelSize.check_figures(self, field: Str) {
+  outer = @outer()
+  frame = Rect { left: 0, bottom: 0, right: @width.units, top: @height.units }
+  if outer.touches_itself() { fail misdrawn("{field}.outline", "must not touch itself") }
+  if not frame.contains(outer.bounds()) {
+    fail misdrawn("{field}.outline", "must lie within the size's width and height")
+  }
+
+  for index, opening in @holes() {
+    at = "{field}.openings[{index}]"
+    if opening.touches_itself() { fail misdrawn(at, "must not touch itself") }
+    if not outer.surrounds(opening) {
+      fail misdrawn(at, "must lie inside the panel's outer edge, without touching it")
+    }
+
+    if not @holes()[..index].all(other => other.is_apart_from(opening)) {
+      fail misdrawn(at, "must not share a point with another opening")
+    }
+  }
+}
+
+fn misdrawn(field: Str, reason: Literal) -> error.Error {
+  error.with_field(error.bad_request("{reason}"), field)
+}
 
 // Gives each group its glaze.
 pub data Scheme { name: Name, glazes: Map<Name, Name> }
@@ -69,6 +122,11 @@ fn are_placed(contrast: [(Name, Name)], placements: [Placement]) -> Bool {
 fn color_all(schemes: [Scheme], placements: [Placement]) -> Bool {
   groups = groups_of(placements)
   schemes.all(scheme => Set.of(scheme.glazes.keys()) == groups)
+}
+
+// This can take too long for a `where`, which would hold up other requests as it read this one.
+pub fn Design.check_figures(self) {
+  for index, size in @sizes { size.check_figures("sizes[{index}]") }
 }
 
 pub fn Design.with_schemes(self, schemes: Schemes) -> Design? {

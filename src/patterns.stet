@@ -99,7 +99,11 @@ pub fn add_version(
   pattern: Name,
   design: Design,
 ) -> Response {
-  report = database.read(request, state => state.inspect(design, state.tolerance))
+  report = database.read(request, state => {
+    design.check_figures()
+    state.inspect(design, state.tolerance)
+  })
+
   database.write(request, designer.caller, (state, tx) => {
     state.refuse_retired(design)
     key = state.next_key(pattern)
