@@ -68,6 +68,30 @@ pub fn scores_over(corners: [Point], tolerance: Int, score: fn(Point) -> F64) ->
   answer
 }
 
+// Returns where a level line enters and leaves a figure. It mustn't pass through a corner.
+pub fn spans(figure: Figure, y: F64) -> List<(F64, F64)> {
+  var crossings = List<F64>()
+  match figure {
+    :circle(circle) => {
+      (x, up) = (F64(circle.center.0.units), y - F64(circle.center.1.units))
+      squared = F64(circle.diameter.units).powi(2) / 4.0 - up * up
+      if squared > 0.0 { crossings = [x - squared.sqrt(), x + squared.sqrt()] }
+    }
+    :polygon(polygon) => {
+      corners = polygon.corners.map(((x, up)) => (F64(x.units), F64(up.units) - y))
+      for index, from in corners {
+        to = corners[(index + 1) % corners.size]
+        if from.1 * to.1 < 0.0 {
+          crossings.push(from.0 + (to.0 - from.0) * from.1 / (from.1 - to.1))
+        }
+      }
+    }
+  }
+
+  crossings.sort_by(x => x)
+  List.filled_by(crossings.size / 2, pair => (crossings[2 * pair], crossings[2 * pair + 1]))
+}
+
 // Returns points all round a figure's edge, about `step` apart at most.
 pub fn along(figure: Figure, step: Int) -> List<Point> {
   match figure {
