@@ -38,11 +38,12 @@ Whoever joins is a dealer. A designer may do all that a dealer may, and the mast
 | Anyone | `POST /join`, `POST /login` | Takes `{name, password}`, and returns a bearer `token`, which `POST /logout` ends |
 | Dealer | `GET /catalog` | Lists the published versions, with their sizes and schemes |
 | Dealer | `GET V/counts?size=&scheme=` | Counts whole and border pieces by shape and glaze, for every size and scheme unless one is chosen |
+| Dealer | `GET V/borders?size=&scheme=` | Lists the border pieces, for the first size and scheme unless others are chosen |
 | Dealer | `GET V/drawing?size=&scheme=` | Draws the panel as SVG |
 | Dealer | `GET /tolerance` | Returns `{mm}`, which starts at 0.5 |
 | Designer | `GET /glazes`, `GET /shapes`, `POST /shapes` | A shape is `{name, outline}` |
 | Designer | `POST /patterns/:pattern/versions` | Checks a design, and saves it as the pattern's next version, with a `report` of its faults |
-| Designer | `GET /patterns`, `GET /patterns/:pattern/versions`, `GET V` | Lists versions, or returns one with its design. One that isn't published is checked again at the tolerance of that moment, as it is for its counts and drawing |
+| Designer | `GET /patterns`, `GET /patterns/:pattern/versions`, `GET V` | Lists versions, or returns one with its design. One that isn't published is checked again at the tolerance of that moment, as it is for its counts, border list and drawing |
 | Designer | `DELETE V` | Removes a draft that they saved, or for the master any draft. One that has ever been published gets 409 `not_draft` |
 | Designer | `GET V/substitutions` | Proposes up to three schemes for each one that has a retired glaze, if the pieces fit |
 | Designer | `POST V/recolor` | Takes `{schemes}`, and saves the same design with just those as a new draft |
@@ -84,8 +85,12 @@ jq '.sizes = [{
   "openings": [{"kind": "circle", "center": [300, 300], "diameter": 40}]
 }]' examples/star-and-cross.json | api /patterns/round-star/versions --json @-
 api '/patterns/round-star/versions/1/counts?scheme=fez'
+api '/patterns/round-star/versions/1/borders?limit=5'
 api /patterns/round-star/versions/1/drawing > tmp/round.svg
 ```
+
+## The border list
+Any size has one, shaped or not. Each item is `{shape, glaze, mirrored, corners, area}`. `corners` are those of the uncut tile where it lies, measured as figures are, and `area` is how many square millimeters of it are inside the panel. Items are in order of their lowest y, and then of their lowest x.
 
 ## Substitutions
 Each scheme that lost a glaze gets `{scheme, proposals, complete}`. No proposal brings close colors together on touching pieces that must contrast, and NOTES.md says which colors are close.

@@ -3,12 +3,14 @@ import error
 import json { Json }
 import server/http { Request, Response, SignedIn }
 import server/verbs { Verbs }
+import ./borders { Border }
 import ./cutting { Counts }
 import ./design { Design, PanelSize, Scheme, Schemes, Sizes }
 import ./inspection { Report }
 import ./materials { Color, Name }
 import ./paging { Page, Wanted }
 import ./state { database, Role, State, too_many_tiles, Version, VersionKey }
+import ./layout
 import ./patterns
 import ./drawing
 
@@ -16,6 +18,7 @@ pub fn add_routes(edit router: http.Router<Text>) {
   router.read("GET /catalog", list)
   router.with(patterns.heavy, group => {
     group.read("GET /patterns/:pattern/versions/:number/counts", show_counts)
+    group.read("GET /patterns/:pattern/versions/:number/borders", show_borders)
     group.read("GET /patterns/:pattern/versions/:number/drawing", show_drawing)
   })
 }
@@ -61,6 +64,13 @@ fn Choice.allows_size(self, size: PanelSize) -> Bool { @size is none or @size ==
 
 fn Choice.allows_scheme(self, scheme: Scheme) -> Bool { @scheme is none or @scheme == scheme.name }
 
+// Returns the position of the chosen size, and the chosen scheme, or else the first of each.
+fn Choice.first_in(self, design: Design) -> (Int, Scheme) {
+  size = design.sizes.find_where(size => @allows_size(size)) else fail not_offered()
+  scheme = design.schemes.first_where(scheme => @allows_scheme(scheme)) else fail not_offered()
+  (size, scheme)
+}
+
 fn not_offered() -> error.Error { error.not_found("that size or scheme isn't offered") }
 
 data CutLine { shape: Text, glaze: Text, mirrored: Bool, whole: Int, border: Int }
@@ -93,14 +103,19 @@ fn counts_for(state: State, role: Int, key: VersionKey, choice: Choice) -> CutLi
   }
 
   version = visible_version(state, role, key)
+  report = counted_report(state, key, version)
+  counts = cut_lists(version.design, report, choice)
+  if counts.is_empty() { fail not_offered() }
+  CutLists { counts }
+}
+
+fn counted_report(state: State, key: VersionKey, version: Version) -> Report {
   report = state.current_report(key, version)
   if report.counts.is_empty() {
     fail error.conflict("pieces that don't fit aren't counted", code: "has_faults")
   }
 
-  counts = cut_lists(version.design, report, choice)
-  if counts.is_empty() { fail not_offered() }
-  CutLists { counts }
+  report
 }
 
 fn cut_lists(design: Design, report: Report, choice: Choice) -> List<CutList> {
@@ -154,6 +169,40 @@ fn cut_list(size: PanelSize, scheme: Scheme, counts: Counts) -> CutList {
   }
 }
 
+fn show_borders(
+  caller: SignedIn<Text>,
+  request: Request,
+  pattern: Name,
+  number: Int,
+  choice: Choice,
+  wanted: Wanted,
+) -> Page<Border> {
+  database.read(
+    request,
+    state => borders_for(state, caller.role, (pattern, number), choice, wanted),
+  )
+}
+
+fn borders_for(
+  state: State,
+  role: Int,
+  key: VersionKey,
+  choice: Choice,
+  wanted: Wanted,
+) -> Page<Border> {
+  version = visible_version(state, role, key)
+  (design, report) = (version.design, counted_report(state, key, version))
+  (index, scheme) = choice.first_in(design)
+  size = design.sizes[index]
+  laid = design.layout(state.stock(design), report.tolerance)
+  tiles = borders.tiles_of(laid, size, report.counts[index]) catch layout.TooManyTiles(_) {
+    fail too_many_tiles()
+  }
+
+  page = borders.page("{key.0}.{key.1}.{size.name}", laid, tiles, wanted)
+  Page { items: page.items.map(tile => Border(laid, tile, size, scheme)), next: page.next }
+}
+
 // Draws the first size and scheme, unless others are chosen.
 fn show_drawing(
   caller: SignedIn<Text>,
@@ -170,9 +219,8 @@ fn show_drawing(
 fn drawing_for(state: State, role: Int, key: VersionKey, choice: Choice) -> Text {
   version = visible_version(state, role, key)
   design = version.design
-  size = design.sizes.first_where(size => choice.allows_size(size)) else fail not_offered()
-  scheme =
-    design.schemes.first_where(scheme => choice.allows_scheme(scheme)) else fail not_offered()
+  (index, scheme) = choice.first_in(design)
+  size = design.sizes[index]
   stock = state.stock(design)
   laid = design.layout(stock, state.current_report(key, version).tolerance)
   drawing.draw(
@@ -220,6 +268,26 @@ pub fn drawings_hide_drafts(
   before = outcome(() => drawing_for(state, Int(Role.dealer), asked, Choice { size, scheme }))
   state.versions.put(hidden, draft)
   after = outcome(() => drawing_for(state, Int(Role.dealer), asked, Choice { size, scheme }))
+  proof_only(identical(before, after))
+}
+
+// And for border lists.
+pub fn borders_hide_drafts(
+  edit state: State,
+  asked: VersionKey,
+  size: Name?,
+  scheme: Name?,
+  wanted: Wanted,
+  hidden: VersionKey,
+  draft: Version,
+) -> ProofOnly<Bool> fails nothing {
+  claim result
+
+  if state.published.has(hidden) { return proof_only(true) }
+  choice = Choice { size, scheme }
+  before = outcome(() => borders_for(state, Int(Role.dealer), asked, choice, wanted))
+  state.versions.put(hidden, draft)
+  after = outcome(() => borders_for(state, Int(Role.dealer), asked, choice, wanted))
   proof_only(identical(before, after))
 }
 

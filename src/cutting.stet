@@ -154,8 +154,38 @@ pub fn count(layout: Layout, tiles: [Tile], panel: Panel) -> Counts {
   counts
 }
 
+// There are as many of these tiles as the counts have border pieces, of every kind.
+pub spec fn are_borders_of(layout: Layout, tiles: [Tile], counts: Counts) -> Bool {
+  every kind: Kind {
+    tiles.count(tile => is_of_kind(layout, tile, kind)) == count_at(counts, kind).border
+  }
+}
+
+pub fn borders(layout: Layout, tiles: [Tile], panel: Panel) -> List<Tile> {
+  claim are_borders_of(layout, result, count(layout, tiles, panel))
+  claim every tile: Tile {
+    result.count(each => each == tile) <= tiles.count(each => each == tile)
+  }
+
+  claim every tile in tiles { result.has(tile) == (cut_of(layout, tile, panel) is :border) }
+
+  tiles.filter(tile => cut_of(layout, tile, panel) is :border)
+}
+
+pub fn agrees(layout: Layout, tiles: [Tile], counts: Counts) -> Bool {
+  claim result == are_borders_of(layout, tiles, counts)
+
+  var listed = Counts()
+  for tile in tiles {
+    listed.get_or_insert(kind_of(layout, tile), Count {}).border += 1
+  }
+
+  listed.all((kind, _) => counts.has(kind))
+    and counts.all((kind, each) => each.border == (listed.get(kind)?.border else 0))
+}
+
 // Whether a group's kind of tile belongs on this line of a cutting list.
-spec fn goes_on(kind: Kind, glazes: Map<Name, Name>, line: Kind) -> Bool {
+pub spec fn goes_on(kind: Kind, glazes: Map<Name, Name>, line: Kind) -> Bool {
   kind.0 == line.0 and glazes.get(kind.1) is some(glaze) and glaze == line.1 and kind.2 == line.2
 }
 

@@ -110,4 +110,4 @@ fn clashes(scheme: Scheme, contacts: [Contact], stock: Stock) -> List<Fault> {
   }))
 }
 
-fn place(point: Point) -> Place { (Millimeters.units(point.x), Millimeters.units(point.y)) }
+pub fn place(point: Point) -> Place { (Millimeters.units(point.x), Millimeters.units(point.y)) }
