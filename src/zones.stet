@@ -22,24 +22,32 @@ const max_levels = 14
 
 const few_regions = 4
 
+// allow(deep-input): it counts down its levels.
 pub fn Zone.new(area: Rect, regions: [Region], levels: Int = max_levels) -> Zone {
+  claim terminates
+  decreases levels
   claim every point: Point {
     result.is_bare(point) == (area.has(point) and not cover.is_covered(point.x, point.y, regions))
   }
 
   near = cover.trim_all(regions, area)
-  if near.any(region => region.is_everywhere()) {
-    return Zone { area, regions: [Region {}], halves: [] }
+  if near.size <= few_regions or levels <= 0 or near.any(region => region.is_everywhere()) {
+    if cover.uncovered_point(area, near) is none { return covered() }
+    return Zone { area, regions: near, halves: [] }
   }
-
-  if near.size <= few_regions or levels <= 0 { return Zone { area, regions: near, halves: [] } }
 
   (first, second) = area.halves()
-  Zone {
-    area,
-    regions: [],
-    halves: [Zone(first, near, levels - 1), Zone(second, near, levels - 1)],
+  halves: List<Zone> = [Zone(first, near, levels - 1), Zone(second, near, levels - 1)]
+  if halves.all(half => half.area.is_empty()) {
+    covered()
+  } else {
+    Zone { area, regions: [], halves }
   }
+}
+
+// A zone with no bare point has no area, so that a search leaves it at once.
+fn covered() -> Zone {
+  Zone { area: Rect { left: 0, bottom: 0, right: -1, top: -1 }, regions: [], halves: [] }
 }
 
 // Returns a bare point of the window that the other regions don't cover either.
@@ -63,7 +71,7 @@ pub fn Zone.bare_point(self, window: Rect, others: [Region] = []) -> Point? {
   near = cover.trim_all(others, area)
   if @halves.is_empty() { return cover.uncovered_point(area, near + @regions) }
   for half in @halves {
-    if half.bare_point(area, near) is some(at) { return at }
+    if half.area.meets(area) and half.bare_point(area, near) is some(at) { return at }
   }
 
   none
