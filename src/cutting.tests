@@ -175,6 +175,11 @@ test "half the tolerance is allowed either way at an outline and at an opening" 
     expect tally_squares(none, [box(100 * mm, 100 * mm, 200 * mm, 200 * mm + top)]) == expected
   }
 
+  for (left, bottom, right) in [(250, 0, 0), (0, 250, 0), (0, 0, 250), (-250, -250, -250)] {
+    opening = box(100 * mm + left, 100 * mm + bottom, 200 * mm - right, 200 * mm)
+    expect tally_squares(none, [opening]) == (8, 0)
+  }
+
   // This circle comes nearest to four squares in the middle of their edges.
   expect tally_squares(none, [circle(150 * mm, 150 * mm, 100 * mm + 500)]) == (8, 1)
   expect tally_squares(none, [circle(150 * mm, 150 * mm, 100 * mm + 501)]) == (4, 5)
