@@ -23,6 +23,17 @@ fn rank(layout: Layout, tile: Tile) -> Rank {
 pub fn tiles_of(layout: Layout, size: PanelSize, counts: Counts) -> List<Tile> {
   claim if succeeds { cutting.are_borders_of(layout, result, counts) }
 
+  // Counts that this release made are never refused.
+  claim if cutting.panel_tiles(layout, size.area()) returns all
+      and cutting.count(layout, all, size.panel(layout.tolerance)) returns made
+      and identical(made, counts) {
+    succeeds
+  }
+
+  claim if succeeds {
+    every tile: Tile { result.count(each => each == tile) <= 1 }
+  }
+
   near = cutting.panel_tiles(layout, size.area())
   var tiles = cutting.borders(layout, near, size.panel(layout.tolerance))
   tiles.sort_by(tile => rank(layout, tile))

@@ -162,7 +162,7 @@ pub spec fn are_borders_of(layout: Layout, tiles: [Tile], counts: Counts) -> Boo
 }
 
 pub fn borders(layout: Layout, tiles: [Tile], panel: Panel) -> List<Tile> {
-  claim are_borders_of(layout, result, count(layout, tiles, panel))
+  claim if count(layout, tiles, panel) returns counts { are_borders_of(layout, result, counts) }
   claim every tile: Tile {
     result.count(each => each == tile) <= tiles.count(each => each == tile)
   }
@@ -180,7 +180,14 @@ pub fn agrees(layout: Layout, tiles: [Tile], counts: Counts) -> Bool {
     listed.get_or_insert(kind_of(layout, tile), Count {}).border += 1
   }
 
-  listed.all((kind, _) => counts.has(kind))
+  prove are_borders_of(layout, tiles, listed)
+  prove if are_borders_of(layout, tiles, counts) {
+    every kind: Kind {
+      count_at(listed, kind).border == count_at(counts, kind).border
+    }
+  }
+
+  listed.all((kind, each) => each.border == (counts.get(kind)?.border else 0))
     and counts.all((kind, each) => each.border == (listed.get(kind)?.border else 0))
 }
 

@@ -56,7 +56,16 @@ pub fn Panel.new(
     beyond.push(Zone(reach, cover.moved(sides.inside, corner)))
   }
 
-  for opening in openings {
+  spec outer_rim = rim
+  for done, opening in openings {
+    invariant every point: Point {
+      (x, y) = (point.x - area.left, point.y - area.bottom)
+      cover.is_covered(point.x, point.y, rim)
+        == (cover.is_covered(point.x, point.y, outer_rim) or any seen in openings[..done] {
+          cover.is_covered(x, y, margins_of(seen, tolerance).inside)
+        })
+    }
+
     sides = margins_of(opening, tolerance)
     rim += cover.moved(sides.inside, corner)
     beyond.push(Zone(reach, cover.moved(sides.outside, corner)))

@@ -9,6 +9,8 @@ pub type Zone { pub readonly area: Rect, regions: List<Region>, halves: List<Zon
 
 // The point is in the zone's area, and none of the regions that it was made from covers it.
 pub spec fn Zone.is_bare(self, point: Point) -> Bool {
+  claim if result { @area.has(point) }
+
   @area.has(point)
     and if @halves.is_empty() {
       not cover.is_covered(point.x, point.y, @regions)
@@ -70,7 +72,13 @@ pub fn Zone.bare_point(self, window: Rect, others: [Region] = []) -> Point? {
 
   near = cover.trim_all(others, area)
   if @halves.is_empty() { return cover.uncovered_point(area, near + @regions) }
-  for half in @halves {
+  for done, half in @halves {
+    invariant every seen in @halves[..done] {
+      every point: Point {
+        if area.has(point) and seen.is_bare(point) { cover.is_covered(point.x, point.y, near) }
+      }
+    }
+
     if half.area.meets(area) and half.bare_point(area, near) is some(at) { return at }
   }
 
