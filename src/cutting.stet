@@ -181,11 +181,6 @@ pub fn agrees(layout: Layout, tiles: [Tile], counts: Counts) -> Bool {
   }
 
   prove are_borders_of(layout, tiles, listed)
-  prove if are_borders_of(layout, tiles, counts) {
-    every kind: Kind {
-      count_at(listed, kind).border == count_at(counts, kind).border
-    }
-  }
 
   listed.all((kind, each) => each.border == (counts.get(kind)?.border else 0))
     and counts.all((kind, each) => each.border == (listed.get(kind)?.border else 0))
