@@ -67,7 +67,7 @@ examples/star-and-cross.json is a whole one. Lengths are millimeters, to three p
 - Each of `sizes` is `{name, width, height, from, outline, openings}`, where `from` is the place in the pattern of that rectangle's bottom left corner. Without the last two, the panel is the rectangle.
 - Each of `schemes` is `{name, glazes}`, which gives every group a glaze.
 
-A fault has a place, `at`, and a `kind`: `gap`, `overlap`, `clash` (of colors), `edge_gap` (along one size's edge) or `too_thin` (a piece that's no wider than the tolerance). NOTES.md says how each is judged, and lists the limits.
+A fault has a place, `at`, and a `kind`: `gap`, `overlap`, `clash` (of colors), `edge_gap` (along one size's edge or its openings) or `too_thin` (a piece that's no wider than the tolerance). NOTES.md says how each is judged, and lists the limits.
 
 ## Round tables and other shapes
 A size's `outline` is one figure, and its `openings` are up to eight. The panel is what's inside the outline and outside every opening, and the rest of its drawing is transparent. A figure is one of these:
@@ -100,23 +100,25 @@ The search has a limit of 300 million steps for a request, which is about three 
 ## What's proved, and what's tested
 The proofs are about calls that return, and take the store's word that it keeps its rows. They stop wherever floating point is used, as each part below says. There, made-up mosaics with shifted rows are compared with a plain model that shares no code with the service (src/mosaics.tests and src/plain.tests).
 
-**Gaps and overlaps.** Each piece is turned into regions that reach half the tolerance past its outline, on both sides. Going by those, and on a grid of 0.001 mm, it's proved that a report with no faults means all of this:
+**Gaps and overlaps.** Each piece and each figure is turned into regions that reach half the tolerance past its outline, on both sides. Going by those, and on a grid of 0.001 mm, it's proved that a report with no faults means all of this:
 - Every point of the repeat is within half the tolerance of a tile.
 - No point is more than half the tolerance inside two tiles, and no piece is too thin.
-- In every size, the part of the panel around each sliver that isn't laid is that close to a tile that is.
+- In every size, some tile is laid. Around each sliver that isn't, and each tile that an outline or an opening rules out, every point that's more than half the tolerance inside the panel is that close to a tile that's laid.
 
-Placing pieces by turns, mirrors and steps, and making their regions, are only tested. So is that a panel's edge makes no gap except beside a sliver, and that a design that fits isn't refused.
+A circle's regions are proved to be exact. Placing pieces by turns, mirrors and steps, making a polygon's regions, and giving each panel its size's figures are only tested. So is that a panel's edge makes no gap except beside those tiles, that a design that fits isn't refused, and that a figure that's out of place is.
 
 **What's published.** A report gets into the catalog in a verdict, which is proved to be the inspection of that version's own design, outlines and colors. Approving, and tightening the tolerance, are proved to list it under that version. It's proved that no route lists a report that was made at a looser tolerance than the workshop's. That the report has no faults is checked on every write.
 
 **What isn't published.** The report that's made for reading one such version is proved to be the inspection that approving it would make, unless that's past a limit, and its counts to come from that report. That the reply and the drawing go by that report, and by the saved one past a limit, is only tested.
 
-**Counting once.** It's proved that of the drawn pieces that lie corner on corner, in any repeat, no two are kept, and that no other piece is dropped. Each repeat's copy of a kept piece is listed exactly once if its bounds reach the panel. A listed tile with a corner more than half the tolerance inside the panel is laid. One that's laid adds exactly one to the count of its shape and group, as a border piece just if it sticks out by more than half the tolerance. For a published version, each size's cutting list is proved to come from that size's counts in the latest inspection, and each of its lines to add up the groups that have that shape, glaze and side. Whether any other tile is laid, and telling mirrored from plain, are only tested.
+**Counting once.** It's proved that of the drawn pieces that lie corner on corner, in any repeat, no two are kept, and that no other piece is dropped. Each repeat's copy of a kept piece is listed exactly once if its bounds reach the panel. A listed tile with a corner more than half the tolerance inside the panel is laid. In a shaped panel, a tile is laid just if the rectangle would take it and it has a point that far inside. One that's laid adds exactly one to the count of its shape and group, as a border piece just if it sticks out by more than half the tolerance. For a published version, each size's cutting list is proved to come from that size's counts in the latest inspection, and each of its lines to add up the groups that have that shape, glaze and side. Where there are figures, all of that goes by their regions, and by the convex parts that the tile is cut into. Making those parts, whether the rectangle takes a tile that has no corner in it, and telling mirrored from plain, are only tested.
+
+**The border list.** That it has as many tiles as the counts have border pieces, for each shape, group and side, is checked on every call. It's proved that the check passes for counts that this release made, that no tile is in the list twice, and that each item has its tile's shape, glaze and side. Its order, its pages, its corners and its areas are only tested, and so is that it goes by the same report as the counts.
 
 **Colors.** It's proved that every two neighboring tiles of contrasting groups are tried, until a place is found where those groups touch. Groups that are found to touch never get the same color, in any scheme of a report with no faults or in any proposal. Nor does a proposal give them close colors, unless both keep their scheme's glazes. For a proposal, those two rules are checked on every call, as each glaze is chosen, so they don't rest on the search, which is only tested. A proposal is also proved to give each of its scheme's groups a glaze that isn't retired, and to be made only for pieces that fit. Judging whether two given tiles touch is only tested. So are the order of the proposals, and that a `complete` entry has one whenever one exists, by comparing them with a model that tries every coloring.
 
-**The catalog.** It's proved that no route publishes a version that needs a retired shape or glaze, that retiring withdraws just the versions that need it, and that no saved version, outline or color ever changes. It's also proved that no route deletes a version that has ever been published, or gives a deleted draft's number again. Who may delete a draft is only tested. That only the master changes the catalog is checked on every write. It's proved that the counts, the drawings and the refusals that are made for a dealer don't depend on the design or report of any version that isn't published. That the routes pass on the caller's real role, and that no other route gives such a version away, are tested by running the server with and without one.
+**The catalog.** It's proved that no route publishes a version that needs a retired shape or glaze, that retiring withdraws just the versions that need it, and that no saved version, outline or color ever changes. It's also proved that no route deletes a version that has ever been published, or gives a deleted draft's number again. Who may delete a draft is only tested. That only the master changes the catalog is checked on every write. It's proved that the counts, the border lists, the drawings and the refusals that are made for a dealer don't depend on the design or report of any version that isn't published. That the routes pass on the caller's real role, and that no other route gives such a version away, are tested by running the server with and without one.
 
-**Drawings** are only tested, by reading the SVG back and comparing its colors with tiles laid by hand. Reading requests and writing JSON are only tested too.
+**Drawings** are only tested, by reading the SVG back and comparing its colors and its clipping with tiles and figures laid by hand. Reading requests and writing JSON are only tested too.
 
-The catalog and its counts are compared with a plain list through generated saves, deletions, approvals, retirements, tolerances and crashes. Crashes, a failing disk and racing requests are tested in simulation. test/largest.py runs the largest designs through the built server, where 2,000 pieces of 64 corners take about 2 seconds to check. test/hardest.py takes the search for proposals to its limit, and test/room.py deletes one of 10,000 drafts. slow/fullest.py, which is run by hand, fills the catalog with 10,000 versions and then lists them, tightens the tolerance and retires materials.
+The catalog and its counts are compared with a plain list through generated saves, deletions, approvals, retirements, tolerances and crashes. Crashes, a failing disk and racing requests are tested in simulation. test/largest.py runs the largest designs through the built server, where 2,000 pieces of 64 corners take about 2 seconds to check. test/shaped.py does that for shaped sizes, where a million tiles among nine figures of 256 corners take about a second, or 7 seconds if nearly all are cut. test/hardest.py takes the search for proposals to its limit, and test/room.py deletes one of 10,000 drafts. slow/fullest.py, which is run by hand, fills the catalog with 10,000 versions and then lists them, tightens the tolerance and retires materials.
