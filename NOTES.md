@@ -1,7 +1,7 @@
 # Notes
 
 ## Open questions
-- **What is the border list of a version that an earlier release counted differently?** Earlier releases told mirrored from plain in another way, and a published version keeps its counts. A list that would disagree with them gets 409 `stale_counts`, until the master approves the version again. That's the one refusal that the counts don't share. The alternative would send the cutter a list that doesn't add up.
+- **What if a correction would give one color to touching, contrasting pieces of a published version?** The ticket lets any color through, but rule 3 forbids that one. So it gets 409 `would_clash`, and the master can withdraw the version, or send a code that's one step away. The alternative is to take the color and withdraw those versions, but they'd need a new approval, which the ticket rules out.
 
 ## Rules that must always hold
 1. No published panel has a gap or an overlap wider than the workshop's tolerance, along its outline and its openings as anywhere else.
@@ -13,6 +13,8 @@
 7. A version that has ever been published is never lost, and a pattern's version number never names two designs.
 8. An unpublished version, read by itself, shows the faults that approving it then would find.
 9. The border list always agrees with the counts, for each shape, glaze and side.
+10. Only the master changes a glaze's color.
+11. A glaze has one color at a time, the same wherever it's shown, and a correction that was answered with 200 survives a restart.
 
 ## Other rules
 ### Fit
@@ -36,6 +38,7 @@
 - A glazed tile can't be laid face down, so a reflected piece is listed apart, as `mirrored`, unless its mirror image lies on its shape to within 0.05 mm all the way round.
 - An unpublished version whose repeat doesn't fit has no counts, and no border list.
 - The border list goes by the tolerance that the counts do. An `area` is rounded to the nearest square millimeter, so it may be 0.
+- A version that an earlier release counted differently keeps its counts. A border list that would disagree with them gets 409 `stale_counts`, until the master approves the version again.
 - A `from` that isn't of that version's and size's border list gets its first page, as in the other lists.
 
 ### Colors
@@ -49,6 +52,12 @@
 - A scheme's proposals are `complete` unless the search had to stop early. So if they're complete and there are none, none exists. A search that stops before it knows whether the other groups can keep their glazes doesn't go on to change them.
 - Proposals go by which pieces touch at the tolerance of that moment, as an approval would. If the pieces don't fit at that tolerance, asking for proposals gets 409 `has_faults`.
 - No substitution is proposed for a retired shape, which takes a new design.
+
+### Correcting a color
+- A correction holds for every version, whenever it was saved, and changes no design, approval, count or border list. A retired glaze may be corrected, and stays retired.
+- It's refused for a clash only if the glaze would get the very color of one that it touches and must contrast with, in a published version. Touching goes by the tolerance of that version's report. The refusal names the first such version.
+- A draft or a withdrawn version never stops a correction. It may gain or lose a clash, which reading or approving it finds. The lists still show the report that it was saved with.
+- If a correction crosses an approval, a change of tolerance or another correction, one may get 409 `try_again`. That takes two glazes that share a color, before or after, or a version that the tighter tolerance would withdraw for a clash.
 
 ### The catalog
 - Anyone may join as a dealer, and a master can't be demoted.
@@ -72,5 +81,5 @@
 - A design has up to 2,000 pieces with their copies, 16 groups, 256 contrasts, 12 sizes and 12 schemes. A placement has up to 8 `copies`, each with a `count` of 2 to 64.
 - A size has up to 8 openings. A circle is at least 5 mm across, and a figure's polygon has 3 to 256 corners.
 - A size's rectangle has up to 1,100,000 tiles, whatever its figures leave of it. Up to 5,000 may lie near one piece, or in one sixteenth of the repeat. Past either, the design gets 422.
-- A check that takes over five minutes gets 503, and saves nothing. So does a read, which doesn't fall back on the saved report.
+- A check that takes over five minutes gets 503, and saves nothing. So does a read, which doesn't fall back on the saved report. A correction has no time limit, so that no catalog is too full for it.
 - The workshop holds up to 1,000 glazes, 10,000 shapes and 10,000 versions.
