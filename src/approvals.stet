@@ -25,14 +25,18 @@ pub fn add_routes(edit router: http.Router<Text>) {
 // An error's usual body, with the report that explains it.
 data Refusal is Json { error: Text, message: Text, report: ReportView }
 
-// The version is inspected again, since the tolerance may have changed since it was saved.
+// The version is inspected again, since the tolerance or a color may have changed since it was
+// saved.
 fn approve(master: Master, request: Request, pattern: Name, number: Int) -> Response {
   verdict = database.read(request, state => Verdict(state, (pattern, number), state.tolerance))
   database.write(request, master, (state, tx) => {
     (key, report) = (verdict.key, verdict.report)
     version = error.found(state.versions.get(key))
     state.refuse_retired(version.design)
-    if report.tolerance != state.tolerance { fail changed_meanwhile() }
+    if report.tolerance != state.tolerance or not verdict.holds_in(state) {
+      fail changed_meanwhile()
+    }
+
     if not report.faults.is_empty() {
       message = "a version with faults can't be published"
       refusal = Refusal { error: "has_faults", message, report: ReportView(report) }

@@ -121,6 +121,8 @@ pub fn State.current_report(self, key: VersionKey, version: Version) -> Report {
 }
 
 pub fn State.publish(edit self, verdict: Verdict, approved_by: Text, approved_at: Moment) {
+  proved require verdict.holds_in(self)
+
   // The report is listed under the version that it's of, and no other listing changes.
   claim @published.row(verdict.key) is some(listing) and identical(listing.report, verdict.report)
   claim @published.differs_only_at(old @published, verdict.key)
@@ -153,17 +155,19 @@ pub fn State.too_loose_for(self, tolerance: Tolerance) -> List<VersionKey> {
   })
 }
 
-// Gives a version's listing the verdict's report, if it's still listed with a looser one.
+// Gives a version's listing the verdict's report, if that still holds and the listing's is looser.
 pub fn State.tighten_listing(edit self, verdict: Verdict) {
   // The report is listed under the version that it's of, and nothing enters or leaves the catalog.
   claim @published.differs_only_at(old @published, verdict.key)
   claim identical(@published.row(verdict.key), (old @published).row(verdict.key))
     or ((old @published).row(verdict.key) is not none
+      and verdict.holds_in(old self)
       and @published.row(verdict.key) is some(listing)
       and identical(listing.report, verdict.report))
 
   listing = @published.get(verdict.key) else return
-  if verdict.report.tolerance < min(listing.report.tolerance, @tolerance) {
+  if verdict.report.tolerance < min(listing.report.tolerance, @tolerance)
+      and verdict.holds_in(self) {
     @published.put(verdict.key, Listing { ..listing, report: Frozen.of(verdict.report) })
   }
 }

@@ -1,5 +1,6 @@
 // These tests break each rule in `State.rules` on purpose. The routes never do, so nothing else
 // would notice if a rule were weakened or removed.
+import ./materials { Color }
 import ./samples
 
 const star: VersionKey = ("star", 1)
@@ -120,4 +121,38 @@ test "nothing that needs a retired material is in the catalog" {
   _ = later.retire(material, Moment.epoch())
   expect not is_allowed_in(later, :master, state => state.published.put(star, listing()))
   expect not is_allowed_in(later, :master, state => state.retired.remove(key))
+}
+
+// A workshop that has the example's materials, and has published it.
+fn stocked() -> State {
+  var state = workshop()
+  stock = samples.stock()
+  for name, color in stock.colors { state.glazes.put(name, Glaze { color }) }
+  for name, outline in stock.outlines { state.shapes.put(name, Shape { outline }) }
+  state
+}
+
+test "a verdict holds until two of its glazes come to share a color, or cease to" {
+  colors: List<Color> = ["#1f4e9c", "#1a3f8f", "#1d6b4f"]  // The last is green's.
+  (was, now) = (each(0..3), each(0..3))
+  var state = stocked()
+  state.glazes.put("cobalt", Glaze { color: colors[was] })
+  verdict = Verdict(state, star, 0.4)
+
+  state.glazes.put("cobalt", Glaze { color: colors[now] })
+  state.glazes.put("unused", Glaze { color: colors[now] })
+  expect verdict.holds_in(state) == ((was == 2) == (now == 2))
+  expect verdict.holds_in(state) == (Verdict(state, star, 0.4).report == verdict.report)
+}
+
+test "a listing isn't tightened by a verdict that no longer holds" {
+  var state = stocked()
+  verdict = Verdict(state, star, 0.4)
+  state.glazes.put("cobalt", Glaze { color: "#1d6b4f" })
+  state.tighten_listing(verdict)
+  expect state.too_loose_for(0.4) == [star]
+
+  state.glazes.put("cobalt", Glaze { color: "#1a3f8f" })
+  state.tighten_listing(verdict)
+  expect state.too_loose_for(0.4) == []
 }

@@ -1,15 +1,17 @@
 // The only way to get a report into the catalog. An inspection is too slow to make during a change,
-// so a verdict carries it there. It stays true, since no version, outline or color ever changes,
-// and a deleted draft's number is never given again.
+// so a verdict carries it there. No version or outline ever changes, and a deleted draft's number
+// is never given again. But a color may be corrected meanwhile, which `holds_in` looks for.
 import error
 import ./geometry { Tolerance }
 import ./inspection { Report }
+import ./materials { Color }
 import ./state { State, VersionKey }
 
 // `seen` is the workshop as it was during the inspection.
 pub type Verdict {
   pub readonly key: VersionKey,
   pub readonly report: Report,
+  pub readonly colors: Map<Text, Color>,  // of the design's glazes, as they were then
   seen: ProofOnly<State>,
 }
   // The report is of that version's own design, shapes and glazes.
@@ -23,5 +25,12 @@ pub fn Verdict.new(state: State, key: VersionKey, tolerance: Tolerance) -> Verdi
   }
 
   design = error.found(state.versions.get(key)).design
-  Verdict { key, report: state.inspect(design, tolerance), seen: proof_only(state) }
+  report = state.inspect(design, tolerance)
+  Verdict { key, report, colors: state.stock(design).colors, seen: proof_only(state) }
+}
+
+// All that an inspection asks of the colors is which glazes share one.
+pub fn Verdict.holds_in(self, state: State) -> Bool {
+  colors = @colors.map((glaze, was) => (was, state.glazes.get(glaze)?.color))
+  colors.all(one => colors.all(other => (one.0 == other.0) == (one.1 == other.1)))
 }
