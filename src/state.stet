@@ -3,10 +3,11 @@ import error
 import json { Json }
 import server/saved_state { Tx }
 import server/store
+import ./corrections { Correction }
 import ./design { Design, Stock }
 import ./geometry { Tolerance }
 import ./inspection { Report }
-import ./materials { Glaze, Kind, Material, Shape }
+import ./materials { Color, Glaze, Kind, Material, Shape }
 import ./verdicts { Verdict }
 import ./layout
 
@@ -54,7 +55,7 @@ pub type Status = draft | published | withdrawn
 
 pub type State {
   pub tolerance: Tolerance = 0.5,
-  pub glazes: store.Table<Text, Glaze> = store.Table(),
+  pub readonly glazes: store.Table<Text, Glaze> = store.Table(),
   pub shapes: store.Table<Text, Shape> = store.Table(),
   retired: store.Table<(Text, Text), Material> = store.Table(),  // by kind and name
   pub versions: store.Table<VersionKey, Version, store.InMemory, VersionIndexes> = store.Table(),
@@ -66,6 +67,9 @@ pub type State {
 pub State is store.Tables
 
 pub const database = saved_state.Database<State>.new()
+
+// An empty workshop, for other modules' tests.
+pub fn State.new() -> State { State {} }
 
 pub fn State.status(self, key: VersionKey) -> Status {
   if @published.has(key) { :published } else if @withdrawn.has(key) { :withdrawn } else { :draft }
@@ -200,6 +204,16 @@ pub fn State.set_tolerance(edit self, tolerance: Tolerance, now: Moment) -> List
   loose
 }
 
+pub fn State.add_glaze(edit self, name: Text, color: Color) {
+  @glazes.insert(name, Glaze { color })
+}
+
+pub fn State.correct_glaze(edit self, correction: Correction) {
+  proved require correction.unchecked_in(self).is_empty()
+
+  _ = @glazes.update(correction.glaze, glaze => glaze.color = correction.color)
+}
+
 pub fn State.is_retired(self, material: Material) -> Bool { @retired.has(material.key()) }
 
 pub fn State.needs_retired(self, design: Design) -> Bool {
@@ -216,7 +230,7 @@ spec fn State.version_needs(self, key: VersionKey, material: Material) -> Bool {
   @versions.row(key) is some(version) and version.design.needs(material)
 }
 
-fn State.published_with(self, material: Material) -> List<VersionKey> {
+pub fn State.published_with(self, material: Material) -> List<VersionKey> {
   claim every key: VersionKey {
     result.has(key) == (@published.row(key) is not none and @version_needs(key, material))
   }
@@ -306,9 +320,12 @@ pub State is saved_state.Stored {
     State { tolerance, glazes, shapes, retired, versions, published, withdrawn, highest_deleted } =
       after
 
-    glazes_are_fixed = glazes.all_old_rows(before.glazes, _ => false)
-    kept_glazes_are_fixed = tx.keeps_rule("a glaze keeps its color", glazes_are_fixed)
-    proved require kept_glazes_are_fixed
+    glazes_stay = glazes.all_changes(before.glazes, (_, _, now) => now is not none)
+    kept_glazes_stay = tx.keeps_rule("a glaze keeps its name", glazes_stay)
+    proved require kept_glazes_stay
+
+    corrected_by_master = glazes.all_old_rows(before.glazes, _ => tx.role >= Int(Role.master))
+    tx.guard_rule("only the master changes a glaze's color", corrected_by_master)
 
     shapes_are_fixed = shapes.all_old_rows(before.shapes, _ => false)
     kept_shapes_are_fixed = tx.keeps_rule("a shape keeps its outline", shapes_are_fixed)

@@ -41,9 +41,15 @@ fn is_allowed(role: Role, make_edit: fn(edit State)) -> Bool {
   is_allowed_in(workshop(), role, make_edit)
 }
 
-test "glazes, shapes and versions never change" {
+test "only the master changes a glaze's color" {
+  role = each(Role.all)
+  expect is_allowed(role, state => state.glazes.put("white", Glaze { color: "#000000" }))
+    == (role is :master)
+}
+
+test "glazes are never removed, and shapes and versions never change" {
   expect is_allowed(:master, state => state.glazes.put("black", Glaze { color: "#000000" }))
-  expect not is_allowed(:master, state => state.glazes.put("white", Glaze { color: "#000000" }))
+  expect not is_allowed(:master, state => state.glazes.remove("white"))
   expect not is_allowed(:master, state => state.shapes.remove("wedge"))
   expect not is_allowed(:master, state => {
     _ = state.versions.update(star, version => version.design.title = "Another")

@@ -35,7 +35,7 @@ fn list_glazes(_: Designer, request: Request, wanted: Wanted) -> Page<GlazeView>
 fn add_glaze(master: Master, request: Request, new: NewGlaze) -> Response {
   database.write(request, master, (state, _) => {
     if state.glazes.has(new.name) { fail name_taken() }
-    state.glazes.insert(new.name, Glaze { color: new.color })
+    state.add_glaze(new.name, new.color)
     Created(new).respond()
   })
 }
