@@ -49,6 +49,7 @@ Whoever joins is a dealer. A designer may do all that a dealer may, and the mast
 | Designer | `POST V/recolor` | Takes `{schemes}`, and saves the same design with just those as a new draft |
 | Master | `POST V/approve`, `POST V/withdraw` | Puts a version in the catalog if it has no faults, or takes it out |
 | Master | `POST /glazes` | Takes `{name, color}` |
+| Master | `PUT /glazes/:name/color` | Takes `{color}`, and corrects the glaze in every version. It gets 409 `would_clash`, with a published version's `pattern` and `number`, if touching pieces that must contrast there would share a color |
 | Master | `POST /glazes/:name/retire`, `POST /shapes/:name/retire` | Returns the versions that were withdrawn, each with the path of its substitutions |
 | Master | `PUT /tolerance` | Takes `{mm}`. If that's tighter, it checks the catalog again and withdraws what fails |
 | Master | `PUT /members/:name/role` | Takes `{role}`: `dealer`, `designer` or `master` |

@@ -48,7 +48,7 @@ fn approve(master: Master, request: Request, pattern: Name, number: Int) -> Resp
   })
 }
 
-fn changed_meanwhile() -> error.Error {
+pub fn changed_meanwhile() -> error.Error {
   error.conflict("the workshop changed during the inspection, so try again", code: "try_again")
 }
 

@@ -4,9 +4,12 @@ import json { Json }
 import server/http { Created, Reply, Request, Response, SignedIn }
 import server/verbs { Verbs }
 import ./accounts { Designer, Master }
+import ./corrections { Correction }
 import ./materials { Color, Glaze, Material, Name, Outline, Shape }
 import ./paging { Page, Wanted }
-import ./state { database }
+import ./state { database, State }
+import ./approvals
+import ./patterns
 
 pub fn add_routes(edit router: http.Router<Text>) {
   router.read("GET /glazes", list_glazes)
@@ -15,20 +18,24 @@ pub fn add_routes(edit router: http.Router<Text>) {
   router.read("GET /shapes", list_shapes)
   router.write("POST /shapes", add_shape)
   router.write("POST /shapes/:name/retire", retire_shape)
+
+  // This may lay out the whole catalog.
+  router.with(http.Options { time_limit: forever, memory: patterns.heavy.memory }, slow => {
+    slow.write("PUT /glazes/:name/color", correct_glaze)
+  })
 }
 
 data NewGlaze is Json { name: Name, color: Color }
 data GlazeView is Json { name: Text, color: Color, retired: Bool }
 
+fn GlazeView.new(state: State, name: Text, color: Color) -> GlazeView {
+  GlazeView { name, color, retired: state.is_retired(Material { kind: :glaze, name }) }
+}
+
 fn list_glazes(_: Designer, request: Request, wanted: Wanted) -> Page<GlazeView> {
   database.read(request, state => {
-    Page.of(state.glazes.all().page(wanted.from, wanted.limit, (name, glaze) => {
-      GlazeView {
-        name,
-        color: glaze.color,
-        retired: state.is_retired(Material { kind: :glaze, name }),
-      }
-    }))
+    Page.of(state.glazes.all()
+      .page(wanted.from, wanted.limit, (name, glaze) => { GlazeView(state, name, glaze.color) }))
   })
 }
 
@@ -37,6 +44,35 @@ fn add_glaze(master: Master, request: Request, new: NewGlaze) -> Response {
     if state.glazes.has(new.name) { fail name_taken() }
     state.add_glaze(new.name, new.color)
     Created(new).respond()
+  })
+}
+
+data NewColor is Json { color: Color }
+
+// An error's usual body, with the version that stands in the way.
+data Refusal is Json { error: Text, message: Text, pattern: Text, number: Int }
+
+fn correct_glaze(master: Master, request: Request, name: Name, new: NewColor) -> Response {
+  // A later round only checks what changed during the one before.
+  var correction = Correction(name, new.color)
+  while correction.clashes_in is none
+      and not database.read(request, state => correction.unchecked_in(state).is_empty()) {
+    correction = database.read(request, state => correction.checked(state))
+  }
+
+  database.write(request, master, (state, tx) => {
+    if not state.glazes.has(name) { fail error.not_found() }
+    if correction.clashes_in is some((pattern, number)) {
+      message = "touching pieces of a published version would no longer contrast"
+      refusal = Refusal { error: "would_clash", message, pattern, number }
+      return http.json(409, json.encode(refusal))
+    }
+
+    if not correction.unchecked_in(state).is_empty() { fail approvals.changed_meanwhile() }
+
+    tx.allow_when_full()
+    state.correct_glaze(correction)
+    http.json_of(200, GlazeView(state, name, new.color))
   })
 }
 
