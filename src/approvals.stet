@@ -5,7 +5,7 @@ import server/http { Request, Response, SignedIn }
 import server/verbs { Verbs }
 import ./accounts { Master }
 import ./geometry { Tolerance }
-import ./materials { Name }
+import ./materials { Color, Name }
 import ./patterns { ReportView, Summary }
 import ./state { database, State, VersionKey, Withdrawal }
 import ./verdicts { Verdict }
@@ -72,25 +72,38 @@ data Outcome is Json { mm: Tolerance, withdrawn: List<Withdrawn> }
 // What's published is inspected again at a tighter tolerance, and stays only if it passes. Each new
 // report is saved at once, so a request that's sent again goes on from where the last one stopped.
 fn set_tolerance(master: Master, request: Request, new: Setting) -> Response {
-  var failed = Set<VersionKey>()
+  // `blamed` has the colors of the versions that failed for nothing else, which may be corrected.
+  var failed = Set<VersionKey>(), blamed = Set<(Text, Color)>()
   for key in database.read(request, state => state.too_loose_for(new.mm)) {
-    if database.read(request, state => clean_verdict(state, key, new.mm)) is some(verdict) {
-      database.change(master, (state, _) => state.tighten_listing(verdict))
-    } else {
+    verdict = database.read(request, state => verdict_within_limits(state, key, new.mm)) else {
       failed.add(key)
+      continue
+    }
+
+    if verdict.report.faults.is_empty() {
+      database.change(master, (state, _) => state.tighten_listing(verdict))
+      continue
+    }
+
+    failed.add(key)
+    if verdict.report.faults.all(fault => fault is :clash(_)) {
+      for glaze, color in verdict.colors { blamed.add((glaze, color)) }
     }
   }
 
   database.write(request, master, (state, tx) => {
-    if not state.too_loose_for(new.mm).all(key => failed.has(key)) { fail changed_meanwhile() }
+    if not state.too_loose_for(new.mm).all(key => failed.has(key))
+        or blamed.any(((glaze, color)) => state.glazes.get(glaze)?.color != color) {
+      fail changed_meanwhile()
+    }
+
     withdrawn =
       state.set_tolerance(new.mm, tx.now).map(((pattern, number)) => Withdrawn { pattern, number })
     http.json_of(200, Outcome { mm: new.mm, withdrawn })
   })
 }
 
-// Returns none if the version doesn't pass at this tolerance.
-fn clean_verdict(state: State, key: VersionKey, tolerance: Tolerance) -> Verdict? {
-  verdict = Verdict(state, key, tolerance) catch error.Error { status: 422, .. } { return none }
-  if verdict.report.faults.is_empty() { verdict } else { none }
+// Returns none if the version has too many tiles at this tolerance.
+fn verdict_within_limits(state: State, key: VersionKey, tolerance: Tolerance) -> Verdict? {
+  Verdict(state, key, tolerance) catch error.Error { status: 422, .. } { return none }
 }

@@ -1295,6 +1295,95 @@ test "whatever fails, a color is the same everywhere, and one that got 200 is ke
   })
 }
 
+// Sends two requests at once, in every order of the server's tasks, and returns what each got.
+fn cross(send: fn(Int) -> Reply) -> List<Text> {
+  simulate(only: [], () => tasks.map_index(2, index => send(index))).map(reply => {
+    if reply.status() == 200 { "ok" } else { reply.text_at("error") }
+  })
+}
+
+test "an approval that races with a correction never publishes a clash" with scenarios {
+  with_server(() => {
+    (master, amina) = open_workshop()
+    _ = amina.post(versions, star_and_cross)
+    (color, clashes) = each(("#1d6b4f", true), ("#1a3f8f", false))
+    ends = cross(index => {
+      if index == 0 { master.post(approve, "") } else { correct(master, "cobalt", color) }
+    })
+
+    if clashes {
+      expect ends is ["ok", "would_clash" | "try_again"] | ["has_faults" | "try_again", "ok"]
+    } else {
+      expect ends == ["ok", "ok"]
+    }
+
+    expect catalog_size(master) == if ends[0] == "ok" { 1 } else { 0 }
+    expect master.get("/glazes").text_at("items.0.color")
+      == if ends[1] == "ok" { color } else { "#1f4e9c" }
+  })
+}
+
+test "of two corrections that would clash with each other, just one is made" with scenarios {
+  with_server(() => {
+    (master, _) = publish_example()
+    glazes = ["cobalt", "green"]
+    ends = cross(index => correct(master, glazes[index], "#1e5c75"))
+    expect ends is ["ok", "would_clash" | "try_again"] | ["would_clash" | "try_again", "ok"]
+    for index, glaze in glazes {
+      expect (master.get("/catalog").text_at("items.0.colors.{glaze}") == "#1e5c75")
+        == (ends[index] == "ok")
+    }
+  })
+}
+
+test "a tighter tolerance that races with a correction never leaves a clash published"
+    with scenarios {
+  with_server(() => {
+    master = open_for_staggered()
+    publish_first(master, staggered(0.3))
+    ends = cross(index => {
+      if index == 0 { return master.put("/tolerance", `{"mm":0.1}`) }
+      correct(master, "black", Paint.white.color)
+    })
+
+    expect ends is ["ok", "ok" | "would_clash" | "try_again"] | ["try_again", "ok"]
+    expect catalog_size(master) == if ends == ["ok", "ok"] { 0 } else { 1 }
+    expect master.get(first_version).json_at("report.tolerance")
+      == if ends[0] == "ok" { "0.100" } else { "0.500" }
+  })
+}
+
+test "a tighter tolerance withdraws nothing for a clash that has been corrected" with scenarios {
+  with_server(() => {
+    master = open_for_staggered()
+    expect correct(master, "black", Paint.white.color).status() == 200
+    publish_first(master, staggered(0.3))
+
+    // The tolerance has these to check as well, after it has found the clash.
+    for _ in 0..3 {
+      path = save_sound(
+        master,
+        bars(:white, :honey).replace("[50,0]", "[49.6,0]").replace(`"width":100`, `"width":99.2`),
+      )
+      expect master.post("{path}/approve", "").status() == 200
+    }
+
+    sizes = simulate(only: [], () => tasks.map_index(2, index => {
+      if index == 0 {
+        reply = master.put("/tolerance", `{"mm":0.1}`)
+        expect reply.status() == 200 or reply.text_at("error") == "try_again"
+      } else {
+        expect correct(master, "black", Paint.black.color).status() == 200
+      }
+
+      catalog_size(master)
+    }))
+
+    // If it was still listed after the correction, it stays.
+    expect catalog_size(master) == sizes[1]
+  })
+}
+
 // A tolerance, and a joint in micrometers that fits it but no finer one.
 table Fineness | mm: Str | joint: Int {
   fine         | "0.1"   | 0
