@@ -22,6 +22,7 @@ DESIGN = {
         {"shape": f"shape-{i // 16 % 8}", "group": f"g{i % 16}", "at": [i % 16 * 10, i // 16 * 10]}
         for i in range(1000)
     ],
+    "contrast": [["g0", "g1"], ["g0", "g2"]],
     "sizes": [{"name": f"s{i}", "width": 160 + i, "height": 80} for i in range(12)],
     "schemes": [
         {"name": f"c{i}", "glazes": {f"g{n}": f"glaze-{(i + n) % 16}" for n in range(16)}}
@@ -50,6 +51,11 @@ def main():
         call("POST", "/shapes", {"name": f"shape-{i}", "outline": square}, 201)
     with ThreadPoolExecutor(4) as pool:
         list(pool.map(publish, range(VERSIONS)))
+
+    # A color of its own, a neighbor's, and then one for which every version has to be laid out.
+    for color, status in [("#ffffff", 200), ("#000001", 409), ("#000002", 200)]:
+        call("PUT", "/glazes/glaze-0/color", {"color": color}, status)
+    assert call("GET", "/catalog")["items"][0]["colors"]["glaze-0"] == "#000002"
 
     assert call("POST", "/glazes/glaze-16/retire")["withdrawn"] == []
     assert call("POST", "/shapes/shape-16/retire")["withdrawn"] == []

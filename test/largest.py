@@ -95,6 +95,12 @@ def most_counts():
         call("POST", f"/patterns/freeform/versions/{number}/approve")
 
 
+def correct_colors():
+    """Among the 2,000 pieces, the first glaze touches the second, and not the third."""
+    for like, status in [(1, 409), (2, 200), (0, 200)]:
+        call("PUT", "/glazes/glaze-0/color", {"color": f"#{like * 16_000:06x}"}, status)
+
+
 def main():
     for i in range(1000):
         call("POST", "/glazes", {"name": f"glaze-{i}", "color": f"#{i * 16_000:06x}"}, 201)
@@ -102,6 +108,7 @@ def main():
     most_tiles()
     most_rays()
     most_counts()
+    correct_colors()
 
     withdrawn = call("PUT", "/tolerance", {"mm": 0.01})["withdrawn"]
     assert withdrawn == [], withdrawn
