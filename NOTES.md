@@ -81,5 +81,5 @@
 - A design has up to 2,000 pieces with their copies, 16 groups, 256 contrasts, 12 sizes and 12 schemes. A placement has up to 8 `copies`, each with a `count` of 2 to 64.
 - A size has up to 8 openings. A circle is at least 5 mm across, and a figure's polygon has 3 to 256 corners.
 - A size's rectangle has up to 1,100,000 tiles, whatever its figures leave of it. Up to 5,000 may lie near one piece, or in one sixteenth of the repeat. Past either, the design gets 422.
-- A check that takes over five minutes gets 503, and saves nothing. So does a read, which doesn't fall back on the saved report. A correction may take a day, so that no catalog is too full for it.
+- A check that takes over five minutes gets 503, and saves nothing. So does a read, which doesn't fall back on the saved report. A correction may take 12 hours, so that no catalog is too full for it.
 - The workshop holds up to 1,000 glazes, 10,000 shapes and 10,000 versions.

@@ -19,8 +19,9 @@ pub fn add_routes(edit router: http.Router<Text>) {
   router.write("POST /shapes", add_shape)
   router.write("POST /shapes/:name/retire", retire_shape)
 
-  // This may lay out the whole catalog. With `forever`, it would get only 10 s of CPU time.
-  router.with(http.Options { time_limit: 24h, memory: patterns.heavy.memory }, slow => {
+  // This may lay out the whole catalog. A limit of a day counts as none, and a route that has none
+  // gets only 10 s of CPU time.
+  router.with(http.Options { time_limit: 12h, memory: patterns.heavy.memory }, slow => {
     slow.write("PUT /glazes/:name/color", correct_glaze)
   })
 }
