@@ -9,7 +9,8 @@ import ./geometry { Tolerance }
 import ./inspection { Report }
 import ./materials { Color, Glaze, Kind, Material, Shape }
 import ./verdicts { Verdict }
-import ./layout
+import ./layout { Layout }
+import ./touching
 
 // In order of rank. A role's position is the number that the member's account holds.
 pub type Role = dealer | designer | master
@@ -204,12 +205,49 @@ pub fn State.set_tolerance(edit self, tolerance: Tolerance, now: Moment) -> List
   loose
 }
 
+// In the colors that the glazes have now, no scheme gives one to touching pieces that must
+// contrast.
+pub spec fn State.has_contrast(self, design: Design, laid: Layout) -> Bool {
+  every scheme in design.schemes {
+    every first, first_glaze in scheme.glazes {
+      every second, second_glaze in scheme.glazes {
+        if touching.must_differ(laid, design.contrast, first, second) {
+          @glazes.row(first_glaze)?.color != @glazes.row(second_glaze)?.color
+        }
+      }
+    }
+  }
+}
+
 pub fn State.add_glaze(edit self, name: Text, color: Color) {
+  claim (old @glazes).row(name) is none and @glazes.differs_only_at(old @glazes, name)
+
   @glazes.insert(name, Glaze { color })
 }
 
 pub fn State.correct_glaze(edit self, correction: Correction) {
-  proved require correction.unchecked_in(self).is_empty()
+  proved require correction.is_cleared_in(self)
+
+  // The glaze gets the color, and nothing else changes.
+  claim @glazes.row(correction.glaze)?.color
+    == if (old @glazes).row(correction.glaze) is none { none } else { correction.color }
+  claim @glazes.differs_only_at(old @glazes, correction.glaze)
+  claim identical(self, State { ..old self, glazes: @glazes })
+
+  // No published version gets a clash. Its pieces lie as they did when it was checked.
+  claim every key: VersionKey {
+    seen = correction.seen(key, old self)
+    if @published.row(key) is some(listing)
+        and @versions.row(key) is some(version)
+        and identical(seen.versions.row(key), some(version))
+        and seen.stock(version.design) returns stock
+        and version.design.layout(stock, listing.report.tolerance) returns laid
+        and (old self).has_contrast(version.design, laid) {
+      @has_contrast(version.design, laid)
+    }
+  } by {
+    corrections.stays_apart(correction, old self, self, key)
+  }
 
   _ = @glazes.update(correction.glaze, glaze => glaze.color = correction.color)
 }
@@ -274,6 +312,12 @@ pub fn State.stock(self, design: Design) -> Stock {
     every name, color in result.colors { @glazes.row(name)?.color == color }
   }
 
+  claim if succeeds {
+    every scheme in design.schemes {
+      every _, name in scheme.glazes { result.colors.has(name) }
+    }
+  }
+
   var stock = Stock { outlines: Map(), colors: Map() }
   for index, placement in design.placements {
     if stock.outlines.has(placement.shape) { continue }
@@ -302,6 +346,9 @@ pub fn State.inspect(self, design: Design, tolerance: Tolerance) -> Report {
   }
 
   claim if succeeds { result.tolerance == tolerance }
+  claim if succeeds and result.faults.is_empty() {
+    @has_contrast(design, design.layout(@stock(design), tolerance))
+  }
 
   inspection.inspect(design, @stock(design), tolerance) catch layout.TooManyTiles(_) {
     fail too_many_tiles()

@@ -1,11 +1,15 @@
 // The only way to get a report into the catalog. An inspection is too slow to make during a change,
 // so a verdict carries it there. No version or outline ever changes, and a deleted draft's number
 // is never given again. But a color may be corrected meanwhile, which `holds_in` looks for.
+part proofs/verdicts
+
 import error
+import ./design { Design }
 import ./geometry { Tolerance }
 import ./inspection { Report }
+import ./layout { Layout }
 import ./materials { Color }
-import ./state { State, VersionKey }
+import ./state { State, Version, VersionKey }
 
 // `seen` is the workshop as it was during the inspection.
 pub type Verdict {
@@ -19,6 +23,10 @@ pub type Verdict {
     and @seen.inspect(version.design, @report.tolerance) returns made
     and identical(made, @report)
 
+  claim @seen.versions.row(@key) is some(version)
+    and @seen.stock(version.design) returns stock
+    and identical(stock.colors, @colors)
+
 pub fn Verdict.new(state: State, key: VersionKey, tolerance: Tolerance) -> Verdict {
   claim if succeeds {
     result.key == key and result.report.tolerance == tolerance and identical(result.seen, state)
@@ -31,6 +39,12 @@ pub fn Verdict.new(state: State, key: VersionKey, tolerance: Tolerance) -> Verdi
 
 // All that an inspection asks of the colors is which glazes share one.
 pub fn Verdict.holds_in(self, state: State) -> Bool {
+  claim result == every one, one_was in @colors {
+    every other, other_was in @colors {
+      (one_was == other_was) == (state.glazes.row(one)?.color == state.glazes.row(other)?.color)
+    }
+  }
+
   colors = @colors.map((glaze, was) => (was, state.glazes.get(glaze)?.color))
   colors.all(one => colors.all(other => (one.0 == other.0) == (one.1 == other.1)))
 }
