@@ -60,10 +60,8 @@ proof fn just_those_matter(
 
   claim (contacts.size > 0) == lies_by_twin(design, laid, glaze, twins)
 
-  none_at_risk(design, laid, glaze, twins, pairs)
   if contacts.first() is some(contact) {
     prove touching.is_listed(contacts, contact.groups.0, contact.groups.1)
-    prove touching.must_differ(laid, pairs, contact.groups.0, contact.groups.1)
     prove any pair in pairs { touching.must_differ(laid, design.contrast, pair.0, pair.1) }
     prove lies_by_twin(design, laid, glaze, twins)
   }
@@ -139,7 +137,6 @@ pub proof fn stays_apart(correction: Correction, before: State, after: State, ke
       prove keeps_apart(
         clearance.seen, key, listing.report.tolerance, correction.glaze, correction.twins,
       )
-      prove not lies_by_twin(version.design, laid, correction.glaze, correction.twins)
     }
 
     no_twin_no_clash(correction, before, after, version.design, laid)
