@@ -108,7 +108,7 @@ The proofs are about calls that return, and take the store's word that it keeps 
 
 A circle's regions are proved to be exact. Placing pieces by turns, mirrors and steps, making a polygon's regions, and giving each panel its size's figures are only tested. So is that a panel's edge makes no gap except beside those tiles, that a design that fits isn't refused, and that a figure that's out of place is.
 
-**What's published.** A report gets into the catalog in a verdict, which is proved to be the inspection of that version's own design, outlines and colors. Approving, and tightening the tolerance, are proved to list it under that version. It's proved that no route lists a report that was made at a looser tolerance than the workshop's. That the report has no faults is checked on every write.
+**What's published.** A report gets into the catalog in a verdict, which is proved to be the inspection of that version's own design, outlines and colors. If a color has been corrected since, it's proved to be listed only where the same glazes still share a color, and then to have no clash in the new colors. Approving, and tightening the tolerance, are proved to list it under that version. It's proved that no route lists a report that was made at a looser tolerance than the workshop's. That the report has no faults is checked on every write.
 
 **What isn't published.** The report that's made for reading one such version is proved to be the inspection that approving it would make, unless that's past a limit, and its counts to come from that report. That the reply and the drawing go by that report, and by the saved one past a limit, is only tested.
 
@@ -118,8 +118,10 @@ A circle's regions are proved to be exact. Placing pieces by turns, mirrors and 
 
 **Colors.** It's proved that every two neighboring tiles of contrasting groups are tried, until a place is found where those groups touch. Groups that are found to touch never get the same color, in any scheme of a report with no faults or in any proposal. Nor does a proposal give them close colors, unless both keep their scheme's glazes. For a proposal, those two rules are checked on every call, as each glaze is chosen, so they don't rest on the search, which is only tested. A proposal is also proved to give each of its scheme's groups a glaze that isn't retired, and to be made only for pieces that fit. Judging whether two given tiles touch is only tested. So are the order of the proposals, and that a `complete` entry has one whenever one exists, by comparing them with a model that tries every coloring.
 
-**The catalog.** It's proved that no route publishes a version that needs a retired shape or glaze, that retiring withdraws just the versions that need it, and that no saved version, outline or color ever changes. It's also proved that no route deletes a version that has ever been published, or gives a deleted draft's number again. Who may delete a draft is only tested. That only the master changes the catalog is checked on every write. It's proved that the counts, the border lists, the drawings and the refusals that are made for a dealer don't depend on the design or report of any version that isn't published. That the routes pass on the caller's real role, and that no other route gives such a version away, are tested by running the server with and without one.
+**Correcting a color.** It's proved that a correction changes that glaze's color and nothing else, and that it gives no published version a clash, going by the pieces as they lay when it checked them. It's also proved that the version that's found to stand in its way is published, and would have one. That only the master changes a color is checked on every write. That the replies, the catalog and the drawings show the new color, and that it survives a restart, are only tested.
+
+**The catalog.** It's proved that no route publishes a version that needs a retired shape or glaze, that retiring withdraws just the versions that need it, that no saved version or outline ever changes, and that no glaze is removed or renamed. It's also proved that no route deletes a version that has ever been published, or gives a deleted draft's number again. Who may delete a draft is only tested. That only the master changes the catalog is checked on every write. It's proved that the counts, the border lists, the drawings and the refusals that are made for a dealer don't depend on the design or report of any version that isn't published. That the routes pass on the caller's real role, and that no other route gives such a version away, are tested by running the server with and without one.
 
 **Drawings** are only tested, by reading the SVG back and comparing its colors and its clipping with tiles and figures laid by hand. Reading requests and writing JSON are only tested too.
 
-The catalog and its counts are compared with a plain list through generated saves, deletions, approvals, retirements, tolerances and crashes. Crashes, a failing disk and racing requests are tested in simulation. test/largest.py runs the largest designs through the built server, where 2,000 pieces of 64 corners take about 2 seconds to check. test/shaped.py does that for shaped sizes, where a million tiles among nine figures of 256 corners take about a second, or 7 seconds if nearly all are cut. test/hardest.py takes the search for proposals to its limit, and test/room.py deletes one of 10,000 drafts. slow/fullest.py, which is run by hand, fills the catalog with 10,000 versions and then lists them, tightens the tolerance and retires materials.
+The catalog and its counts are compared with a plain list through generated saves, deletions, approvals, retirements, tolerances and crashes. Crashes, a failing disk and racing requests are tested in simulation. test/largest.py runs the largest designs through the built server, where 2,000 pieces of 64 corners take about 2 seconds to check. test/shaped.py does that for shaped sizes, where a million tiles among nine figures of 256 corners take about a second, or 7 seconds if nearly all are cut. test/hardest.py takes the search for proposals to its limit, and test/room.py deletes one of 10,000 drafts. slow/fullest.py, which is run by hand, fills the catalog with 10,000 versions and then lists them, corrects a color, tightens the tolerance and retires materials. A correction lays out only the published versions where it would give one color to a marked pair of groups. That takes about 10 seconds for those 10,000, and 60 ms for each of the largest designs. slow/correcting.py does it for 1,000 large ones, while more are approved.
