@@ -99,29 +99,49 @@ Each scheme that lost a glaze gets `{scheme, proposals, complete}`. No proposal 
 The search has a limit of 300 million steps for a request, which is about three seconds, divided equally among the design's schemes. It takes many touching groups and a crowd of similar glazes to reach that. If a scheme's search does, `complete` is false, and `proposals` has what was found. Those all work, but there may be more, or nearer ones. No proposals, with `complete` true, means that none exists.
 
 ## What's proved, and what's tested
-The proofs are about calls that return, and take the store's word that it keeps its rows. They stop wherever floating point is used, as each part below says. There, made-up mosaics with shifted rows are compared with a plain model that shares no code with the service (src/mosaics.tests and src/plain.tests).
+The proofs are about calls that return, and take the store's word that it keeps its rows. They cover the reports that this release makes, and a version that an earlier one published keeps its old report. They stop wherever floating point is used, as each part below says. There, made-up mosaics with shifted rows are compared with a plain model that shares no code with the service (src/mosaics.tests and src/plain.tests).
 
-**Gaps and overlaps.** Each piece and each figure is turned into regions that reach half the tolerance past its outline, on both sides. Going by those, and on a grid of 0.001 mm, it's proved that a report with no faults means all of this:
+**Gaps and overlaps.** It's proved, for points on a grid of 0.001 mm, that a report with no faults means all of this:
 - Every point of the repeat is within half the tolerance of a tile.
-- No point is more than half the tolerance inside two tiles, and no piece is too thin.
-- In every size, some tile is laid. Around each sliver that isn't, and each tile that an outline or an opening rules out, every point that's more than half the tolerance inside the panel is that close to a tile that's laid.
+- No two tiles overlap by more than the tolerance, and no piece is too thin. That takes the tiles two at a time, so it's less than the rule: a tile can lie wholly on top of several narrow ones, and pass (see REVIEWS.md).
+- In every size, some tile is laid, and leaving out a sliver or a tile that a figure rules out opens no gap wider than the tolerance.
 
-A circle's regions are proved to be exact. Placing pieces by turns, mirrors and steps, making a polygon's regions, and giving each panel its size's figures are only tested. So is that a panel's edge makes no gap except beside those tiles, that a design that fits isn't refused, and that a figure that's out of place is.
+Those distances go by a margin of half the tolerance on each side of every piece's and figure's outline. A circle's margins are proved to be exact. These are only tested:
+- making a polygon's margins, placing pieces by turns, mirrors and steps, and giving each panel its size's figures
+- that a panel's edge makes no other gap
+- that a design that fits isn't refused, and that a figure that's out of place is
 
-**What's published.** A report gets into the catalog in a verdict, which is proved to be the inspection of that version's own design, outlines and colors. If a color has been corrected since, it's proved to be listed only where the same glazes still share a color, and then to have no clash in the new colors. Approving, and tightening the tolerance, are proved to list it under that version. It's proved that no route lists a report that was made at a looser tolerance than the workshop's. That the report has no faults is checked on every write.
+**What's published.** It's proved that approving a version, or tightening the tolerance, lists a report of that version's own design, shapes and glazes, and never one made at a looser tolerance than the workshop's. If a color is corrected during the check, it's proved that the version still isn't listed with a clash. That the report has no faults is checked on every write.
 
-**What isn't published.** The report that's made for reading one such version is proved to be the inspection that approving it would make, unless that's past a limit, and its counts to come from that report. That the reply and the drawing go by that report, and by the saved one past a limit, is only tested.
+**What isn't published.** It's proved that reading such a version makes the report that approving it would, unless the design is past a limit on tiles, and that its counts come from that report. That the reply and the drawing go by that report, and by the saved one past a limit, is only tested.
 
-**Counting once.** It's proved that of the drawn pieces that lie corner on corner, in any repeat, no two are kept, and that no other piece is dropped. Each repeat's copy of a kept piece is listed exactly once if its bounds reach the panel. A listed tile with a corner more than half the tolerance inside the panel is laid. In a shaped panel, a tile is laid just if the rectangle would take it and it has a point that far inside. One that's laid adds exactly one to the count of its shape and group, as a border piece just if it sticks out by more than half the tolerance. For a published version, each size's cutting list is proved to come from that size's counts in the latest inspection, and each of its lines to add up the groups that have that shape, glaze and side. Where there are figures, all of that goes by their regions, and by the convex parts that the tile is cut into. Making those parts, whether the rectangle takes a tile that has no corner in it, and telling mirrored from plain, are only tested.
+**Counting once.** For a report with no faults, it's proved that:
+- Pieces of one shape and group that lie corner on corner, in any repeat, are kept once, and no other piece is dropped.
+- Each repeat's copy of a kept piece is considered exactly once, if it reaches the panel.
+- A rectangle takes every tile that has a corner more than half the tolerance inside it. A shaped panel takes just those of its rectangle's tiles that have a point that far inside the panel.
+- A tile that's laid adds exactly one to the count of its shape and group. It's a border piece just if it sticks out by more than half the tolerance.
+- Each size's cutting list comes from that size's counts in the report. Its totals are right, and each of its lines adds up the groups that have that shape, glaze and side.
+
+These are only tested: whether a rectangle takes a tile that has no corner in it, cutting a tile into convex parts to try it against a figure, telling mirrored from plain, and that a cutting list has every line.
 
 **The border list.** That it has as many tiles as the counts have border pieces, for each shape, group and side, is checked on every call. It's proved that the check passes for counts that this release made, that no tile is in the list twice, and that each item has its tile's shape, glaze and side. Its order, its pages, its corners and its areas are only tested, and so is that it goes by the same report as the counts.
 
-**Colors.** It's proved that every two neighboring tiles of contrasting groups are tried, until a place is found where those groups touch. Groups that are found to touch never get the same color, in any scheme of a report with no faults or in any proposal. Nor does a proposal give them close colors, unless both keep their scheme's glazes. For a proposal, those two rules are checked on every call, as each glaze is chosen, so they don't rest on the search, which is only tested. A proposal is also proved to give each of its scheme's groups a glaze that isn't retired, and to be made only for pieces that fit. Judging whether two given tiles touch is only tested. So are the order of the proposals, and that a `complete` entry has one whenever one exists, by comparing them with a model that tries every coloring.
+**Colors.** Judging whether two tiles touch is only tested, and two that share no more than the tolerance of an edge don't count as touching. Going by that judgment:
+- It's proved that no touching pair of contrasting groups is missed, and that no scheme in a report with no faults gives such a pair the same color code.
+- No proposal gives such a pair the same color, or close colors unless both keep their scheme's glazes. That's checked on every call, as each glaze is chosen.
 
-**Correcting a color.** It's proved that a correction changes that glaze's color and nothing else, and that it gives no published version a clash, going by the pieces as they lay when it checked them. It's also proved that the version that's found to stand in its way is published, and would have one. That only the master changes a color is checked on every write. That the replies, the catalog and the drawings show the new color, and that it survives a restart, are only tested.
+It's also proved that a proposal gives each group a glaze that isn't retired, and is made only if the repeat fits. A size may still have an `edge_gap`. The search for proposals is only tested, against a model that tries every coloring. That covers their order, and that a `complete` entry has one whenever one exists.
 
-**The catalog.** It's proved that no route publishes a version that needs a retired shape or glaze, that retiring withdraws just the versions that need it, that no saved version or outline ever changes, and that no glaze is removed or renamed. It's also proved that no route deletes a version that has ever been published, or gives a deleted draft's number again. Who may delete a draft is only tested. That only the master changes the catalog is checked on every write. It's proved that the counts, the border lists, the drawings and the refusals that are made for a dealer don't depend on the design or report of any version that isn't published. That the routes pass on the caller's real role, and that no other route gives such a version away, are tested by running the server with and without one.
+**Correcting a color.** It's proved that a correction changes that glaze's color and nothing else, and that it gives no published version a clash. A clash takes the very same color code, so a correction may still make neighbors look alike. It's also proved that the version that's found to stand in its way was published when it was checked, and would have had a clash. That only the master changes a color is checked on every write. That the replies, the catalog and the drawings show the new color, and that it survives a restart, are only tested.
+
+**The catalog.** It's proved that:
+- No version that needs a retired shape or glaze is published, and retiring one withdraws just the versions that need it.
+- No saved version or shape ever changes, and no glaze is removed or renamed.
+- No version that has ever been published is deleted, and a deleted draft's number is never given again.
+- The counts, border lists and drawings that are made for a dealer, and their refusals, don't depend on the design or report of any unpublished version.
+
+That only the master publishes or withdraws a version is checked on every write. Otherwise, who may use each route is only tested, as is who may delete a draft. That no route gives an unpublished version away to a dealer is tested by running the server with and without one.
 
 **Drawings** are only tested, by reading the SVG back and comparing its colors and its clipping with tiles and figures laid by hand. Reading requests and writing JSON are only tested too.
 
-The catalog and its counts are compared with a plain list through generated saves, deletions, approvals, retirements, tolerances and crashes. Crashes, a failing disk and racing requests are tested in simulation. test/largest.py runs the largest designs through the built server, where 2,000 pieces of 64 corners take about 2 seconds to check. test/shaped.py does that for shaped sizes, where a million tiles among nine figures of 256 corners take about a second, or 7 seconds if nearly all are cut. test/hardest.py takes the search for proposals to its limit, and test/room.py deletes one of 10,000 drafts. slow/fullest.py, which is run by hand, fills the catalog with 10,000 versions and then lists them, corrects a color, tightens the tolerance and retires materials. A correction lays out only the published versions where it would give one color to a marked pair of groups. That takes about 10 seconds for those 10,000, and 60 ms for each of the largest designs. slow/correcting.py does it for 1,000 large ones, while more are approved.
+The catalog and its counts are compared with a plain list through generated saves, deletions, approvals, retirements, tolerances and crashes. Crashes, a failing disk and racing requests are tested in simulation. test/largest.py runs the largest designs through the built server, where 2,000 pieces of 64 corners take about 2 seconds to check. Hundreds of long, curved pieces that lie close together can take minutes. test/shaped.py does that for shaped sizes, where a million tiles among nine figures of 256 corners take about a second, or 7 seconds if nearly all are cut. test/hardest.py takes the search for proposals to its limit, and test/room.py deletes one of 10,000 drafts. slow/fullest.py, which is run by hand, fills the catalog with 10,000 versions and then lists them, corrects a color, tightens the tolerance and retires materials. A correction lays out only the published versions where it would give one color to a marked pair of groups. That takes about 10 seconds for those 10,000, and 60 ms for each of the largest designs. slow/correcting.py does it for 1,000 large ones, while more are approved.
