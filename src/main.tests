@@ -1384,6 +1384,102 @@ test "a tighter tolerance withdraws nothing for a clash that has been corrected"
   })
 }
 
+// The corners are in micrometers.
+fn add_shape(client: TestClient, name: Str, corners: [(Int, Int)]) {
+  outline = corners.map(((x, y)) => "[{Millimeters.units(x)},{Millimeters.units(y)}]").join(",")
+  expect client.post("/shapes", "\{\"name\":\"{name}\",\"outline\":[{outline}]}").status() == 201
+}
+
+fn add_block(client: TestClient, name: Str, width: Int, height: Int) {
+  add_shape(client, name, [(0, 0), (width, 0), (width, height), (0, height)])
+}
+
+// `rest` is the placement's other fields.
+fn placed(shape: Str, group: Str, rest: Str = `"at":[0,0]`) -> Text {
+  "\{\"shape\":\"{shape}\",\"group\":\"{group}\",{rest}}"
+}
+
+// A design with one size and one scheme. `repeat` and `size` have the fields that `sized` writes.
+fn one_off(repeat: Str, size: Str, placements: [Text], glazes: Str, contrast: Str = "") -> Text {
+  "\{\"title\":\"One off\",\"repeat\":\{{repeat}},\"placements\":[{placements.join(",")}],"
+    + "\"contrast\":[{contrast}],\"sizes\":[\{\"name\":\"table\",{size}}],"
+    + "\"schemes\":[\{\"name\":\"plain\",\"glazes\":\{{glazes}}}]}"
+}
+
+// Saves a design and tries to approve it. Returns its kinds of fault, or else its counts.
+fn judged(master: TestClient, design: Str) -> Text {
+  saved = master.post(versions, design)
+  path = "{versions}/{saved.int_at("number")}"
+  var kinds = List.filled_by(saved.int_at("report.faults.size"), index => {
+    saved.text_at("report.faults.{index}.kind")
+  })
+
+  approval = master.post("{path}/approve", "")
+  if kinds.is_empty() {
+    expect approval.status() == 200
+    return totals(master, "{path}/counts")[0].replace("table plain: ", "")
+  }
+
+  expect approval.status() == 409 and approval.text_at("error") == "has_faults"
+  kinds.dedup()
+  kinds.join(" ")
+}
+
+// Adds the shapes of 64 rays, which stop `trim` micrometers from their center along each axis, and
+// returns their placements. Those of odd number are in the group `odd`.
+fn sun_rays(master: TestClient, trim: Int, odd: Str = "ray") -> List<Text> {
+  List.filled_by(8, k => {
+    var corners: List<(Int, Int)> = [
+      (trim, trim * k / 8),
+      (200_000, 25_000 * k),
+      (200_000, 25_000 * (k + 1)),
+    ]
+    if trim > 0 { corners.push((trim, trim * (k + 1) / 8)) }
+    add_shape(master, "ray-{k}", corners)
+    placed(
+      "ray-{k}",
+      if k % 2 == 1 { odd } else { "ray" },
+      `"at":[200,200],"copies":[{"by":"mirror","through":[200,200],"angle":0},`
+        + `{"by":"turn","around":[200,200],"count":4}]`,
+    )
+  })
+}
+
+// Puts a square of `side` millimeters at the rays' center.
+fn sun(master: TestClient, rays: [Text], side: Int, glazes: Str) -> Text {
+  add_block(master, "center", side * 1_000, side * 1_000)
+  center = placed("center", "center", "\"at\":[{200 - side / 2},{200 - side / 2}]")
+  one_off(sized(400, 400), sized(400, 400), rays + [center], glazes, `["center","ray"]`)
+}
+
+test "a center that lies on top of a sunburst's rays is an overlap" with scenarios {
+  with_server(() => {
+    (master, _) = open_workshop()
+    rays = sun_rays(master, trim: 0)
+    expect judged(master, one_off(sized(400, 400), sized(400, 400), rays, `"ray":"cobalt"`))
+      == "64 + 0"
+
+    (side, mm) = each((8, "0.5"), (32, "2"))
+    set_tolerance(master, mm)
+    expect judged(master, sun(master, rays, side, `"center":"white","ray":"cobalt"`)) == "overlap"
+  })
+}
+
+test "a strip that lies along a joint is an overlap" with scenarios {
+  with_server(() => {
+    (master, _) = open_workshop()
+    set_tolerance(master, "4")
+    side = each(100_000, 99_800)
+    add_block(master, "square", side, side)
+    add_block(master, "strip", 100_000, 8_000)
+    (repeat, size) = (sized(100, 100), sized(300, 300))
+    placements = [placed("square", "a"), placed("strip", "b", `"at":[0,-4]`)]
+    expect judged(master, one_off(repeat, size, placements, `"a":"white","b":"cobalt"`))
+      == "overlap"
+    expect judged(master, one_off(repeat, size, placements[..1], `"a":"white"`)) == "9 + 0"
+  })
+}
+
 // A tolerance, and a joint in micrometers that fits it but no finer one.
 table Fineness | mm: Str | joint: Int {
   fine         | "0.1"   | 0
