@@ -1,3 +1,4 @@
+import math
 import random
 import ./geometry { Coordinate, Length, Millimeters, Tolerance }
 import ./layout { Piece }
@@ -155,4 +156,90 @@ test "a mosaic that lacks any one piece has a gap" (seed: u64, tolerance: Tolera
   var rng = random.new(seed)
   mosaic = mosaics.closed(edit rng)
   expect faults(mosaic.repeat, mosaic.pieces[1..], tolerance) == (true, false)
+}
+
+// Returns the overlaps among these outlines, in a repeat that keeps its neighbors far from them.
+fn overlaps_among(outlines: [List<Point>], tolerance: Tolerance) -> List<Overlap> {
+  drawn = sketches.pieces_of(outlines, _ => "a")
+  layout = Layout(Repeat { width: 2_000, height: 2_000 }, tolerance, drawn)
+  Survey(layout).overlaps(20)
+}
+
+// A square around the origin, at any slant.
+fn patch(edit rng: random.Rng, side: Int) -> List<Point> {
+  sketches.turned(block("a", -side / 2, -side / 2, side, side).corners, rng.float() * 7.0)
+}
+
+// Strips at any slant, with joints between them, that reach at least this far from the origin.
+fn strips(edit rng: random.Rng, width: Int, joint: Int, reach: Int) -> List<List<Point>> {
+  (pitch, slant) = (width + joint, rng.float() * 7.0)
+  start = -reach - rng.below(pitch)
+  List.filled_by(2 * reach / pitch + 3, index => {
+    sketches.turned(block("a", start + index * pitch, -reach, width, 2 * reach).corners, slant)
+  })
+}
+
+test "a tile that's wider than the tolerance overlaps whatever it lies on" (
+  seed: u64,
+  tolerance: Tolerance,
+) {
+  var rng = random.new(seed), outlines = List<List<Point>>()
+  limit = tolerance.units
+
+  // Joints of half the tolerance never excuse a tile, and none excuses one that's twice as wide.
+  (least, widest) = each((limit + 6, limit / 2 - 3), (2 * limit + 6, limit - 3))
+  side = least + rng.below(each(2, limit))
+  if each(false, true) {
+    outlines = strips(edit rng, rng.between(limit / 4, 2 * limit), rng.between(0, widest), 2 * side)
+  } else {
+    apex = mosaics.nudge(edit rng, side)
+    outlines = sketches.sunburst(rng.between(1, 32), 400 * mm).map(ray => sketches.moved(ray, apex))
+  }
+
+  expect overlaps_among(outlines, tolerance).is_empty()
+  top = rng.below(outlines.size + 1)
+  outlines.insert(top, patch(edit rng, side))
+  found = overlaps_among(outlines, tolerance)
+  expect not found.is_empty()
+  for overlap in found {
+    expect overlap.first == top or overlap.second == top
+    expect plain.depth(overlap.at, outlines[top]) > 0.0
+  }
+}
+
+test "two layers overlap even if every piece of both is narrow" (seed: u64, tolerance: Tolerance) {
+  var rng = random.new(seed), outlines = List<List<Point>>()
+  for _ in 0..2 {
+    width = rng.between(max(tolerance.units / 20, 8), tolerance.units)
+    outlines += strips(edit rng, width, rng.between(0, width / 20), 2 * tolerance.units)
+  }
+
+  expect not overlaps_among(outlines, tolerance).is_empty()
+}
+
+test "rays overlap if their tips cross by more than the tolerance, and not by less" (seed: u64) {
+  var rng = random.new(seed)
+  (count, tolerance) = (rng.between(8, 128), rng.between(500, 4_000))
+  (step, is_wide) = (math.tau / F64(count), each(false, true))
+
+  // Every point that's this close to the center is in two of them.
+  percent = if is_wide { rng.between(52, 100) } else { rng.between(1, 38) }
+  past = tolerance * percent / 100
+  half_end = geometry.nearest(F64(400 * mm) * (step / 2.0).tan())
+  ray = polygon("ray", "a", [(-past, 0), (400 * mm - past, -half_end), (400 * mm - past, half_end)])
+  rays = List.filled_by(count, index => sketches.turned(ray.corners, step * F64(index)))
+  expect overlaps_among(rays, Tolerance(Millimeters.units(tolerance))).is_empty() != is_wide
+}
+
+test "rims of a fifth of the tolerance are no overlap, wherever a few pieces meet" (seed: u64) {
+  var rng = random.new(seed)
+  (mosaic, tolerance) = (mosaics.closed(edit rng), rng.between(50, 4_000))
+  outlines = mosaic.pieces.map(piece => sketches.grown(piece.corners, tolerance / 10 - 1))
+  drawn = sketches.pieces_of(outlines, _ => "a")
+  expect faults(mosaic.repeat, drawn, Tolerance(Millimeters.units(tolerance))) == (false, false)
+}
+
+test "an overlap is wider where two rims cross" {
+  expect faults(hundred, [block("a", 0, 0, 100 * mm + 335, 100 * mm + 335)]) == (false, false)
+  expect faults(hundred, [block("a", 0, 0, 100 * mm + 360, 100 * mm + 360)]) == (false, true)
 }

@@ -1,4 +1,5 @@
 // Helpers that draw pieces for the tests, in micrometers.
+import math
 import random
 import ./geometry { Point }
 import ./layout { Piece }
@@ -20,6 +21,45 @@ pub fn turned(corners: [Point], angle: F64) -> List<Point> {
     x: geometry.nearest(F64(corner.x) * angle.cos() - F64(corner.y) * angle.sin()),
     y: geometry.nearest(F64(corner.x) * angle.sin() + F64(corner.y) * angle.cos()),
   })
+}
+
+pub fn moved(corners: [Point], by: Point) -> List<Point> { corners.map(corner => corner.plus(by)) }
+
+// Moves each edge of an outline out by this much, or in if that's negative.
+pub fn grown(corners: [Point], by: Int) -> List<Point> {
+  out = if geometry.is_clockwise(corners) { -F64(by) } else { F64(by) }
+  normals = geometry.edges(corners).map(edge => {
+    (x, y) = (F64(edge.direction().x), F64(edge.direction().y))
+    (y / x.hypot(y), -x / x.hypot(y))
+  })
+
+  List.filled_by(corners.size, index => {
+    (before, after) = (normals[(index - 1).floor_mod(corners.size)], normals[index])
+    scale = out / (1.0 + before.0 * after.0 + before.1 * after.1)
+    corners[index].plus(Point {
+      x: geometry.nearest((before.0 + after.0) * scale),
+      y: geometry.nearest((before.1 + after.1) * scale),
+    })
+  })
+}
+
+// Returns 4 * `per_side` rays in order, which fill a square that reaches `half` from the origin.
+// They leave out one that reaches `trim`.
+pub fn sunburst(per_side: Int, half: Int, trim: Int = 0) -> List<List<Point>> {
+  List.filled_by(4 * per_side, index => {
+    (from, to) = (2 * (index % per_side) - per_side, 2 * (index % per_side + 1) - per_side)
+    var corners: List<(Int, Int)> = [(trim, from), (half, from), (half, to)]
+    if trim > 0 { corners.push((trim, to)) }
+    turned(
+      corners.map(((x, rise)) => Point { x, y: x * rise / per_side }),
+      math.pi / 2.0 * F64(index / per_side),
+    )
+  })
+}
+
+// Makes a piece of each outline, with its position in the list as its `placement`.
+pub fn pieces_of(outlines: [List<Point>], group: fn(Int) -> Text) -> List<Piece> {
+  List.filled_by(outlines.size, index => Piece(index, "s{index}", group(index), outlines[index]))
 }
 
 // Returns a jagged outline, by adding each random corner that keeps it simple. With a large
