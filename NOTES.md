@@ -4,7 +4,7 @@
 - **What if a correction would give one color to touching, contrasting pieces of a published version?** The ticket lets any color through, but rule 3 forbids that one. So it gets 409 `would_clash`, and the master can withdraw the version, or send a code that's one step away. The alternative is to take the color and withdraw those versions, but they'd need a new approval, which the ticket rules out.
 
 ## Rules that must always hold
-1. No published panel has a gap or an overlap wider than the workshop's tolerance, along its outline and its openings as anywhere else.
+1. No published panel has a gap or an overlap wider than the workshop's tolerance, along its outline and its openings as anywhere else, and however many pieces make the overlap.
 2. Every tile that a panel needs is counted exactly once, even one that neighboring repeats share, and no other is.
 3. A suggested substitution never gives the same color to touching pieces that are marked as contrasting, and nor does a published scheme.
 4. Nothing in the catalog needs a retired shape or glaze.
@@ -19,10 +19,11 @@
 ## Other rules
 ### Fit
 - A gap or an overlap goes by its width: the widest circle that fits in it. A long hairline joint passes, and a small missing tile doesn't.
+- An overlap is whatever is covered twice, by any number of pieces, along with the fine joints between those. README.md says which joints are fine, and when rims are refused where several pieces meet.
 - Shapes are real tiles, so they are never scaled to a size.
 - A gap is measured to about 0.001 mm along an edge. Among corners, one that's up to 2% under the tolerance may be refused. Overlaps are measured in the same way.
 - The whole repeat has to fit, even a part that no size shows. A one-off panel is a repeat as large as the panel.
-- A report has at most one gap for each sixteenth of the repeat, 20 overlaps, one edge gap for each size, and one clash for each scheme and pair of groups. If a piece is too thin, it has only those faults.
+- A report has at most one gap for each sixteenth of the repeat, 20 overlaps, one edge gap for each size, and one clash for each scheme and pair of groups. If a piece is too thin, it has only those faults. An overlap that takes three or more pieces names the top two, and is only listed once no two pieces overlap too much by themselves.
 - Two pieces are the same if they have the same shape and group, and lie corner on corner, in order, within the tolerance, in the same repeat or another. In different groups, they overlap.
 
 ### Shaped sizes

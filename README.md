@@ -70,6 +70,12 @@ examples/star-and-cross.json is a whole one. Lengths are millimeters, to three p
 
 A fault has a place, `at`, and a `kind`: `gap`, `overlap`, `clash` (of colors), `edge_gap` (along one size's edge or its openings) or `too_thin` (a piece that's no wider than the tolerance). NOTES.md says how each is judged, and lists the limits.
 
+## Overlaps of several pieces
+An overlap goes by its width, whether one piece lies under a tile or many.
+- A joint under a tile doesn't excuse it if the joint is at most half as wide as the tile, and no wider than the tolerance. Where the tile on top is itself narrower than the tolerance, that's a twentieth.
+- Two pieces may overlap along an edge by the whole tolerance. Where more meet, their rims add up, and may be refused a little before they're that wide. Rims of two thirds of the tolerance pass where four squares meet, and of about 2.5/N of it where N equal tips do. Along a piece that's hardly wider than the tolerance, rims of a quarter of it pass.
+- Corners are kept to 0.001 mm, so an overlap isn't found where all of its pieces are under 0.003 mm wide, as the tips of 2,000 rays are.
+
 ## Round tables and other shapes
 A size's `outline` is one figure, and its `openings` are up to eight. The panel is what's inside the outline and outside every opening, and the rest of its drawing is transparent. A figure is one of these:
 - `{"kind": "circle", "center": [x, y], "diameter": d}`
@@ -103,10 +109,11 @@ The proofs are about calls that return, and take the store's word that it keeps 
 
 **Gaps and overlaps.** It's proved, for points on a grid of 0.001 mm, that a report with no faults means all of this:
 - Every point of the repeat is within half the tolerance of a tile.
-- No two tiles overlap by more than the tolerance, and no piece is too thin. That takes the tiles two at a time, so it's less than the rule: a tile can lie wholly on top of several narrow ones, and pass (see REVIEWS.md).
+- No two tiles by themselves overlap by more than the tolerance, and no piece is too thin.
 - In every size, some tile is laid, and leaving out a sliver or a tile that a figure rules out opens no gap wider than the tolerance.
 
 Those distances go by a margin of half the tolerance on each side of every piece's and figure's outline. A circle's margins are proved to be exact. These are only tested:
+- finding an overlap that takes three or more pieces, with tiles and layers that are laid on made-up strips and rays
 - making a polygon's margins, placing pieces by turns, mirrors and steps, and giving each panel its size's figures
 - that a panel's edge makes no other gap
 - that a design that fits isn't refused, and that a figure that's out of place is

@@ -4,6 +4,7 @@ import ./cover { Region }
 import ./geometry { Point, Rect }
 import ./layout { Layout, Piece, Tile }
 import ./margins { Margins }
+import ./piles { Overlap }
 import ./repeat { Cell }
 
 // A layout, with the margins of each of its pieces.
@@ -151,12 +152,18 @@ pub fn Survey.reach_of(self, tiles: [Tile]) -> List<Region> {
   tiles.flat_map(tile => cover.moved(@margins[tile.piece].inside, @layout.offset(tile)))
 }
 
-// `at` is more than half the tolerance inside both pieces, which are positions in the layout's
-// list.
-pub data Overlap { at: Point, first: Size, second: Size }
-
-// Returns the first `limit` overlaps.
+// Returns the first `limit` overlaps. Piles are looked for once no two tiles overlap by themselves.
 pub fn Survey.overlaps(self, limit: Int) -> List<Overlap> {
+  require limit > 0
+  claim if succeeds and result.is_empty() { @has_no_overlap() }
+
+  pairs = @overlapping_pairs(limit)
+  if not pairs.is_empty() { return pairs }
+  copy piles.find(@layout, sixteenths(@layout.repeat.area())).first_items(limit)
+}
+
+// Each one's `at` is more than half the tolerance inside both of its pieces.
+fn Survey.overlapping_pairs(self, limit: Int) -> List<Overlap> {
   require limit > 0
   claim if succeeds { result.is_empty() == @has_no_overlap() }
 

@@ -79,7 +79,7 @@ test "with one corner out of place, the survey agrees with plain measuring" (see
 
   layout = Layout(hundred, 0.5, pieces)
   survey = Survey(layout)
-  (gaps, overlaps) = (survey.gaps(), survey.overlaps(9))
+  (gaps, overlaps) = (survey.gaps(), survey.overlapping_pairs(9))
   for at in gaps { expect deepest_two(at, pieces).0 < -245.0 }
   for overlap in overlaps { expect deepest_two(overlap.at, pieces).1 > 245.0 }
 
@@ -129,7 +129,7 @@ test "whatever slips in a mosaic, the survey agrees with plain measuring" (seed:
   mosaic = slipped(mosaics.closed(edit rng), slip, mosaics.nudge(edit rng, 2 * tolerance))
   layout = Layout(mosaic.repeat, Tolerance(Millimeters.units(tolerance)), mosaic.pieces)
   survey = Survey(layout)
-  (gaps, overlaps) = (survey.gaps(), survey.overlaps(1_000))
+  (gaps, overlaps) = (survey.gaps(), survey.overlapping_pairs(1_000))
 
   radius = F64(tolerance) / 2.0
   for at in gaps { expect depths(mosaic, at)[0].0 < -0.98 * radius }
@@ -170,12 +170,14 @@ fn patch(edit rng: random.Rng, side: Int) -> List<Point> {
   sketches.turned(block("a", -side / 2, -side / 2, side, side).corners, rng.float() * 7.0)
 }
 
-// Strips at any slant, with joints between them, that reach at least this far from the origin.
+// Strips at any slant, which reach at least this far from the origin. One of the joints between
+// them is centered on it.
 fn strips(edit rng: random.Rng, width: Int, joint: Int, reach: Int) -> List<List<Point>> {
   (pitch, slant) = (width + joint, rng.float() * 7.0)
-  start = -reach - rng.below(pitch)
-  List.filled_by(2 * reach / pitch + 3, index => {
-    sketches.turned(block("a", start + index * pitch, -reach, width, 2 * reach).corners, slant)
+  (start, each_way) = (joint / 2, reach / pitch + 2)
+  List.filled_by(2 * each_way, index => {
+    left = start + (index - each_way) * pitch
+    sketches.turned(block("a", left, -reach, width, 2 * reach).corners, slant)
   })
 }
 
@@ -242,4 +244,22 @@ test "rims of a fifth of the tolerance are no overlap, wherever a few pieces mee
 test "an overlap is wider where two rims cross" {
   expect faults(hundred, [block("a", 0, 0, 100 * mm + 335, 100 * mm + 335)]) == (false, false)
   expect faults(hundred, [block("a", 0, 0, 100 * mm + 360, 100 * mm + 360)]) == (false, true)
+}
+
+test "rims pass up to the limits that README.md gives" {
+  (count, rim) = each((3, 416), (4, 333), (6, 208), (8, 156), (16, 78), (64, 19))
+  half_end = geometry.nearest(F64(100 * mm) * (math.pi / F64(count)).tan())
+  ray = polygon("ray", "a", [(0, 0), (100 * mm, -half_end), (100 * mm, half_end)])
+  tips = List.filled_by(count, index => {
+    sketches.grown(sketches.turned(ray.corners, math.tau * F64(index) / F64(count)), rim / 2)
+  })
+
+  expect overlaps_among(tips, 0.5).is_empty()
+}
+
+test "a slim piece may lap each of its neighbors by a quarter of the tolerance" {
+  wedge = polygon("wedge", "a", [(0, -124), (90 * mm, -124), (90 * mm, 2_124), (0, 124)])
+  above = polygon("above", "a", [(0, 0), (90 * mm, 2_000), (0, 50 * mm)])
+  below = block("a", 0, -50 * mm, 90 * mm, 50 * mm)
+  expect overlaps_among([wedge.corners, above.corners, below.corners], 0.5).is_empty()
 }

@@ -88,6 +88,18 @@ pub fn Rect.center(self) -> Point {
   Point { x: (@left + @right).floor_div(2), y: (@bottom + @top).floor_div(2) }
 }
 
+pub fn Rect.corners(self) -> [Point; 4] {
+  [
+    Point { x: @left, y: @bottom },
+    Point { x: @right, y: @bottom },
+    Point { x: @right, y: @top },
+    Point { x: @left, y: @top },
+  ]
+}
+
+// How far its farthest point is from its center.
+pub fn Rect.radius(self) -> F64 { distance(@center(), Point { x: @right, y: @top }) }
+
 // Cuts across the longer side. Each point is in just one of the halves.
 pub fn Rect.halves(self) -> (Rect, Rect) {
   center = @center()
@@ -139,8 +151,7 @@ pub fn Rect.meets_polygon(self, corners: [Point]) -> Bool {
 fn Rect.meets_edge(self, edge: Edge) -> Bool {
   claim if @has(edge.from) { result }
 
-  corners = [(@left, @bottom), (@right, @bottom), (@right, @top), (@left, @top)]
-  @meets(edge.bounds()) and corners.sum(((x, y)) => edge.side(Point { x, y })).abs() < 4
+  @meets(edge.bounds()) and @corners().sum(corner => edge.side(corner)).abs() < 4
 }
 
 pub data Edge { from: Point, to: Point }
@@ -160,7 +171,7 @@ pub fn Edge.bounds(self) -> Rect { Rect.around([@from, @to]) }
 // Returns 1 for a point on the left of the edge's line, -1 on the right, and 0 on the line.
 fn Edge.side(self, point: Point) -> Int { @direction().cross(point.minus(@from)).sign() }
 
-fn Edge.passes_right_of(self, point: Point) -> Bool {
+pub fn Edge.passes_right_of(self, point: Point) -> Bool {
   edge = @upward()
   edge.from.y <= point.y < edge.to.y and edge.side(point) > 0
 }
@@ -288,11 +299,44 @@ fn run_together(first: [Edge], second: [Edge]) -> Bool {
   false
 }
 
-fn Edge.distance_to(self, point: Point) -> F64 {
+pub fn Edge.distance_to(self, point: Point) -> F64 {
   (direction, offset) = (@direction(), point.minus(@from))
   if direction.dot(offset) <= 0 { return distance(@from, point) }
   if direction.dot(offset) >= direction.dot(direction) { return distance(@to, point) }
   F64(direction.cross(offset).abs()) / distance(@from, @to)
 }
 
-fn distance(from: Point, to: Point) -> F64 { F64(to.x - from.x).hypot(F64(to.y - from.y)) }
+pub fn Edge.gap_to(self, other: Edge) -> F64 {
+  if @meets(other) { return 0.0 }
+  min(
+    min(@distance_to(other.from), @distance_to(other.to)),
+    min(other.distance_to(@from), other.distance_to(@to)),
+  )
+}
+
+// Returns a line that's `away` to the right of the edge, and runs `reach` each way past the point.
+pub fn Edge.beside(self, point: Point, reach: F64, away: F64) -> Edge {
+  middle = F64(@direction().dot(point.minus(@from))) / @length()
+  Edge { from: @point(middle - reach, -away), to: @point(middle + reach, -away) }
+}
+
+// Two tiles that lie side by side go opposite ways along their joint, if both go counterclockwise.
+pub fn Edge.faces(self, other: Edge) -> Bool { @direction().dot(other.direction()) <= 0 }
+
+// Returns whether all of the edge is this close to the other.
+pub fn Edge.follows(self, other: Edge, slack: F64) -> Bool {
+  other.distance_to(@from) <= slack and other.distance_to(@to) <= slack
+}
+
+pub fn Edge.length(self) -> F64 { distance(@from, @to) }
+
+// Returns the point that's so far along the edge, and so far to its left.
+pub fn Edge.point(self, along: F64, away: F64) -> Point {
+  (x, y) = (F64(@direction().x) / @length(), F64(@direction().y) / @length())
+  @from.plus(Point { x: nearest(x * along - y * away), y: nearest(y * along + x * away) })
+}
+
+pub fn distance(from: Point, to: Point) -> F64 {
+  (x, y) = (F64(to.x - from.x), F64(to.y - from.y))
+  (x * x + y * y).sqrt()
+}

@@ -1,7 +1,7 @@
 // The pieces of one repeat, and the tiles that they become when the pattern is laid.
 part proofs/layout
 
-import ./geometry { Point, Rect, Tolerance }
+import ./geometry { Edge, Point, Rect, Tolerance }
 import ./repeat { Cell, Repeat }
 
 pub type Piece {
@@ -249,4 +249,11 @@ pub fn Layout.bounds(self, tile: Tile) -> Rect { @pieces[tile.piece].bounds.move
 pub fn Layout.corners(self, tile: Tile) -> List<Point> {
   offset = @offset(tile)
   @pieces[tile.piece].corners.map(corner => corner.plus(offset))
+}
+
+// These go counterclockwise, so the tile is on the left of each.
+pub fn Layout.edges(self, tile: Tile) -> List<Edge> {
+  var corners = @corners(tile)
+  if geometry.is_clockwise(corners) { corners.reverse() }
+  geometry.edges(corners)
 }

@@ -143,13 +143,13 @@ fn lies_on(layout: Layout, tile: Tile, line: Edge) -> Bool {
 
 // The part of an edge that has another edge alongside it. `start` and `end` are measured along the
 // edge, and the other is `start_away` and `end_away` to the left of those.
-data Stretch { edge: Edge, length: F64, start: F64, end: F64, start_away: F64, end_away: F64 }
+data Stretch { edge: Edge, start: F64, end: F64, start_away: F64, end_away: F64 }
 
 fn Stretch.of(edge: Edge, other: Edge) -> Stretch? {
   direction = edge.direction()
   if direction == Point { x: 0, y: 0 } { return none }  // Rounding can shrink an edge to nothing.
 
-  length = F64(direction.dot(direction)).sqrt()
+  length = edge.length()
   (from, to) = (other.from.minus(edge.from), other.to.minus(edge.from))
   (from_along, to_along) = (F64(direction.dot(from)) / length, F64(direction.dot(to)) / length)
   (from_away, to_away) = (F64(direction.cross(from)) / length, F64(direction.cross(to)) / length)
@@ -159,7 +159,7 @@ fn Stretch.of(edge: Edge, other: Edge) -> Stretch? {
 
   slope = (to_away - from_away) / (to_along - from_along)
   start_away = from_away + slope * (start - from_along)
-  Stretch { edge, length, start, end, start_away, end_away: start_away + slope * (end - start) }
+  Stretch { edge, start, end, start_away, end_away: start_away + slope * (end - start) }
 }
 
 // Returns the length for which the edges run together, and a point there. Edges that spread apart
@@ -168,7 +168,7 @@ fn Stretch.shared(self, tolerance: F64, widest: F64, is_filled: fn(Edge) -> Bool
   (low, high) = (min(@start_away, @end_away), max(@start_away, @end_away))
   if low > widest or high < -widest { return none }
   if low >= -widest and high <= widest {
-    return (@end - @start, @point((@start + @end) / 2.0, 0.0))
+    return (@end - @start, @edge.point((@start + @end) / 2.0, 0.0))
   }
 
   // If the edges cross, there's a wedge on each side of that.
@@ -181,7 +181,7 @@ fn Stretch.shared(self, tolerance: F64, widest: F64, is_filled: fn(Edge) -> Bool
     // Looking once in every tolerance finds any part that's bare for longer than that.
     for step in 1..=max(geometry.nearest((length / tolerance).floor()), 1) {
       along = narrowest + (limit - narrowest) * min(F64(step) * tolerance / length, 1.0)
-      across = Edge { from: @point(along, 0.0), to: @point(along, @away_at(along)) }
+      across = Edge { from: @edge.point(along, 0.0), to: @edge.point(along, @away_at(along)) }
       if is_filled(across) { continue }
       (total, at) = (total + length, across.from)
       break
@@ -198,12 +198,4 @@ fn Stretch.away_at(self, along: F64) -> F64 {
 // Returns where the other edge is nearest to being this far away. The two mustn't be parallel.
 fn Stretch.along_at(self, away: F64) -> F64 {
   @start + (@end - @start) * ((away - @start_away) / (@end_away - @start_away)).clamp(0.0, 1.0)
-}
-
-fn Stretch.point(self, along: F64, away: F64) -> Point {
-  (x, y) = (F64(@edge.direction().x) / @length, F64(@edge.direction().y) / @length)
-  @edge.from.plus(Point {
-    x: geometry.nearest(x * along - y * away),
-    y: geometry.nearest(y * along + x * away),
-  })
 }
