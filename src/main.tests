@@ -1480,6 +1480,33 @@ test "a strip that lies along a joint is an overlap" with scenarios {
   })
 }
 
+const all_contrast = `["a","a"],["a","b"],["b","b"]`
+
+// Adds the shapes of 128 rays, and returns a design in which they're white and cobalt by
+// turns.
+fn striped_sun(master: TestClient) -> Text {
+  var placements = List<Text>()
+  turns = `"copies":[{"by":"turn","around":[0,0],"count":4}]`
+  for k in 0..16 {
+    add_shape(master, "ray-{k}", [(0, 0), (400_000, 25_000 * k), (400_000, 25_000 * (k + 1))])
+    (plain, flipped) = if k % 2 == 0 { ("a", "b") } else { ("b", "a") }
+    placements.push(placed("ray-{k}", plain, turns))
+    placements.push(placed("ray-{k}", flipped, "\"flip\":true,{turns}"))
+  }
+
+  one_off(sized(800, 800), sized(800, 800), placements, `"a":"white","b":"cobalt"`, all_contrast)
+}
+
+test "a sunburst stays published at the finest tolerance, and gets its proposals" with scenarios {
+  with_server(() => {
+    (master, _) = open_workshop()
+    publish_first(master, striped_sun(master))
+    expect master.put("/tolerance", `{"mm":0.01}`).json_at("withdrawn") == "[]"
+    expect proposals_without(master, "cobalt")
+      == [`{"a":"white","b":"green"}`, `{"a":"white","b":"honey"}`]
+  })
+}
+
 // A tolerance, and a joint in micrometers that fits it but no finer one.
 table Fineness | mm: Str | joint: Int {
   fine         | "0.1"   | 0
