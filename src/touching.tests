@@ -1,3 +1,4 @@
+import math
 import random
 import ./fit { Survey }
 import ./geometry { Tolerance }
@@ -8,9 +9,13 @@ import ./repeat { Repeat }
 import ./sketches { block, mm, polygon, star_and_cross }
 
 // Marks every pair of groups, and returns those that touch.
-fn touching(drawn: [Piece], repeat: Repeat = Repeat { width: 100, height: 100 }) -> Text {
+fn touching(
+  drawn: [Piece],
+  repeat: Repeat = Repeat { width: 100, height: 100 },
+  tolerance: Tolerance = 0.5,
+) -> Text {
   marked = drawn.flat_map(a => drawn.map(b => (Name(a.group), Name(b.group))))
-  contacts(Layout(repeat, 0.5, drawn), marked)
+  contacts(Layout(repeat, tolerance, drawn), marked)
     .map(contact => "{contact.groups.0}/{contact.groups.1}")
     .sorted()
     .join(" ")
@@ -202,4 +207,35 @@ test "whether two pieces touch doesn't depend on which is drawn first" (seed: u6
 
   if drawn.any(piece => not geometry.is_simple(piece.corners)) { return }
   expect touching(drawn) == touching(drawn.reversed())
+}
+
+// Returns a few of a sunburst's rays, side by side. They may have corners along their sides, and
+// bend there. Each one's point may be rounded in its own way.
+fn fan(edit rng: random.Rng, tolerance: Int) -> List<List<Point>> {
+  (step, start) = (math.tau / F64(rng.between(16, each(100, 2_000))), rng.float() * 7.0)
+  length = max(geometry.nearest(3.0 * F64(tolerance) / step), 20 * mm)
+  var bends: List<(Int, F64)> = [(length, 0.0)]
+  for _ in 0..rng.below(4) {
+    bends.insert(0, (bends[0].0 * rng.between(10, 90) / 100, bends[0].1 + rng.float() / 20.0))
+  }
+
+  spokes = List.filled_by(rng.between(4, 9), index => bends.map(((x, twist)) => {
+    sketches.turned([Point { x, y: 0 }], start + twist + step * F64(index))[0]
+  }))
+
+  List.filled_by(spokes.size - 1, index => {
+    point = if rng.chance(0.5) { Point { x: rng.below(2), y: rng.below(2) } } else { origin }
+    mosaics.redrawn(edit rng, [point] + spokes[index] + spokes[index + 1].reversed(), origin)
+  })
+}
+
+const origin = Point { x: 0, y: 0 }
+
+test "rays touch just their neighbors, however slim they are and at any tolerance" (
+  seed: u64,
+  tolerance: Tolerance,
+) {
+  var rng = random.new(seed)
+  drawn = sketches.pieces_of(fan(edit rng, tolerance.units), index => ["a", "b"][index % 2])
+  expect touching(drawn, Repeat { width: 10_000, height: 10_000 }, tolerance) == "a/b"
 }
