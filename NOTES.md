@@ -45,7 +45,7 @@
 ### Colors
 - Pieces touch if they run together, no more than the tolerance apart, for longer than the tolerance. If that's spread over edges that are each shorter, it has to come to twice the tolerance. So pieces that meet only at a corner don't touch, and at 4 mm nor do those that share 3 mm of an edge.
 - Round tiles that meet at one point touch if their edges there are short enough to end less than the tolerance apart, even with a piece between them. So disks of 64 corners clash at 100 mm across, and don't at 120 mm.
-- Edges that spread to more than the tolerance apart, as a slim ray's two neighbors do, don't touch if other pieces fill the wedge between them to within the tolerance of its point. They always touch if any part of it is bare for longer than the tolerance.
+- Edges that spread to more than the tolerance apart, as a slim ray's two neighbors do, don't touch if other pieces fill the wedge between them to within the tolerance of its point. They always touch if any part of it is bare for longer than the tolerance. The same goes for two rays whose sides end or bend before they're that far apart. Pieces count as rays if they meet at corners that are sharper than a right angle.
 - Two glazes with the same color code are the same color. In a designer's own scheme, any other two count as contrasting, however close they are.
 - Two colors are close if 2r² + 4g² + 3b² is under 3,600, where r, g and b are the differences in their channels. A proposal leaves close colors on touching, contrasting groups only if both keep the very glazes that their scheme gave them, and even those never share a color.
 - A group may be marked as contrasting with itself, and then no two of its pieces may touch.

@@ -12,6 +12,9 @@ pub type Tolerance = Millimeters where 0.01 <= it <= 4
 // The side of a repeat or a panel. It's always more than twice the tolerance.
 pub type Length = Millimeters where 10 <= it <= 10_000
 
+// Rounding alone can put this many micrometers between points or edges that are meant to meet.
+pub const hairline = 2.0
+
 pub data Point { x: Int, y: Int }
 
 pub fn Point.at(position: Position) -> Point { Point { x: position.0.units, y: position.1.units } }

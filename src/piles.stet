@@ -1,6 +1,6 @@
 // Finds the overlaps that take more than two tiles to make, as when one lies on top of many rays.
 // A pile is a circle, wider than the tolerance, that's covered twice except for fine joints.
-import ./geometry { Edge, Point, Rect }
+import ./geometry { Edge, hairline, Point, Rect }
 import ./layout { Layout, Tile }
 
 // The pieces are positions in the layout's list. `at` is in the overlap, where the first is drawn.
@@ -28,9 +28,6 @@ pub fn find(layout: Layout, parts: [Rect]) -> List<Overlap> {
 
   found
 }
-
-// Rounding alone can put an edge this many micrometers inside its neighbor.
-const hairline = 2.0
 
 // Returns the pieces that lie on or under another by more than a hairline. Following the joints of
 // all the others would take far longer than the rest of an inspection does.

@@ -1,5 +1,5 @@
 // Finds where pieces of contrasting groups touch.
-import ./geometry { Edge, Point }
+import ./geometry { Edge, hairline, Point }
 import ./layout { Layout, Tile }
 import ./materials { Name }
 
@@ -118,16 +118,21 @@ fn joint_among(layout: Layout, piece: Size, tile: Tile, near: [Tile]) -> Point? 
 // corners that overlap a little have two short stretches.
 fn joint(layout: Layout, pair: [Tile; 2], near: [Tile]) -> Point? {
   (tolerance, widest) = (F64(layout.tolerance.units), layout.widest_joint())
-  others = geometry.edges(layout.corners(pair[1]))
+  (own, others) = (layout.edges(pair[0]), layout.edges(pair[1]))
   var total = 0.0
-  for edge in geometry.edges(layout.corners(pair[0])) {
+  for edge in own {
     around = edge.bounds().grown(widest)
     for other in others {
       if not around.meets(other.bounds()) { continue }
       stretch = Stretch.of(edge, other) else continue
-      (length, at) = stretch.shared(tolerance, F64(widest), across => {
-        near.any(tile => not pair.has(tile) and lies_on(layout, tile, across))
-      }) else continue
+      (length, at) = stretch.shared(
+        tolerance,
+        F64(widest),
+        () => are_rays(own, others),
+        across => {
+          near.any(tile => not pair.has(tile) and lies_on(layout, tile, across))
+        },
+      ) else continue
 
       total += length
       if length > tolerance or total > 2.0 * tolerance { return at }
@@ -135,6 +140,23 @@ fn joint(layout: Layout, pair: [Tile; 2], near: [Tile]) -> Point? {
   }
 
   none
+}
+
+// Returns whether two outlines meet point to point.
+fn are_rays(first: [Edge], second: [Edge]) -> Bool {
+  others = points(second)
+  points(first).any(point => others.any(other => geometry.distance(point, other) <= hairline))
+}
+
+// Returns the corners that are sharper than a right angle.
+fn points(edges: [Edge]) -> List<Point> {
+  var found = List<Point>()
+  for index, edge in edges {
+    (before, after) = (edge.direction(), edges[(index + 1) % edges.size].direction())
+    if before.cross(after) >= 0 and before.dot(after) < 0 { found.push(edge.to) }
+  }
+
+  found
 }
 
 fn lies_on(layout: Layout, tile: Tile, line: Edge) -> Bool {
@@ -164,10 +186,18 @@ fn Stretch.of(edge: Edge, other: Edge) -> Stretch? {
 
 // Returns the length for which the edges run together, and a point there. Edges that spread apart
 // do so until they're more than `widest` apart, unless other pieces fill the wedge between them.
-fn Stretch.shared(self, tolerance: F64, widest: F64, is_filled: fn(Edge) -> Bool) -> (F64, Point)? {
+// Two rays' sides make a wedge even if they end before they're that far apart.
+fn Stretch.shared(
+  self,
+  tolerance: F64,
+  widest: F64,
+  are_rays: fn() -> Bool,
+  is_filled: fn(Edge) -> Bool,
+) -> (F64, Point)? {
   (low, high) = (min(@start_away, @end_away), max(@start_away, @end_away))
   if low > widest or high < -widest { return none }
   if low >= -widest and high <= widest {
+    if are_rays() and @bare_point(@start, @end, tolerance, is_filled) is none { return none }
     return (@end - @start, @edge.point((@start + @end) / 2.0, 0.0))
   }
 
@@ -175,20 +205,41 @@ fn Stretch.shared(self, tolerance: F64, widest: F64, is_filled: fn(Edge) -> Bool
   narrowest = @along_at(0.0)
   var total = 0.0, at: Point? = none
   for limit in [@along_at(-widest), @along_at(widest)] {
-    length = (limit - narrowest).abs()
-    if length == 0.0 { continue }
-
-    // Looking once in every tolerance finds any part that's bare for longer than that.
-    for step in 1..=max(geometry.nearest((length / tolerance).floor()), 1) {
-      along = narrowest + (limit - narrowest) * min(F64(step) * tolerance / length, 1.0)
-      across = Edge { from: @edge.point(along, 0.0), to: @edge.point(along, @away_at(along)) }
-      if is_filled(across) { continue }
-      (total, at) = (total + length, across.from)
-      break
-    }
+    if limit == narrowest { continue }
+    at = @bare_point(narrowest, limit, tolerance, is_filled) else continue
+    total += (limit - narrowest).abs()
   }
 
   (total, try at)
+}
+
+// Looking once in every tolerance finds any part that's bare for longer than that.
+fn Stretch.bare_point(
+  self,
+  from: F64,
+  to: F64,
+  tolerance: F64,
+  is_filled: fn(Edge) -> Bool,
+) -> Point? {
+  length = (to - from).abs()
+  last = max(length - hairline, length / 2.0)  // What fills it may have been rounded short.
+  for step in 1..=max(geometry.nearest((length / tolerance).floor()), 1) {
+    along = from + (to - from) * min(F64(step) * tolerance, last) / length
+
+    // A wedge may be narrower than the grid, so rounding could put a shorter line all to one side.
+    if not is_filled(@across(along, hairline)) { return @edge.point(along, 0.0) }
+  }
+
+  none
+}
+
+// Returns a line from one edge to the other, which goes this far past each.
+fn Stretch.across(self, along: F64, past: F64) -> Edge {
+  away = @away_at(along)
+  Edge {
+    from: @edge.point(along, min(away, 0.0) - past),
+    to: @edge.point(along, max(away, 0.0) + past),
+  }
 }
 
 fn Stretch.away_at(self, along: F64) -> F64 {
