@@ -1480,6 +1480,45 @@ test "a strip that lies along a joint is an overlap" with scenarios {
   })
 }
 
+test "a center clashes with rays of its color all round it, even among others" with scenarios {
+  with_server(() => {
+    (master, _) = open_workshop()
+    (odd, glazes) = each(("ray", ""), ("odd", `,"odd":"cobalt"`))
+    rays = sun_rays(master, trim: 4_000, odd)
+    expect judged(master, sun(master, rays, 8, `"center":"white","ray":"white"` + glazes))
+      == "clash"
+    expect master.get(first_version).json_at("report.faults.0.groups") == `["center","ray"]`
+  })
+}
+
+test "a center isn't given its rays' color, by a proposal or a correction" with scenarios {
+  with_server(() => {
+    (master, _) = open_workshop()
+    set_tolerance(master, "2")
+    rays = sun_rays(master, trim: 15_000)
+    expect judged(master, sun(master, rays, 30, `"center":"honey","ray":"white"`)) == "65 + 0"
+    expect correct(master, "honey", "#f4efe1").text_at("error") == "would_clash"
+    expect proposals_without(master, "honey").sorted()
+      == [`{"center":"cobalt","ray":"white"}`, `{"center":"green","ray":"white"}`]
+  })
+}
+
+test "a checkerboard is published, though its colors meet at every corner" with scenarios {
+  with_server(() => {
+    (master, _) = open_workshop()
+    side = each(100_000, 100_300)
+    add_block(master, "square", side, side)
+    placements = [("a", "0,0"), ("a", "100,100"), ("b", "100,0"), ("b", "0,100")].map(
+      ((group, at)) => placed("square", group, "\"at\":[{at}]")
+    )
+    board = sized(200, 200)
+    publish_first(
+      master,
+      one_off(board, board, placements, `"a":"white","b":"cobalt"`, all_contrast),
+    )
+  })
+}
+
 const all_contrast = `["a","a"],["a","b"],["b","b"]`
 
 // Adds the shapes of 128 rays, and returns a design in which they're white and cobalt by
