@@ -1,7 +1,7 @@
 import math
 import random
 import ./fit { Survey }
-import ./geometry { Tolerance }
+import ./geometry { Millimeters, Tolerance }
 import ./layout { Piece }
 import ./mosaics
 import ./plain
@@ -238,4 +238,89 @@ test "rays touch just their neighbors, however slim they are and at any toleranc
   var rng = random.new(seed)
   drawn = sketches.pieces_of(fan(edit rng, tolerance.units), index => ["a", "b"][index % 2])
   expect touching(drawn, Repeat { width: 10_000, height: 10_000 }, tolerance) == "a/b"
+}
+
+// A piece with a row of strips along its top, whose ends are each this wide and in this group. The
+// strips lean. If there's any `play`, they have joints between them, and the piece laps them or
+// stops short of them.
+fn fringed(edit rng: random.Rng, ends: [(Int, Text)], play: Int) -> List<Piece> {
+  (lean, joint) = (rng.between(-30 * mm, 30 * mm), rng.between(0, play / 4))
+  var outlines = List<List<Point>>(), left = 0
+  for (width, _) in ends {
+    corners = [(left, 0), (left + width, 0), (left + width + lean, 30 * mm), (left + lean, 30 * mm)]
+    outlines.push(polygon("strip", "a", corners).corners)
+    left += width + joint
+  }
+
+  // Its top edge may have a corner along it, from which its outline may start.
+  top = rng.between(-play, play)
+  (low, high, middle) = (-40 * mm, left + 40 * mm, rng.below(left))
+  corners = [(low, -30 * mm), (high, -30 * mm), (high, top), (middle, top), (low, top)]
+  outlines.push(polygon("center", "center", corners).corners)
+
+  angle = rng.float() * 7.0
+  sketches.pieces_of(
+    outlines.map(outline => mosaics.redrawn(edit rng, sketches.turned(outline, angle), origin)),
+    index => ends.get(index)?.1 else "center",
+  )
+}
+
+test "a group touches a piece just if a run of short joints has twice the tolerance of it" (
+  seed: u64,
+) {
+  var rng = random.new(seed), along = 0, most = 0
+  (tolerance, share) = (rng.between(500, 4_000), rng.float())
+  long: (Int, Text) = (3 * tolerance, "long")
+  var ends: List<(Int, Text)> = [long]
+  widest = rng.between(tolerance / 5, tolerance - 5)
+  for _ in 0..rng.between(1, 30) {
+    width = rng.between(widest / 2, widest)
+    if rng.chance(0.1) {
+      ends.push(long)
+      along = 0
+    } else if rng.chance(share) {
+      ends.push((width, "a"))
+      along += width
+    } else {
+      ends.push((width, "b"))
+    }
+
+    most = max(most, along)
+  }
+
+  repeat = Repeat { width: 1_000, height: 1_000 }
+  play = each(0, tolerance / 2)
+  drawn = fringed(edit rng, ends + [long], play)
+  layout = Layout(repeat, Tolerance(Millimeters.units(tolerance)), drawn)
+  found = contacts(layout, [("center", "a")])
+  if most > 2 * tolerance + 30 { expect found.size == 1 }
+  if most < 2 * tolerance - 30 and play == 0 { expect found.is_empty() }
+}
+
+test "a center touches the rays all round it, however many there are" (
+  seed: u64,
+  tolerance: Tolerance,
+) {
+  var rng = random.new(seed)
+  (per_side, half) = (rng.between(1, 40), rng.between(tolerance.units, 5 * tolerance.units) + 100)
+  center = block("center", -half, -half, 2 * half, 2 * half).corners
+  rays = sketches.sunburst(per_side, 900 * mm, trim: half)
+  drawn = sketches.pieces_of(rays + [center], index => {
+    if index == rays.size { "center" } else { ["a", "b"][index % 2] }
+  })
+
+  expect touching(drawn, Repeat { width: 2_000, height: 2_000 }, tolerance)
+    == "a/b a/center b/center"
+}
+
+test "pieces that meet at corners don't add up, even if their edges are all short" {
+  side = 20 * mm + each(0, 1_000, 2_500)
+  square = plain.around(block("a", 0, 0, side, side).corners, each(1_500, 30 * mm))
+  start = each(0, 1, 2) * square.size / 8
+  outlines = [(0, 0), (1, 1), (1, 0), (0, 1)].map(((x, y)) => {
+    sketches.moved(square[start..] + square[..start], Point { x: x * 20 * mm, y: y * 20 * mm })
+  })
+
+  board = sketches.pieces_of(outlines, index => ["black", "white"][index / 2])
+  expect touching(board, Repeat { width: 40, height: 40 }, 4) == "black/white"
 }
