@@ -6,7 +6,7 @@
 ## Rules that must always hold
 1. No published panel has a gap or an overlap wider than the workshop's tolerance, along its outline and its openings as anywhere else, and however many pieces make the overlap.
 2. Every tile that a panel needs is counted exactly once, even one that neighboring repeats share, and no other is.
-3. A suggested substitution never gives the same color to touching pieces that are marked as contrasting, and nor does a published scheme.
+3. A suggested substitution never gives the same color to touching pieces that are marked as contrasting, and nor does a published scheme. That includes a piece and a group that runs along it, however finely the group is divided.
 4. Nothing in the catalog needs a retired shape or glaze.
 5. Dealers see only what the master approved, and a version never changes once it's saved.
 6. A proposal never brings close colors together on touching pieces that are marked as contrasting.
@@ -44,6 +44,8 @@
 
 ### Colors
 - Pieces touch if they run together, no more than the tolerance apart, for longer than the tolerance. If that's spread over edges that are each shorter, it has to come to twice the tolerance. So pieces that meet only at a corner don't touch, and at 4 mm nor do those that share 3 mm of an edge.
+- Short joints that follow one another along a piece's outline add up, group by group. A group touches the piece if its joints in one such run come to more than twice the tolerance, even with other groups' short joints in between.
+- A joint is short if it wouldn't make its two pieces touch by itself. A run ends at any other joint, or where the outline has none for longer than the tolerance. A piece that lies behind another adds nothing to it.
 - Round tiles that meet at one point touch if their edges there are short enough to end less than the tolerance apart, even with a piece between them. So disks of 64 corners clash at 100 mm across, and don't at 120 mm.
 - Edges that spread to more than the tolerance apart, as a slim ray's two neighbors do, don't touch if other pieces fill the wedge between them to within the tolerance of its point. They always touch if any part of it is bare for longer than the tolerance. The same goes for two rays whose sides end or bend before they're that far apart. Pieces count as rays if they meet at corners that are sharper than a right angle.
 - Two glazes with the same color code are the same color. In a designer's own scheme, any other two count as contrasting, however close they are.

@@ -133,7 +133,7 @@ These are only tested: whether a rectangle takes a tile that has no corner in it
 
 **The border list.** That it has as many tiles as the counts have border pieces, for each shape, group and side, is checked on every call. It's proved that the check passes for counts that this release made, that no tile is in the list twice, and that each item has its tile's shape, glaze and side. Its order, its pages, its corners and its areas are only tested, and so is that it goes by the same report as the counts.
 
-**Colors.** Judging whether two tiles touch is only tested, and two that share no more than the tolerance of an edge don't count as touching. Going by that judgment:
+**Colors.** Judging whether a group touches a piece, by one long joint or a run of short ones, is only tested. Going by that judgment:
 - It's proved that no touching pair of contrasting groups is missed, and that no scheme in a report with no faults gives such a pair the same color code.
 - No proposal gives such a pair the same color, or close colors unless both keep their scheme's glazes. That's checked on every call, as each glaze is chosen.
 

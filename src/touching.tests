@@ -252,9 +252,11 @@ fn fringed(edit rng: random.Rng, ends: [(Int, Text)], play: Int) -> List<Piece> 
     left += width + joint
   }
 
-  // Its top edge may have a corner along it, from which its outline may start.
+  // Its outline may start from the corner along its top. Beside a corner, the sides of one leaning
+  // strip can be enough to touch it, so an exact fit has that corner out of the way.
   top = rng.between(-play, play)
-  (low, high, middle) = (-40 * mm, left + 40 * mm, rng.below(left))
+  (low, high, middle) =
+    (-40 * mm, left + 40 * mm, if play == 0 { -35 * mm } else { rng.below(left) })
   corners = [(low, -30 * mm), (high, -30 * mm), (high, top), (middle, top), (low, top)]
   outlines.push(polygon("center", "center", corners).corners)
 

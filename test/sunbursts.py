@@ -6,11 +6,12 @@ GLAZES = {"white": "#f4efe1", "cobalt": "#1f4e9c", "green": "#1d6b4f", "honey": 
 STRIPED = [["a", "a"], ["a", "b"], ["b", "b"]]
 
 
-def rays(name, count):
+def rays(name, count, trim=0):
     """Adds the shapes of 8 * `count` rays, and places them in the groups a and b by turns."""
     placements = []
     for k in range(count):
-        outline = [[0, 0], [400, 400 * k / count], [400, 400 * (k + 1) / count]]
+        corners = [(trim, k), (400, k), (400, k + 1), (trim, k + 1)][: 4 if trim else 3]
+        outline = [[x, round(x * rise / count, 3)] for x, rise in corners]
         call("POST", "/shapes", {"name": f"{name}-{k}", "outline": outline}, 201)
         for flip in [False, True]:
             placement = {"shape": f"{name}-{k}", "group": "ab"[(k + flip) % 2], "flip": flip}
@@ -41,6 +42,15 @@ def main():
 
     assert faults("many", 0.05, rays("many", 64), STRIPED) == set()
     assert faults("most", 0.01, rays("most", 250), STRIPED) == set()
+
+    # Each of 1,992 rays has 0.016 mm of the center's outline, unless it goes on under the center.
+    call("POST", "/shapes", {"name": "center", "outline": [[-4, -4], [4, -4], [4, 4], [-4, 4]]}, 201)
+    center = [{"shape": "center", "group": "center"}]
+    contrast = STRIPED + [["center", "a"], ["center", "b"]]
+    trimmed, whole = rays("trimmed", 249, trim=4) + center, rays("whole", 249) + center
+    assert faults("sound", 0.5, trimmed, contrast, center="honey") == set()
+    assert faults("white", 0.5, trimmed, contrast, center="white") == {"clash"}
+    assert faults("piled", 0.5, whole, [], center="honey") == {"overlap"}
 
 
 run(main)
