@@ -186,8 +186,14 @@ fn Edge.meets(self, other: Edge) -> Bool {
 }
 
 pub fn Edge.meets_polygon(self, corners: [Point]) -> Bool {
-  sides = edges(corners)
-  sides.any(side => @meets(side)) or sides.count(side => side.passes_right_of(@from)) % 2 == 1
+  var is_inside = false
+  for index, from in corners {
+    side = Edge { from, to: corners[(index + 1) % corners.size] }
+    if @meets(side) { return true }
+    if side.passes_right_of(@from) { is_inside = not is_inside }
+  }
+
+  is_inside
 }
 
 // Returns whether the edge shares a point with the circle itself, and not just with its inside.

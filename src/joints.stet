@@ -3,7 +3,8 @@ import ./geometry { Edge, hairline, Point }
 import ./layout { Layout, Tile }
 
 // A part of an outline that another runs along. `start` and `end` are measured round the outline.
-// `gap` crosses the space between the two, toward the piece's inside, unless that's known to be empty.
+// `gap` crosses the space between the two, toward the piece's inside, unless that's known to be
+// empty.
 data Joint { start: F64, end: F64, at: Point, gap: Edge? = none }
 
 fn Joint.length(self) -> F64 { @end - @start }
@@ -13,9 +14,10 @@ type Surroundings { layout: read Layout, own: Tile, edges: List<Edge>, near: [Ti
 
 // Returns a point where the group touches the piece. `near` is all the tiles around that.
 //
-// A tile touches it if their outlines run together for longer than the tolerance. A curve is made of
-// many short edges, so those are added up. Their sum has to be twice as long, since two corners that
-// overlap a little have two short joints. So does that of a group's tiles, in one run of short joints.
+// A tile touches it if their outlines run together for longer than the tolerance. A curve is made
+// of many short edges, so those are added up. Their sum has to be twice as long, since two corners
+// that overlap a little have two short joints. So does that of a group's tiles, in one run of short
+// joints.
 pub fn contact(layout: Layout, piece: Size, group: Str, near: [Tile]) -> Point? {
   around = Surroundings { layout, own: Tile.of(piece), edges: layout.edges(Tile.of(piece)), near }
   tolerance = F64(layout.tolerance.units)
@@ -81,8 +83,8 @@ fn Surroundings.has_between(self, tile: Tile, line: Edge) -> Bool {
   @near.any(third => third != @own and third != tile and lies_on(@layout, third, line))
 }
 
-// Returns those of a tile's joints that are short, even where they follow one another round a curve.
-// The tile has to be next to the piece there, or lap it, and not lie behind another.
+// Returns those of a tile's joints that are short, even where they follow one another round a
+// curve. The tile has to be next to the piece there, or lap it, and not lie behind another.
 fn Surroundings.short_joints(self, tile: Tile, joints: [Joint]) -> List<Joint> {
   tolerance = F64(@layout.tolerance.units)
   direct = joints.filter(joint => {
@@ -134,7 +136,9 @@ fn points(edges: [Edge]) -> List<Point> {
 }
 
 fn lies_on(layout: Layout, tile: Tile, line: Edge) -> Bool {
-  layout.bounds(tile).meets(line.bounds()) and line.meets_polygon(layout.corners(tile))
+  (piece, offset) = (layout.pieces[tile.piece], layout.offset(tile))
+  moved = Edge { from: line.from.minus(offset), to: line.to.minus(offset) }
+  piece.bounds.meets(moved.bounds()) and moved.meets_polygon(piece.corners)
 }
 
 // The part of an edge that has another edge alongside it. `start` and `end` are measured along the
@@ -158,9 +162,9 @@ fn Stretch.of(edge: Edge, other: Edge) -> Stretch? {
   Stretch { edge, start, end, start_away, end_away: start_away + slope * (end - start) }
 }
 
-// Returns the part of the edge along which the two run together. Edges that spread apart do so until
-// they're more than `widest` apart, unless other pieces fill the wedge between them. Two rays' sides
-// make a wedge even if they end before they're that far apart.
+// Returns the part of the edge along which the two run together. Edges that spread apart do so
+// until they're more than `widest` apart, unless other pieces fill the wedge between them. Two
+// rays' sides make a wedge even if they end before they're that far apart.
 fn Stretch.shared(
   self,
   tolerance: F64,
@@ -182,7 +186,7 @@ fn Stretch.shared(
   narrowest = @along_at(0.0)
   var start = narrowest, end = narrowest, at: Point? = none
   for limit in [@along_at(-widest), @along_at(widest)] {
-    if limit == narrowest { continue }
+    if (limit - narrowest).abs() <= hairline { continue }
     at = @bare_point(narrowest, limit, tolerance, is_filled) else continue
     (start, end) = (min(start, limit), max(end, limit))
   }
