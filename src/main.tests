@@ -1546,6 +1546,50 @@ test "a sunburst stays published at the finest tolerance, and gets its proposals
   })
 }
 
+fn with_key(client: TestClient, key: Str) -> TestClient {
+  client.with_header("idempotency-key", key)
+}
+
+// Saves a size whose last column of squares sticks out by 0.2 mm, and returns its design.
+fn save_short_squares(master: TestClient) -> Text {
+  add_block(master, "square", 100_000, 100_000)
+  design = squares_at(`"width":599.8,"height":400`)
+  expect master.post(versions, design).status() == 201
+  design
+}
+
+test "a late retry of a tighter tolerance leaves the counts alone" with scenarios {
+  with_server(() => {
+    (master, _) = open_workshop()
+    _ = save_short_squares(master)
+    first = with_key(master, "k1").put("/tolerance", `{"mm":0.1}`)
+    set_tolerance(master, "0.5")
+    expect master.post(approve, "").status() == 200
+
+    again = with_key(master, "k1").put("/tolerance", `{"mm":0.1}`)
+    expect again.status() == 200 and again.body == first.body
+    expect master.get("/tolerance").json_at("mm") == "0.500"
+    expect totals(master, "{first_version}/counts") == ["table plain: 24 + 0"]
+  })
+}
+
+const in_green = `{"schemes":[{"name":"plain","glazes":{"a":"green"}}]}`
+
+test "a recoloring is repeated after the old draft has been deleted" with scenarios {
+  with_server(() => {
+    (master, _) = open_workshop()
+    second = save_sound(master, save_short_squares(master))
+    first = with_key(master, "k2").post("{second}/recolor", in_green)
+    expect master.delete(second).status() == 204
+
+    again = with_key(master, "k2").post("{second}/recolor", in_green)
+    expect again.status() == 201 and again.body == first.body and again.int_at("number") == 3
+    list = master.get(versions)
+    expect list.int_at("items.size") == 2
+    expect list.int_at("items.0.number") == 1 and list.int_at("items.1.number") == 3
+  })
+}
+
 // A tolerance, and a joint in micrometers that fits it but no finer one.
 table Fineness | mm: Str | joint: Int {
   fine         | "0.1"   | 0
