@@ -3,7 +3,7 @@ import json { Json }
 import tasks
 import server/access_test { Customer }
 import server/request_search
-import server/scenarios { Reply, TestClient, anonymous, as_user, kill, power_loss, start }
+import server/scenarios { Reply, TestClient, anonymous, as_user, kill, power_loss, start, wait }
 import server/two_worlds
 import ./geometry { Millimeters }
 import ./inspection { Place }
@@ -644,16 +644,18 @@ test "an unpublished version reads as if it had just been saved, and as approvin
   })
 }
 
+// These squares of 250 mm are one piece at 0.5 mm. At 0.1 mm they're two, and over 5,000 tiles lie
+// near each.
+const heap: Text = `{"title":"Heap","repeat":{"width":10,"height":10},"placements":[`
+  + `{"shape":"square","group":"a"},{"shape":"square","group":"a","at":[0.3,0]}],`
+  + `"sizes":[{"name":"small","width":10,"height":10}],`
+  + `"schemes":[{"name":"plain","glazes":{"a":"white"}}]}`
+
 test "a draft that's past a limit at the new tolerance is read as it was saved" with scenarios {
   with_server(() => {
     (master, amina) = open_workshop()
 
-    // These are one piece at 0.5 mm. At 0.1 mm they're two, and over 5,000 tiles lie near each.
     _ = amina.post("/shapes", square.replace("50", "250"))
-    heap = `{"title":"Heap","repeat":{"width":10,"height":10},"placements":[`
-      + `{"shape":"square","group":"a"},{"shape":"square","group":"a","at":[0.3,0]}],`
-      + `"sizes":[{"name":"small","width":10,"height":10}],`
-      + `"schemes":[{"name":"plain","glazes":{"a":"white"}}]}`
     expect amina.post(versions, heap).text_at("report.faults.0.kind") == "overlap"
     paths = ["", "/counts", "/borders", "/drawing"].map(part => "{first_version}{part}")
     replies = paths.map(path => amina.get(path))
@@ -1587,6 +1589,122 @@ test "a recoloring is repeated after the old draft has been deleted" with scenar
     list = master.get(versions)
     expect list.int_at("items.size") == 2
     expect list.int_at("items.0.number") == 1 and list.int_at("items.1.number") == 3
+  })
+}
+
+// A request for each route that changes patterns, materials or the tolerance.
+table Write    | method: Str | path: Str                            | body: Str {
+  add_glaze    | "POST"      | "/glazes"                            | `{"name":"black","color":"#101010"}`
+  add_shape    | "POST"      | "/shapes"                            | `{"name":"half","outline":[[0,0],[9,0],[0,9]]}`
+  save         | "POST"      | "/patterns/star/versions"            | "the design"
+  recolor      | "POST"      | "/patterns/star/versions/2/recolor"  | in_green
+  tighten      | "PUT"       | "/tolerance"                         | `{"mm":0.1}`
+  loosen       | "PUT"       | "/tolerance"                         | `{"mm":0.5}`
+  approve      | "POST"      | "/patterns/star/versions/1/approve"  | ""
+  correct      | "PUT"       | "/glazes/white/color"                | `{"color":"#fffff0"}`
+  correct_back | "PUT"       | "/glazes/white/color"                | `{"color":"#f4efe1"}`
+  delete       | "DELETE"    | "/patterns/star/versions/2"          | ""
+  withdraw     | "POST"      | "/patterns/star/versions/1/withdraw" | ""
+  retire_glaze | "POST"      | "/glazes/green/retire"               | ""
+  retire_shape | "POST"      | "/shapes/square/retire"              | ""
+}
+
+fn Write.send(self, client: TestClient, design: Str) -> Reply {
+  client.call(@method, @path, if self is :save { design } else { @body })
+}
+
+fn everything(master: TestClient) -> List<Text> {
+  lists: List<Text> = ["/tolerance", "/glazes", "/shapes", "/patterns", "/catalog"]
+  bodies(master, lists) + [master.get("{first_version}/counts").body]
+}
+
+type Writes = List<Write> where it.size <= 6
+
+test "whatever has happened since, a repeat gets the first reply and changes nothing" (
+  extra: Writes,
+  pause: Write,
+) with scenarios {
+  with_server(() => {
+    (master, _) = open_workshop()
+    design = save_short_squares(master)
+    var done = List<(TestClient, Write, Reply)>()
+    for writes in [Write.all[..Int(pause)] + extra, copy Write.all[Int(pause)..]] {
+      for write in writes {
+        client = with_key(master, "key-{done.size}")
+        reply = write.send(client, design)
+        if reply.status() < 300 { done.push((client, write, reply)) }
+      }
+
+      before = everything(master)
+      for (client, write, first) in done {
+        again = write.send(client, design)
+        expect again.status() == first.status() and again.body == first.body
+      }
+
+      expect everything(master) == before
+    }
+
+    if extra.is_empty() { expect done.size == Write.all.size }
+  })
+}
+
+test "a repeat gets the first reply even if its design could no longer be checked" with scenarios {
+  with_server(() => {
+    (master, _) = open_workshop()
+    _ = master.post("/shapes", square.replace("50", "250"))
+    first = with_key(master, "k").post(versions, heap)
+    set_tolerance(master, "0.1")
+    expect master.post(versions, heap).text_at("error") == "too_many_tiles"
+
+    again = with_key(master, "k").post(versions, heap)
+    expect again.status() == 201 and again.body == first.body
+  })
+}
+
+test "a key lasts for a day, through a restart, and is for just one request" with scenarios {
+  with_server(() => {
+    (master, _) = open_workshop()
+    _ = save_short_squares(master)
+    keyed = with_key(master, "k")
+    first = keyed.put("/tolerance", `{"mm":0.1}`)
+    set_tolerance(master, "0.5")
+    expect master.post(approve, "").status() == 200
+    before = everything(master)
+
+    wait(23h + 50m)
+    kill()
+    start([])
+    expect keyed.put("/tolerance", `{"mm":0.1}`).body == first.body
+    expect keyed.put("/tolerance", `{"mm":0.2}`).text_at("error") == "key_reused"
+    expect everything(master) == before
+
+    wait(20m)
+    expect keyed.put("/tolerance", `{"mm":0.1}`).status() == 200
+    expect master.get("/tolerance").json_at("mm") == "0.100"
+  })
+}
+
+test "a retry that overlaps its first try gets the same reply, and undoes nothing later"
+    with scenarios {
+  with_server(() => {
+    (master, _) = open_workshop()
+    design = save_short_squares(master)
+    _ = save_sound(master, design)
+    expect master.post(approve, "").status() == 200
+
+    (write, later) =
+      each((Write.tighten, [Write.loosen, :approve]), (:recolor, [:delete, :approve]))
+    replies = simulate(only: [], () => tasks.map_index(2, index => {
+      reply = write.send(with_key(master, "k"), design)
+      if index == 0 {
+        for next in later { expect next.send(master, design).status() < 300 }
+      }
+
+      reply
+    }))
+
+    expect replies[0].status() < 300 and replies[1].body == replies[0].body
+    expect totals(master, "{first_version}/counts") == ["table plain: 24 + 0"]
   })
 }
 
