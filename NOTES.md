@@ -15,6 +15,7 @@
 9. The border list always agrees with the counts, for each shape, glaze and side.
 10. Only the master changes a glaze's color.
 11. A glaze has one color at a time, the same wherever it's shown, and a correction that was answered with 200 survives a restart.
+12. Repeating a request that succeeded, under the same key, changes nothing.
 
 ## Other rules
 ### Fit

@@ -56,6 +56,11 @@ Whoever joins is a dealer. A designer may do all that a dealer may, and the mast
 
 A list returns `{items, next}`, and takes `?limit=` and `?from=NEXT`. An error is `{error, message}`. `GET /healthz` says whether the server is up.
 
+## Sending a request again
+A request that changes patterns, materials or the tolerance may have an `Idempotency-Key` header. If it succeeded, sending it again with the same key gets the first reply and changes nothing, whatever has happened since. A key belongs to one account, and lasts for 24 hours, even through a restart. After that, the request is carried out anew.
+
+A request that was refused runs again, and a different one under a used key gets 409 `key_reused`. The caller still needs the route's role. If the server's memory was half full, a reply of over 2,000 bytes isn't kept, and its repeat gets 409 `already_done`.
+
 ## A design
 examples/star-and-cross.json is a whole one. Lengths are millimeters, to three places, with y up. Angles are degrees counterclockwise, to six places. Names have lower-case letters, digits and hyphens.
 
@@ -148,6 +153,8 @@ It's also proved that a proposal gives each group a glaze that isn't retired, an
 - The counts, border lists and drawings that are made for a dealer, and their refusals, don't depend on the design or report of any unpublished version.
 
 That only the master publishes or withdraws a version is checked on every write. Otherwise, who may use each route is only tested, as is who may delete a draft. That no route gives an unpublished version away to a dealer is tested by running the server with and without one.
+
+**Repeats** are only tested, by sending each kind of write again after others, and at the same time as its first try.
 
 **Drawings** are only tested, by reading the SVG back and comparing its colors and its clipping with tiles and figures laid by hand. Reading requests and writing JSON are only tested too.
 

@@ -32,8 +32,8 @@ DESIGN = {
 
 
 def publish(index):
-    call("POST", f"/patterns/p{index}/versions", DESIGN, 201)
-    call("POST", f"/patterns/p{index}/versions/1/approve")
+    call("POST", f"/patterns/{index:064}/versions", DESIGN, 201)
+    call("POST", f"/patterns/{index:064}/versions/1/approve")
 
 
 def listed(path):
@@ -63,7 +63,9 @@ def main():
         assert call("PUT", "/tolerance", {"mm": mm})["withdrawn"] == []
     assert listed("/catalog") == listed("/patterns") == VERSIONS
 
-    assert len(call("POST", "/shapes/shape-7/retire")["withdrawn"]) == VERSIONS
+    retirement = call("POST", "/shapes/shape-7/retire", key="once")
+    assert len(retirement["withdrawn"]) == VERSIONS
+    assert call("POST", "/shapes/shape-7/retire", key="once") == retirement
     assert listed("/catalog") == 0
 
 

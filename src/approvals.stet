@@ -7,6 +7,7 @@ import ./accounts { Master }
 import ./geometry { Tolerance }
 import ./materials { Color, Name }
 import ./patterns { ReportView, Summary }
+import ./retries { Done }
 import ./state { database, State, VersionKey, Withdrawal }
 import ./verdicts { Verdict }
 
@@ -28,7 +29,12 @@ data Refusal is Json { error: Text, message: Text, report: ReportView }
 // The version is inspected again, since the tolerance or a color may have changed since it was
 // saved.
 fn approve(master: Master, request: Request, pattern: Name, number: Int) -> Response {
-  verdict = database.read(request, state => Verdict(state, (pattern, number), state.tolerance))
+  verdict = retries.prepare(request, master, () => {
+    database.read(request, state => Verdict(state, (pattern, number), state.tolerance))
+  }) catch Done(done) {
+    return done.reply
+  }
+
   database.write(request, master, (state, tx) => {
     (key, report) = (verdict.key, verdict.report)
     version = error.found(state.versions.get(key))
@@ -69,31 +75,25 @@ data Setting is Json { mm: Tolerance }
 data Withdrawn { pattern: Text, number: Int }
 data Outcome is Json { mm: Tolerance, withdrawn: List<Withdrawn> }
 
-// What's published is inspected again at a tighter tolerance, and stays only if it passes. Each new
-// report is saved at once, so a request that's sent again goes on from where the last one stopped.
+// What's published is inspected again at a tighter tolerance, and stays only if it passes.
 fn set_tolerance(master: Master, request: Request, new: Setting) -> Response {
-  // `blamed` has the colors of the versions that failed for nothing else, which may be corrected.
-  var failed = Set<VersionKey>(), blamed = Set<(Text, Color)>()
-  for key in database.read(request, state => state.too_loose_for(new.mm)) {
-    verdict = database.read(request, state => verdict_within_limits(state, key, new.mm)) else {
-      failed.add(key)
-      continue
-    }
+  // These are read before the key is looked up. If a first try succeeds after that, it will have
+  // dealt with all of them, so this one has nothing left to change.
+  loose = database.read(request, state => {
+    state.too_loose_for(new.mm).map(key => (key, approved_at(state, key)))
+  })
 
-    if verdict.report.faults.is_empty() {
-      database.change(master, (state, _) => state.tighten_listing(verdict))
-      continue
-    }
-
-    failed.add(key)
-    if verdict.report.faults.all(fault => fault is :clash(_)) {
-      for glaze, color in verdict.colors { blamed.add((glaze, color)) }
-    }
+  failures = retries.prepare(
+    request,
+    master,
+    () => tighten(master, request, loose, new.mm),
+  ) catch Done(done) {
+    return done.reply
   }
 
   database.write(request, master, (state, tx) => {
-    if not state.too_loose_for(new.mm).all(key => failed.has(key))
-        or blamed.any(((glaze, color)) => state.glazes.get(glaze)?.color != color) {
+    if not state.too_loose_for(new.mm).all(key => failures.versions.has(key))
+        or failures.blamed.any(((glaze, color)) => state.glazes.get(glaze)?.color != color) {
       fail changed_meanwhile()
     }
 
@@ -101,6 +101,45 @@ fn set_tolerance(master: Master, request: Request, new: Setting) -> Response {
       state.set_tolerance(new.mm, tx.now).map(((pattern, number)) => Withdrawn { pattern, number })
     http.json_of(200, Outcome { mm: new.mm, withdrawn })
   })
+}
+
+fn approved_at(state: State, key: VersionKey) -> Moment? {
+  state.published.read(key, listing => listing.approved_at)
+}
+
+// `blamed` has the colors of the versions that failed for nothing else, which may be corrected.
+data Failures { versions: Set<VersionKey> = Set(), blamed: Set<(Text, Color)> = Set() }
+
+// Each new report is saved at once, so a request that's sent again goes on from where the last one
+// stopped. A version that has been approved again since `loose` was read keeps its own.
+fn tighten(
+  master: Master,
+  request: Request,
+  loose: [(VersionKey, Moment?)],
+  mm: Tolerance,
+) -> Failures {
+  var failures = Failures {}
+  for (key, approval) in loose {
+    verdict = database.read(request, state => verdict_within_limits(state, key, mm)) else {
+      failures.versions.add(key)
+      continue
+    }
+
+    if verdict.report.faults.is_empty() {
+      database.change(master, (state, _) => {
+        if approved_at(state, key) == approval { state.tighten_listing(verdict) }
+      })
+
+      continue
+    }
+
+    failures.versions.add(key)
+    if verdict.report.faults.all(fault => fault is :clash(_)) {
+      for glaze, color in verdict.colors { failures.blamed.add((glaze, color)) }
+    }
+  }
+
+  failures
 }
 
 // Returns none if the version has too many tiles at this tolerance.

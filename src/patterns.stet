@@ -10,6 +10,7 @@ import ./geometry { Tolerance }
 import ./inspection { Fault, Report }
 import ./materials { Name }
 import ./paging { Page, Wanted }
+import ./retries { Done }
 import ./state { database, Role, State, Status, Version, VersionKey, Withdrawal }
 
 // For the routes that lay out or check a design.
@@ -99,10 +100,12 @@ pub fn add_version(
   pattern: Name,
   design: Design,
 ) -> Response {
-  report = database.read(request, state => {
+  report = retries.prepare(request, designer.caller, () => database.read(request, state => {
     design.check_figures()
     state.inspect(design, state.tolerance)
-  })
+  })) catch Done(done) {
+    return done.reply
+  }
 
   database.write(request, designer.caller, (state, tx) => {
     state.refuse_retired(design)

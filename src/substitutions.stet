@@ -12,6 +12,7 @@ import ./layout { Layout }
 import ./lookahead { Budget }
 import ./materials { Material, Name }
 import ./recolor { Coloring, Swatch }
+import ./retries { Done }
 import ./state { database, State, too_many_tiles }
 import ./patterns
 import ./touching { Contact }
@@ -166,7 +167,12 @@ fn save_recolored(
   number: Int,
   new: NewSchemes,
 ) -> Response {
-  design = error.found(database.state().versions.get((pattern, number))).design
+  design = retries.prepare(request, designer.caller, () => {
+    error.found(database.state().versions.get((pattern, number))).design
+  }) catch Done(done) {
+    return done.reply
+  }
+
   recolored_design = error.check_field(
     "schemes",
     design.with_schemes(new.schemes),

@@ -7,6 +7,7 @@ import ./accounts { Designer, Master }
 import ./corrections { Correction }
 import ./materials { Color, Glaze, Material, Name, Outline, Shape }
 import ./paging { Page, Wanted }
+import ./retries { Done }
 import ./state { database, State }
 import ./approvals
 import ./patterns
@@ -53,12 +54,24 @@ data NewColor is Json { color: Color }
 // An error's usual body, with the version that stands in the way.
 data Refusal is Json { error: Text, message: Text, pattern: Text, number: Int }
 
-fn correct_glaze(master: Master, request: Request, name: Name, new: NewColor) -> Response {
-  // A later round only checks what changed during the one before.
-  var correction = Correction(name, new.color)
+// A later round only checks what changed during the one before.
+fn checked(request: Request, name: Name, color: Color) -> Correction {
+  var correction = Correction(name, color)
   while correction.clashes_in is none
       and not database.read(request, state => correction.unchecked_in(state).is_empty()) {
     correction = database.read(request, state => correction.checked(state))
+  }
+
+  correction
+}
+
+fn correct_glaze(master: Master, request: Request, name: Name, new: NewColor) -> Response {
+  correction = retries.prepare(
+    request,
+    master,
+    () => checked(request, name, new.color),
+  ) catch Done(done) {
+    return done.reply
   }
 
   database.write(request, master, (state, tx) => {

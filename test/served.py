@@ -10,12 +10,14 @@ LOGIN = {"name": "maalem", "password": "a long password"}
 token = None
 
 
-def call(method, path, body=None, status=200):
+def call(method, path, body=None, status=200, key=None):
     data = None if body is None else json.dumps(body).encode()
     request = urllib.request.Request(os.environ["URL"] + path, data, method=method)
     request.add_header("content-type", "application/json")
     if token:
         request.add_header("authorization", "Bearer " + token)
+    if key:
+        request.add_header("idempotency-key", key)
     started = time.monotonic()
     try:
         reply = urllib.request.urlopen(request, timeout=300)
