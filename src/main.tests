@@ -1548,6 +1548,44 @@ test "a sunburst stays published at the finest tolerance, and gets its proposals
   })
 }
 
+// Saves a design, and returns the lines of its cutting list.
+fn cut_lines(master: TestClient, design: Str) -> List<Text> {
+  reply = master.get("{save_sound(master, design)}/counts")
+  List.filled_by(reply.int_at("counts.0.pieces.size"), index => {
+    line = "counts.0.pieces.{index}"
+    side = if reply.json_at("{line}.mirrored") == "true" { "mirrored" } else { "plain" }
+    "{side}: {reply.int_at("{line}.whole")} + {reply.int_at("{line}.border")}"
+  })
+}
+
+test "a kite whose sides differ by 0.001 mm has one line" with scenarios {
+  with_server(() => {
+    (master, _) = open_workshop()
+    add_shape(master, "kite", [(0, 0), (92_295, -38_231), (100_000, 0), (92_295, 38_232)])
+    kites = [
+      placed("kite", "a"),
+      placed("kite", "a", `"flip":true,"turn":180,"at":[92.295,38.231]`),
+    ]
+    design = one_off(`"width":100,"height":76.463`, sized(600, 400), kites, `"a":"white"`)
+    expect cut_lines(master, design) == ["plain: 49 + 29"]
+  })
+}
+
+test "a triangle has one line if its mirror image is within 0.03 mm, and two if it's lopsided"
+    with scenarios {
+  with_server(() => {
+    (master, _) = open_workshop()
+    (base, tip, lines) = each(
+      (13_970, 13_916, "plain: 200 + 0"),
+      (14_000, 13_800, "plain: 100 + 0, mirrored: 100 + 0"),
+    )
+    add_shape(master, "half", [(0, 0), (base, 0), (tip, tip)])
+    halves = placed("half", "a", `"copies":[{"by":"mirror","through":[0,0],"angle":45}]`)
+    design = one_off(sized(14, 14), sized(140, 140), [halves], `"a":"white"`)
+    expect cut_lines(master, design).join(", ") == lines
+  })
+}
+
 fn with_key(client: TestClient, key: Str) -> TestClient {
   client.with_header("idempotency-key", key)
 }
