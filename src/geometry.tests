@@ -107,3 +107,45 @@ test "a star or a disk that's drawn to 0.01 mm is symmetrical" (seed: u64, is_st
 
   expect is_symmetrical(corners)
 }
+
+// Returns the corners of one side of a symmetrical shape, from 2 mm to 1 m across. It may be as
+// wide as it's long, or nearly round, so that many pairs of its corners are about as far apart.
+fn half_shape(edit rng: random.Rng) -> List<Point> {
+  (count, size) = (rng.between(1, each(3, 30)), rng.between(mm, each(20 * mm, 500 * mm)))
+  dent = if rng.chance(0.5) { 100 } else { size / 2 }
+  List.filled_by(count, index => {
+    angle = math.pi * (F64(index) + 0.3 + 0.4 * rng.float()) / F64(count)
+    sketches.turned([Point { x: size - rng.below(dent), y: 0 }], angle)[0]
+  })
+}
+
+test "a shape is symmetrical if its mirror image is within 0.03 mm, however that has to be laid" (
+  seed: u64,
+) {
+  var rng = random.new(seed)
+  upper = half_shape(edit rng)
+  reach = nearest(distance(Point { x: 0, y: 0 }, upper[0]))
+  var corners = [Point { x: reach, y: 0 }] + upper
+  if rng.chance(0.5) { corners.push(Point { x: -reach, y: 0 }) }
+  corners += upper.reversed().map(corner => Point { ..corner, y: -corner.y })
+
+  // Each corner is up to 0.015 mm out, so it's within 0.03 mm of its counterpart's image.
+  drawn = sketches.turned(corners, rng.float() * 7.0).map(corner => {
+    corner.plus(sketches.turned([Point { x: 13, y: 0 }], rng.float() * 7.0)[0])
+  })
+
+  expect is_symmetrical(mosaics.redrawn(edit rng, drawn, mosaics.nudge(edit rng, 100 * mm)))
+}
+
+// At best, the mirror image is laid half the bump's height out, on both long sides.
+test "a bar with a bump is symmetrical up to 0.045 mm, and never past 0.05 mm" (seed: u64) {
+  var rng = random.new(seed)
+  (length, is_low) = (rng.between(20 * mm, 900 * mm), each(false, true))
+  (width, at) = (rng.between(2 * mm, length / 2), rng.between(2 * mm, length / 3))
+  height = if is_low { rng.between(0, 86) } else { rng.between(104, 200) }
+  bump = [(at - mm, 0), (at, -height), (at + mm, 0)]
+  bar = polygon(bump + [(length, 0), (length, width), (0, width), (0, 0)])
+  drawn =
+    mosaics.redrawn(edit rng, sketches.turned(bar, rng.float() * 7.0), mosaics.nudge(edit rng, mm))
+  expect is_symmetrical(drawn) == is_low
+}
