@@ -37,7 +37,7 @@
 - A tile is laid if any part of it is more than half the tolerance inside the panel. It's then whole if no part is more than that outside, so an opening or a notch that's no wider than the tolerance cuts nothing.
 - A size has an `edge_gap` if a point more than half the tolerance inside the panel is further than that from every laid tile, or if no tile is laid.
 - A tile that the panel's edge cuts is one border piece, however many parts it's cut into. Offcuts aren't reused, and nothing is added for breakage.
-- A glazed tile can't be laid face down, so a reflected piece is listed apart, as `mirrored`, unless its mirror image lies on its shape to within 0.05 mm all the way round.
+- A glazed tile can't be laid face down, so a reflected piece is listed apart, as `mirrored`, unless its mirror image lies on its shape to within 0.05 mm all the way round. README.md says how closely that's judged.
 - An unpublished version whose repeat doesn't fit has no counts, and no border list.
 - The border list goes by the tolerance that the counts do. An `area` is rounded to the nearest square millimeter, so it may be 0.
 - A version that an earlier release counted differently keeps its counts. A border list that would disagree with them gets 409 `stale_counts`, until the master approves the version again.

@@ -101,6 +101,9 @@ api '/patterns/round-star/versions/1/borders?limit=5'
 api /patterns/round-star/versions/1/drawing > tmp/round.svg
 ```
 
+## Mirrored pieces
+A reflected piece is listed as `mirrored` unless its mirror image can be laid on its shape to within 0.05 mm all the way round. If the best way to lay it is within 0.045 mm, it's never listed apart. Between those two, it may be.
+
 ## The border list
 Any size has one, shaped or not. Each item is `{shape, glaze, mirrored, corners, area}`. `corners` are those of the uncut tile where it lies, measured as figures are, and `area` is how many square millimeters of it are inside the panel. Items are in order of their lowest y, and then of their lowest x.
 

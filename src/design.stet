@@ -9,6 +9,7 @@ import ./panel { Panel }
 import ./placing { Placement }
 import ./recolor { Coloring, Swatch }
 import ./repeat { Repeat }
+import ./symmetry
 import ./touching
 
 pub type Openings = List<Figure> where it.size <= 8, "must be at most 8 figures"
@@ -192,14 +193,16 @@ pub fn Design.layout(self, stock: Stock, tolerance: Tolerance) -> Layout {
       and piece.group == placement.group
   }
 
-  var drawn = List<Piece>()
+  var drawn = List<Piece>(), is_lopsided = Map<Text, Bool>()
   for index, placement in @placements {
     outline = stock.outlines.get(placement.shape) else panic("the stock has the design's shapes")
     template = outline.map(corner => Point.at(corner))
-    is_lopsided = not geometry.is_symmetrical(template)
     for corners in placement.outlines(outline) {
-      is_mirrored =
-        is_lopsided and geometry.is_clockwise(corners) != geometry.is_clockwise(template)
+      is_mirrored = geometry.is_clockwise(corners) != geometry.is_clockwise(template)
+        and is_lopsided.get_or_insert_by(
+          placement.shape,
+          () => not symmetry.is_symmetrical(template),
+        )
       drawn.push(Piece(index, placement.shape, placement.group, corners, is_mirrored))
     }
   }

@@ -241,73 +241,6 @@ pub fn is_clockwise(corners: [Point]) -> Bool {
   edges(corners).sum(edge => edge.from.minus(corners[0]).cross(edge.direction())) < 0
 }
 
-// How far, in micrometers, rounding by a designer may put a symmetrical outline out.
-const symmetry_slack = 50.0
-
-// Returns whether the outline's mirror image can be laid on it, so that both are the same cut. That
-// would put two of the corners that are farthest apart on two others that are.
-pub fn is_symmetrical(corners: [Point]) -> Bool {
-  pairs = widest_pairs(corners)
-
-  // A corner where the outline runs straight on needn't have a counterpart.
-  sharpest = pairs.max_by(((from, to)) => bend(corners, from) + bend(corners, to))
-    else panic("an outline has corners")
-  outline = traced(corners, sharpest.0, sharpest.1, step: 1)
-  pairs.any(((from, to)) => run_together(outline, traced(corners, from, to, step: -1)))
-}
-
-// Returns the positions of the corners that are farthest apart, or nearly so, in both orders.
-fn widest_pairs(corners: [Point]) -> List<(Int, Int)> {
-  var pairs = List<(Int, Int)>(), width = 0.0
-  for from, corner in corners {
-    for to in 0..from {
-      apart = distance(corner, corners[to])
-      width = max(width, apart)
-      if apart >= width - 2.0 * symmetry_slack { pairs += [(from, to), (to, from)] }
-    }
-  }
-
-  pairs.filter(((from, to)) => distance(corners[from], corners[to]) >= width - 2.0 * symmetry_slack)
-}
-
-// Returns the angle by which the outline turns at this corner.
-fn bend(corners: [Point], at: Int) -> F64 {
-  before = corners[at].minus(corners[(at - 1).floor_mod(corners.size)])
-  after = corners[(at + 1) % corners.size].minus(corners[at])
-  F64(before.cross(after).abs()).atan2(F64(before.dot(after)))
-}
-
-// Returns the edges from corner `from` on, laid so that it and `to` are on the x axis, on each side
-// of the origin. A `step` of -1 gives those of the mirror image, which go round the same way.
-fn traced(corners: [Point], from: Int, to: Int, step: Int) -> List<Edge> {
-  (axis, length) = (corners[to].minus(corners[from]), distance(corners[from], corners[to]))
-  edges(List.filled_by(corners.size, index => {
-    offset = corners[(from + step * index).floor_mod(corners.size)].minus(corners[from])
-    Point {
-      x: nearest(F64(axis.dot(offset)) / length - length / 2.0),
-      y: nearest(F64(step * axis.cross(offset)) / length),
-    }
-  }))
-}
-
-// Goes round both outlines at once, a corner of either one at a time, since one may have a corner
-// where the other runs straight on. Near a sharp tip, only trying both shows which comes next.
-fn run_together(first: [Edge], second: [Edge]) -> Bool {
-  var reached: List<(Int, Int)> = [(0, 0)]
-  while not reached.is_empty() {
-    var next = List<(Int, Int)>()
-    for (i, j) in reached {
-      if i == first.size or j == second.size { return true }
-      if second[j].distance_to(first[i].to) <= symmetry_slack { next.push_unique((i + 1, j)) }
-      if first[i].distance_to(second[j].to) <= symmetry_slack { next.push_unique((i, j + 1)) }
-    }
-
-    reached = next
-  }
-
-  false
-}
-
 pub fn Edge.distance_to(self, point: Point) -> F64 {
   (direction, offset) = (@direction(), point.minus(@from))
   if direction.dot(offset) <= 0 { return distance(@from, point) }
