@@ -54,6 +54,11 @@ def most_pieces():
     # Teeth stick out of the top and the right, and in from the left and the bottom.
     assert publish_and_count("most") == (499 * 499, 999 + 1000)
 
+    # Laid 0.2 mm closer, they all lap their neighbors, by less than the tolerance.
+    for placement in placements:
+        placement["at"] = [round(at * 0.99, 1) for at in placement["at"]]
+    assert save("lapped", (990, 792), placements)["report"]["faults"] == []
+
     # All in one heap, they overlap.
     for index, placement in enumerate(placements):
         placement["at"], placement["turn"] = [index % 50, index // 50], index % 360
@@ -118,8 +123,10 @@ def main():
     assert [len(scheme["proposals"]) for scheme in offer["schemes"]] == [3] * 12
     assert all(scheme["complete"] for scheme in offer["schemes"])
 
-    for name in ["most", "heap", "rays"]:
-        assert call("GET", f"/patterns/{name}/versions/1")["report"]["tolerance"] == 0.01
+    for name, kinds in [("most", set()), ("heap", {"gap", "overlap"}), ("rays", {"gap"})]:
+        report = call("GET", f"/patterns/{name}/versions/1")["report"]
+        assert report["tolerance"] == 0.01
+        assert {fault["kind"] for fault in report["faults"]} == kinds, name
 
 
 run(main)
