@@ -1,7 +1,7 @@
 # Notes
 
 ## Open questions
-- **What if a correction would give one color to touching, contrasting pieces of a published version?** The ticket lets any color through, but rule 3 forbids that one. So it gets 409 `would_clash`, and the master can withdraw the version, or send a code that's one step away. The alternative is to take the color and withdraw those versions, but they'd need a new approval, which the ticket rules out.
+- **Should two finely divided groups count as touching each other?** Short joints add up along one piece's outline. So where two groups meet and both are cut so finely that no piece has twice the tolerance of the other, as where the ends of two rings of slim rays meet, they don't touch.
 
 ## Rules that must always hold
 1. No published panel has a gap or an overlap wider than the workshop's tolerance, along its outline and its openings as anywhere else, and however many pieces make the overlap.
@@ -22,7 +22,7 @@
 - A gap or an overlap goes by its width: the widest circle that fits in it. A long hairline joint passes, and a small missing tile doesn't.
 - An overlap is whatever is covered twice, by any number of pieces, along with the fine joints between those. README.md says which joints are fine, and when rims are refused where several pieces meet.
 - Shapes are real tiles, so they are never scaled to a size.
-- A gap is measured to about 0.001 mm along an edge. Among corners, one that's up to 2% under the tolerance may be refused. Overlaps are measured in the same way.
+- A gap is measured to about 0.001 mm along an edge. Among corners, one that's up to 2% under the tolerance may be refused. An overlap of two pieces is measured in the same way.
 - The whole repeat has to fit, even a part that no size shows. A one-off panel is a repeat as large as the panel.
 - A report has at most one gap for each sixteenth of the repeat, 20 overlaps, one edge gap for each size, and one clash for each scheme and pair of groups. If a piece is too thin, it has only those faults. An overlap that takes three or more pieces names the top two, and is only listed once no two pieces overlap too much by themselves.
 - Two pieces are the same if they have the same shape and group, and lie corner on corner, in order, within the tolerance, in the same repeat or another. In different groups, they overlap.
@@ -55,11 +55,11 @@
 - A proposal changes only the groups whose glaze is retired, unless nothing works that way. Nearer colors are tried first, and it may give one color to groups that aren't marked.
 - A scheme's proposals are `complete` unless the search had to stop early. So if they're complete and there are none, none exists. A search that stops before it knows whether the other groups can keep their glazes doesn't go on to change them.
 - Proposals go by which pieces touch at the tolerance of that moment, as an approval would. If the pieces don't fit at that tolerance, asking for proposals gets 409 `has_faults`.
-- No substitution is proposed for a retired shape, which takes a new design.
+- No substitution is proposed for a retired shape, which takes a new design. Colors are still proposed for such a version, and for one with an `edge_gap`, though no colors would let it be published.
 
 ### Correcting a color
 - A correction holds for every version, whenever it was saved, and changes no design, approval, count or border list. A retired glaze may be corrected, and stays retired.
-- It's refused for a clash only if the glaze would get the very color of one that it touches and must contrast with, in a published version. Touching goes by the tolerance of that version's report. The refusal names the first such version.
+- It's refused for a clash, with 409 `would_clash`, only if the glaze would get the very color of one that it touches and must contrast with, in a published version. Touching goes by the tolerance of that version's report. The refusal names the first such version.
 - A draft or a withdrawn version never stops a correction. It may gain or lose a clash, which reading or approving it finds. The lists still show the report that it was saved with.
 - If a correction crosses an approval, a change of tolerance or another correction, one may get 409 `try_again`. That takes two glazes that share a color, before or after, or a version that the tighter tolerance would withdraw for a clash.
 

@@ -79,7 +79,7 @@ A fault has a place, `at`, and a `kind`: `gap`, `overlap`, `clash` (of colors), 
 An overlap goes by its width, whether one piece lies under a tile or many.
 - A joint under a tile doesn't excuse it if the joint is at most half as wide as the tile, and no wider than the tolerance. Where the tile on top is itself narrower than the tolerance, that's a twentieth.
 - Two pieces may overlap along an edge by the whole tolerance. Where more meet, their rims add up, and may be refused a little before they're that wide. Rims of two thirds of the tolerance pass where four squares meet, and of about 2.5/N of it where N equal tips do. Along a piece that's hardly wider than the tolerance, rims of a quarter of it pass.
-- Corners are kept to 0.001 mm, so an overlap isn't found where all of its pieces are under 0.003 mm wide, as the tips of 2,000 rays are.
+- Corners are kept to 0.001 mm, so an overlap may be missed where all of its pieces are under 0.003 mm wide, as the tips of 2,000 rays are.
 
 ## Round tables and other shapes
 A size's `outline` is one figure, and its `openings` are up to eight. The panel is what's inside the outline and outside every opening, and the rest of its drawing is transparent. A figure is one of these:
@@ -161,4 +161,4 @@ That only the master publishes or withdraws a version is checked on every write.
 
 **Drawings** are only tested, by reading the SVG back and comparing its colors and its clipping with tiles and figures laid by hand. Reading requests and writing JSON are only tested too.
 
-The catalog and its counts are compared with a plain list through generated saves, deletions, approvals, retirements, tolerances and crashes. Crashes, a failing disk and racing requests are tested in simulation. test/largest.py runs the largest designs through the built server, where 2,000 pieces of 64 corners take about 2 seconds to check. Hundreds of long, curved pieces that lie close together can take minutes. test/shaped.py does that for shaped sizes, where a million tiles among nine figures of 256 corners take about a second, or 7 seconds if nearly all are cut. test/hardest.py takes the search for proposals to its limit, and test/room.py deletes one of 10,000 drafts. slow/fullest.py, which is run by hand, fills the catalog with 10,000 versions and then lists them, corrects a color, tightens the tolerance and retires materials. A correction lays out only the published versions where it would give one color to a marked pair of groups. That takes about 10 seconds for those 10,000, and 60 ms for each of the largest designs. slow/correcting.py does it for 1,000 large ones, while more are approved.
+The catalog and its counts are compared with a plain list through generated saves, deletions, approvals, retirements, tolerances and crashes. Crashes, a failing disk and racing requests are tested in simulation. test/largest.py runs the largest designs through the built server, where 2,000 pieces of 64 corners take about 2 seconds to check. Pieces that lap each other add a few seconds, or about 20 if all 2,000 do so by just the tolerance. Hundreds of long, curved pieces that lie close together can take minutes, and 2,000 rays in a slanted outline about 30 seconds. test/shaped.py runs the largest shaped sizes, where a million tiles among nine figures of 256 corners take about a second, or 7 seconds if nearly all are cut. test/sunbursts.py has up to 2,000 rays, with and without a center. test/hardest.py takes the search for proposals to its limit, and test/room.py deletes one of 10,000 drafts. slow/fullest.py, which is run by hand, fills the catalog with 10,000 versions and then lists them, corrects a color, tightens the tolerance and retires materials. A correction lays out only the published versions where it would give one color to a marked pair of groups. That takes about 10 seconds for those 10,000, and 60 ms for each of the largest designs. slow/correcting.py does it for 1,000 large ones, while more are approved.
