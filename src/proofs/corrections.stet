@@ -34,11 +34,6 @@ proof fn none_at_risk(
   claim if lies_by_twin(design, laid, glaze, twins) {
     any pair in pairs { touching.must_differ(laid, pairs, pair.0, pair.1) }
   }
-
-  prove every pair in design.contrast {
-    touching.must_differ(laid, design.contrast, pair.0, pair.1)
-      == touching.must_differ(laid, design.contrast, pair.1, pair.0)
-  }
 }
 
 // It's enough to look for contacts between the pairs that are at risk.

@@ -39,7 +39,6 @@ pub proof fn holds_without_clash(verdict: Verdict, now: State, version: Version)
       and verdict.holds_in(now) returns true
       and verdict.seen.stock(version.design) returns stock
       and version.design.layout(stock, verdict.report.tolerance) returns laid {
-    prove verdict.seen.has_contrast(version.design, laid)
     shares_alike(verdict.seen, now, verdict.colors, version.design, laid)
   }
 }
