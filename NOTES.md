@@ -1,8 +1,5 @@
 # Notes
 
-## Open questions
-- **Should two finely divided groups count as touching each other?** Short joints add up along one piece's outline. So where two groups meet and both are cut so finely that no piece has twice the tolerance of the other, as where the ends of two rings of slim rays meet, they don't touch.
-
 ## Rules that must always hold
 1. No published panel has a gap or an overlap wider than the workshop's tolerance, along its outline and its openings as anywhere else, and however many pieces make the overlap.
 2. Every tile that a panel needs is counted exactly once, even one that neighboring repeats share, and no other is.

@@ -81,6 +81,9 @@ An overlap goes by its width, whether one piece lies under a tile or many.
 - Two pieces may overlap along an edge by the whole tolerance. Where more meet, their rims add up, and may be refused a little before they're that wide. Rims of two thirds of the tolerance pass where four squares meet, and of about 2.5/N of it where N equal tips do. Along a piece that's hardly wider than the tolerance, rims of a quarter of it pass.
 - Corners are kept to 0.001 mm, so an overlap may be missed where all of its pieces are under 0.003 mm wide, as the tips of 2,000 rays are.
 
+## Finely divided groups
+Short joints only add up along one piece's outline. So two groups don't touch if both are so finely divided that no piece has more than twice the tolerance of the other, as where the ends of two rings of slim rays meet.
+
 ## Round tables and other shapes
 A size's `outline` is one figure, and its `openings` are up to eight. The panel is what's inside the outline and outside every opening, and the rest of its drawing is transparent. A figure is one of these:
 - `{"kind": "circle", "center": [x, y], "diameter": d}`
