@@ -1,4 +1,5 @@
-import ./design { Scheme, Schemes }
+import ./blueprints { Blueprint, Placement, Repeat, scheme, sized }
+import ./geometry { Millimeters }
 import ./materials { Glaze, Shape }
 import ./samples
 import ./state { Version }
@@ -23,22 +24,20 @@ type Marks = List<(Group, Group)> where it.size <= 4
 data Bars { marked: Marks, schemes: [[Paint; 4]; 2] }
 
 fn Bars.design(self) -> Design {
-  placements = Group.all.map(group => {
-    "\{\"shape\":\"bar\",\"group\":\"{group.name}\",\"at\":[{50 * Int(group)},0]}"
-  })
+  blueprint = Blueprint {
+    repeat: Repeat { width: 200, height: 100 },
+    placements: Group.all.map(group => {
+      Placement { shape: "bar", group: group.name, at: (Millimeters.units(50_000 * Int(group)), 0) }
+    }),
+    contrast: @marked.map(((first, second)) => (copy first.name, copy second.name)),
+    sizes: [sized(50, 50)],
+    schemes: List.filled_by(2, index => {
+      glazes = Group.all.map(group => (copy group.name, copy @schemes[index][Int(group)].name))
+      scheme(glazes, "s{index}")
+    }),
+  }
 
-  contrast = @marked.map(((first, second)) => "[\"{first.name}\",\"{second.name}\"]")
-  schemes = List.filled_by(2, index => {
-    glazes = Group.all.map(group => "\"{group.name}\":\"{@schemes[index][Int(group)].name}\"")
-    "\{\"name\":\"s{index}\",\"glazes\":\{{glazes.join(",")}}}"
-  })
-
-  samples.design_of(
-    `{"title":"Bars","repeat":{"width":200,"height":100},`
-      + `"sizes":[{"name":"small","width":50,"height":50}],`
-      + "\"placements\":[{placements.join(",")}],\"contrast\":[{contrast.join(",")}],"
-      + "\"schemes\":[{schemes.join(",")}]}"
-  )
+  samples.design_of(blueprint.text())
 }
 
 // Each bar touches the one above it, which is of its own group.

@@ -1,3 +1,4 @@
+import ./blueprints { Blueprint, Extent, Mirror, Placement, Repeat, Turns }
 import ./cutting { Count }
 import ./design { Schemes }
 import ./materials { Name }
@@ -58,26 +59,29 @@ test "a clash is found in whichever schemes have one" (has_clash: [Bool; 4]) {
 test "a size whose edge falls just past a wide joint is a fault, wherever it's listed" {
   var stock = samples.stock()
   stock.outlines["slab"] = [(0, 0), (99.6, 0), (99.6, 100), (0, 100)]
-  var sizes: List<Text> = [
-    `{"name": "narrow", "width": 150, "height": 100}`,
-    `{"name": "moved", "width": 100.2, "height": 100, "from": [20, 0]}`,
+  var sizes: List<Extent> = [
+    Extent { name: "narrow", width: 150, height: 100 },
+    Extent { name: "moved", width: 100.2, height: 100, from: (20, 0) },
   ]
-  sizes.insert(each(0..3), `{"name": "odd", "width": 100.2, "height": 100}`)
-  slabs = design_of(
-    `{"title": "Slabs", "repeat": {"width": 100, "height": 100}, `
-      + `"placements": [{"shape": "slab", "group": "a"}], `
-      + "\"sizes\": [{sizes.join(", ")}], "
-      + `"schemes": [{"name": "plain", "glazes": {"a": "white"}}]}`
-  )
-  expect inspect(slabs, stock, 0.5).faults is [:edge_gap(EdgeGap { size: "odd", .. })]
+  sizes.insert(each(0..3), Extent { name: "odd", width: 100.2, height: 100 })
+  slabs = Blueprint {
+    repeat: Repeat { width: 100, height: 100 },
+    placements: [Placement { shape: "slab", group: "a" }],
+    sizes,
+    schemes: [blueprints.scheme([("a", "white")])],
+  }
+
+  expect inspect(design_of(slabs.text()), stock, 0.5).faults
+    is [:edge_gap(EdgeGap { size: "odd", .. })]
 }
 
 test "a piece that's thinner than the tolerance can't hide on top of the others" {
   var stock = samples.stock()
   stock.outlines["hair"] = [(0, 0), (0.6, 0), (20.6, 20), (20, 20)]
-  hair =
-    `"placements": [{"shape": "hair", "group": "star", "copies": [{"by": "turn", "count": 3}]},`
-  design = design_of(edited(`"placements": [`, hair))
+  var hairy = blueprints.example()
+  hair = Placement { shape: "hair", group: "star", copies: [:turn(Turns { count: 3 })] }
+  hairy.placements.insert(0, hair)
+  design = design_of(hairy.text())
   expect inspect(design, stock, 0.5).faults is [:too_thin(Thin { placement: 0, .. })]
   expect inspect(design, stock, 0.4).faults is [:overlap(_), ..]
 }
@@ -85,13 +89,14 @@ test "a piece that's thinner than the tolerance can't hide on top of the others"
 test "a lopsided shape's mirror image is counted apart" {
   var stock = samples.stock()
   stock.outlines["bar"] = [(0, 0), (50, 20), (50, 40), (0, 20)]
-  chevrons = design_of(
-    `{"title": "Chevrons", "repeat": {"width": 100, "height": 20}, `
-      + `"placements": [{"shape": "bar", "group": "a", "copies": [{"by": "mirror", "angle": 90}]}], `
-      + `"sizes": [{"name": "step", "width": 150, "height": 60}], `
-      + `"schemes": [{"name": "plain", "glazes": {"a": "white"}}]}`
-  )
-  counts = inspect(chevrons, stock, 0.5).counts[0]
+  chevrons = Blueprint {
+    repeat: Repeat { width: 100, height: 20 },
+    placements: [Placement { shape: "bar", group: "a", copies: [:mirror(Mirror { angle: 90 })] }],
+    sizes: [blueprints.sized(150, 60)],
+    schemes: [blueprints.scheme([("a", "white")])],
+  }
+
+  counts = inspect(design_of(chevrons.text()), stock, 0.5).counts[0]
   expect counts.get(("bar", "a", false)) == Count { whole: 4, border: 4 }
   expect counts.get(("bar", "a", true)) == Count { whole: 2, border: 2 }
 }
