@@ -21,6 +21,11 @@ pub fn Blueprint.text(self) -> Text { json.encode(self) }
 // The star and cross of README.md.
 pub fn example() -> Blueprint { json.decode_strict<Blueprint>(samples.star_and_cross) }
 
+// The example, with a name or a title replaced wherever it appears.
+pub fn example_with(from: Str, to: Str) -> Blueprint {
+  json.decode_strict<Blueprint>(samples.edited(from, to))
+}
+
 pub data Repeat { width: Millimeters, height: Millimeters, shift: Millimeters? = none }
 
 pub data Placement {
@@ -94,6 +99,9 @@ pub data Shape { name: Text, outline: List<Place> }
 pub Shape is Json
 
 pub fn Shape.text(self) -> Text { json.encode(self) }
+
+pub const example_shapes: List<Shape> =
+  samples.shapes.map(text => json.try_decode<Shape>(text) else panic("a shape"))
 
 // A rectangle's name has its sides, as in `block-49-6-by-100`, so no name stands for two of them.
 pub fn block(width: Millimeters, height: Millimeters) -> Shape {

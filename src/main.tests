@@ -9,7 +9,7 @@ import ./geometry { Millimeters }
 import ./inspection { Place }
 import ./samples { edited, star_and_cross }
 
-fn with_server(scene: fn()) {
+pub fn with_server(scene: fn()) {
   scenarios.run(main, settings: ["MASTER_NAME=maalem", "MASTER_PASSWORD=maalem password"], scene)
 }
 
@@ -32,55 +32,13 @@ fn add_glaze(master: TestClient, name: Str, color: Str) {
   expect master.post("/glazes", glaze).status() == 201
 }
 
-test "only the master adds a glaze, and its name stays taken after a crash" with scenarios {
-  with_server(() => {
-    master = log_in_master()
-    blue = `{"name":"fez-blue","color":"#1f4e9c"}`
-    expect sign_up("dealer").post("/glazes", blue).status() == 403
-    expect master.post("/glazes", `{"name":"fez-blue","color":"blue"}`).status() == 400
-    expect master.post("/glazes", blue).status() == 201
-
-    kill()
-    start([])
-    expect master.post("/glazes", blue).text_at("error") == "name_taken"
-  })
-}
-
 const square = `{"name":"square","outline":[[0,0],[50,0],[50,50],[0,50]]}`
-
-test "a designer adds shapes for as long as they have the role" with scenarios {
-  with_server(() => {
-    master = log_in_master()
-    amina = hire(master, "amina")
-    bow_tie = `{"name":"bow-tie","outline":[[0,0],[50,50],[50,0],[0,50]]}`
-    expect amina.post("/shapes", bow_tie).text_at("field") == "outline"
-    expect amina.post("/shapes", square).status() == 201
-    expect amina.post("/shapes", square).text_at("error") == "name_taken"
-    expect amina.get("/shapes").text_at("items.0.name") == "square"
-    expect amina.put("/members/amina/role", `{"role":"master"}`).status() == 403
-
-    expect master.put("/members/amina/role", `{"role":"dealer"}`).status() == 204
-    expect amina.post("/shapes", square).status() == 403
-  })
-}
-
-test "a list comes in pages" with scenarios {
-  with_server(() => {
-    master = log_in_master()
-    for name in ["a", "b", "c"] { add_glaze(master, name, "#000000") }
-
-    first = master.get("/glazes?limit=2")
-    last = master.get("/glazes?limit=2&from={first.text_at("next")}")
-    expect first.int_at("items.size") == 2
-    expect last.text_at("items.0.name") == "c" and last.json_at("next") == "null"
-  })
-}
 
 // Stocks the workshop for the example, and returns the master and a designer.
 fn open_workshop() -> (TestClient, TestClient) {
   master = log_in_master()
   amina = hire(master, "amina")
-  for (name, color) in samples.glazes { add_glaze(master, name, color) }
+  for paint in samples.glazes { add_glaze(master, paint.name, paint.color) }
   for shape in samples.shapes { expect amina.post("/shapes", shape).status() == 201 }
   (master, amina)
 }
@@ -256,53 +214,6 @@ test "only designers get a draft's counts, and only if its pieces fit" with scen
     expect amina.get("{versions}/1/counts").status() == 200
     expect amina.get("{versions}/2/counts").text_at("error") == "has_faults"
     expect sign_up("dealer").get("{versions}/1/counts").status() == 404
-  })
-}
-
-test "retiring withdraws just the versions that need the material, for good" with scenarios {
-  with_server(() => {
-    (master, amina) = publish_example()
-    _ = amina.post(versions, edited("honey", "cobalt"))
-    expect master.post("{versions}/2/approve", "").status() == 200
-    expect master.post("/glazes/gold/retire", "").status() == 404
-
-    // A shape may have the same name as a glaze.
-    _ = amina.post("/shapes", square.replace("square", "honey"))
-    expect master.post("/shapes/honey/retire", "").int_at("withdrawn.size") == 0
-
-    retirement = master.post("/glazes/honey/retire", "")
-    expect retirement.int_at("withdrawn.size") == 1 and retirement.int_at("withdrawn.0.number") == 1
-    expect amina.get(first_version).text_at("withdrawal.reason") == "retired_glaze"
-    expect amina.get("/glazes").json_at("items.2.retired") == "true"
-    expect catalog_size(amina) == 1
-    expect master.post(approve, "").text_at("error") == "retired_material"
-    expect amina.post(versions, star_and_cross).text_at("error") == "retired_material"
-
-    expect master.post("/shapes/arm/retire", "").int_at("withdrawn.0.number") == 2
-    expect catalog_size(amina) == 0
-  })
-}
-
-test "an approval that races with a retirement never stays in the catalog" with scenarios {
-  with_server(() => {
-    (master, amina) = open_workshop()
-    _ = amina.post(versions, star_and_cross)
-    replies = simulate(only: [], () => {
-      tasks.map([approve, "/glazes/honey/retire"], path => master.post(path, ""))
-    })
-
-    expect replies[0].status() == if replies[1].int_at("withdrawn.size") == 1 { 200 } else { 409 }
-    expect catalog_size(master) == 0
-  })
-}
-
-test "whatever fails, a retirement and its withdrawals are saved together" with scenarios {
-  with_server(() => {
-    (master, _) = publish_example()
-    reply = simulate(() => master.post("/glazes/honey/retire", ""))
-    is_retired = master.get("/glazes").json_at("items.2.retired") == "true"
-    expect catalog_size(master) == if is_retired { 0 } else { 1 }
-    if reply.end is :status(200) { expect is_retired }
   })
 }
 

@@ -1,4 +1,4 @@
-// The README's example, for the tests.
+// The README's example and its glazes, with a few darker ones, for the tests.
 import json { Json }
 import ./design { Design, Stock }
 import ./materials { Outline }
@@ -8,12 +8,18 @@ const arm: Str = embed "../examples/arm.json"
 pub const shapes: List<Text> = [khatam, arm]
 pub const star_and_cross: Str = embed "../examples/star-and-cross.json"
 
-pub const glazes: List<(Text, Text)> = [
-  ("white", "#f4efe1"),
-  ("cobalt", "#1f4e9c"),
-  ("green", "#1d6b4f"),
-  ("honey", "#d99a2b"),
-]
+pub table Paint | color: Str {
+  white         | "#f4efe1"
+  cobalt        | "#1f4e9c"
+  green         | "#1d6b4f"
+  honey         | "#d99a2b"
+  black         | "#101010"
+  coal          | "#151515"
+  soot          | "#232323"
+  slate         | "#242424"
+}
+
+pub const glazes: List<Paint> = [:white, :cobalt, :green, :honey]
 
 // Returns the example, with one piece of its text replaced.
 pub fn edited(from: Str, to: Str) -> Text {
@@ -31,7 +37,7 @@ pub fn stock() -> Stock {
     outlines: Map.of(named, shape => (shape.name, shape.outline)),
     colors: Map.of(
       glazes,
-      ((name, color)) => (name, materials.Color.of(color) else panic("a color")),
+      paint => (copy paint.name, materials.Color.of(paint.color) else panic("a color")),
     ),
   }
 }

@@ -1,0 +1,62 @@
+// The requests that the scenes of several subjects make.
+import json
+import tasks
+import server/scenarios { anonymous, as_user, Reply, TestClient }
+import /src/blueprints { Blueprint, example_shapes, Shape }
+import /src/samples { Paint }
+
+pub const versions = "/patterns/star/versions"
+pub const first_version = "/patterns/star/versions/1"
+pub const approve = "/patterns/star/versions/1/approve"
+
+fn enter(path: Str, name: Str) -> TestClient {
+  as_user(name).with_login(anonymous().post(path, "name={name}&password={name}+password", :form))
+}
+
+pub fn sign_up(name: Str) -> TestClient { enter("/join", name) }
+
+pub fn log_in_master() -> TestClient { enter("/login", "maalem") }
+
+pub fn hire(master: TestClient, name: Str) -> TestClient {
+  designer = sign_up(name)
+  expect master.put("/members/{name}/role", `{"role":"designer"}`).status() == 204
+  designer
+}
+
+pub fn add_glaze(master: TestClient, name: Str, color: Str) {
+  glaze = json.object().put("name", name).put("color", color).finish()
+  expect master.post("/glazes", glaze).status() == 201
+}
+
+pub fn add_shape(client: TestClient, shape: Shape) {
+  expect client.post("/shapes", shape.text()).status() == 201
+}
+
+// Stocks an empty workshop, for the example unless it's told otherwise, and returns the master.
+pub fn open_workshop(
+  paints: [Paint] = samples.glazes,
+  shapes: [Shape] = example_shapes,
+) -> TestClient {
+  master = log_in_master()
+  for paint in paints { add_glaze(master, paint.name, paint.color) }
+  for shape in shapes { add_shape(master, shape) }
+  master
+}
+
+pub fn save(client: TestClient, design: Blueprint) -> Reply { client.post(versions, design.text()) }
+
+// Publishes the example just as its file has it, and returns the master and a designer.
+pub fn publish_example() -> (TestClient, TestClient) {
+  master = open_workshop()
+  amina = hire(master, "amina")
+  expect amina.post(versions, samples.star_and_cross).status() == 201
+  expect master.post(approve, "").text_at("status") == "published"
+  (master, amina)
+}
+
+pub fn catalog_size(client: TestClient) -> Int { client.get("/catalog").int_at("items.size") }
+
+// Runs the two at once, in every order of the server's tasks, and returns what each gave.
+pub fn cross<T>(first: fn() -> T, second: fn() -> T) -> List<T> {
+  simulate(only: [], () => tasks.map_index(2, index => if index == 0 { first() } else { second() }))
+}
