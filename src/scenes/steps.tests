@@ -45,6 +45,15 @@ pub fn open_workshop(
 
 pub fn save(client: TestClient, design: Blueprint) -> Reply { client.post(versions, design.text()) }
 
+pub fn publish_first(master: TestClient, design: Blueprint) {
+  expect save(master, design).int_at("report.faults.size") == 0
+  expect master.post(approve, "").status() == 200
+}
+
+pub fn set_tolerance(master: TestClient, mm: Str) {
+  expect master.put("/tolerance", "\{\"mm\":{mm}}").status() == 200
+}
+
 // Publishes the example just as its file has it, and returns the master and a designer.
 pub fn publish_example() -> (TestClient, TestClient) {
   master = open_workshop()
