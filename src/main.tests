@@ -61,46 +61,6 @@ fn publish_example() -> (TestClient, TestClient) {
 
 fn catalog_size(client: TestClient) -> Int { client.get("/catalog").int_at("items.size") }
 
-test "dealers see a version from its approval until it's withdrawn" with scenarios {
-  with_server(() => {
-    (master, amina) = open_workshop()
-    dealer = sign_up("dealer")
-    expect amina.post(versions, star_and_cross).text_at("status") == "draft"
-    expect amina.post(approve, "").status() == 403
-    expect master.post("{first_version}/withdraw", "").text_at("error") == "not_published"
-    expect catalog_size(dealer) == 0
-
-    expect master.post(approve, "").status() == 200
-    entry = dealer.get("/catalog")
-    expect entry.text_at("items.0.title") == "Star and cross"
-    expect entry.text_at("items.0.schemes.0.glazes.star") == "white"
-    expect entry.text_at("items.0.colors.white") == "#f4efe1"
-
-    expect master.post("{first_version}/withdraw", "").text_at("status") == "withdrawn"
-    expect catalog_size(dealer) == 0
-    expect master.post(approve, "").text_at("status") == "published"
-    expect catalog_size(dealer) == 1
-  })
-}
-
-test "even the master can't publish a gap, an overlap or a clash" with scenarios {
-  with_server(() => {
-    (master, amina) = open_workshop()
-    faulty = [
-      (gapped(), "gap"),
-      (edited(`"width": 100,`, `"width": 98,`), "overlap"),
-      (edited("cobalt", "white"), "clash"),
-    ]
-    for (design, kind) in faulty {
-      refusal =
-        master.post("{versions}/{amina.post(versions, design).int_at("number")}/approve", "")
-      expect refusal.status() == 409 and refusal.text_at("report.faults.0.kind") == kind
-    }
-
-    expect catalog_size(master) == 0
-  })
-}
-
 test "there are cutting counts for each size and scheme" with scenarios {
   with_server(() => {
     _ = publish_example()
@@ -428,88 +388,8 @@ test "whatever fails, a tighter tolerance and its withdrawals are saved together
   })
 }
 
-test "a dealer gets a drawing of a published panel, in the chosen size and scheme" with scenarios {
-  with_server(() => {
-    (master, amina) = open_workshop()
-    dealer = sign_up("dealer")
-    _ = amina.post(versions, edited("Star and cross", "Star <&> cross"))
-    expect dealer.get("{first_version}/drawing").status() == 404
-    expect amina.get("{first_version}/drawing").contains(`viewBox="0 0 600 400"`)
-
-    _ = master.post(approve, "")
-    picture = dealer.get("{first_version}/drawing?size=fountain&scheme=desert")
-    expect picture.header("content-type").starts_with("image/svg+xml")
-    expect picture.body.contains(`viewBox="0 0 1250 2000"`)
-    expect picture.body.contains("Star &lt;&amp;&gt; cross")
-    expect picture.contains("#d99a2b") and not picture.contains("#1f4e9c")
-    expect dealer.get("{first_version}/drawing?scheme=night").status() == 404
-  })
-}
-
-// Sixteen squares of 2.5 mm. At a tolerance of 4 mm, each is taken for a copy of its neighbor.
-const crumbs: Text =
-  `{"title":"Crumbs","repeat":{"width":10,"height":10},"placements":[{"shape":"square",`
-    + `"group":"a","copies":[{"by":"step","offset":[2.5,0],"count":4},`
-    + `{"by":"step","offset":[0,2.5],"count":4}]}],`
-    + `"sizes":[{"name":"small","width":20,"height":10,"from":[1,-7]}],`
-    + `"schemes":[{"name":"plain","glazes":{"a":"white"}}]}`
-
-test "a drawing shows its size's part of the pattern, as it was when it was inspected"
-    with scenarios {
-  with_server(() => {
-    (master, amina) = open_workshop()
-    _ = amina.post("/shapes", square.replace("50", "2.5"))
-    expect amina.post(versions, crumbs).int_at("report.pieces_per_repeat") == 16
-    expect master.post(approve, "").status() == 200
-    expect totals(amina, "{first_version}/counts") == ["small plain: {7 * 3} + {9 * 5 - 7 * 3}"]
-
-    picture = amina.get("{first_version}/drawing").body
-    expect picture.contains("translate(-1,3) scale(1,-1)")
-    expect master.put("/tolerance", `{"mm":4}`).status() == 200
-    expect amina.get("{first_version}/drawing").body == picture
-  })
-}
-
 fn set_tolerance(master: TestClient, mm: Str) {
   expect master.put("/tolerance", "\{\"mm\":{mm}}").status() == 200
-}
-
-test "an unpublished version reads as if it had just been saved, and as approving it finds"
-    with scenarios {
-  with_server(() => {
-    master = open_for_bars([:black, :white])
-    _ = master.post("/shapes", square.replace("50", "2.5"))
-
-    // Between them, these have gaps, overlaps, clashes, slivers and thin pieces that come and go.
-    design = each(
-      bars(),
-      bars().replace("[50,0]", "[49.4,0]").replace(`"width":100`, `"width":99`),
-      bars(:white, :white),
-      bars().replace("600", "600.22"),
-      crumbs,
-    )
-    set_tolerance(master, each("0.1", "0.5"))
-    saved = master.post(versions, design).json_at("report")
-    if each(false, true) and master.post(approve, "").status() == 200 {
-      expect master.post("{first_version}/withdraw", "").status() == 200
-    }
-
-    for mm in ["0.1", "0.42", "4", "0.5"] {
-      set_tolerance(master, mm)
-      fresh = master.post(versions, design)
-      twin = "{versions}/{fresh.int_at("number")}"
-      report = master.get(first_version).json_at("report")
-      expect report == fresh.json_at("report")
-      expect report == master.post("{twin}/approve", "").json_at("report")
-      for part in ["counts", "borders", "drawing"] {
-        expect master.get("{first_version}/{part}").body == master.get("{twin}/{part}").body
-      }
-
-      for list in [versions, "/patterns"] {
-        expect master.get(list).json_at("items.0.report") == saved
-      }
-    }
-  })
 }
 
 // These squares of 250 mm are one piece at 0.5 mm. At 0.1 mm they're two, and over 5,000 tiles lie
@@ -518,22 +398,6 @@ const heap: Text = `{"title":"Heap","repeat":{"width":10,"height":10},"placement
   + `{"shape":"square","group":"a"},{"shape":"square","group":"a","at":[0.3,0]}],`
   + `"sizes":[{"name":"small","width":10,"height":10}],`
   + `"schemes":[{"name":"plain","glazes":{"a":"white"}}]}`
-
-test "a draft that's past a limit at the new tolerance is read as it was saved" with scenarios {
-  with_server(() => {
-    (master, amina) = open_workshop()
-
-    _ = amina.post("/shapes", square.replace("50", "250"))
-    expect amina.post(versions, heap).text_at("report.faults.0.kind") == "overlap"
-    paths = ["", "/counts", "/borders", "/drawing"].map(part => "{first_version}{part}")
-    replies = paths.map(path => amina.get(path))
-    expect replies.map(reply => reply.status()) == [200, 409, 409, 200]
-
-    set_tolerance(master, "0.1")
-    expect master.post(approve, "").text_at("error") == "too_many_tiles"
-    expect paths.map(path => amina.get(path).body) == replies.map(reply => reply.body)
-  })
-}
 
 fn circle(x: Int, y: Int, diameter: Str) -> Text {
   "\{\"kind\":\"circle\",\"center\":[{x},{y}],\"diameter\":{diameter}}"

@@ -1,5 +1,8 @@
 // The designs that the scenes of several subjects use.
-import /src/blueprints { block, Blueprint, example, placed, Repeat, scheme, sized }
+import /src/blueprints {
+  block, Blueprint, Copying, example, placed, Placement, Repeat, scheme, sized, square, Steps,
+  squares,
+}
 import /src/samples { Paint }
 
 // The example, with 2 mm between its columns.
@@ -17,5 +20,26 @@ pub fn bars(a: Paint = :black, b: Paint = :white) -> Blueprint {
     contrast: [("a", "b")],
     sizes: [sized(600, 400)],
     schemes: [scheme([("a", a.name), ("b", b.name)])],
+  }
+}
+
+// Sixteen squares of 2.5 mm. At a tolerance of 4 mm, each is taken for a copy of its neighbor.
+pub fn crumbs() -> Blueprint {
+  copies: List<Copying> = [
+    :step(Steps { offset: (2.5, 0), count: 4 }),
+    :step(Steps { offset: (0, 2.5), count: 4 }),
+  ]
+  Blueprint {
+    ..squares(10, sized(20, 10, from: (1, -7))),
+    placements: [Placement { ..placed(square(2.5), "a"), copies }],
+  }
+}
+
+// These squares of 250 mm are one piece at 0.5 mm. At 0.1 mm they're two, and over 5,000 tiles lie
+// near each.
+pub fn heap() -> Blueprint {
+  Blueprint {
+    ..squares(10, sized(10, 10)),
+    placements: [placed(square(250), "a"), placed(square(250), "a", at: (0.3, 0))],
   }
 }

@@ -65,6 +65,23 @@ pub fn publish_example() -> (TestClient, TestClient) {
 
 pub fn catalog_size(client: TestClient) -> Int { client.get("/catalog").int_at("items.size") }
 
+// Returns a line for each of a version's cutting lists, with its whole and border pieces.
+pub fn totals(client: TestClient, path: Str) -> List<Text> {
+  reply = client.get(path)
+  List.filled_by(reply.int_at("counts.size"), index => {
+    at = "counts.{index}"
+    "{reply.text_at("{at}.size")} {reply.text_at("{at}.scheme")}: "
+      + "{reply.int_at("{at}.whole")} + {reply.int_at("{at}.border")}"
+  })
+}
+
+// Saves a design that has no faults, and returns its path.
+pub fn save_sound(client: TestClient, design: Blueprint) -> Text {
+  saved = save(client, design)
+  expect saved.json_at("report.faults") == "[]"
+  "{versions}/{saved.int_at("number")}"
+}
+
 // Runs the two at once, in every order of the server's tasks, and returns what each gave.
 pub fn cross<T>(first: fn() -> T, second: fn() -> T) -> List<T> {
   simulate(only: [], () => tasks.map_index(2, index => if index == 0 { first() } else { second() }))
