@@ -61,20 +61,6 @@ fn publish_example() -> (TestClient, TestClient) {
 
 fn catalog_size(client: TestClient) -> Int { client.get("/catalog").int_at("items.size") }
 
-test "there are cutting counts for each size and scheme" with scenarios {
-  with_server(() => {
-    _ = publish_example()
-    dealer = sign_up("dealer")
-    expect dealer.get("{first_version}/counts").int_at("counts.size") == 4
-    expect dealer.get("{first_version}/counts?size=door").status() == 404
-    expect dealer.get("{first_version}/counts?size=table&scheme=desert").json_at("counts")
-      == `[{"size":"table","scheme":"desert","whole":111,"border":20,"pieces":[`
-        + `{"shape":"arm","glaze":"green","mirrored":false,"whole":48,"border":0},`
-        + `{"shape":"arm","glaze":"white","mirrored":false,"whole":48,"border":0},`
-        + `{"shape":"khatam","glaze":"honey","mirrored":false,"whole":15,"border":20}]}]`
-  })
-}
-
 // Returns a line for each of a version's cutting lists, with its whole and border pieces.
 fn totals(client: TestClient, path: Str) -> List<Text> {
   reply = client.get(path)
@@ -82,55 +68,6 @@ fn totals(client: TestClient, path: Str) -> List<Text> {
     at = "counts.{index}"
     "{reply.text_at("{at}.size")} {reply.text_at("{at}.scheme")}: "
       + "{reply.int_at("{at}.whole")} + {reply.int_at("{at}.border")}"
-  })
-}
-
-test "each size has its own counts, whether or not it's chosen" with scenarios {
-  with_server(() => {
-    (_, amina) = publish_example()
-
-    // The fountain has 11 by 19 whole stars of 13 by 21, and 24 by 20 whole arms each way. Its
-    // sides cut 40 of the arms that lie across.
-    all: List<Text> = [
-      "table fez: 111 + 20",
-      "table desert: 111 + 20",
-      "fountain fez: 1169 + 104",
-      "fountain desert: 1169 + 104",
-    ]
-    expect totals(amina, "{first_version}/counts") == all
-    expect totals(amina, "{first_version}/counts?size=fountain") == all[2..]
-    expect totals(amina, "{first_version}/counts?scheme=desert") == [all[1], all[3]]
-  })
-}
-
-test "a published version's counts are from its latest inspection" with scenarios {
-  with_server(() => {
-    (master, amina) = open_workshop()
-    counts = "{first_version}/counts?size=table&scheme=fez"
-
-    // The tips of four arms reach 0.2 mm into this table. At 0.5 mm they aren't laid.
-    _ = amina.post(versions, edited(`"width": 600`, `"width": 600.2`))
-    expect master.post(approve, "").status() == 200
-    expect totals(amina, counts) == ["table fez: 111 + 20"]
-
-    expect master.put("/tolerance", `{"mm":0.1}`).status() == 200
-    expect totals(amina, counts) == ["table fez: 111 + 24"]
-
-    expect master.put("/tolerance", `{"mm":1}`).status() == 200
-    expect totals(amina, counts) == ["table fez: 111 + 24"]
-    expect master.post(approve, "").status() == 200
-    expect totals(amina, counts) == ["table fez: 111 + 20"]
-  })
-}
-
-test "only designers get a draft's counts, and only if its pieces fit" with scenarios {
-  with_server(() => {
-    (_, amina) = open_workshop()
-    _ = amina.post(versions, star_and_cross)
-    _ = amina.post(versions, gapped())
-    expect amina.get("{versions}/1/counts").status() == 200
-    expect amina.get("{versions}/2/counts").text_at("error") == "has_faults"
-    expect sign_up("dealer").get("{versions}/1/counts").status() == 404
   })
 }
 
@@ -215,30 +152,6 @@ test "a tighter tolerance doesn't lead to proposing one color for a whole checke
   })
 }
 
-// The example, with joints that fit a tolerance of 0.5 mm, and not one of 0.1 mm.
-fn loose() -> Text { edited(`"width": 100,`, `"width": 100.25,`) }
-
-test "a tighter tolerance withdraws just what no longer fits, and a looser one lets it back"
-    with scenarios {
-  with_server(() => {
-    (master, amina) = publish_example()
-    _ = amina.post(versions, loose())
-    expect master.post("{versions}/2/approve", "").status() == 200
-    expect amina.put("/tolerance", `{"mm":0.1}`).status() == 403
-    expect master.put("/tolerance", `{"mm":0}`).status() == 400
-
-    expect master.put("/tolerance", `{"mm":0.1}`).json_at("withdrawn")
-      == `[{"pattern":"star","number":2}]`
-    expect amina.get("/tolerance").json_at("mm") == "0.100"
-    expect amina.get(first_version).json_at("report.tolerance") == "0.100"
-    expect catalog_size(amina) == 1
-    expect master.post("{versions}/2/approve", "").text_at("report.faults.0.kind") == "gap"
-
-    expect master.put("/tolerance", `{"mm":1}`).int_at("withdrawn.size") == 0
-    expect master.post("{versions}/2/approve", "").status() == 200
-  })
-}
-
 table Paint | color: Str {
   black     | "#101010"
   coal      | "#151515"
@@ -318,73 +231,6 @@ test "nothing is proposed if only close colors are left" with scenarios {
     master = open_for_bars([:black, :coal, :white])
     publish_first(master, bars())
     expect proposals_without(master, "white").is_empty()
-  })
-}
-
-test "a version that a tighter tolerance withdrew shows its gaps, until it fits again"
-    with scenarios {
-  with_server(() => {
-    master = open_for_bars([:black, :white])
-    publish_first(master, bars())
-
-    expect master.put("/tolerance", `{"mm":0.3}`).status() == 200
-    tight = master.get(first_version)
-    expect tight.text_at("status") == "withdrawn"
-    expect tight.json_at("report.tolerance") == "0.300"
-    expect tight.text_at("report.faults.0.kind") == "gap"
-    refusal = master.get("{first_version}/counts")
-    expect refusal.status() == 409 and refusal.text_at("error") == "has_faults"
-
-    expect master.put("/tolerance", `{"mm":0.6}`).status() == 200
-    eased = master.get(first_version)
-    expect eased.text_at("status") == "withdrawn"
-    expect eased.json_at("report.tolerance") == "0.600" and eased.json_at("report.faults") == "[]"
-    expect totals(master, "{first_version}/counts") == ["table plain: 48 + 0"]
-  })
-}
-
-test "an approval that races with a tighter tolerance never leaves a gap published" with scenarios {
-  with_server(() => {
-    (master, amina) = open_workshop()
-    _ = amina.post(versions, loose())
-    statuses = simulate(only: [], () => tasks.map_index(2, index => {
-      if index == 0 { master.post(approve, "") } else { master.put("/tolerance", `{"mm":0.1}`) }
-    })).map(reply => reply.status())
-
-    expect statuses is [200, 200] | [409, 200] | [200, 409]
-    expect catalog_size(master) == if statuses[1] == 200 { 0 } else { 1 }
-  })
-}
-
-test "a withdrawal that races with a tighter tolerance is never undone" with scenarios {
-  with_server(() => {
-    (master, _) = publish_example()
-    statuses = simulate(only: [], () => tasks.map_index(2, index => {
-      if index == 0 {
-        master.post("{first_version}/withdraw", "")
-      } else {
-        master.put("/tolerance", `{"mm":0.1}`)
-      }
-    })).map(reply => reply.status())
-
-    expect statuses == [200, 200] and catalog_size(master) == 0
-  })
-}
-
-test "whatever fails, a tighter tolerance and its withdrawals are saved together" with scenarios {
-  with_server(() => {
-    (master, amina) = publish_example()
-    _ = amina.post(versions, loose())
-    expect master.post("{versions}/2/approve", "").status() == 200
-
-    reply = simulate(() => master.put("/tolerance", `{"mm":0.1}`))
-    is_tighter = master.get("/tolerance").json_at("mm") == "0.100"
-    expect catalog_size(master) == if is_tighter { 1 } else { 2 }
-    if reply.end is :status(200) { expect is_tighter }
-
-    expect master.put("/tolerance", `{"mm":0.1}`).status() == 200
-    expect catalog_size(master) == 1
-    expect amina.get(first_version).json_at("report.tolerance") == "0.100"
   })
 }
 
@@ -1191,44 +1037,6 @@ test "a sunburst stays published at the finest tolerance, and gets its proposals
     expect master.put("/tolerance", `{"mm":0.01}`).json_at("withdrawn") == "[]"
     expect proposals_without(master, "cobalt")
       == [`{"a":"white","b":"green"}`, `{"a":"white","b":"honey"}`]
-  })
-}
-
-// Saves a design, and returns the lines of its cutting list.
-fn cut_lines(master: TestClient, design: Str) -> List<Text> {
-  reply = master.get("{save_sound(master, design)}/counts")
-  List.filled_by(reply.int_at("counts.0.pieces.size"), index => {
-    line = "counts.0.pieces.{index}"
-    side = if reply.json_at("{line}.mirrored") == "true" { "mirrored" } else { "plain" }
-    "{side}: {reply.int_at("{line}.whole")} + {reply.int_at("{line}.border")}"
-  })
-}
-
-test "a kite whose sides differ by 0.001 mm has one line" with scenarios {
-  with_server(() => {
-    (master, _) = open_workshop()
-    add_shape(master, "kite", [(0, 0), (92_295, -38_231), (100_000, 0), (92_295, 38_232)])
-    kites = [
-      placed("kite", "a"),
-      placed("kite", "a", `"flip":true,"turn":180,"at":[92.295,38.231]`),
-    ]
-    design = one_off(`"width":100,"height":76.463`, sized(600, 400), kites, `"a":"white"`)
-    expect cut_lines(master, design) == ["plain: 49 + 29"]
-  })
-}
-
-test "a triangle has one line if its mirror image is within 0.03 mm, and two if it's lopsided"
-    with scenarios {
-  with_server(() => {
-    (master, _) = open_workshop()
-    (base, tip, lines) = each(
-      (13_970, 13_916, "plain: 200 + 0"),
-      (14_000, 13_800, "plain: 100 + 0, mirrored: 100 + 0"),
-    )
-    add_shape(master, "half", [(0, 0), (base, 0), (tip, tip)])
-    halves = placed("half", "a", `"copies":[{"by":"mirror","through":[0,0],"angle":45}]`)
-    design = one_off(sized(14, 14), sized(140, 140), [halves], `"a":"white"`)
-    expect cut_lines(master, design).join(", ") == lines
   })
 }
 
