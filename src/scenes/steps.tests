@@ -82,6 +82,15 @@ pub fn save_sound(client: TestClient, design: Blueprint) -> Text {
   "{versions}/{saved.int_at("number")}"
 }
 
+// Retires a glaze, and returns the glazes of each proposal for the one scheme that had it.
+pub fn proposals_without(master: TestClient, glaze: Str) -> List<Text> {
+  offer = master.get(master.post("/glazes/{glaze}/retire", "").text_at("withdrawn.0.substitutions"))
+  expect offer.int_at("schemes.size") == 1 and offer.json_at("schemes.0.complete") == "true"
+  List.filled_by(offer.int_at("schemes.0.proposals.size"), index => {
+    offer.json_at("schemes.0.proposals.{index}.glazes")
+  })
+}
+
 // Runs the two at once, in every order of the server's tasks, and returns what each gave.
 pub fn cross<T>(first: fn() -> T, second: fn() -> T) -> List<T> {
   simulate(only: [], () => tasks.map_index(2, index => if index == 0 { first() } else { second() }))
