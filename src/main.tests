@@ -167,142 +167,6 @@ fn save_sound(client: TestClient, design: Str) -> Text {
   "{versions}/{saved.int_at("number")}"
 }
 
-test "squares are counted within an outline and around an opening" with scenarios {
-  with_server(() => {
-    master = open_for_squares()
-    notched = polygon("[0,0],[300,0],[300,200],[160,200],[150,150],[140,200],[0,200]")
-    for (size, counted) in [
-      (sized(1000, 1000, circle(500, 500, "1000")), "60 + 28"),
-      (sized(300, 200, notched), "5 + 1"),
-      (sized(50, 50, circle(25, 25, "50")) + `,"from":[10,20]`, "0 + 1"),
-      (sized(300, 300, openings: [box("100", 100, 200, 200)]), "8 + 0"),
-      (sized(300, 300, openings: [box("140", 50, 160, 250)]), "6 + 3"),
-      (sized(300, 300, openings: [box("100", 100, 200, 200)]) + `,"from":[-1000,50]`, "4 + 8"),
-    ] {
-      path = save_sound(master, squares_at(size))
-      expect totals(master, "{path}/counts") == ["table plain: {counted}"]
-    }
-  })
-}
-
-test "a round table takes fewer stars, and its parasol cuts one more" with scenarios {
-  with_server(() => {
-    (_, amina) = open_workshop()
-    (openings, khatams) = each(
-      (List<Text>(), `"whole":21,"border":16`),
-      (List.filled(1, circle(300, 300, "40")), `"whole":20,"border":17`),
-    )
-    path = save_sound(amina, star_at(sized(600, 600, circle(300, 300, "600"), openings)))
-    expect amina.get("{path}/counts?size=table&scheme=fez").json_at("counts.0.pieces")
-      == `[{"shape":"arm","glaze":"cobalt","mirrored":false,"whole":52,"border":12},`
-        + `{"shape":"arm","glaze":"green","mirrored":false,"whole":52,"border":12},`
-        + `{"shape":"khatam","glaze":"white","mirrored":false,`
-        + khatams
-        + "}]"
-
-    table = "M 0,300 A 300,300 0 0 0 600,300 A 300,300 0 0 0 0,300 Z"
-    hole = if openings.is_empty() {
-      ""
-    } else {
-      " M 280,300 A 20,20 0 0 0 320,300 A 20,20 0 0 0 280,300 Z"
-    }
-
-    expect amina.get("{path}/drawing").body.contains("d='{table}{hole}'")
-    expect not amina.get("{path}/drawing?size=fountain").body.contains("clip")
-  })
-}
-
-fn bars_around(left: Str) -> Text {
-  bars().replace(sized(600, 400), sized(600, 400, openings: [box(left, 100, 150, 200)]))
-}
-
-test "a gap along an opening can't be published" with scenarios {
-  with_server(() => {
-    master = open_for_bars([:black, :white])
-    saved = master.post(versions, bars_around("50.2"))
-    expect saved.int_at("report.faults.size") == 1
-    expect saved.text_at("report.faults.0.kind") == "edge_gap"
-    expect saved.json_at("report.faults.0.at.0").to_float() is some(x) and 49.85 < x < 49.95
-    expect master.post(approve, "").status() == 409
-
-    path = save_sound(master, bars_around("50"))
-    expect totals(master, "{path}/counts") == ["table plain: 46 + 0"]
-    expect master.get("{path}/drawing").body
-      .contains("d='M 0,400 L 600,400 L 600,0 L 0,0 Z M 50,300 L 150,300 L 150,200 L 50,200 Z'")
-  })
-}
-
-test "a tighter tolerance withdraws a version for a gap along its opening" with scenarios {
-  with_server(() => {
-    master = open_for_bars([:black, :white])
-    set_tolerance(master, "0.7")
-    publish_first(master, bars_around("50.2"))
-    expect master.put("/tolerance", `{"mm":0.5}`).int_at("withdrawn.size") == 1
-  })
-}
-
-test "a figure that's out of place is refused, and its size is named" with scenarios {
-  with_server(() => {
-    (_, amina) = open_workshop()
-    (table, bow_tie) = (circle(300, 300, "600"), polygon("[0,0],[600,600],[600,0],[0,600]"))
-    arch = polygon("[0,0],[600,0],[600,400],[300,600],[0,400]")
-    many = List.filled_by(257, index => "[{index},{index * index / 200}]").join(",")
-    refused: List<(Text, List<Text>, Text)> = [
-      (circle(300, 300, "601"), [], "outline"),
-      (circle(300, 300, "600.001"), [], "outline"),
-      (box("-0.001", 0, 600, 600), [], "outline"),
-      (bow_tie, [], "outline"),
-      (circle(300, 300, "4.999"), [], "outline.diameter"),
-      (polygon("[0,0],[600,600]"), [], "outline.corners"),
-      (polygon(many), [], "outline.corners"),
-      ("", [circle(20, 300, "40")], "openings[0]"),
-      ("", [circle(700, 300, "40")], "openings[0]"),
-      ("", [circle(300, 300, "2000")], "openings[0]"),
-      ("", [polygon("[10,10],[60,60],[60,10],[10,60]")], "openings[0]"),
-      ("", [circle(280, 300, "40"), circle(320, 300, "40")], "openings[1]"),
-      ("", [circle(300, 300, "40"), circle(300, 300, "100")], "openings[1]"),
-      ("", [box("10", 10, 90, 90), circle(300, 300, "5"), circle(50, 50, "5")], "openings[2]"),
-      (table, [circle(40, 40, "40")], "openings[0]"),
-      (arch, [box("290", 500, 300, 600)], "openings[0]"),
-      ("", List.filled_by(9, index => circle(50 + 50 * index, 300, "40")), "openings"),
-    ]
-    for (outline, openings, field) in refused {
-      size = sized(600, 600, outline, openings)
-      reply = amina.post(versions, edited(`"width": 1250, "height": 2000`, size))
-      expect reply.status() == 400 and reply.text_at("field") == "sizes[1].{field}"
-      expect reply.text_at("error") == "bad_request"
-    }
-
-    expect amina.get("/patterns").int_at("items.size") == 0
-    eight = List.filled_by(8, index => circle(50 + 50 * index, 300, "49.999"))
-    _ = save_sound(amina, star_at(sized(600, 600, arch, eight)))
-  })
-}
-
-test "figures are shown with their size, and kept by a restart and a recoloring" with scenarios {
-  with_server(() => {
-    master = open_for_squares()
-    size = sized(300, 300, circle(150, 150, "300"), [polygon("[100,100],[200,100],[150,200]")])
-    publish_first(master, squares_at(size))
-    schemes = `{"schemes":[{"name":"night","glazes":{"a":"black"}}]}`
-    expect master.post("{first_version}/recolor", schemes).status() == 201
-    plain = save_sound(master, squares_at(sized(300, 300)))
-
-    kill()
-    start([])
-    frame = `[{"name":"table","width":300.000,"height":300.000,"from":[0.000,0.000]`
-    shown = frame
-      + `,"outline":{"kind":"circle","center":[150.000,150.000],"diameter":300.000},"openings":[`
-      + `{"kind":"polygon","corners":[[100.000,100.000],[200.000,100.000],[150.000,200.000]]}]}]`
-    expect master.get("/catalog").json_at("items.0.sizes") == shown
-    for number in 1..=2 {
-      expect master.get("{versions}/{number}").json_at("design.sizes") == shown
-    }
-
-    expect master.get(plain).json_at("design.sizes") == frame + "}]"
-  })
-}
-
 data Listed is Json { shape: Text, glaze: Text, mirrored: Bool, corners: List<Place>, area: Int }
 
 // Reads every page of a border list.

@@ -1,7 +1,7 @@
 // The designs that the scenes of several subjects use.
 import /src/blueprints {
-  block, Blueprint, Copying, example, placed, Placement, Repeat, scheme, sized, square, Steps,
-  squares,
+  block, Blueprint, Copying, example, Extent, placed, Placement, Repeat, scheme, sized, square,
+  squares, Steps, through,
 }
 import /src/samples { Paint }
 
@@ -9,6 +9,15 @@ import /src/samples { Paint }
 pub fn gapped() -> Blueprint {
   Blueprint { ..example(), repeat: Repeat { width: 102, height: 100 } }
 }
+
+// The example, with another size for its table.
+pub fn star_at(table: Extent) -> Blueprint {
+  Blueprint { ..example(), sizes: [table, example().sizes[1]] }
+}
+
+// An outline of 300 by 200 mm, with a narrow notch in its top.
+pub const notched =
+  through([(0, 0), (300, 0), (300, 200), (160, 200), (150, 150), (140, 200), (0, 200)])
 
 pub const bar = block(49.6, 100)
 
