@@ -70,36 +70,6 @@ fn totals(client: TestClient, path: Str) -> List<Text> {
   })
 }
 
-table Paint | color: Str {
-  black     | "#101010"
-  coal      | "#151515"
-  soot      | "#232323"
-  slate     | "#242424"
-  white     | "#f4efe1"
-  honey     | "#d99a2b"
-}
-
-// Stocks an empty workshop for bars, and returns the master.
-fn open_for_bars(paints: [Paint]) -> TestClient {
-  master = log_in_master()
-  for paint in paints { add_glaze(master, paint.name, paint.color) }
-  bar = `{"name":"bar","outline":[[0,0],[49.6,0],[49.6,100],[0,100]]}`
-  expect master.post("/shapes", bar).status() == 201
-  master
-}
-
-// Two bars that must contrast, with joints of 0.4 mm.
-fn bars(a: Paint = :black, b: Paint = :white) -> Text {
-  (
-    `{"title":"Bars","repeat":{"width":100,"height":100},"placements":[`
-      + `{"shape":"bar","group":"a"},{"shape":"bar","group":"b","at":[50,0]}],`
-      + `"contrast":[["a","b"]],"sizes":[{"name":"table","width":600,"height":400}],`
-      + `"schemes":[{"name":"plain","glazes":{"a":"FIRST","b":"SECOND"}}]}`
-  )
-    .replace("FIRST", a.name)
-    .replace("SECOND", b.name)
-}
-
 fn publish_first(master: TestClient, design: Str) {
   expect master.post(versions, design).int_at("report.faults.size") == 0
   expect master.post(approve, "").status() == 200
@@ -155,270 +125,6 @@ fn bodies(client: TestClient, paths: [Text]) -> List<Text> {
     reply = client.get(path)
     expect reply.status() == 200
     reply.body
-  })
-}
-
-// Returns all that a designer can read about the glazes and the first version.
-fn shown(designer: TestClient) -> List<Text> {
-  parts = ["", "/counts", "/borders", "/drawing"].map(part => "{first_version}{part}")
-  bodies(designer, ["/glazes", "/catalog", versions]) + bodies(designer, parts)
-}
-
-test "a corrected color is shown everywhere, and nothing else changes" with scenarios {
-  with_server(() => {
-    (master, amina) = publish_example()
-    dealer = sign_up("dealer")
-    expected = shown(amina).map(body => body.replace("#1f4e9c", "#1a3f8f"))
-    approved_at = dealer.get("/catalog").text_at("items.0.approved_at")
-
-    reply = correct(master, "cobalt", "#1a3f8f")
-    expect reply.status() == 200
-    expect reply.body == `{"name":"cobalt","color":"#1a3f8f","retired":false}`
-    if each(false, true) {
-      kill()
-      start([])
-    }
-
-    expect shown(amina) == expected
-    expect dealer.get("/catalog").text_at("items.0.colors.cobalt") == "#1a3f8f"
-    expect dealer.get("/catalog").text_at("items.0.approved_at") == approved_at
-    picture = dealer.get("{first_version}/drawing?scheme=fez")
-    expect picture.contains("#1a3f8f") and not picture.contains("#1f4e9c")
-    expect totals(dealer, "{first_version}/counts")[0] == "table fez: 111 + 20"
-    expect amina.get(versions).int_at("items.size") == 1
-  })
-}
-
-test "a correction that's refused, or that gives the same color, changes nothing" with scenarios {
-  with_server(() => {
-    (master, amina) = publish_example()
-    before = shown(amina)
-    for (client, glaze, color, status) in [
-      (amina, "cobalt", "#1a3f8f", 403),
-      (sign_up("dealer"), "cobalt", "#1a3f8f", 403),
-      (anonymous(), "cobalt", "#1a3f8f", 401),
-      (master, "cobalt", "#1A3F8F", 400),
-      (master, "cobalt", "blue", 400),
-      (master, "saffron", "#1a3f8f", 404),
-      (master, "saffron", "#1f4e9c", 404),
-      (master, "cobalt", "#1f4e9c", 200),
-    ] {
-      expect correct(client, glaze, color).status() == status
-      expect shown(amina) == before
-    }
-
-    expect master.put("/glazes/cobalt/color", `{"name":"navy","color":"#1a3f8f"}`).status() == 400
-    expect shown(amina) == before and amina.get("/glazes").int_at("items.size") == 4
-  })
-}
-
-test "a retired glaze is corrected, and stays retired" with scenarios {
-  with_server(() => {
-    (master, amina) = publish_example()
-    _ = master.post("/glazes/cobalt/retire", "")
-    expect correct(master, "cobalt", "#1a3f8f").body
-      == `{"name":"cobalt","color":"#1a3f8f","retired":true}`
-    expect amina.get(first_version).text_at("status") == "withdrawn"
-    expect amina.get("{first_version}/drawing").contains("#1a3f8f")
-    expect master.post(approve, "").text_at("error") == "retired_material"
-  })
-}
-
-test "proposals go by a corrected color" with scenarios {
-  with_server(() => {
-    (master, amina) = publish_example()
-    add_glaze(master, "emerald", "#1d6b52")
-    expect proposals_without(master, "cobalt")
-      == [`{"star":"white","across":"honey","upright":"green"}`]
-
-    expect correct(master, "emerald", "#10b070").status() == 200
-    offer = amina.get("{first_version}/substitutions")
-    expect offer.int_at("schemes.0.proposals.size") == 2
-    expect offer.text_at("schemes.0.proposals.0.glazes.across") == "emerald"
-    expect offer.text_at("schemes.0.proposals.1.glazes.across") == "honey"
-  })
-}
-
-test "a draft is drawn and published in its corrected color" with scenarios {
-  with_server(() => {
-    (master, amina) = publish_example()
-    entry = amina.get("/catalog").json_at("items.0")
-    add_glaze(master, "navy", "#10204a")
-    path = save_sound(amina, edited(`"cobalt", "upright": "green"`, `"cobalt", "upright": "navy"`))
-
-    expect correct(master, "navy", "#0c1838").status() == 200
-    expect amina.get("{path}/drawing").contains("#0c1838")
-    expect master.post("{path}/approve", "").status() == 200
-    expect amina.get("/catalog").text_at("items.1.colors.navy") == "#0c1838"
-    expect amina.get("/catalog").json_at("items.0") == entry
-  })
-}
-
-test "a correction can't give a published version a clash, but may any other" with scenarios {
-  with_server(() => {
-    (master, amina) = publish_example()
-    before = shown(amina)
-
-    // Honey and green only meet in the second scheme.
-    glaze = each("cobalt", "honey")
-    refusal = correct(master, glaze, "#1d6b4f")
-    expect refusal.status() == 409 and refusal.text_at("error") == "would_clash"
-    expect refusal.text_at("pattern") == "star" and refusal.int_at("number") == 1
-    expect shown(amina) == before
-
-    expect master.post("{first_version}/withdraw", "").status() == 200
-    expect correct(master, glaze, "#1d6b4f").status() == 200
-    expect amina.get(first_version).text_at("report.faults.0.kind") == "clash"
-    expect master.post(approve, "").text_at("report.faults.0.kind") == "clash"
-
-    expect correct(master, "green", "#1d6b4e").status() == 200
-    expect amina.get(first_version).json_at("report.faults") == "[]"
-    expect master.post(approve, "").status() == 200
-  })
-}
-
-// Black and white squares that must contrast, and share this much of an edge. The rest is honey.
-fn staggered(shared: Millimeters) -> Text {
-  (
-    `{"title":"Staggered","repeat":{"width":100,"height":150},"placements":[`
-      + `{"shape":"square","group":"a"},{"shape":"square","group":"b","at":[50,RISE]},`
-      + `{"shape":"tall","group":"c","at":[0,50]},{"shape":"tall","group":"c","at":[50,ABOVE]}],`
-      + `"contrast":[["a","b"]],"sizes":[{"name":"small","width":70,"height":70}],`
-      + `"schemes":[{"name":"plain","glazes":{"a":"black","b":"white","c":"honey"}}]}`
-  )
-    .replace("RISE", Millimeters.units(50_000 - shared.units).text())
-    .replace("ABOVE", Millimeters.units(100_000 - shared.units).text())
-}
-
-// Stocks an empty workshop for that design, and returns the master.
-fn open_for_staggered() -> TestClient {
-  master = open_for_bars([:black, :white, :honey])
-  tall = `{"name":"tall","outline":[[0,0],[50,0],[50,100],[0,100]]}`
-  for shape in [square, tall] { expect master.post("/shapes", shape).status() == 201 }
-  master
-}
-
-test "a color may be shared wherever the pieces don't touch, or needn't contrast" with scenarios {
-  with_server(() => {
-    master = open_for_staggered()
-
-    // These touch at a tolerance of 0.1 mm, and not at 0.5 mm.
-    publish_first(master, staggered(0.3))
-    for like in [Paint.honey, Paint.white, Paint.black] {
-      expect correct(master, "black", like.color).status() == 200
-      expect catalog_size(master) == 1
-    }
-
-    // The version's own report says which tolerance counts, and not the workshop.
-    for mm in ["0.1", "0.5"] {
-      set_tolerance(master, mm)
-      expect correct(master, "black", Paint.white.color).text_at("error") == "would_clash"
-    }
-
-    expect master.post(approve, "").status() == 200
-    expect correct(master, "black", Paint.white.color).status() == 200
-  })
-}
-
-test "whatever fails, a color is the same everywhere, and one that got 200 is kept" with scenarios {
-  with_server(() => {
-    (master, _) = publish_example()
-    before = shown(master)
-    after = before.map(body => body.replace("#1f4e9c", "#d99a2b"))
-    reply = simulate(() => correct(master, "cobalt", "#d99a2b"))
-    power_loss()
-    start([])
-    now = shown(master)
-    expect now == after or (now == before and reply.end is not :status(200))
-  })
-}
-
-// Sends two requests at once, in every order of the server's tasks, and returns what each got.
-fn cross(send: fn(Int) -> Reply) -> List<Text> {
-  simulate(only: [], () => tasks.map_index(2, index => send(index))).map(reply => {
-    if reply.status() == 200 { "ok" } else { reply.text_at("error") }
-  })
-}
-
-test "an approval that races with a correction never publishes a clash" with scenarios {
-  with_server(() => {
-    (master, amina) = open_workshop()
-    _ = amina.post(versions, star_and_cross)
-    (color, clashes) = each(("#1d6b4f", true), ("#1a3f8f", false))
-    ends = cross(index => {
-      if index == 0 { master.post(approve, "") } else { correct(master, "cobalt", color) }
-    })
-
-    if clashes {
-      expect ends is ["ok", "would_clash" | "try_again"] | ["has_faults" | "try_again", "ok"]
-    } else {
-      expect ends == ["ok", "ok"]
-    }
-
-    expect catalog_size(master) == if ends[0] == "ok" { 1 } else { 0 }
-    expect master.get("/glazes").text_at("items.0.color")
-      == if ends[1] == "ok" { color } else { "#1f4e9c" }
-  })
-}
-
-test "of two corrections that would clash with each other, just one is made" with scenarios {
-  with_server(() => {
-    (master, _) = publish_example()
-    glazes = ["cobalt", "green"]
-    ends = cross(index => correct(master, glazes[index], "#1e5c75"))
-    expect ends is ["ok", "would_clash" | "try_again"] | ["would_clash" | "try_again", "ok"]
-    for index, glaze in glazes {
-      expect (master.get("/catalog").text_at("items.0.colors.{glaze}") == "#1e5c75")
-        == (ends[index] == "ok")
-    }
-  })
-}
-
-test "a tighter tolerance that races with a correction never leaves a clash published"
-    with scenarios {
-  with_server(() => {
-    master = open_for_staggered()
-    publish_first(master, staggered(0.3))
-    ends = cross(index => {
-      if index == 0 { return master.put("/tolerance", `{"mm":0.1}`) }
-      correct(master, "black", Paint.white.color)
-    })
-
-    expect ends is ["ok", "ok" | "would_clash" | "try_again"] | ["try_again", "ok"]
-    expect catalog_size(master) == if ends == ["ok", "ok"] { 0 } else { 1 }
-    expect master.get(first_version).json_at("report.tolerance")
-      == if ends[0] == "ok" { "0.100" } else { "0.500" }
-  })
-}
-
-test "a tighter tolerance withdraws nothing for a clash that has been corrected" with scenarios {
-  with_server(() => {
-    master = open_for_staggered()
-    expect correct(master, "black", Paint.white.color).status() == 200
-    publish_first(master, staggered(0.3))
-
-    // The tolerance has these to check as well, after it has found the clash.
-    for _ in 0..3 {
-      path = save_sound(
-        master,
-        bars(:white, :honey).replace("[50,0]", "[49.6,0]").replace(`"width":100`, `"width":99.2`),
-      )
-      expect master.post("{path}/approve", "").status() == 200
-    }
-
-    sizes = simulate(only: [], () => tasks.map_index(2, index => {
-      if index == 0 {
-        reply = master.put("/tolerance", `{"mm":0.1}`)
-        expect reply.status() == 200 or reply.text_at("error") == "try_again"
-      } else {
-        expect correct(master, "black", Paint.black.color).status() == 200
-      }
-
-      catalog_size(master)
-    }))
-
-    // If it was still listed after the correction, it stays.
-    expect catalog_size(master) == sizes[1]
   })
 }
 

@@ -91,6 +91,19 @@ pub fn proposals_without(master: TestClient, glaze: Str) -> List<Text> {
   })
 }
 
+pub fn correct(client: TestClient, glaze: Str, color: Str) -> Reply {
+  client.put("/glazes/{glaze}/color", json.object().put("color", color).finish())
+}
+
+// Returns the replies to reads that have to succeed.
+pub fn bodies(client: TestClient, paths: [Text]) -> List<Text> {
+  paths.map(path => {
+    reply = client.get(path)
+    expect reply.status() == 200
+    reply.body
+  })
+}
+
 // Runs the two at once, in every order of the server's tasks, and returns what each gave.
 pub fn cross<T>(first: fn() -> T, second: fn() -> T) -> List<T> {
   simulate(only: [], () => tasks.map_index(2, index => if index == 0 { first() } else { second() }))
