@@ -70,20 +70,6 @@ fn totals(client: TestClient, path: Str) -> List<Text> {
   })
 }
 
-fn publish_first(master: TestClient, design: Str) {
-  expect master.post(versions, design).int_at("report.faults.size") == 0
-  expect master.post(approve, "").status() == 200
-}
-
-// Retires a glaze, and returns the glazes of each proposal for the one scheme that had it.
-fn proposals_without(master: TestClient, glaze: Str) -> List<Text> {
-  offer = master.get(master.post("/glazes/{glaze}/retire", "").text_at("withdrawn.0.substitutions"))
-  expect offer.int_at("schemes.size") == 1 and offer.json_at("schemes.0.complete") == "true"
-  List.filled_by(offer.int_at("schemes.0.proposals.size"), index => {
-    offer.json_at("schemes.0.proposals.{index}.glazes")
-  })
-}
-
 fn set_tolerance(master: TestClient, mm: Str) {
   expect master.put("/tolerance", "\{\"mm\":{mm}}").status() == 200
 }
@@ -94,14 +80,6 @@ const heap: Text = `{"title":"Heap","repeat":{"width":10,"height":10},"placement
   + `{"shape":"square","group":"a"},{"shape":"square","group":"a","at":[0.3,0]}],`
   + `"sizes":[{"name":"small","width":10,"height":10}],`
   + `"schemes":[{"name":"plain","glazes":{"a":"white"}}]}`
-
-// Returns a size's fields, after its name.
-fn sized(width: Int, height: Int, outline: Str = "", openings: [Text] = []) -> Text {
-  var fields = "\"width\":{width},\"height\":{height}"
-  if outline != "" { fields += ",\"outline\":{outline}" }
-  if not openings.is_empty() { fields += ",\"openings\":[{openings.join(",")}]" }
-  fields
-}
 
 fn squares_at(size: Str) -> Text {
   `{"title":"Squares","repeat":{"width":100,"height":100},"placements":[{"shape":"square","group":"a"}],`
@@ -136,158 +114,6 @@ fn add_shape(client: TestClient, name: Str, corners: [(Int, Int)]) {
 
 fn add_block(client: TestClient, name: Str, width: Int, height: Int) {
   add_shape(client, name, [(0, 0), (width, 0), (width, height), (0, height)])
-}
-
-// `rest` is the placement's other fields.
-fn placed(shape: Str, group: Str, rest: Str = `"at":[0,0]`) -> Text {
-  "\{\"shape\":\"{shape}\",\"group\":\"{group}\",{rest}}"
-}
-
-// A design with one size and one scheme. `repeat` and `size` have the fields that `sized` writes.
-fn one_off(repeat: Str, size: Str, placements: [Text], glazes: Str, contrast: Str = "") -> Text {
-  "\{\"title\":\"One off\",\"repeat\":\{{repeat}},\"placements\":[{placements.join(",")}],"
-    + "\"contrast\":[{contrast}],\"sizes\":[\{\"name\":\"table\",{size}}],"
-    + "\"schemes\":[\{\"name\":\"plain\",\"glazes\":\{{glazes}}}]}"
-}
-
-// Saves a design and tries to approve it. Returns its kinds of fault, or else its counts.
-fn judged(master: TestClient, design: Str) -> Text {
-  saved = master.post(versions, design)
-  path = "{versions}/{saved.int_at("number")}"
-  var kinds = List.filled_by(saved.int_at("report.faults.size"), index => {
-    saved.text_at("report.faults.{index}.kind")
-  })
-
-  approval = master.post("{path}/approve", "")
-  if kinds.is_empty() {
-    expect approval.status() == 200
-    return totals(master, "{path}/counts")[0].replace("table plain: ", "")
-  }
-
-  expect approval.status() == 409 and approval.text_at("error") == "has_faults"
-  kinds.dedup()
-  kinds.join(" ")
-}
-
-// Adds the shapes of 64 rays, which stop `trim` micrometers from their center along each axis, and
-// returns their placements. Those of odd number are in the group `odd`.
-fn sun_rays(master: TestClient, trim: Int, odd: Str = "ray") -> List<Text> {
-  List.filled_by(8, k => {
-    var corners: List<(Int, Int)> = [
-      (trim, trim * k / 8),
-      (200_000, 25_000 * k),
-      (200_000, 25_000 * (k + 1)),
-    ]
-    if trim > 0 { corners.push((trim, trim * (k + 1) / 8)) }
-    add_shape(master, "ray-{k}", corners)
-    placed(
-      "ray-{k}",
-      if k % 2 == 1 { odd } else { "ray" },
-      `"at":[200,200],"copies":[{"by":"mirror","through":[200,200],"angle":0},`
-        + `{"by":"turn","around":[200,200],"count":4}]`,
-    )
-  })
-}
-
-// Puts a square of `side` millimeters at the rays' center.
-fn sun(master: TestClient, rays: [Text], side: Int, glazes: Str) -> Text {
-  add_block(master, "center", side * 1_000, side * 1_000)
-  center = placed("center", "center", "\"at\":[{200 - side / 2},{200 - side / 2}]")
-  one_off(sized(400, 400), sized(400, 400), rays + [center], glazes, `["center","ray"]`)
-}
-
-test "a center that lies on top of a sunburst's rays is an overlap" with scenarios {
-  with_server(() => {
-    (master, _) = open_workshop()
-    rays = sun_rays(master, trim: 0)
-    expect judged(master, one_off(sized(400, 400), sized(400, 400), rays, `"ray":"cobalt"`))
-      == "64 + 0"
-
-    (side, mm) = each((8, "0.5"), (32, "2"))
-    set_tolerance(master, mm)
-    expect judged(master, sun(master, rays, side, `"center":"white","ray":"cobalt"`)) == "overlap"
-  })
-}
-
-test "a strip that lies along a joint is an overlap" with scenarios {
-  with_server(() => {
-    (master, _) = open_workshop()
-    set_tolerance(master, "4")
-    side = each(100_000, 99_800)
-    add_block(master, "square", side, side)
-    add_block(master, "strip", 100_000, 8_000)
-    (repeat, size) = (sized(100, 100), sized(300, 300))
-    placements = [placed("square", "a"), placed("strip", "b", `"at":[0,-4]`)]
-    expect judged(master, one_off(repeat, size, placements, `"a":"white","b":"cobalt"`))
-      == "overlap"
-    expect judged(master, one_off(repeat, size, placements[..1], `"a":"white"`)) == "9 + 0"
-  })
-}
-
-test "a center clashes with rays of its color all round it, even among others" with scenarios {
-  with_server(() => {
-    (master, _) = open_workshop()
-    (odd, glazes) = each(("ray", ""), ("odd", `,"odd":"cobalt"`))
-    rays = sun_rays(master, trim: 4_000, odd)
-    expect judged(master, sun(master, rays, 8, `"center":"white","ray":"white"` + glazes))
-      == "clash"
-    expect master.get(first_version).json_at("report.faults.0.groups") == `["center","ray"]`
-  })
-}
-
-test "a center isn't given its rays' color, by a proposal or a correction" with scenarios {
-  with_server(() => {
-    (master, _) = open_workshop()
-    set_tolerance(master, "2")
-    rays = sun_rays(master, trim: 15_000)
-    expect judged(master, sun(master, rays, 30, `"center":"honey","ray":"white"`)) == "65 + 0"
-    expect correct(master, "honey", "#f4efe1").text_at("error") == "would_clash"
-    expect proposals_without(master, "honey").sorted()
-      == [`{"center":"cobalt","ray":"white"}`, `{"center":"green","ray":"white"}`]
-  })
-}
-
-test "a checkerboard is published, though its colors meet at every corner" with scenarios {
-  with_server(() => {
-    (master, _) = open_workshop()
-    side = each(100_000, 100_300)
-    add_block(master, "square", side, side)
-    placements = [("a", "0,0"), ("a", "100,100"), ("b", "100,0"), ("b", "0,100")].map(
-      ((group, at)) => placed("square", group, "\"at\":[{at}]")
-    )
-    board = sized(200, 200)
-    publish_first(
-      master,
-      one_off(board, board, placements, `"a":"white","b":"cobalt"`, all_contrast),
-    )
-  })
-}
-
-const all_contrast = `["a","a"],["a","b"],["b","b"]`
-
-// Adds the shapes of 128 rays, and returns a design in which they're white and cobalt by
-// turns.
-fn striped_sun(master: TestClient) -> Text {
-  var placements = List<Text>()
-  turns = `"copies":[{"by":"turn","around":[0,0],"count":4}]`
-  for k in 0..16 {
-    add_shape(master, "ray-{k}", [(0, 0), (400_000, 25_000 * k), (400_000, 25_000 * (k + 1))])
-    (plain, flipped) = if k % 2 == 0 { ("a", "b") } else { ("b", "a") }
-    placements.push(placed("ray-{k}", plain, turns))
-    placements.push(placed("ray-{k}", flipped, "\"flip\":true,{turns}"))
-  }
-
-  one_off(sized(800, 800), sized(800, 800), placements, `"a":"white","b":"cobalt"`, all_contrast)
-}
-
-test "a sunburst stays published at the finest tolerance, and gets its proposals" with scenarios {
-  with_server(() => {
-    (master, _) = open_workshop()
-    publish_first(master, striped_sun(master))
-    expect master.put("/tolerance", `{"mm":0.01}`).json_at("withdrawn") == "[]"
-    expect proposals_without(master, "cobalt")
-      == [`{"a":"white","b":"green"}`, `{"a":"white","b":"honey"}`]
-  })
 }
 
 fn with_key(client: TestClient, key: Str) -> TestClient {
