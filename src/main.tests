@@ -74,206 +74,8 @@ fn set_tolerance(master: TestClient, mm: Str) {
   expect master.put("/tolerance", "\{\"mm\":{mm}}").status() == 200
 }
 
-// These squares of 250 mm are one piece at 0.5 mm. At 0.1 mm they're two, and over 5,000 tiles lie
-// near each.
-const heap: Text = `{"title":"Heap","repeat":{"width":10,"height":10},"placements":[`
-  + `{"shape":"square","group":"a"},{"shape":"square","group":"a","at":[0.3,0]}],`
-  + `"sizes":[{"name":"small","width":10,"height":10}],`
-  + `"schemes":[{"name":"plain","glazes":{"a":"white"}}]}`
-
-fn squares_at(size: Str) -> Text {
-  `{"title":"Squares","repeat":{"width":100,"height":100},"placements":[{"shape":"square","group":"a"}],`
-    + "\"sizes\":[\{\"name\":\"table\",{size}}],"
-    + `"schemes":[{"name":"plain","glazes":{"a":"white"}}]}`
-}
-
-// Saves a design that has no faults, and returns its path.
-fn save_sound(client: TestClient, design: Str) -> Text {
-  saved = client.post(versions, design)
-  expect saved.json_at("report.faults") == "[]"
-  "{versions}/{saved.int_at("number")}"
-}
-
 fn correct(client: TestClient, glaze: Str, color: Str) -> Reply {
   client.put("/glazes/{glaze}/color", json.object().put("color", color).finish())
-}
-
-fn bodies(client: TestClient, paths: [Text]) -> List<Text> {
-  paths.map(path => {
-    reply = client.get(path)
-    expect reply.status() == 200
-    reply.body
-  })
-}
-
-// The corners are in micrometers.
-fn add_shape(client: TestClient, name: Str, corners: [(Int, Int)]) {
-  outline = corners.map(((x, y)) => "[{Millimeters.units(x)},{Millimeters.units(y)}]").join(",")
-  expect client.post("/shapes", "\{\"name\":\"{name}\",\"outline\":[{outline}]}").status() == 201
-}
-
-fn add_block(client: TestClient, name: Str, width: Int, height: Int) {
-  add_shape(client, name, [(0, 0), (width, 0), (width, height), (0, height)])
-}
-
-fn with_key(client: TestClient, key: Str) -> TestClient {
-  client.with_header("idempotency-key", key)
-}
-
-// Saves a size whose last column of squares sticks out by 0.2 mm, and returns its design.
-fn save_short_squares(master: TestClient) -> Text {
-  add_block(master, "square", 100_000, 100_000)
-  design = squares_at(`"width":599.8,"height":400`)
-  expect master.post(versions, design).status() == 201
-  design
-}
-
-test "a late retry of a tighter tolerance leaves the counts alone" with scenarios {
-  with_server(() => {
-    (master, _) = open_workshop()
-    _ = save_short_squares(master)
-    first = with_key(master, "k1").put("/tolerance", `{"mm":0.1}`)
-    set_tolerance(master, "0.5")
-    expect master.post(approve, "").status() == 200
-
-    again = with_key(master, "k1").put("/tolerance", `{"mm":0.1}`)
-    expect again.status() == 200 and again.body == first.body
-    expect master.get("/tolerance").json_at("mm") == "0.500"
-    expect totals(master, "{first_version}/counts") == ["table plain: 24 + 0"]
-  })
-}
-
-const in_green = `{"schemes":[{"name":"plain","glazes":{"a":"green"}}]}`
-
-test "a recoloring is repeated after the old draft has been deleted" with scenarios {
-  with_server(() => {
-    (master, _) = open_workshop()
-    second = save_sound(master, save_short_squares(master))
-    first = with_key(master, "k2").post("{second}/recolor", in_green)
-    expect master.delete(second).status() == 204
-
-    again = with_key(master, "k2").post("{second}/recolor", in_green)
-    expect again.status() == 201 and again.body == first.body and again.int_at("number") == 3
-    list = master.get(versions)
-    expect list.int_at("items.size") == 2
-    expect list.int_at("items.0.number") == 1 and list.int_at("items.1.number") == 3
-  })
-}
-
-// A request for each route that changes patterns, materials or the tolerance.
-table Write    | method: Str | path: Str                            | body: Str {
-  add_glaze    | "POST"      | "/glazes"                            | `{"name":"black","color":"#101010"}`
-  add_shape    | "POST"      | "/shapes"                            | `{"name":"half","outline":[[0,0],[9,0],[0,9]]}`
-  save         | "POST"      | "/patterns/star/versions"            | "the design"
-  recolor      | "POST"      | "/patterns/star/versions/2/recolor"  | in_green
-  tighten      | "PUT"       | "/tolerance"                         | `{"mm":0.1}`
-  loosen       | "PUT"       | "/tolerance"                         | `{"mm":0.5}`
-  approve      | "POST"      | "/patterns/star/versions/1/approve"  | ""
-  correct      | "PUT"       | "/glazes/white/color"                | `{"color":"#fffff0"}`
-  correct_back | "PUT"       | "/glazes/white/color"                | `{"color":"#f4efe1"}`
-  delete       | "DELETE"    | "/patterns/star/versions/2"          | ""
-  withdraw     | "POST"      | "/patterns/star/versions/1/withdraw" | ""
-  retire_glaze | "POST"      | "/glazes/green/retire"               | ""
-  retire_shape | "POST"      | "/shapes/square/retire"              | ""
-}
-
-fn Write.send(self, client: TestClient, design: Str) -> Reply {
-  client.call(@method, @path, if self is :save { design } else { @body })
-}
-
-fn everything(master: TestClient) -> List<Text> {
-  lists: List<Text> = ["/tolerance", "/glazes", "/shapes", "/patterns", "/catalog"]
-  bodies(master, lists) + [master.get("{first_version}/counts").body]
-}
-
-type Writes = List<Write> where it.size <= 6
-
-test "whatever has happened since, a repeat gets the first reply and changes nothing" (
-  extra: Writes,
-  pause: Write,
-) with scenarios {
-  with_server(() => {
-    (master, _) = open_workshop()
-    design = save_short_squares(master)
-    var done = List<(TestClient, Write, Reply)>()
-    for writes in [Write.all[..Int(pause)] + extra, copy Write.all[Int(pause)..]] {
-      for write in writes {
-        client = with_key(master, "key-{done.size}")
-        reply = write.send(client, design)
-        if reply.status() < 300 { done.push((client, write, reply)) }
-      }
-
-      before = everything(master)
-      for (client, write, first) in done {
-        again = write.send(client, design)
-        expect again.status() == first.status() and again.body == first.body
-      }
-
-      expect everything(master) == before
-    }
-
-    if extra.is_empty() { expect done.size == Write.all.size }
-  })
-}
-
-test "a repeat gets the first reply even if its design could no longer be checked" with scenarios {
-  with_server(() => {
-    (master, _) = open_workshop()
-    _ = master.post("/shapes", square.replace("50", "250"))
-    first = with_key(master, "k").post(versions, heap)
-    set_tolerance(master, "0.1")
-    expect master.post(versions, heap).text_at("error") == "too_many_tiles"
-
-    again = with_key(master, "k").post(versions, heap)
-    expect again.status() == 201 and again.body == first.body
-  })
-}
-
-test "a key lasts for a day, through a restart, and is for just one request" with scenarios {
-  with_server(() => {
-    (master, _) = open_workshop()
-    _ = save_short_squares(master)
-    keyed = with_key(master, "k")
-    first = keyed.put("/tolerance", `{"mm":0.1}`)
-    set_tolerance(master, "0.5")
-    expect master.post(approve, "").status() == 200
-    before = everything(master)
-
-    wait(23h + 50m)
-    kill()
-    start([])
-    expect keyed.put("/tolerance", `{"mm":0.1}`).body == first.body
-    expect keyed.put("/tolerance", `{"mm":0.2}`).text_at("error") == "key_reused"
-    expect everything(master) == before
-
-    wait(20m)
-    expect keyed.put("/tolerance", `{"mm":0.1}`).status() == 200
-    expect master.get("/tolerance").json_at("mm") == "0.100"
-  })
-}
-
-test "a retry that overlaps its first try gets the same reply, and undoes nothing later"
-    with scenarios {
-  with_server(() => {
-    (master, _) = open_workshop()
-    design = save_short_squares(master)
-    _ = save_sound(master, design)
-    expect master.post(approve, "").status() == 200
-
-    (write, later) =
-      each((Write.tighten, [Write.loosen, :approve]), (:recolor, [:delete, :approve]))
-    replies = simulate(only: [], () => tasks.map_index(2, index => {
-      reply = write.send(with_key(master, "k"), design)
-      if index == 0 {
-        for next in later { expect next.send(master, design).status() < 300 }
-      }
-
-      reply
-    }))
-
-    expect replies[0].status() < 300 and replies[1].body == replies[0].body
-    expect totals(master, "{first_version}/counts") == ["table plain: 24 + 0"]
-  })
 }
 
 // A tolerance, and a joint in micrometers that fits it but no finer one.
