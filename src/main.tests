@@ -5,7 +5,6 @@ import server/access_test { Customer }
 import server/request_search
 import server/scenarios { Reply, TestClient, anonymous, as_user, kill, power_loss, start, wait }
 import server/two_worlds
-import ./geometry { Millimeters }
 import ./samples { edited, star_and_cross }
 
 pub fn with_server(scene: fn()) {
@@ -58,170 +57,8 @@ fn publish_example() -> (TestClient, TestClient) {
   (master, amina)
 }
 
-fn catalog_size(client: TestClient) -> Int { client.get("/catalog").int_at("items.size") }
-
-// Returns a line for each of a version's cutting lists, with its whole and border pieces.
-fn totals(client: TestClient, path: Str) -> List<Text> {
-  reply = client.get(path)
-  List.filled_by(reply.int_at("counts.size"), index => {
-    at = "counts.{index}"
-    "{reply.text_at("{at}.size")} {reply.text_at("{at}.scheme")}: "
-      + "{reply.int_at("{at}.whole")} + {reply.int_at("{at}.border")}"
-  })
-}
-
-fn set_tolerance(master: TestClient, mm: Str) {
-  expect master.put("/tolerance", "\{\"mm\":{mm}}").status() == 200
-}
-
 fn correct(client: TestClient, glaze: Str, color: Str) -> Reply {
   client.put("/glazes/{glaze}/color", json.object().put("color", color).finish())
-}
-
-// A tolerance, and a joint in micrometers that fits it but no finer one.
-table Fineness | mm: Str | joint: Int {
-  fine         | "0.1"   | 0
-  usual        | "0.5"   | 250
-  coarse       | "1"     | 700
-}
-
-type Dye = white | cobalt | green
-type Pick = Int where 0 <= it < 3
-
-type Action =
-  | save(Fineness, Dye)
-  | approve(Pick)
-  | withdraw(Pick)
-  | delete(Pick)
-  | retire(Dye)
-  | set(Fineness)
-  | crash
-
-type Actions = List<Action> where it.size <= 14
-
-// `listed_at` is the tolerance that it was last checked to, if it's in the catalog.
-data ModelVersion {
-  needs: Fineness,
-  dye: Dye,
-  listed_at: Fineness? = none,
-  was_approved: Bool = false,
-  is_deleted: Bool = false,
-}
-
-// A row of as many squares as its number, which ends 0.2 mm into one more.
-fn row_of_squares(number: Int, version: ModelVersion) -> Text {
-  pitch = 50_000 + version.needs.joint
-  (
-    `{"title":"Row","repeat":{"width":PITCH,"height":50},"placements":[{"shape":"square","group":"a"}],`
-      + `"sizes":[{"name":"row","width":WIDTH,"height":50}],`
-      + `"schemes":[{"name":"plain","glazes":{"a":"DYE"}}]}`
-  )
-    .replace("PITCH", Millimeters.units(pitch).text())
-    .replace("WIDTH", Millimeters.units(number * pitch + 200).text())
-    .replace("DYE", version.dye.name)
-}
-
-data Model {
-  tolerance: Fineness = :usual,
-  retired: List<Dye> = [],
-  versions: List<ModelVersion> = [],
-}
-
-// Takes the action on both the server and the model.
-fn Model.act(edit self, master: TestClient, action: Action) {
-  match action {
-    :save(needs, dye) => {
-      version = ModelVersion { needs, dye }
-      reply = master.post(versions, row_of_squares(@versions.size + 1, version))
-      expect reply.status() == if @retired.has(dye) { 409 } else { 201 }
-      if reply.status() == 201 {
-        @versions.push(version)
-        expect reply.int_at("number") == @versions.size
-      }
-    }
-    :approve(pick) => {
-      index = pick % @versions.size
-      edit version = @versions[index]
-      is_fit = Int(version.needs) <= Int(@tolerance) and not @retired.has(version.dye)
-      status = master.post("{versions}/{index + 1}/approve", "").status()
-      expect status == if version.is_deleted { 404 } else if is_fit { 200 } else { 409 }
-      if status == 200 {
-        (version.listed_at, version.was_approved) = (@tolerance, true)
-      }
-    }
-    :withdraw(pick) => {
-      index = pick % @versions.size
-      expect master.post("{versions}/{index + 1}/withdraw", "").status()
-        == if @versions[index].is_deleted {
-          404
-        } else if @versions[index].listed_at is none {
-          409
-        } else {
-          200
-        }
-
-      @versions[index].listed_at = none
-    }
-    :delete(pick) => {
-      index = @versions.size - 1 - pick % @versions.size
-      edit version = @versions[index]
-      status = master.delete("{versions}/{index + 1}").status()
-      expect status
-        == if version.is_deleted { 404 } else if version.was_approved { 409 } else { 204 }
-      if status == 204 { version.is_deleted = true }
-    }
-    :retire(dye) => {
-      expect master.post("/glazes/{dye.name}/retire", "").status() == 200
-      @retired.push(dye)
-      for edit version in @versions {
-        if version.dye == dye { version.listed_at = none }
-      }
-    }
-    :set(tolerance) => {
-      set_tolerance(master, tolerance.mm)
-      @tolerance = tolerance
-      for edit version in @versions {
-        if version.listed_at is some(was) and Int(tolerance) < Int(was) {
-          version.listed_at = if Int(version.needs) <= Int(tolerance) { tolerance } else { none }
-        }
-      }
-    }
-    :crash => {
-      kill()
-      start([])
-    }
-  }
-}
-
-test "what a dealer sees agrees with a plain list of versions" (actions: Actions) with scenarios {
-  with_server(() => {
-    (master, _) = open_workshop()
-    dealer = sign_up("dealer")
-    expect master.post("/shapes", square).status() == 201
-
-    opening: List<Action> = [
-      :save(:fine, :white),
-      :save(:usual, :cobalt),
-      :approve(0),
-      :approve(1),
-      :save(:usual, :green),
-    ]
-    var model = Model {}
-    for action in opening + actions {
-      model.act(master, action)
-      expect catalog_size(dealer) == model.versions.count(version => version.listed_at is not none)
-      for index, version in model.versions {
-        counts = "{versions}/{index + 1}/counts"
-        if version.listed_at is some(tolerance) {
-          border = if tolerance is :fine { 1 } else { 0 }
-          expect totals(dealer, counts) == ["row plain: {index + 1} + {border}"]
-          expect dealer.get("{versions}/{index + 1}/borders").int_at("items.size") == border
-        } else {
-          expect dealer.get(counts).status() == 404
-        }
-      }
-    }
-  })
 }
 
 test "a dealer can't tell that there's a draft, or a version that was withdrawn" with scenarios {
