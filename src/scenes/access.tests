@@ -7,7 +7,8 @@ import /src/blueprints { Blueprint, example_with, placed, scheme, Shape, sized, 
 import /src/main { with_server }
 import ./designs { gapped }
 import ./steps {
-  add_glaze, add_shape, correct, hire, log_in_master, publish_example, save, sign_up, versions,
+  add_glaze, add_shape, catalog_size, correct, hire, log_in_master, publish_example, save, sign_up,
+  versions,
 }
 
 // Everyone shares one workshop. This passes through each route, so that the tests that try every
@@ -61,6 +62,20 @@ fn set_up_team(name: Str) -> Customer {
   }
 
   Customer { people: [master, designer, dealer], refused }
+}
+
+test "logging out ends a token, and a master can't be demoted" with scenarios {
+  with_server(() => {
+    (master, _) = publish_example()
+    dealer = sign_up("dealer")
+    expect catalog_size(dealer) == 1
+    expect dealer.post("/logout", "").status() == 204
+    expect dealer.get("/catalog").status() == 401
+
+    expect master.put("/members/amina/role", `{"role":"master"}`).status() == 204
+    refusal = master.put("/members/amina/role", `{"role":"designer"}`)
+    expect refusal.status() == 403 and refusal.text_at("error") == "outranked"
+  })
 }
 
 test "a dealer can't tell that there's a draft, or a version that was withdrawn" with scenarios {

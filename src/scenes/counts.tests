@@ -1,7 +1,7 @@
 // Cutting counts, and which reflected pieces they list apart.
 import server/scenarios { TestClient }
 import /src/blueprints {
-  Blueprint, example, example_with, Mirror, placed, Placement, Repeat, scheme, Shape, sized,
+  block, Blueprint, example, example_with, Mirror, placed, Placement, Repeat, scheme, Shape, sized,
   squares,
 }
 import /src/geometry { Millimeters }
@@ -83,6 +83,25 @@ test "only designers get a draft's counts, and only if its pieces fit" with scen
     expect amina.get("{versions}/1/counts").status() == 200
     expect amina.get("{versions}/2/counts").text_at("error") == "has_faults"
     expect sign_up("dealer").get("{versions}/1/counts").status() == 404
+  })
+}
+
+test "a size may take a million tiles, but not 1,200,000" with scenarios {
+  set_time_limit(120s)
+  with_server(() => {
+    strip = block(10, 5)
+    master = open_workshop(shapes: [strip])
+    var design = Blueprint {
+      ..squares(10, sized(10_000, 5_000)),
+      placements: [placed(strip, "a", at: (0, 0)), placed(strip, "a", at: (0, 5))],
+    }
+
+    expect totals(master, "{save_sound(master, design)}/counts") == ["table plain: 1000000 + 0"]
+
+    design.sizes = [sized(10_000, 6_000)]
+    refusal = save(master, design)
+    expect refusal.status() == 422 and refusal.text_at("error") == "too_many_tiles"
+    expect master.get(versions).int_at("items.size") == 1
   })
 }
 

@@ -73,6 +73,22 @@ test "retiring withdraws just the versions that need the material, for good" wit
   })
 }
 
+test "a retired shape gets no substitutions, and its name stays taken" with scenarios {
+  with_server(() => {
+    (master, amina) = publish_example()
+    expect master.post("/shapes/arm/retire", "").json_at("withdrawn")
+      == `[{"pattern":"star","number":1,"substitutions":"/patterns/star/versions/1/substitutions"}]`
+    again = master.post("/shapes/arm/retire", "")
+    expect again.status() == 200 and again.json_at("withdrawn") == "[]"
+
+    expect amina.get(first_version).text_at("withdrawal.reason") == "retired_shape"
+    expect amina.get("{first_version}/substitutions").body
+      == `{"retired":[{"kind":"shape","name":"arm"}],"schemes":[]}`
+    refusal = amina.post("/shapes", Shape { ..square(50), name: "arm" }.text())
+    expect refusal.status() == 409 and refusal.text_at("error") == "name_taken"
+  })
+}
+
 test "an approval that races with a retirement never stays in the catalog" with scenarios {
   with_server(() => {
     master = open_workshop()

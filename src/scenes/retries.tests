@@ -1,11 +1,11 @@
 // Sending a request again, with its Idempotency-Key.
 import server/scenarios { kill, Reply, start, TestClient, wait }
-import /src/blueprints { Blueprint, sized, square, squares }
+import /src/blueprints { Blueprint, example, sized, square, squares }
 import /src/main { with_server }
 import ./designs { heap }
 import ./steps {
-  add_glaze, add_shape, approve, bodies, correct, cross, first_version, open_workshop, save,
-  save_sound, set_tolerance, totals, versions,
+  add_glaze, add_shape, approve, bodies, correct, cross, first_version, hire, open_workshop,
+  publish_example, save, save_sound, set_tolerance, totals, versions,
 }
 
 fn with_key(client: TestClient, key: Str) -> TestClient {
@@ -139,6 +139,36 @@ test "a key lasts for a day, through a restart, and is for just one request" wit
     wait(20m)
     expect keyed.put("/tolerance", `{"mm":0.1}`).status() == 200
     expect master.get("/tolerance").json_at("mm") == "0.100"
+  })
+}
+
+test "a key belongs to one account, which still needs the route's role" with scenarios {
+  with_server(() => {
+    (master, amina) = publish_example()
+    (first, second) = (with_key(amina, "k"), with_key(hire(master, "driss"), "k"))
+    expect [first, second, first].map(client => save(client, example()).int_at("number"))
+      == [2, 3, 2]
+
+    expect master.put("/members/amina/role", `{"role":"dealer"}`).status() == 204
+    expect save(first, example()).status() == 403
+  })
+}
+
+test "a request that was refused runs again under the same key" with scenarios {
+  with_server(() => {
+    (master, amina) = publish_example()
+    (keyed, path) = (with_key(amina, "k"), "{first_version}/recolor")
+    in_black =
+      `{"schemes":[{"name":"night","glazes":{"star":"black","across":"cobalt","upright":"green"}}]}`
+    refusal = keyed.post(path, in_black)
+    expect refusal.status() == 422 and refusal.text_at("error") == "unknown_material"
+    expect refusal.text_at("field") == "schemes[0].glazes.star"
+
+    add_glaze(master, "black", "#101010")
+    for _ in 0..2 {
+      reply = keyed.post(path, in_black)
+      expect reply.status() == 201 and reply.int_at("number") == 2
+    }
   })
 }
 
