@@ -5,7 +5,7 @@ import ./layout { Piece }
 import ./mosaics { Mosaic }
 import ./plain { Laid, Shaped }
 import ./repeat { Repeat }
-import ./sketches { block, mm, polygon, star_and_cross }
+import ./sketches { block, mm, sketch, star_and_cross }
 import ./stencils { box, circle }
 
 const hundred = Repeat { width: 100, height: 100 }
@@ -51,8 +51,8 @@ test "half the tolerance is allowed either way at the panel's edge" {
 }
 
 test "a tile counts only if it's really in the panel, even a panel that's all inside it" {
-  lower = polygon("half", "lower", [(0, 0), (100 * mm, 0), (0, 100 * mm)])
-  upper = polygon("half", "upper", [(100 * mm, 100 * mm), (100 * mm, 0), (0, 100 * mm)])
+  lower = sketch("half", "lower", [(0, 0), (100 * mm, 0), (0, 100 * mm)])
+  upper = sketch("half", "upper", [(100 * mm, 100 * mm), (100 * mm, 0), (0, 100 * mm)])
   layout = Layout(hundred, 0.5, [lower, upper])
   panel = panel_of(20 * mm, 20 * mm).moved(Point { x: 10 * mm, y: 10 * mm })
   expect tally(layout, panel, "lower") == (0, 1) and tally(layout, panel, "upper") == (0, 0)

@@ -5,7 +5,7 @@ import ./layout { Piece }
 import ./mosaics { Mosaic }
 import ./plain
 import ./repeat { Repeat }
-import ./sketches { block, mm, polygon, star_and_cross }
+import ./sketches { block, mm, sketch, star_and_cross }
 
 const hundred = Repeat { width: 100, height: 100 }
 
@@ -50,7 +50,7 @@ test "a piece that lies wholly on another is an overlap" {
 
 test "hexagons close only if their rows are shifted" {
   corners = [(0, 20_000), (17_321, 10_000), (17_321, -10_000)]
-  hexagon = polygon("hexagon", "a", corners + corners.map(((x, y)) => (-x, -y)))
+  hexagon = sketch("hexagon", "a", corners + corners.map(((x, y)) => (-x, -y)))
   honeycomb = Repeat { width: 34.641, height: 30, shift: 17.321 }
   expect faults(honeycomb, [hexagon], 0.01) == (false, false)
   expect faults(Repeat { ..honeycomb, shift: 0 }, [hexagon]) == (true, true)
@@ -228,7 +228,7 @@ test "rays overlap if their tips cross by more than the tolerance, and not by le
   percent = if is_wide { rng.between(52, 100) } else { rng.between(1, 38) }
   past = tolerance * percent / 100
   half_end = geometry.nearest(F64(400 * mm) * (step / 2.0).tan())
-  ray = polygon("ray", "a", [(-past, 0), (400 * mm - past, -half_end), (400 * mm - past, half_end)])
+  ray = sketch("ray", "a", [(-past, 0), (400 * mm - past, -half_end), (400 * mm - past, half_end)])
   rays = List.filled_by(count, index => sketches.turned(ray.corners, step * F64(index)))
   expect overlaps_among(rays, Tolerance(Millimeters.units(tolerance))).is_empty() != is_wide
 }
@@ -249,7 +249,7 @@ test "an overlap is wider where two rims cross" {
 test "rims pass up to the limits that README.md gives" {
   (count, rim) = each((3, 416), (4, 333), (6, 208), (8, 156), (16, 78), (64, 19))
   half_end = geometry.nearest(F64(100 * mm) * (math.pi / F64(count)).tan())
-  ray = polygon("ray", "a", [(0, 0), (100 * mm, -half_end), (100 * mm, half_end)])
+  ray = sketch("ray", "a", [(0, 0), (100 * mm, -half_end), (100 * mm, half_end)])
   tips = List.filled_by(count, index => {
     sketches.grown(sketches.turned(ray.corners, math.tau * F64(index) / F64(count)), rim / 2)
   })
@@ -258,8 +258,8 @@ test "rims pass up to the limits that README.md gives" {
 }
 
 test "a slim piece may lap each of its neighbors by a quarter of the tolerance" {
-  wedge = polygon("wedge", "a", [(0, -124), (90 * mm, -124), (90 * mm, 2_124), (0, 124)])
-  above = polygon("above", "a", [(0, 0), (90 * mm, 2_000), (0, 50 * mm)])
+  wedge = sketch("wedge", "a", [(0, -124), (90 * mm, -124), (90 * mm, 2_124), (0, 124)])
+  above = sketch("above", "a", [(0, 0), (90 * mm, 2_000), (0, 50 * mm)])
   below = block("a", 0, -50 * mm, 90 * mm, 50 * mm)
   expect overlaps_among([wedge.corners, above.corners, below.corners], 0.5).is_empty()
 }

@@ -1,6 +1,6 @@
 import random
 import ./mosaics
-import ./sketches { block, mm, polygon }
+import ./sketches { block, mm, sketch }
 
 const bricks = Repeat { width: 100, height: 50, shift: 30 }
 
@@ -20,15 +20,15 @@ test "pieces are the same up to the tolerance, and no further" {
 }
 
 test "a piece is the same whichever corner it starts from, but not if it faces another way" {
-  wedge = polygon("wedge", "a", [(0, 0), (9 * mm, 0), (0, 9 * mm)])
-  expect kept([wedge, polygon("wedge", "a", [(0, 9 * mm), (9 * mm, 0), (0, 0)])]) == 1
-  expect kept([wedge, polygon("wedge", "a", [(0, 0), (9 * mm, 0), (9 * mm, 9 * mm)])]) == 2
+  wedge = sketch("wedge", "a", [(0, 0), (9 * mm, 0), (0, 9 * mm)])
+  expect kept([wedge, sketch("wedge", "a", [(0, 9 * mm), (9 * mm, 0), (0, 0)])]) == 1
+  expect kept([wedge, sketch("wedge", "a", [(0, 0), (9 * mm, 0), (9 * mm, 9 * mm)])]) == 2
 }
 
 test "pieces with the same corners aren't the same if those are joined in another order" {
   (side, half) = (20 * mm, 10 * mm)
-  up = polygon("notched", "a", [(0, 0), (side, 0), (side, side), (half, half), (0, side)])
-  left = polygon("notched", "a", [(side, 0), (side, side), (0, side), (half, half), (0, 0)])
+  up = sketch("notched", "a", [(0, 0), (side, 0), (side, side), (half, half), (0, side)])
+  left = sketch("notched", "a", [(side, 0), (side, side), (0, side), (half, half), (0, 0)])
   expect kept([up, left]) == 2
 }
 

@@ -6,13 +6,15 @@ import ./layout { Piece }
 
 pub const mm = 1_000
 
-pub fn polygon(shape: Str, group: Str, corners: [(Int, Int)]) -> Piece {
-  Piece(0, shape, group, corners.map(((x, y)) => Point { x, y }))
+pub fn corners_at(pairs: [(Int, Int)]) -> List<Point> { pairs.map(((x, y)) => Point { x, y }) }
+
+pub fn sketch(shape: Str, group: Str, corners: [(Int, Int)]) -> Piece {
+  Piece(0, shape, group, corners_at(corners))
 }
 
 pub fn block(group: Str, left: Int, bottom: Int, width: Int, height: Int) -> Piece {
   (right, top) = (left + width, bottom + height)
-  polygon("{width}x{height}", group, [(left, bottom), (right, bottom), (right, top), (left, top)])
+  sketch("{width}x{height}", group, [(left, bottom), (right, bottom), (right, top), (left, top)])
 }
 
 // The angle is in radians.
@@ -85,8 +87,8 @@ pub fn star_and_cross() -> List<Piece> {
   star = [(50_000, 0), (35_355, 14_645), (35_355, 35_355), (14_645, 35_355)]
   cross = [(50_000, 0), (35_355, 14_645), (14_645, 14_645), (14_645, 35_355)]
   [
-    polygon("khatam", "star", four_turns(star, 0)),
-    polygon("cross", "ground", four_turns(cross, 50 * mm)),
+    sketch("khatam", "star", four_turns(star, 0)),
+    sketch("cross", "ground", four_turns(cross, 50 * mm)),
   ]
 }
 

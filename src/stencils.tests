@@ -18,7 +18,7 @@ pub fn circle(x: Int, y: Int, diameter: Int) -> Figure {
   })
 }
 
-pub fn polygon(corners: [(Int, Int)]) -> Figure { through(corners.map(((x, y)) => Point { x, y })) }
+pub fn polygon(corners: [(Int, Int)]) -> Figure { through(sketches.corners_at(corners)) }
 
 pub fn through(corners: [Point]) -> Figure {
   :polygon(Polygon { corners: Corners(corners.map(corner => position(corner))) })

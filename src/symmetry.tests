@@ -1,23 +1,21 @@
 import math
 import random
 import ./mosaics
-import ./sketches { mm }
-
-fn polygon(pairs: [(Int, Int)]) -> List<Point> { pairs.map(((x, y)) => Point { x, y }) }
+import ./sketches { corners_at, mm }
 
 test "a kite is symmetrical, and a slanted bar isn't" {
-  expect is_symmetrical(polygon([(0, 0), (2000, 1000), (0, 5000), (-2000, 1000)]))
-  expect is_symmetrical(polygon([(0, 0), (5000, 0), (4000, 2000), (1000, 2000)]))
-  expect not is_symmetrical(polygon([(0, 0), (5000, 0), (6000, 2000), (1000, 2000)]))
+  expect is_symmetrical(corners_at([(0, 0), (2000, 1000), (0, 5000), (-2000, 1000)]))
+  expect is_symmetrical(corners_at([(0, 0), (5000, 0), (4000, 2000), (1000, 2000)]))
+  expect not is_symmetrical(corners_at([(0, 0), (5000, 0), (6000, 2000), (1000, 2000)]))
 }
 
 test "a corner in the middle of a straight edge doesn't make a shape lopsided" {
-  expect is_symmetrical(polygon([(0, 0), (1000, 0), (5000, 0), (5000, 2000), (0, 2000)]))
-  expect not is_symmetrical(polygon([(0, 0), (1000, 0), (5000, 0), (6000, 2000), (1000, 2000)]))
+  expect is_symmetrical(corners_at([(0, 0), (1000, 0), (5000, 0), (5000, 2000), (0, 2000)]))
+  expect not is_symmetrical(corners_at([(0, 0), (1000, 0), (5000, 0), (6000, 2000), (1000, 2000)]))
 }
 
 test "a corner that was rounded onto a slanted edge doesn't make a rhombus lopsided" {
-  expect is_symmetrical(polygon([
+  expect is_symmetrical(corners_at([
     (0, 0),
     (50_000, 0),
     (75_000, 43_301),
@@ -27,22 +25,22 @@ test "a corner that was rounded onto a slanted edge doesn't make a rhombus lopsi
 }
 
 test "a slim shape that's a millimeter higher at one end is lopsided" {
-  expect not is_symmetrical(polygon([(0, 0), (90_000, 3_000), (210_000, 4_000), (300_000, 0)]))
+  expect not is_symmetrical(corners_at([(0, 0), (90_000, 3_000), (210_000, 4_000), (300_000, 0)]))
 }
 
 test "a corner close to a sharp tip isn't taken for one on the other side" {
   dart = [(0, 0), (1_000, 4), (100_000, 1_000), (100_000, -1_000), (each(500, 2_000), -2)]
-  expect is_symmetrical(polygon(dart))
+  expect is_symmetrical(corners_at(dart))
 }
 
 test "a needle is symmetrical even if its farthest corner is one along its blunt end" {
   needle = [(0, 0), (300_000, -1_000), (300_004, 200), (300_000, 1_000)]
-  expect is_symmetrical(polygon(needle))
+  expect is_symmetrical(corners_at(needle))
 }
 
 test "an outline can be lopsided even if its corners alone are symmetrical" {
   zed = [(0, 0), (9, 0), (9, 1), (3, 1), (9, 8), (9, 9), (0, 9), (0, 8), (6, 8), (0, 1)]
-  expect not is_symmetrical(polygon(zed.map(((x, y)) => (x * mm, y * mm))))
+  expect not is_symmetrical(corners_at(zed.map(((x, y)) => (x * mm, y * mm))))
 }
 
 // One side of a leaf, from its point at the origin to its blunt end. It's 25 mm to 1 m long.
@@ -129,7 +127,7 @@ test "a bar with a bump is symmetrical up to 0.045 mm, and never past 0.05 mm" (
   (width, at) = (rng.between(2 * mm, length / 2), rng.between(2 * mm, length / 3))
   height = if is_low { rng.between(0, 86) } else { rng.between(104, 200) }
   bump = [(at - mm, 0), (at, -height), (at + mm, 0)]
-  bar = polygon(bump + [(length, 0), (length, width), (0, width), (0, 0)])
+  bar = corners_at(bump + [(length, 0), (length, width), (0, width), (0, 0)])
   drawn =
     mosaics.redrawn(edit rng, sketches.turned(bar, rng.float() * 7.0), mosaics.nudge(edit rng, mm))
   expect is_symmetrical(drawn) == is_low

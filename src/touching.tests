@@ -6,7 +6,7 @@ import ./layout { Piece }
 import ./mosaics
 import ./plain
 import ./repeat { Repeat }
-import ./sketches { block, mm, polygon, star_and_cross }
+import ./sketches { block, corners_at, mm, sketch, star_and_cross }
 
 // Marks every pair of groups, and returns those that touch.
 fn touching(
@@ -51,9 +51,9 @@ test "pieces touch along part of an edge, and across a joint as wide as the tole
 
 test "a slim ray keeps its neighbors apart" {
   rays = [
-    polygon("ray", "a", [(0, 0), (40 * mm, 0), (40 * mm, 4 * mm)]),
-    polygon("ray", "b", [(0, 0), (40 * mm, 4 * mm), (40 * mm, 8 * mm)]),
-    polygon("ray", "c", [(0, 0), (40 * mm, 8 * mm), (40 * mm, 12 * mm)]),
+    sketch("ray", "a", [(0, 0), (40 * mm, 0), (40 * mm, 4 * mm)]),
+    sketch("ray", "b", [(0, 0), (40 * mm, 4 * mm), (40 * mm, 8 * mm)]),
+    sketch("ray", "c", [(0, 0), (40 * mm, 8 * mm), (40 * mm, 12 * mm)]),
   ]
   expect touching(rays) == "a/b b/c"
 }
@@ -67,8 +67,8 @@ test "pairs that aren't marked are left out" {
 test "pieces touch along a curve whose edges are each shorter than the tolerance" {
   curve = List.filled_by(20, i => (i * 300, i * i * 5))
   expect touching([
-    polygon("cup", "a", curve + [(0, 9 * mm)]),
-    polygon("cap", "b", curve + [(6 * mm, -9 * mm)]),
+    sketch("cup", "a", curve + [(0, 9 * mm)]),
+    sketch("cap", "b", curve + [(6 * mm, -9 * mm)]),
   ]) == "a/b"
 }
 
@@ -136,25 +136,25 @@ test "a joint that's too narrow to be a gap never keeps pieces apart" {
 // The wedge would be a needle that nobody could cut, so it stops short of its point.
 test "pieces touch along a joint that widens, until something comes between them" {
   low = block("a", 0, -20 * mm, 80 * mm, 20 * mm)
-  high = polygon("slant", "c", [(0, 0), (80 * mm, 2 * mm), (80 * mm, 20 * mm), (0, 20 * mm)])
+  high = sketch("slant", "c", [(0, 0), (80 * mm, 2 * mm), (80 * mm, 20 * mm), (0, 20 * mm)])
   tip = each(mm, 10 * mm, 20 * mm)
-  blunt = polygon("wedge", "b", [(tip, 0), (80 * mm, 0), (80 * mm, 2 * mm), (tip, tip / 40)])
-  sharp = polygon("wedge", "b", [(0, 0), (80 * mm, 0), (80 * mm, 2 * mm)])
+  blunt = sketch("wedge", "b", [(tip, 0), (80 * mm, 0), (80 * mm, 2 * mm), (tip, tip / 40)])
+  sharp = sketch("wedge", "b", [(0, 0), (80 * mm, 0), (80 * mm, 2 * mm)])
   expect touching([low, high, blunt]) == "a/b a/c b/c"
   expect touching([low, high, sharp]) == "a/b b/c"
 }
 
 test "a tip that pokes into a widening joint doesn't keep its sides apart" {
   low = block("a", 0, -20 * mm, 80 * mm, 20 * mm)
-  high = polygon("slant", "c", [(0, 0), (80 * mm, 900), (80 * mm, 20 * mm), (0, 20 * mm)])
-  spike = polygon("spike", "b", [(mm, 0), (-15 * mm, mm), (-15 * mm, -mm)])
+  high = sketch("slant", "c", [(0, 0), (80 * mm, 900), (80 * mm, 20 * mm), (0, 20 * mm)])
+  spike = sketch("spike", "b", [(mm, 0), (-15 * mm, mm), (-15 * mm, -mm)])
   expect touching([low, high, spike]).contains("a/c")
 }
 
 test "a joint is found between a piece that laps over its end and one that fills the rest" {
   low = block("a", 0, -20 * mm, 80 * mm, 20 * mm)
-  high = polygon("slant", "c", [(0, 0), (80 * mm, 2 * mm), (80 * mm, 20 * mm), (0, 20 * mm)])
-  blunt = polygon("wedge", "b", [(9 * mm, 0), (80 * mm, 0), (80 * mm, 2 * mm), (9 * mm, 225)])
+  high = sketch("slant", "c", [(0, 0), (80 * mm, 2 * mm), (80 * mm, 20 * mm), (0, 20 * mm)])
+  blunt = sketch("wedge", "b", [(9 * mm, 0), (80 * mm, 0), (80 * mm, 2 * mm), (9 * mm, 225)])
   lapping = block("d", -10 * mm, -20 * mm, 10 * mm + 500, 40 * mm)
   expect touching([low, high, blunt, lapping]).contains("a/c")
 }
@@ -170,9 +170,9 @@ test "a wedge's sides touch wherever it's bare for longer than the tolerance" (s
   to = if is_bare { min(from + rng.between(520, 3 * mm), narrow) } else { from }
   var drawn: List<Piece> = [
     block("a", 0, -20 * mm, end, 20 * mm),
-    polygon("slant", "c", [(0, 0), (end, end / run), (end, 30 * mm), (0, 30 * mm)]),
-    polygon("spike", "b", [(from, -5), (from, from / run + 5), (-9 * mm, mm), (-9 * mm, -mm)]),
-    polygon("wedge", "b", [(to - 5, -5), (end, 0), (end, end / run), (to - 5, to / run + 5)]),
+    sketch("slant", "c", [(0, 0), (end, end / run), (end, 30 * mm), (0, 30 * mm)]),
+    sketch("spike", "b", [(from, -5), (from, from / run + 5), (-9 * mm, mm), (-9 * mm, -mm)]),
+    sketch("wedge", "b", [(to - 5, -5), (end, 0), (end, end / run), (to - 5, to / run + 5)]),
   ]
   rng.shuffle(edit drawn)
 
@@ -184,8 +184,8 @@ test "a wedge's sides touch wherever it's bare for longer than the tolerance" (s
 
 test "edges that cross touch where they overlap, even if the rest is filled" {
   low = block("a", 0, -20 * mm, 80 * mm, 20 * mm)
-  high = polygon("slant", "c", [(0, -400), (80 * mm, 3_600), (80 * mm, 20 * mm), (0, 20 * mm)])
-  wedge = polygon("wedge", "b", [(8 * mm, 0), (80 * mm, 0), (80 * mm, 3_600)])
+  high = sketch("slant", "c", [(0, -400), (80 * mm, 3_600), (80 * mm, 20 * mm), (0, 20 * mm)])
+  wedge = sketch("wedge", "b", [(8 * mm, 0), (80 * mm, 0), (80 * mm, 3_600)])
   expect touching([low, high, wedge]) == "a/b a/c b/c"
 }
 
@@ -193,9 +193,9 @@ test "a tip doesn't touch the edge that it meets, even close to that edge's end"
   x = each(300, 1_000, 1_400, 10 * mm)
   expect touching([
     block("a", 0, -20 * mm, 40 * mm, 20 * mm),
-    polygon("left", "b", [(x, 0), (x - 20 * mm, 20 * mm), (x - 20 * mm, 0)]),
-    polygon("tip", "c", [(x, 0), (x + 20 * mm, 20 * mm), (x - 20 * mm, 20 * mm)]),
-    polygon("right", "b", [(x, 0), (x + 20 * mm, 0), (x + 20 * mm, 20 * mm)]),
+    sketch("left", "b", [(x, 0), (x - 20 * mm, 20 * mm), (x - 20 * mm, 0)]),
+    sketch("tip", "c", [(x, 0), (x + 20 * mm, 20 * mm), (x - 20 * mm, 20 * mm)]),
+    sketch("right", "b", [(x, 0), (x + 20 * mm, 0), (x + 20 * mm, 20 * mm)]),
   ]) == "a/b b/c"
 }
 
@@ -248,7 +248,7 @@ fn fringed(edit rng: random.Rng, ends: [(Int, Text)], play: Int) -> List<Piece> 
   var outlines = List<List<Point>>(), left = 0
   for (width, _) in ends {
     corners = [(left, 0), (left + width, 0), (left + width + lean, 30 * mm), (left + lean, 30 * mm)]
-    outlines.push(polygon("strip", "a", corners).corners)
+    outlines.push(corners_at(corners))
     left += width + joint
   }
 
@@ -258,7 +258,7 @@ fn fringed(edit rng: random.Rng, ends: [(Int, Text)], play: Int) -> List<Piece> 
   (low, high, middle) =
     (-40 * mm, left + 40 * mm, if play == 0 { -35 * mm } else { rng.below(left) })
   corners = [(low, -30 * mm), (high, -30 * mm), (high, top), (middle, top), (low, top)]
-  outlines.push(polygon("center", "center", corners).corners)
+  outlines.push(corners_at(corners))
 
   angle = rng.float() * 7.0
   sketches.pieces_of(
