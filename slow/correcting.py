@@ -8,6 +8,7 @@ import sys
 from concurrent.futures import ThreadPoolExecutor
 
 sys.path.append(os.path.join(os.path.dirname(__file__), "..", "test"))
+from designs import add_glazes, add_square, design, numbered_glazes, publish, size
 from served import call, run
 
 VERSIONS = 1_000
@@ -17,32 +18,26 @@ COPIES = [
 ]
 
 # 2,000 squares in stripes, where the two that are marked never touch.
-DESIGN = {
-    "title": "Stripes",
-    "repeat": {"width": 400, "height": 500},
-    "placements": [
-        {"shape": "square", "group": f"g{i}", "at": [i * 10, 0], "copies": COPIES} for i in range(4)
+DESIGN = design(
+    repeat=(400, 500),
+    placements=[
+        {"shape": "square-10", "group": f"g{i}", "at": [i * 10, 0], "copies": COPIES}
+        for i in range(4)
     ],
-    "contrast": [["g0", "g2"]],
-    "sizes": [{"name": "small", "width": 10, "height": 10}],
-    "schemes": [{"name": "plain", "glazes": {f"g{i}": f"glaze-{i}" for i in range(4)}}],
-}
-
-
-def publish(index):
-    call("POST", f"/patterns/p{index}/versions", DESIGN, 201)
-    call("POST", f"/patterns/p{index}/versions/1/approve")
+    sizes=[size(10, 10)],
+    schemes=[{f"g{i}": f"glaze-{i}" for i in range(4)}],
+    contrast=[["g0", "g2"]],
+)
 
 
 def main():
-    for i in range(4):
-        call("POST", "/glazes", {"name": f"glaze-{i}", "color": f"#00000{i}"}, 201)
-    call("POST", "/shapes", {"name": "square", "outline": [[0, 0], [10, 0], [10, 10], [0, 10]]}, 201)
+    add_glazes(numbered_glazes(4))
+    add_square(10)
     with ThreadPoolExecutor(4) as pool:
-        list(pool.map(publish, range(VERSIONS)))
+        list(pool.map(lambda index: publish(f"p{index}", DESIGN), range(VERSIONS)))
         correction = pool.submit(call, "PUT", "/glazes/glaze-0/color", {"color": "#000002"})
         for index in range(20):
-            publish(VERSIONS + index)
+            publish(f"p{VERSIONS + index}", DESIGN)
         assert correction.result()["color"] == "#000002"
 
 

@@ -10,30 +10,22 @@ from concurrent.futures import ThreadPoolExecutor
 from urllib.parse import quote
 
 sys.path.append(os.path.join(os.path.dirname(__file__), "..", "test"))
+from designs import add_glazes, add_square, design, numbered_glazes, publish, size
 from served import call, run
 
 VERSIONS = 10_000
 
 # 128 kinds of square, each drawn in several repeats, so it's large to store and quick to inspect.
-DESIGN = {
-    "title": "Squares",
-    "repeat": {"width": 160, "height": 80},
-    "placements": [
+DESIGN = design(
+    repeat=(160, 80),
+    placements=[
         {"shape": f"shape-{i // 16 % 8}", "group": f"g{i % 16}", "at": [i % 16 * 10, i // 16 * 10]}
         for i in range(1000)
     ],
-    "contrast": [["g0", "g1"], ["g0", "g2"]],
-    "sizes": [{"name": f"s{i}", "width": 160 + i, "height": 80} for i in range(12)],
-    "schemes": [
-        {"name": f"c{i}", "glazes": {f"g{n}": f"glaze-{(i + n) % 16}" for n in range(16)}}
-        for i in range(12)
-    ],
-}
-
-
-def publish(index):
-    call("POST", f"/patterns/{index:064}/versions", DESIGN, 201)
-    call("POST", f"/patterns/{index:064}/versions/1/approve")
+    sizes=[size(160 + i, 80) for i in range(12)],
+    schemes=[{f"g{n}": f"glaze-{(i + n) % 16}" for n in range(16)} for i in range(12)],
+    contrast=[["g0", "g1"], ["g0", "g2"]],
+)
 
 
 def listed(path):
@@ -45,12 +37,11 @@ def listed(path):
 
 
 def main():
-    square = [[0, 0], [10, 0], [10, 10], [0, 10]]
+    add_glazes(numbered_glazes(17))
     for i in range(17):
-        call("POST", "/glazes", {"name": f"glaze-{i}", "color": f"#0000{i:02x}"}, 201)
-        call("POST", "/shapes", {"name": f"shape-{i}", "outline": square}, 201)
+        add_square(10, f"shape-{i}")
     with ThreadPoolExecutor(4) as pool:
-        list(pool.map(publish, range(VERSIONS)))
+        list(pool.map(lambda index: publish(f"{index:064}", DESIGN), range(VERSIONS)))
 
     # A color of its own, a neighbor's, and then one for which every version has to be laid out.
     for color, status in [("#ffffff", 200), ("#000001", 409), ("#000002", 200)]:

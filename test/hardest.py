@@ -4,6 +4,7 @@ import itertools
 import random
 import time
 
+from designs import add_glazes, add_square, design, save, size
 from served import call, run
 
 GROUPS = [f"g{i}" for i in range(16)]
@@ -16,29 +17,20 @@ def are_close(first, second):
 def main():
     rng = random.Random(1)
     colors = {f"glaze-{i}": rgb for i, rgb in enumerate(itertools.product(range(0, 60, 6), repeat=3))}
-    for name, rgb in colors.items():
-        call("POST", "/glazes", {"name": name, "color": "#%02x%02x%02x" % rgb}, 201)
-    call("POST", "/shapes", {"name": "dot", "outline": [[0, 0], [10, 0], [10, 10], [0, 10]]}, 201)
+    add_glazes({name: "#%02x%02x%02x" % rgb for name, rgb in colors.items()})
+    add_square(10)
 
     # Each marked pair has a row of its own, so they all touch.
     marked = [pair for pair in itertools.combinations(GROUPS, 2) if rng.random() < 0.85]
     retired = list(colors)[7::62][:16]
-    design = {
-        "title": "Pairs",
-        "repeat": {"width": 20, "height": 10 * len(marked)},
-        "placements": [
-            {"shape": "dot", "group": group, "at": [10 * x, 10 * y]}
-            for y, pair in enumerate(marked)
-            for x, group in enumerate(pair)
-        ],
-        "contrast": marked,
-        "sizes": [{"name": "small", "width": 100, "height": 100}],
-        "schemes": [
-            {"name": f"c{i}", "glazes": dict(zip(GROUPS, retired[i:] + retired[:i]))}
-            for i in range(12)
-        ],
-    }
-    assert call("POST", "/patterns/pairs/versions", design, 201)["report"]["faults"] == []
+    placements = [
+        {"shape": "square-10", "group": group, "at": [10 * x, 10 * y]}
+        for y, pair in enumerate(marked)
+        for x, group in enumerate(pair)
+    ]
+    schemes = [dict(zip(GROUPS, retired[i:] + retired[:i])) for i in range(12)]
+    pairs = design((20, 10 * len(marked)), placements, [size(100, 100)], schemes, marked)
+    assert save("pairs", pairs)["report"]["faults"] == []
     for name in retired:
         call("POST", f"/glazes/{name}/retire")
 

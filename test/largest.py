@@ -2,33 +2,24 @@
 """Sends the largest designs that the limits allow through the built server."""
 import math
 
+from designs import add_glazes, add_shape, add_square, approve, design, numbered_glazes, save, size
 from served import call, run
 
 GROUPS = [f"g{i}" for i in range(16)]
-SQUARE = [[0, 0], [10, 0], [10, 10], [0, 10]]
 
 
-def save(name, repeat, placements, side=10000, contrast=(), status=201):
+def fullest(repeat, placements, side=10000, contrast=()):
+    """Returns a design with as many sizes and schemes as it can have."""
     groups = sorted({placement["group"] for placement in placements}, key=GROUPS.index)
-    design = {
-        "title": name,
-        "repeat": {"width": repeat[0], "height": repeat[1]},
-        "placements": placements,
-        "contrast": contrast,
-        "sizes": [{"name": f"s{i}", "width": side, "height": side} for i in range(12)],
-        "schemes": [
-            {"name": f"c{i}", "glazes": {g: f"glaze-{i + n}" for n, g in enumerate(groups)}}
-            for i in range(12)
-        ],
-    }
-    return call("POST", f"/patterns/{name}/versions", design, status)
+    schemes = [{g: f"glaze-{i + n}" for n, g in enumerate(groups)} for i in range(12)]
+    return design(repeat, placements, [size(side, side)] * 12, schemes, contrast)
 
 
 def publish_and_count(name):
     version = f"/patterns/{name}/versions/1"
     assert call("GET", version)["report"]["faults"] == []
     as_draft = [call("GET", version + part) for part in ["/counts", "/drawing"]]
-    call("POST", version + "/approve")
+    approve(name)
     assert as_draft == [call("GET", version + part) for part in ["/counts", "/drawing"]]
     assert call("GET", version + "/drawing").startswith(b"<svg")
     counts = call("GET", version + "/counts")["counts"]
@@ -41,14 +32,14 @@ def most_pieces():
     teeth = [(i * 1.25, i % 2 * 0.9) for i in range(17)]
     outline = teeth[:-1] + [(20 + d, t) for t, d in teeth[:-1]]
     outline += [(t, 20 + d) for t, d in teeth[:0:-1]] + [(d, t) for t, d in teeth[:0:-1]]
-    call("POST", "/shapes", {"name": "toothed", "outline": outline}, 201)
+    add_shape("toothed", outline)
     placements = [
         {"shape": "toothed", "group": GROUPS[x % 4 + y % 4 * 4], "at": [x * 20, y * 20]}
         for x in range(50)
         for y in range(40)
     ]
     contrast = [(a, b) for a in GROUPS for b in GROUPS]
-    report = save("most", (1000, 800), placements, contrast=contrast)["report"]
+    report = save("most", fullest((1000, 800), placements, contrast=contrast))["report"]
     assert report["faults"] == [] and report["pieces_per_repeat"] == 2000, report
 
     # Teeth stick out of the top and the right, and in from the left and the bottom.
@@ -57,19 +48,19 @@ def most_pieces():
     # Laid 0.2 mm closer, they all lap their neighbors, by less than the tolerance.
     for placement in placements:
         placement["at"] = [round(at * 0.99, 1) for at in placement["at"]]
-    assert save("lapped", (990, 792), placements)["report"]["faults"] == []
+    assert save("lapped", fullest((990, 792), placements))["report"]["faults"] == []
 
     # All in one heap, they overlap.
     for index, placement in enumerate(placements):
         placement["at"], placement["turn"] = [index % 50, index // 50], index % 360
-    faults = save("heap", (1000, 800), placements)["report"]["faults"]
+    faults = save("heap", fullest((1000, 800), placements))["report"]["faults"]
     assert sum(fault["kind"] == "overlap" for fault in faults) == 20
 
 
 def most_tiles():
     """A million tiles in each size, with slivers along two of its edges."""
-    call("POST", "/shapes", {"name": "dot", "outline": SQUARE}, 201)
-    save("dots", (10, 10), [{"shape": "dot", "group": "g0"}], side=9990.2)
+    add_square(10)
+    save("dots", fullest((10, 10), [{"shape": "square-10", "group": "g0"}], side=9990.2))
     assert publish_and_count("dots") == (999 * 999, 0)
 
 
@@ -77,12 +68,12 @@ def most_rays():
     """2,000 needles that meet at one point, where only those that lie side by side touch."""
     angle = math.tau / 2000
     outline = [[0, 0], [900, 0], [round(900 * math.cos(angle), 3), round(900 * math.sin(angle), 3)]]
-    call("POST", "/shapes", {"name": "ray", "outline": outline}, 201)
+    add_shape("ray", outline)
     placements = [
         {"shape": "ray", "group": GROUPS[i % 2], "turn": round(i * 0.18, 2)} for i in range(2000)
     ]
     contrast = [("g0", "g0"), ("g1", "g1")]
-    faults = save("rays", (2000, 2000), placements, contrast=contrast)["report"]["faults"]
+    faults = save("rays", fullest((2000, 2000), placements, contrast=contrast))["report"]["faults"]
     assert {fault["kind"] for fault in faults} == {"gap"}, faults
 
 
@@ -90,14 +81,14 @@ def most_counts():
     """Forty versions of 2,000 shapes each, whose counts come to more than one change may save."""
     names = [f"{i:064}" for i in range(2000)]
     for name in names:
-        call("POST", "/shapes", {"name": name, "outline": SQUARE}, 201)
+        add_square(10, name)
     placements = [
         {"shape": name, "group": "g0", "at": [i % 50 * 10, i // 50 * 10]}
         for i, name in enumerate(names)
     ]
     for number in range(1, 41):
-        save("freeform", (500, 400), placements, side=500)
-        call("POST", f"/patterns/freeform/versions/{number}/approve")
+        save("freeform", fullest((500, 400), placements, side=500))
+        approve("freeform", number)
 
 
 def correct_colors():
@@ -107,8 +98,7 @@ def correct_colors():
 
 
 def main():
-    for i in range(1000):
-        call("POST", "/glazes", {"name": f"glaze-{i}", "color": f"#{i * 16_000:06x}"}, 201)
+    add_glazes(numbered_glazes(1000, step=16_000))
     most_pieces()
     most_tiles()
     most_rays()

@@ -2,30 +2,23 @@
 """Fills the workshop with drafts, and makes room for one more by deleting one."""
 from concurrent.futures import ThreadPoolExecutor
 
+from designs import add_glazes, add_square, save, size, squares
 from served import call, run
 
-VERSIONS = "/patterns/squares/versions"
-DESIGN = {
-    "title": "Squares",
-    "repeat": {"width": 10, "height": 10},
-    "placements": [{"shape": "square", "group": "a"}],
-    "sizes": [{"name": "small", "width": 10, "height": 10}],
-    "schemes": [{"name": "plain", "glazes": {"a": "white"}}],
-}
+DESIGN = squares(10, [size(10, 10)])
 
 
 def main():
-    square = [[0, 0], [10, 0], [10, 10], [0, 10]]
-    call("POST", "/glazes", {"name": "white", "color": "#f4efe1"}, 201)
-    call("POST", "/shapes", {"name": "square", "outline": square}, 201)
+    add_glazes()
+    add_square(10)
     with ThreadPoolExecutor(16) as pool:
-        saved = pool.map(lambda _: call("POST", VERSIONS, DESIGN, 201), range(10_000))
+        saved = pool.map(lambda _: save("squares", DESIGN), range(10_000))
     assert sorted(version["number"] for version in saved) == list(range(1, 10_001))
 
-    call("POST", VERSIONS, DESIGN, 409)
-    call("DELETE", VERSIONS + "/5000", status=204)
-    assert call("POST", VERSIONS, DESIGN, 201)["number"] == 10_001
-    call("POST", VERSIONS, DESIGN, 409)
+    save("squares", DESIGN, 409)
+    call("DELETE", "/patterns/squares/versions/5000", status=204)
+    assert save("squares", DESIGN)["number"] == 10_001
+    save("squares", DESIGN, 409)
 
 
 run(main)

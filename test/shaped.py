@@ -3,6 +3,7 @@
 import math
 import time
 
+from designs import add_glazes, add_square, size, squares
 from served import call, run
 
 TABLE = {"kind": "circle", "center": [5000, 5000], "diameter": 10000}
@@ -38,14 +39,7 @@ def in_time(*request):
 
 
 def dots(figures, sizes=1, side=10):
-    size = {"width": 10000, "height": 10000, **figures}
-    return {
-        "title": "Dots",
-        "repeat": {"width": side, "height": side},
-        "placements": [{"shape": f"square-{side}", "group": "a"}],
-        "sizes": [{"name": f"s{i}", **size} for i in range(sizes)],
-        "schemes": [{"name": "plain", "glazes": {"a": "white"}}],
-    }
+    return squares(side, [size(10000, 10000, **figures)] * sizes)
 
 
 def publish(name, design, send=in_time):
@@ -68,10 +62,9 @@ def by_hand():
 
 
 def main():
-    call("POST", "/glazes", {"name": "white", "color": "#f4efe1"}, 201)
+    add_glazes()
     for side in [10, 100]:
-        outline = [[0, 0], [side, 0], [side, side], [0, side]]
-        call("POST", "/shapes", {"name": f"square-{side}", "outline": outline}, 201)
+        add_square(side)
 
     counts = publish("round", dots({"outline": TABLE}))
     assert (counts["whole"], counts["border"]) == by_hand(), counts

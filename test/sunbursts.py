@@ -1,8 +1,8 @@
 #!/usr/bin/env python3
 """Sends sunbursts of many rays through the built server, which are too slow for a scene."""
+from designs import add_glazes, add_shape, approve, design, save, size
 from served import call, run
 
-GLAZES = {"white": "#f4efe1", "cobalt": "#1f4e9c", "green": "#1d6b4f", "honey": "#d99a2b"}
 STRIPED = [["a", "a"], ["a", "b"], ["b", "b"]]
 
 
@@ -12,7 +12,7 @@ def rays(name, count, trim=0):
     for k in range(count):
         corners = [(trim, k), (400, k), (400, k + 1), (trim, k + 1)][: 4 if trim else 3]
         outline = [[x, round(x * rise / count, 3)] for x, rise in corners]
-        call("POST", "/shapes", {"name": f"{name}-{k}", "outline": outline}, 201)
+        add_shape(f"{name}-{k}", outline)
         for flip in [False, True]:
             placement = {"shape": f"{name}-{k}", "group": "ab"[(k + flip) % 2], "flip": flip}
             placements.append({**placement, "copies": [{"by": "turn", "count": 4}]})
@@ -22,29 +22,22 @@ def rays(name, count, trim=0):
 def faults(name, mm, placements, contrast, **glazes):
     """Returns the design's kinds of fault, and publishes it if it has none."""
     call("PUT", "/tolerance", {"mm": mm})
-    design = {
-        "title": name,
-        "repeat": {"width": 800, "height": 800},
-        "placements": placements,
-        "contrast": contrast,
-        "sizes": [{"name": "table", "width": 800, "height": 800}],
-        "schemes": [{"name": "plain", "glazes": {"a": "white", "b": "cobalt", **glazes}}],
-    }
-    found = call("POST", f"/patterns/{name}/versions", design, 201)["report"]["faults"]
+    scheme = {"a": "white", "b": "cobalt", **glazes}
+    sun = design((800, 800), placements, [size(800, 800)], [scheme], contrast)
+    found = save(name, sun)["report"]["faults"]
     if not found:
-        call("POST", f"/patterns/{name}/versions/1/approve")
+        approve(name)
     return {fault["kind"] for fault in found}
 
 
 def main():
-    for name, color in GLAZES.items():
-        call("POST", "/glazes", {"name": name, "color": color}, 201)
+    add_glazes()
 
     assert faults("many", 0.05, rays("many", 64), STRIPED) == set()
     assert faults("most", 0.01, rays("most", 250), STRIPED) == set()
 
     # Each of 1,992 rays has 0.016 mm of the center's outline, unless it goes on under the center.
-    call("POST", "/shapes", {"name": "center", "outline": [[-4, -4], [4, -4], [4, 4], [-4, 4]]}, 201)
+    add_shape("center", [[-4, -4], [4, -4], [4, 4], [-4, 4]])
     center = [{"shape": "center", "group": "center"}]
     contrast = STRIPED + [["center", "a"], ["center", "b"]]
     trimmed, whole = rays("trimmed", 249, trim=4) + center, rays("whole", 249) + center
