@@ -2,12 +2,13 @@
 import error
 import json { Json }
 import server/http { Request, Response, SignedIn }
+import server/saved_state { Tx }
 import server/verbs { Verbs }
 import ./accounts { Master }
 import ./geometry { Tolerance }
 import ./materials { Color, Name }
 import ./patterns { ReportView, Summary }
-import ./retries { Done }
+import ./retries
 import ./state { database, State, VersionKey, Withdrawal }
 import ./verdicts { Verdict }
 
@@ -29,29 +30,28 @@ data Refusal is Json { error: Text, message: Text, report: ReportView }
 // The version is inspected again, since the tolerance or a color may have changed since it was
 // saved.
 fn approve(master: Master, request: Request, pattern: Name, number: Int) -> Response {
-  verdict = retries.prepare(request, master, () => {
-    database.read(request, state => Verdict(state, (pattern, number), state.tolerance))
-  }) catch Done(done) {
-    return done.reply
+  retries.write_after(
+    request,
+    master,
+    () => database.read(request, state => Verdict(state, (pattern, number), state.tolerance)),
+    (state, tx, verdict) => publish_if_sound(edit state, tx, verdict),
+  )
+}
+
+fn publish_if_sound(edit state: State, tx: Tx, verdict: Verdict) -> Response {
+  (key, report) = (verdict.key, verdict.report)
+  version = error.found(state.versions.get(key))
+  state.refuse_retired(version.design)
+  if report.tolerance != state.tolerance or not verdict.holds_in(state) { fail changed_meanwhile() }
+
+  if not report.faults.is_empty() {
+    message = "a version with faults can't be published"
+    refusal = Refusal { error: "has_faults", message, report: ReportView(report) }
+    return http.json(409, json.encode(refusal))
   }
 
-  database.write(request, master, (state, tx) => {
-    (key, report) = (verdict.key, verdict.report)
-    version = error.found(state.versions.get(key))
-    state.refuse_retired(version.design)
-    if report.tolerance != state.tolerance or not verdict.holds_in(state) {
-      fail changed_meanwhile()
-    }
-
-    if not report.faults.is_empty() {
-      message = "a version with faults can't be published"
-      refusal = Refusal { error: "has_faults", message, report: ReportView(report) }
-      return http.json(409, json.encode(refusal))
-    }
-
-    state.publish(verdict, accounts.caller_name(tx), tx.now)
-    http.json_of(200, Summary(state, key, version))
-  })
+  state.publish(verdict, accounts.caller_name(tx), tx.now)
+  http.json_of(200, Summary(state, key, version))
 }
 
 pub fn changed_meanwhile() -> error.Error {
@@ -83,24 +83,21 @@ fn set_tolerance(master: Master, request: Request, new: Setting) -> Response {
     state.too_loose_for(new.mm).map(key => (key, approved_at(state, key)))
   })
 
-  failures = retries.prepare(
+  retries.write_after(
     request,
     master,
     () => tighten(master, request, loose, new.mm),
-  ) catch Done(done) {
-    return done.reply
-  }
+    (state, tx, failures) => {
+      if not state.too_loose_for(new.mm).all(key => failures.versions.has(key))
+          or failures.blamed.any(((glaze, color)) => state.glazes.get(glaze)?.color != color) {
+        fail changed_meanwhile()
+      }
 
-  database.write(request, master, (state, tx) => {
-    if not state.too_loose_for(new.mm).all(key => failures.versions.has(key))
-        or failures.blamed.any(((glaze, color)) => state.glazes.get(glaze)?.color != color) {
-      fail changed_meanwhile()
-    }
-
-    withdrawn =
-      state.set_tolerance(new.mm, tx.now).map(((pattern, number)) => Withdrawn { pattern, number })
-    http.json_of(200, Outcome { mm: new.mm, withdrawn })
-  })
+      withdrawn = state.set_tolerance(new.mm, tx.now)
+        .map(((pattern, number)) => Withdrawn { pattern, number })
+      http.json_of(200, Outcome { mm: new.mm, withdrawn })
+    },
+  )
 }
 
 fn approved_at(state: State, key: VersionKey) -> Moment? {

@@ -10,7 +10,7 @@ import ./geometry { Tolerance }
 import ./inspection { Fault, Report }
 import ./materials { Name }
 import ./paging { Page, Wanted }
-import ./retries { Done }
+import ./retries
 import ./state { database, Role, State, Status, Version, VersionKey, Withdrawal }
 
 // For the routes that lay out or check a design.
@@ -93,27 +93,38 @@ fn show(_: Designer, request: Request, pattern: Name, number: Int) -> Details {
   })
 }
 
-// A design with faults is saved too, so that its designer can look at them.
-pub fn add_version(
+fn add_version(designer: Designer, request: Request, pattern: Name, design: Design) -> Response {
+  save_draft(designer, request, pattern, () => design)
+}
+
+// Inspects a design, and saves it as the pattern's next version. One with faults is saved too, so
+// that its designer can look at them. A retry doesn't call `make_design`, which may fail by then.
+pub fn save_draft(
   designer: Designer,
   request: Request,
   pattern: Name,
-  design: Design,
+  make_design: fn() -> Design fails error.Error,
 ) -> Response {
-  report = retries.prepare(request, designer.caller, () => database.read(request, state => {
-    design.check_figures()
-    state.inspect(design, state.tolerance)
-  })) catch Done(done) {
-    return done.reply
-  }
+  retries.write_after(
+    request,
+    designer.caller,
+    () => {
+      design = make_design()
+      report = database.read(request, state => {
+        design.check_figures()
+        state.inspect(design, state.tolerance)
+      })
 
-  database.write(request, designer.caller, (state, tx) => {
-    state.refuse_retired(design)
-    key = state.next_key(pattern)
-    version = Version { design, designer: accounts.caller_name(tx), saved_at: tx.now, report }
-    state.versions.insert(key, version)
-    Created(Summary(state, key, version)).respond()
-  })
+      (design, report)
+    },
+    (state, tx, (design, report)) => {
+      state.refuse_retired(design)
+      key = state.next_key(pattern)
+      version = Version { design, designer: accounts.caller_name(tx), saved_at: tx.now, report }
+      state.versions.insert(key, version)
+      Created(Summary(state, key, version)).respond()
+    },
+  )
 }
 
 fn delete_draft(designer: Designer, request: Request, pattern: Name, number: Int) -> Response {

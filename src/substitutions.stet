@@ -12,7 +12,6 @@ import ./layout { Layout }
 import ./lookahead { Budget }
 import ./materials { Material, Name }
 import ./recolor { Coloring, Swatch }
-import ./retries { Done }
 import ./state { database, State, too_many_tiles }
 import ./patterns
 import ./touching { Contact }
@@ -167,16 +166,12 @@ fn save_recolored(
   number: Int,
   new: NewSchemes,
 ) -> Response {
-  design = retries.prepare(request, designer.caller, () => {
-    error.found(database.state().versions.get((pattern, number))).design
-  }) catch Done(done) {
-    return done.reply
-  }
-
-  recolored_design = error.check_field(
-    "schemes",
-    design.with_schemes(new.schemes),
-    "must glaze just the groups that the design places",
-  )
-  patterns.add_version(designer, request, pattern, recolored_design)
+  patterns.save_draft(designer, request, pattern, () => {
+    design = error.found(database.state().versions.get((pattern, number))).design
+    error.check_field(
+      "schemes",
+      design.with_schemes(new.schemes),
+      "must glaze just the groups that the design places",
+    )
+  })
 }

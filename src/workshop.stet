@@ -2,12 +2,13 @@
 import error
 import json { Json }
 import server/http { Created, Reply, Request, Response, SignedIn }
+import server/saved_state { Tx }
 import server/verbs { Verbs }
 import ./accounts { Designer, Master }
 import ./corrections { Correction }
 import ./materials { Color, Glaze, Material, Name, Outline, Shape }
 import ./paging { Page, Wanted }
-import ./retries { Done }
+import ./retries
 import ./state { database, State }
 import ./approvals
 import ./patterns
@@ -66,28 +67,27 @@ fn checked(request: Request, name: Name, color: Color) -> Correction {
 }
 
 fn correct_glaze(master: Master, request: Request, name: Name, new: NewColor) -> Response {
-  correction = retries.prepare(
+  retries.write_after(
     request,
     master,
     () => checked(request, name, new.color),
-  ) catch Done(done) {
-    return done.reply
+    (state, tx, correction) => correct_if_cleared(edit state, edit tx, correction),
+  )
+}
+
+fn correct_if_cleared(edit state: State, edit tx: Tx, correction: Correction) -> Response {
+  if not state.glazes.has(correction.glaze) { fail error.not_found() }
+  if correction.clashes_in is some((pattern, number)) {
+    message = "touching pieces of a published version would no longer contrast"
+    refusal = Refusal { error: "would_clash", message, pattern, number }
+    return http.json(409, json.encode(refusal))
   }
 
-  database.write(request, master, (state, tx) => {
-    if not state.glazes.has(name) { fail error.not_found() }
-    if correction.clashes_in is some((pattern, number)) {
-      message = "touching pieces of a published version would no longer contrast"
-      refusal = Refusal { error: "would_clash", message, pattern, number }
-      return http.json(409, json.encode(refusal))
-    }
+  if not correction.unchecked_in(state).is_empty() { fail approvals.changed_meanwhile() }
 
-    if not correction.unchecked_in(state).is_empty() { fail approvals.changed_meanwhile() }
-
-    tx.allow_when_full()
-    state.correct_glaze(correction)
-    http.json_of(200, GlazeView(state, name, new.color))
-  })
+  tx.allow_when_full()
+  state.correct_glaze(correction)
+  http.json_of(200, GlazeView(state, correction.glaze, correction.color))
 }
 
 data NewShape is Json { name: Name, outline: Outline }
