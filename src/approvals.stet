@@ -7,14 +7,16 @@ import server/verbs { Verbs }
 import ./accounts { Master }
 import ./geometry { Tolerance }
 import ./materials { Color, Name }
-import ./patterns { ReportView, Summary }
+import ./laying
+import ./refusals
 import ./retries
 import ./state { database, State, VersionKey, Withdrawal }
+import ./summaries { ReportView, Summary, Withdrawn }
 import ./verdicts { Verdict }
 
 pub fn add_routes(edit router: http.Router<Text>) {
   router.write("POST /patterns/:pattern/versions/:number/withdraw", withdraw)
-  router.with(patterns.heavy, group => {
+  router.with(laying.heavy, group => {
     group.write("POST /patterns/:pattern/versions/:number/approve", approve)
 
     // This may inspect the whole catalog.
@@ -24,8 +26,7 @@ pub fn add_routes(edit router: http.Router<Text>) {
   router.read("GET /tolerance", (_: SignedIn<Text>) => Setting { mm: database.state().tolerance })
 }
 
-// An error's usual body, with the report that explains it.
-data Refusal is Json { error: Text, message: Text, report: ReportView }
+data Faults is Json { report: ReportView }
 
 // The version is inspected again, since the tolerance or a color may have changed since it was
 // saved.
@@ -42,20 +43,17 @@ fn publish_if_sound(edit state: State, tx: Tx, verdict: Verdict) -> Response {
   (key, report) = (verdict.key, verdict.report)
   version = error.found(state.versions.get(key))
   state.refuse_retired(version.design)
-  if report.tolerance != state.tolerance or not verdict.holds_in(state) { fail changed_meanwhile() }
+  if report.tolerance != state.tolerance or not verdict.holds_in(state) {
+    fail refusals.changed_meanwhile()
+  }
 
   if not report.faults.is_empty() {
     message = "a version with faults can't be published"
-    refusal = Refusal { error: "has_faults", message, report: ReportView(report) }
-    return http.json(409, json.encode(refusal))
+    return refusals.conflict_with("has_faults", message, Faults { report: ReportView(report) })
   }
 
   state.publish(verdict, accounts.caller_name(tx), tx.now)
   http.json_of(200, Summary(state, key, version))
-}
-
-pub fn changed_meanwhile() -> error.Error {
-  error.conflict("the workshop changed during the inspection, so try again", code: "try_again")
 }
 
 fn withdraw(master: Master, request: Request, pattern: Name, number: Int) -> Response {
@@ -72,7 +70,6 @@ fn withdraw(master: Master, request: Request, pattern: Name, number: Int) -> Res
 }
 
 data Setting is Json { mm: Tolerance }
-data Withdrawn { pattern: Text, number: Int }
 data Outcome is Json { mm: Tolerance, withdrawn: List<Withdrawn> }
 
 // What's published is inspected again at a tighter tolerance, and stays only if it passes.
@@ -90,7 +87,7 @@ fn set_tolerance(master: Master, request: Request, new: Setting) -> Response {
     (state, tx, failures) => {
       if not state.too_loose_for(new.mm).all(key => failures.versions.has(key))
           or failures.blamed.any(((glaze, color)) => state.glazes.get(glaze)?.color != color) {
-        fail changed_meanwhile()
+        fail refusals.changed_meanwhile()
       }
 
       withdrawn = state.set_tolerance(new.mm, tx.now)

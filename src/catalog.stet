@@ -11,12 +11,12 @@ import ./materials { Color, Name }
 import ./paging { Page, Wanted }
 import ./state { database, Role, State, too_many_tiles, Version, VersionKey }
 import ./layout
-import ./patterns
 import ./drawing
+import ./laying
 
 pub fn add_routes(edit router: http.Router<Text>) {
   router.read("GET /catalog", list)
-  router.with(patterns.heavy, group => {
+  router.with(laying.heavy, group => {
     group.read("GET /patterns/:pattern/versions/:number/counts", show_counts)
     group.read("GET /patterns/:pattern/versions/:number/borders", show_borders)
     group.read("GET /patterns/:pattern/versions/:number/drawing", show_drawing)

@@ -6,60 +6,21 @@ import server/http { Created, Reply, Request, Response }
 import server/verbs { Verbs }
 import ./accounts { Designer }
 import ./design { Design }
-import ./geometry { Tolerance }
-import ./inspection { Fault, Report }
 import ./materials { Name }
 import ./paging { Page, Wanted }
 import ./retries
-import ./state { database, Role, State, Status, Version, VersionKey, Withdrawal }
-
-// For the routes that lay out or check a design.
-pub const heavy = http.Options { max_body: 2 << 20, time_limit: 5m, memory: 1 << 30 }
+import ./state { database, Role, Version, VersionKey }
+import ./summaries { ReportView, Summary }
+import ./laying
 
 pub fn add_routes(edit router: http.Router<Text>) {
   router.read("GET /patterns", list_all)
   router.read("GET /patterns/:pattern/versions", list_versions)
   router.write("DELETE /patterns/:pattern/versions/:number", delete_draft)
-  router.with(heavy, group => {
+  router.with(laying.heavy, group => {
     group.read("GET /patterns/:pattern/versions/:number", show)
     group.write("POST /patterns/:pattern/versions", add_version)
   })
-}
-
-pub data ReportView { tolerance: Tolerance, pieces_per_repeat: Int, faults: List<Fault> }
-
-pub fn ReportView.new(report: Report) -> ReportView {
-  ReportView {
-    tolerance: report.tolerance,
-    pieces_per_repeat: report.pieces_per_repeat,
-    faults: report.faults,
-  }
-}
-
-pub data Summary {
-  pattern: Text,
-  number: Int,
-  title: Text,
-  designer: Text,
-  saved_at: Moment,
-  status: Status,
-  withdrawal: Withdrawal?,
-  report: ReportView,
-}
-
-pub Summary is Json
-
-pub fn Summary.new(state: State, key: VersionKey, version: Version) -> Summary {
-  Summary {
-    pattern: key.0,
-    number: key.1,
-    title: version.design.title,
-    designer: version.designer,
-    saved_at: version.saved_at,
-    status: state.status(key),
-    withdrawal: state.withdrawn.get(key),
-    report: ReportView(state.saved_report(key, version)),
-  }
 }
 
 fn list_all(_: Designer, request: Request, wanted: Wanted) -> Page<Summary> {

@@ -15,9 +15,10 @@ import ./recolor { Coloring, Swatch }
 import ./state { database, State, too_many_tiles }
 import ./patterns
 import ./touching { Contact }
+import ./laying
 
 pub fn add_routes(edit router: http.Router<Text>) {
-  router.with(patterns.heavy, group => {
+  router.with(laying.heavy, group => {
     group.read("GET /patterns/:pattern/versions/:number/substitutions", show)
     group.write("POST /patterns/:pattern/versions/:number/recolor", save_recolored)
   })

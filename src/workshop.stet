@@ -10,8 +10,9 @@ import ./materials { Color, Glaze, Material, Name, Outline, Shape }
 import ./paging { Page, Wanted }
 import ./retries
 import ./state { database, State }
-import ./approvals
-import ./patterns
+import ./summaries { Withdrawn }
+import ./laying
+import ./refusals
 
 pub fn add_routes(edit router: http.Router<Text>) {
   router.read("GET /glazes", list_glazes)
@@ -23,7 +24,7 @@ pub fn add_routes(edit router: http.Router<Text>) {
 
   // This may lay out the whole catalog. A limit of a day counts as none, and a route that has none
   // gets only 10 s of CPU time.
-  router.with(http.Options { time_limit: 12h, memory: patterns.heavy.memory }, slow => {
+  router.with(http.Options { time_limit: 12h, memory: laying.heavy.memory }, slow => {
     slow.write("PUT /glazes/:name/color", correct_glaze)
   })
 }
@@ -52,8 +53,8 @@ fn add_glaze(master: Master, request: Request, new: NewGlaze) -> Response {
 
 data NewColor is Json { color: Color }
 
-// An error's usual body, with the version that stands in the way.
-data Refusal is Json { error: Text, message: Text, pattern: Text, number: Int }
+// The version that stands in the way of a correction.
+data Obstacle is Json { pattern: Text, number: Int }
 
 // A later round only checks what changed during the one before.
 fn checked(request: Request, name: Name, color: Color) -> Correction {
@@ -79,11 +80,10 @@ fn correct_if_cleared(edit state: State, edit tx: Tx, correction: Correction) ->
   if not state.glazes.has(correction.glaze) { fail error.not_found() }
   if correction.clashes_in is some((pattern, number)) {
     message = "touching pieces of a published version would no longer contrast"
-    refusal = Refusal { error: "would_clash", message, pattern, number }
-    return http.json(409, json.encode(refusal))
+    return refusals.conflict_with("would_clash", message, Obstacle { pattern, number })
   }
 
-  if not correction.unchecked_in(state).is_empty() { fail approvals.changed_meanwhile() }
+  if not correction.unchecked_in(state).is_empty() { fail refusals.changed_meanwhile() }
 
   tx.allow_when_full()
   state.correct_glaze(correction)
@@ -115,8 +115,6 @@ fn add_shape(designer: Designer, request: Request, new: NewShape) -> Response {
 
 fn name_taken() -> error.Error { error.conflict("that name is taken", code: "name_taken") }
 
-// `substitutions` is the path that proposes other colors for the version.
-data Withdrawn { pattern: Text, number: Int, substitutions: Text }
 data Retirement is Json { withdrawn: List<Withdrawn> }
 
 fn retire_glaze(master: Master, request: Request, name: Name) -> Response {
