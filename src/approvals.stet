@@ -8,6 +8,7 @@ import ./accounts { Master }
 import ./geometry { Tolerance }
 import ./materials { Color, Name }
 import ./laying
+import ./layout
 import ./refusals
 import ./retries
 import ./state { database, State, VersionKey, Withdrawal }
@@ -34,7 +35,7 @@ fn approve(master: Master, request: Request, pattern: Name, number: Int) -> Resp
   retries.write_after(
     request,
     master,
-    () => database.read(request, state => Verdict(state, (pattern, number), state.tolerance)),
+    () => laying.read(request, state => Verdict(state, (pattern, number), state.tolerance)),
     (state, tx, verdict) => publish_if_sound(edit state, tx, verdict),
   )
 }
@@ -138,5 +139,5 @@ fn tighten(
 
 // Returns none if the version has too many tiles at this tolerance.
 fn verdict_within_limits(state: State, key: VersionKey, tolerance: Tolerance) -> Verdict? {
-  Verdict(state, key, tolerance) catch error.Error { status: 422, .. } { return none }
+  Verdict(state, key, tolerance) catch layout.TooManyTiles(_) { return none }
 }

@@ -9,8 +9,7 @@ import ./design { Design, PanelSize, Scheme, Schemes, Sizes }
 import ./inspection { Report }
 import ./materials { Color, Name }
 import ./paging { Page, Wanted }
-import ./state { database, Role, State, too_many_tiles, Version, VersionKey }
-import ./layout
+import ./state { database, Role, State, Version, VersionKey }
 import ./drawing
 import ./laying
 
@@ -177,10 +176,7 @@ fn show_borders(
   choice: Choice,
   wanted: Wanted,
 ) -> Page<Border> {
-  database.read(
-    request,
-    state => borders_for(state, caller.role, (pattern, number), choice, wanted),
-  )
+  laying.read(request, state => borders_for(state, caller.role, (pattern, number), choice, wanted))
 }
 
 fn borders_for(
@@ -195,9 +191,7 @@ fn borders_for(
   (index, scheme) = choice.first_in(design)
   size = design.sizes[index]
   laid = design.layout(state.stock(design), report.tolerance)
-  tiles = borders.tiles_of(laid, size, report.counts[index]) catch layout.TooManyTiles(_) {
-    fail too_many_tiles()
-  }
+  tiles = borders.tiles_of(laid, size, report.counts[index])
 
   page = borders.page("{key.0}.{key.1}.{size.name}", laid, tiles, wanted)
   Page { items: page.items.map(tile => Border(laid, tile, size, scheme)), next: page.next }
@@ -212,7 +206,7 @@ fn show_drawing(
   choice: Choice,
 ) -> Response {
   picture =
-    database.read(request, state => drawing_for(state, caller.role, (pattern, number), choice))
+    laying.read(request, state => drawing_for(state, caller.role, (pattern, number), choice))
   http.bytes(200, "image/svg+xml", picture.into_bytes())
 }
 
@@ -223,15 +217,7 @@ fn drawing_for(state: State, role: Int, key: VersionKey, choice: Choice) -> Text
   size = design.sizes[index]
   stock = state.stock(design)
   laid = design.layout(stock, state.current_report(key, version).tolerance)
-  drawing.draw(
-    design.title,
-    laid,
-    stock.coloring(scheme),
-    size.area(),
-    size.shaped_edges(),
-  ) catch _ {
-    fail too_many_tiles()
-  }
+  drawing.draw(design.title, laid, stock.coloring(scheme), size.area(), size.shaped_edges())
 }
 
 // Whatever is saved under a version that isn't published, a dealer who asks for any counts gets the

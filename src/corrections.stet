@@ -7,7 +7,7 @@ part proofs/corrections
 import ./design { Contrasts, Design }
 import ./geometry { Tolerance }
 import ./materials { Color, Material, Name }
-import ./state { State, too_many_tiles, VersionKey }
+import ./state { State, VersionKey }
 import ./layout { Layout }
 import ./touching { Contact }
 
@@ -157,7 +157,7 @@ fn would_clash(
 
   if pairs.is_empty() { return false }
   laid = design.layout(state.stock(design), tolerance)
-  contacts = touching.contacts(laid, pairs) catch layout.TooManyTiles(_) { fail too_many_tiles() }
+  contacts = touching.contacts(laid, pairs)
   proof just_those_matter(design, laid, glaze, twins, pairs, contacts)
   not contacts.is_empty()
 }

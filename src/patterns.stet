@@ -71,7 +71,7 @@ pub fn save_draft(
     designer.caller,
     () => {
       design = make_design()
-      report = database.read(request, state => {
+      report = laying.read(request, state => {
         design.check_figures()
         state.inspect(design, state.tolerance)
       })

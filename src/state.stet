@@ -350,13 +350,7 @@ pub fn State.inspect(self, design: Design, tolerance: Tolerance) -> Report {
     @has_contrast(design, design.layout(@stock(design), tolerance))
   }
 
-  inspection.inspect(design, @stock(design), tolerance) catch layout.TooManyTiles(_) {
-    fail too_many_tiles()
-  }
-}
-
-pub fn too_many_tiles() -> error.Error {
-  error.new(422, "too many tiles lie in one panel or on one spot", code: "too_many_tiles")
+  inspection.inspect(design, @stock(design), tolerance)
 }
 
 pub State is saved_state.Stored {

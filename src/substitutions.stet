@@ -12,7 +12,7 @@ import ./layout { Layout }
 import ./lookahead { Budget }
 import ./materials { Material, Name }
 import ./recolor { Coloring, Swatch }
-import ./state { database, State, too_many_tiles }
+import ./state { database, State }
 import ./patterns
 import ./touching { Contact }
 import ./laying
@@ -38,9 +38,9 @@ data Substitutions is Json { retired: List<Retired>, schemes: List<Remedy> }
 
 // These are worked out when they're asked for, so they never name a glaze that has since gone.
 fn show(_: Designer, request: Request, pattern: Name, number: Int) -> Substitutions {
-  database.read(request, state => {
+  laying.read(request, state => {
     design = error.found(state.versions.get((pattern, number))).design
-    schemes = remedies(state, design) catch layout.TooManyTiles(_) { fail too_many_tiles() }
+    schemes = remedies(state, design)
     retired = Set.of(design.materials())
       .filter(material => state.is_retired(material))
       .map(material => Retired { kind: material.kind, name: material.name })

@@ -61,7 +61,7 @@ fn checked(request: Request, name: Name, color: Color) -> Correction {
   var correction = Correction(name, color)
   while correction.clashes_in is none
       and not database.read(request, state => correction.unchecked_in(state).is_empty()) {
-    correction = database.read(request, state => correction.checked(state))
+    correction = laying.read(request, state => correction.checked(state))
   }
 
   correction
