@@ -15,6 +15,7 @@ import ./catalog
 import ./patterns
 import ./state { database, Role }
 import ./substitutions
+import ./tolerance
 import ./workshop
 
 fn add_routes(edit router: http.Router<Text>) {
@@ -22,6 +23,7 @@ fn add_routes(edit router: http.Router<Text>) {
   workshop.add_routes(edit router)
   patterns.add_routes(edit router)
   approvals.add_routes(edit router)
+  tolerance.add_routes(edit router)
   substitutions.add_routes(edit router)
   catalog.add_routes(edit router)
   router.health("/healthz", () => true)
