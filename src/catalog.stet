@@ -1,11 +1,14 @@
 // The routes that dealers browse. Designers can use them on any version.
+part proofs/catalog
+
 import error
 import json { Json }
 import server/http { Request, Response, SignedIn }
 import server/verbs { Verbs }
 import ./borders { Border }
-import ./cutting { Counts }
-import ./design { Design, PanelSize, Scheme, Schemes, Sizes }
+import ./choices { Choice, not_offered }
+import ./cutting_lists { CutList, cut_lists }
+import ./design { Schemes, Sizes }
 import ./inspection { Report }
 import ./materials { Color, Name }
 import ./paging { Page, Wanted }
@@ -57,23 +60,6 @@ fn list(_: SignedIn<Text>, request: Request, wanted: Wanted) -> Page<Entry> {
   })
 }
 
-data Choice is http.Query { size: Name?, scheme: Name? }
-
-fn Choice.allows_size(self, size: PanelSize) -> Bool { @size is none or @size == size.name }
-
-fn Choice.allows_scheme(self, scheme: Scheme) -> Bool { @scheme is none or @scheme == scheme.name }
-
-// Returns the position of the chosen size, and the chosen scheme, or else the first of each.
-fn Choice.first_in(self, design: Design) -> (Int, Scheme) {
-  size = design.sizes.find_where(size => @allows_size(size)) else fail not_offered()
-  scheme = design.schemes.first_where(scheme => @allows_scheme(scheme)) else fail not_offered()
-  (size, scheme)
-}
-
-fn not_offered() -> error.Error { error.not_found("that size or scheme isn't offered") }
-
-data CutLine { shape: Text, glaze: Text, mirrored: Bool, whole: Int, border: Int }
-data CutList { size: Text, scheme: Text, whole: Int, border: Int, pieces: List<CutLine> }
 data CutLists is Json { counts: List<CutList> }
 
 fn show_counts(
@@ -115,57 +101,6 @@ fn counted_report(state: State, key: VersionKey, version: Version) -> Report {
   }
 
   report
-}
-
-fn cut_lists(design: Design, report: Report, choice: Choice) -> List<CutList> {
-  require report.counts.size == design.sizes.size
-
-  // Each chosen size and scheme has a list, made from that size's counts, and there's no other.
-  claim every each: CutList {
-    result.has(each) == any index, size in design.sizes {
-      any scheme in design.schemes {
-        (choice.size is none or choice.size == size.name)
-          and (choice.scheme is none or choice.scheme == scheme.name)
-          and each == cut_list(size, scheme, report.counts[index])
-      }
-    }
-  }
-
-  var lists = List<CutList>()
-  for index, size in design.sizes {
-    for scheme in design.schemes {
-      if choice.allows_size(size) and choice.allows_scheme(scheme) {
-        lists.push(cut_list(size, scheme, report.counts[index]))
-      }
-    }
-  }
-
-  lists
-}
-
-fn cut_list(size: PanelSize, scheme: Scheme, counts: Counts) -> CutList {
-  claim result.size == size.name and result.scheme == scheme.name
-  claim result.whole == counts.values().sum(each => each.whole)
-  claim result.border == counts.values().sum(each => each.border)
-  claim every line in result.pieces {
-    cutting.by_glaze(counts, scheme.glazes).get((line.shape, line.glaze, line.mirrored))
-        is some(count)
-      and line.whole == count.whole
-      and line.border == count.border
-  }
-
-  var pieces = cutting.by_glaze(counts, scheme.glazes).map(((shape, glaze, mirrored), count) => {
-    CutLine { shape, glaze, mirrored, whole: count.whole, border: count.border }
-  })
-
-  pieces.sort_by(line => (line.shape[..], line.glaze[..], line.mirrored))
-  CutList {
-    size: size.name,
-    scheme: scheme.name,
-    whole: pieces.sum(line => line.whole),
-    border: pieces.sum(line => line.border),
-    pieces,
-  }
 }
 
 fn show_borders(
@@ -218,67 +153,4 @@ fn drawing_for(state: State, role: Int, key: VersionKey, choice: Choice) -> Text
   stock = state.stock(design)
   laid = design.layout(stock, state.current_report(key, version).tolerance)
   drawing.draw(design.title, laid, stock.coloring(scheme), size.area(), size.shaped_edges())
-}
-
-// Whatever is saved under a version that isn't published, a dealer who asks for any counts gets the
-// same answer, or the same refusal. Only the proof uses this.
-pub fn counts_hide_drafts(
-  edit state: State,
-  asked: VersionKey,
-  size: Name?,
-  scheme: Name?,
-  hidden: VersionKey,
-  draft: Version,
-) -> ProofOnly<Bool> fails nothing {
-  claim result
-
-  if state.published.has(hidden) { return proof_only(true) }
-  before = outcome(() => counts_for(state, Int(Role.dealer), asked, Choice { size, scheme }))
-  state.versions.put(hidden, draft)
-  after = outcome(() => counts_for(state, Int(Role.dealer), asked, Choice { size, scheme }))
-  proof_only(identical(before, after))
-}
-
-// The same goes for drawings.
-pub fn drawings_hide_drafts(
-  edit state: State,
-  asked: VersionKey,
-  size: Name?,
-  scheme: Name?,
-  hidden: VersionKey,
-  draft: Version,
-) -> ProofOnly<Bool> fails nothing {
-  claim result
-
-  if state.published.has(hidden) { return proof_only(true) }
-  before = outcome(() => drawing_for(state, Int(Role.dealer), asked, Choice { size, scheme }))
-  state.versions.put(hidden, draft)
-  after = outcome(() => drawing_for(state, Int(Role.dealer), asked, Choice { size, scheme }))
-  proof_only(identical(before, after))
-}
-
-// And for border lists.
-pub fn borders_hide_drafts(
-  edit state: State,
-  asked: VersionKey,
-  size: Name?,
-  scheme: Name?,
-  wanted: Wanted,
-  hidden: VersionKey,
-  draft: Version,
-) -> ProofOnly<Bool> fails nothing {
-  claim result
-
-  if state.published.has(hidden) { return proof_only(true) }
-  choice = Choice { size, scheme }
-  before = outcome(() => borders_for(state, Int(Role.dealer), asked, choice, wanted))
-  state.versions.put(hidden, draft)
-  after = outcome(() => borders_for(state, Int(Role.dealer), asked, choice, wanted))
-  proof_only(identical(before, after))
-}
-
-type Outcome<T, E> = replied(T) | refused(E)
-
-fn outcome<T, E>(reply: fn() -> T fails E) -> Outcome<T, E> {
-  :replied(reply() catch failure { return :refused(failure) })
 }
