@@ -1,5 +1,5 @@
-// Decides whether regions cover a rectangle, down to its last point. The searches for gaps
-// and for overlaps both come down to this.
+// Decides whether regions cover a rectangle, down to its last point. The searches for gaps, and
+// for overlaps of two tiles, both come down to this. piles.stet finds those that take more.
 import ./geometry { Point, Rect }
 
 // The points where `a * x + b * y <= c`.

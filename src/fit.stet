@@ -2,9 +2,9 @@
 // in one of them fits everywhere.
 import ./cover { Region }
 import ./geometry { Point, Rect }
-import ./layout { Layout, Piece, Tile }
+import ./layout { Layout, Overlap, Piece, Tile }
 import ./margins { Margins }
-import ./piles { Overlap }
+import ./piles
 import ./repeat { Cell }
 
 // A layout, with the margins of each of its pieces.
@@ -61,8 +61,9 @@ spec fn Survey.has_no_gap_in(self, area: Rect) -> Bool {
   }
 }
 
-// This covers every two tiles, as `each_pair_comes_up_once` shows.
-pub spec fn Survey.has_no_overlap(self) -> Bool {
+// This covers every two tiles, as `each_pair_comes_up_once` shows. It says nothing of piles, which
+// take more.
+pub spec fn Survey.has_no_overlapping_pair(self) -> Bool {
   every piece in 0..@layout.pieces.size { @is_clear_of_later(piece) }
 }
 
@@ -79,7 +80,9 @@ spec fn Survey.is_clear_of(self, piece: Int, tile: Tile) -> Bool {
 }
 
 pub fn Survey.fits(self) -> Bool {
-  claim if succeeds and result { @has_no_thin_piece() and @has_no_gap() and @has_no_overlap() }
+  claim if succeeds and result {
+    @has_no_thin_piece() and @has_no_gap() and @has_no_overlapping_pair()
+  }
 
   @thin_pieces().is_empty() and @gaps().is_empty() and @overlaps(1).is_empty()
 }
@@ -155,7 +158,7 @@ pub fn Survey.reach_of(self, tiles: [Tile]) -> List<Region> {
 // Returns the first `limit` overlaps. Piles are looked for once no two tiles overlap by themselves.
 pub fn Survey.overlaps(self, limit: Int) -> List<Overlap> {
   require limit > 0
-  claim if succeeds and result.is_empty() { @has_no_overlap() }
+  claim if succeeds and result.is_empty() { @has_no_overlapping_pair() }
 
   pairs = @overlapping_pairs(limit)
   if not pairs.is_empty() { return pairs }
@@ -165,7 +168,7 @@ pub fn Survey.overlaps(self, limit: Int) -> List<Overlap> {
 // Each one's `at` is more than half the tolerance inside both of its pieces.
 fn Survey.overlapping_pairs(self, limit: Int) -> List<Overlap> {
   require limit > 0
-  claim if succeeds { result.is_empty() == @has_no_overlap() }
+  claim if succeeds { result.is_empty() == @has_no_overlapping_pair() }
 
   var found = List<Overlap>()
   for first, piece in @layout.pieces {

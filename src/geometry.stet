@@ -1,5 +1,6 @@
-// Points, rectangles and polygons. Lengths here are whole micrometers, so these tests are exact.
-// x runs right and y runs up.
+// Points, rectangles and polygons, where x runs right and y runs up. Lengths are whole micrometers,
+// so all that's in this file is exact. What takes floating point is in measuring.stet.
+part measuring
 
 // A length as people send it. Its `units` are micrometers.
 pub type Millimeters = Decimal(3)
@@ -11,9 +12,6 @@ pub type Tolerance = Millimeters where 0.01 <= it <= 4
 
 // The side of a repeat or a panel. It's always more than twice the tolerance.
 pub type Length = Millimeters where 10 <= it <= 10_000
-
-// Rounding alone can put this many micrometers between points or edges that are meant to meet.
-pub const hairline = 2.0
 
 pub data Point { x: Int, y: Int }
 
@@ -99,9 +97,6 @@ pub fn Rect.corners(self) -> [Point; 4] {
     Point { x: @left, y: @top },
   ]
 }
-
-// How far its farthest point is from its center.
-pub fn Rect.radius(self) -> F64 { distance(@center(), Point { x: @right, y: @top }) }
 
 // Cuts across the longer side. Each point is in just one of the halves.
 pub fn Rect.halves(self) -> (Rect, Rect) {
@@ -233,52 +228,9 @@ pub fn is_simple(corners: [Point]) -> Bool {
   true
 }
 
-pub fn nearest(number: F64) -> Int {
-  number.round().to_int() else panic("the limits on a design keep its numbers in range")
-}
-
 pub fn is_clockwise(corners: [Point]) -> Bool {
   edges(corners).sum(edge => edge.from.minus(corners[0]).cross(edge.direction())) < 0
 }
 
-pub fn Edge.distance_to(self, point: Point) -> F64 {
-  (direction, offset) = (@direction(), point.minus(@from))
-  if direction.dot(offset) <= 0 { return distance(@from, point) }
-  if direction.dot(offset) >= direction.dot(direction) { return distance(@to, point) }
-  F64(direction.cross(offset).abs()) / distance(@from, @to)
-}
-
-pub fn Edge.gap_to(self, other: Edge) -> F64 {
-  if @meets(other) { return 0.0 }
-  min(
-    min(@distance_to(other.from), @distance_to(other.to)),
-    min(other.distance_to(@from), other.distance_to(@to)),
-  )
-}
-
-// Returns a line that's `away` to the right of the edge, and runs `reach` each way past the point.
-pub fn Edge.beside(self, point: Point, reach: F64, away: F64) -> Edge {
-  middle = F64(@direction().dot(point.minus(@from))) / @length()
-  Edge { from: @point(middle - reach, -away), to: @point(middle + reach, -away) }
-}
-
 // Two tiles that lie side by side go opposite ways along their joint, if both go counterclockwise.
 pub fn Edge.faces(self, other: Edge) -> Bool { @direction().dot(other.direction()) <= 0 }
-
-// Returns whether all of the edge is this close to the other.
-pub fn Edge.follows(self, other: Edge, slack: F64) -> Bool {
-  other.distance_to(@from) <= slack and other.distance_to(@to) <= slack
-}
-
-pub fn Edge.length(self) -> F64 { distance(@from, @to) }
-
-// Returns the point that's so far along the edge, and so far to its left.
-pub fn Edge.point(self, along: F64, away: F64) -> Point {
-  (x, y) = (F64(@direction().x) / @length(), F64(@direction().y) / @length())
-  @from.plus(Point { x: nearest(x * along - y * away), y: nearest(y * along + x * away) })
-}
-
-pub fn distance(from: Point, to: Point) -> F64 {
-  (x, y) = (F64(to.x - from.x), F64(to.y - from.y))
-  (x * x + y * y).sqrt()
-}

@@ -34,7 +34,7 @@ pub fn inspect(design: Design, stock: Stock, tolerance: Tolerance) -> Report {
   // With no faults, the whole repeat fits.
   claim if succeeds and result.faults.is_empty() {
     surveyed = Survey(design.layout(stock, tolerance))
-    surveyed.has_no_thin_piece() and surveyed.has_no_gap() and surveyed.has_no_overlap()
+    surveyed.has_no_thin_piece() and surveyed.has_no_gap() and surveyed.has_no_overlapping_pair()
   }
 
   // With no faults, each size closes along its edge, and has its own counts.

@@ -80,7 +80,7 @@ fn Surroundings.joints_with(self, tile: Tile) -> List<Joint> {
 
 // Returns whether some third tile lies on a line from the piece to this one.
 fn Surroundings.has_between(self, tile: Tile, line: Edge) -> Bool {
-  @near.any(third => third != @own and third != tile and lies_on(@layout, third, line))
+  @near.any(third => third != @own and third != tile and tile_meets_line(@layout, third, line))
 }
 
 // Returns those of a tile's joints that are short, even where they follow one another round a
@@ -90,7 +90,7 @@ fn Surroundings.short_joints(self, tile: Tile, joints: [Joint]) -> List<Joint> {
   direct = joints.filter(joint => {
     if joint.length() > tolerance { return false }
     gap = joint.gap else return true
-    lies_on(@layout, @own, Edge { from: gap.to, to: gap.to }) or not @has_between(tile, gap)
+    tile_meets_line(@layout, @own, Edge { from: gap.to, to: gap.to }) or not @has_between(tile, gap)
   })
 
   @merged(direct, hairline).filter(joint => joint.length() <= 2.0 * tolerance)
@@ -120,12 +120,13 @@ fn Surroundings.perimeter(self) -> F64 { @edges.sum(edge => edge.length()) }
 
 // Returns whether two outlines meet point to point.
 fn are_rays(first: [Edge], second: [Edge]) -> Bool {
-  others = points(second)
-  points(first).any(point => others.any(other => geometry.distance(point, other) <= hairline))
+  others = sharp_corners(second)
+  sharp_corners(first)
+    .any(point => others.any(other => geometry.distance(point, other) <= hairline))
 }
 
 // Returns the corners that are sharper than a right angle.
-fn points(edges: [Edge]) -> List<Point> {
+fn sharp_corners(edges: [Edge]) -> List<Point> {
   var found = List<Point>()
   for index, edge in edges {
     (before, after) = (edge.direction(), edges[(index + 1) % edges.size].direction())
@@ -135,7 +136,7 @@ fn points(edges: [Edge]) -> List<Point> {
   found
 }
 
-fn lies_on(layout: Layout, tile: Tile, line: Edge) -> Bool {
+fn tile_meets_line(layout: Layout, tile: Tile, line: Edge) -> Bool {
   (piece, offset) = (layout.pieces[tile.piece], layout.offset(tile))
   moved = Edge { from: line.from.minus(offset), to: line.to.minus(offset) }
   piece.bounds.meets(moved.bounds()) and moved.meets_polygon(piece.corners)

@@ -57,12 +57,24 @@ pub fn Layout.new(repeat: Repeat, tolerance: Tolerance, drawn: [Piece]) -> Layou
 // Some repeat's copy of `piece` lies on `other`, corner for corner, going round either way.
 spec fn is_same(piece: Piece, other: Piece, repeat: Repeat, tolerance: Tolerance) -> Bool {
   piece.shape == other.shape and piece.group == other.group and any cell: Cell {
-    lies_on(piece.corners, repeat.x_of(cell), repeat.y_of(cell), other.corners, tolerance.units)
+    lies_corner_on_corner(
+      piece.corners,
+      repeat.x_of(cell),
+      repeat.y_of(cell),
+      other.corners,
+      tolerance.units,
+    )
   }
 }
 
 // Moved by (x, y), each corner is within `distance` of its counterpart.
-spec fn lies_on(corners: [Point], x: Int, y: Int, others: [Point], distance: Int) -> Bool {
+spec fn lies_corner_on_corner(
+  corners: [Point],
+  x: Int,
+  y: Int,
+  others: [Point],
+  distance: Int,
+) -> Bool {
   corners.size == others.size and any start in 0..others.size {
     lies_in_order(corners, x, y, others, distance, start, 1)
       or lies_in_order(corners, x, y, others, distance, start, -1)
@@ -103,7 +115,7 @@ fn is_repeat_of(piece: Piece, other: Piece, repeat: Repeat, tolerance: Tolerance
   start = Rect.of(Point { x: piece.bounds.left, y: piece.bounds.bottom })
   target = Rect.of(Point { x: other.bounds.left, y: other.bounds.bottom }).grown(tolerance.units)
   prove every cell: Cell {
-    if lies_on(
+    if lies_corner_on_corner(
       piece.corners,
       repeat.x_of(cell),
       repeat.y_of(cell),
@@ -123,7 +135,7 @@ fn is_repeat_of(piece: Piece, other: Piece, repeat: Repeat, tolerance: Tolerance
 
 // The order matters, since a notched shape can be turned onto its own corners and face another way.
 fn matches(corners: [Point], by: Point, others: [Point], distance: Int) -> Bool {
-  claim result == lies_on(corners, by.x, by.y, others, distance)
+  claim result == lies_corner_on_corner(corners, by.x, by.y, others, distance)
 
   if corners.size != others.size { return false }
 
@@ -257,3 +269,6 @@ pub fn Layout.edges(self, tile: Tile) -> List<Edge> {
   if geometry.is_clockwise(corners) { corners.reverse() }
   geometry.edges(corners)
 }
+
+// The pieces are positions in the layout's list. `at` is in the overlap, where the first is drawn.
+pub data Overlap { at: Point, first: Size, second: Size }

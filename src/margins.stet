@@ -1,5 +1,6 @@
 // Turns a piece into convex regions, grown by half the tolerance. A gap is too wide if it has a
-// point that's near no piece. An overlap is if it has one that's near the outside of neither.
+// point that's near no piece. Two tiles overlap too much if they share one that's near the outside
+// of neither. An overlap that takes more tiles is a pile, which isn't judged by margins.
 //
 // The growth is right to 0.001 mm along an edge. Around a corner it falls up to 2% short, which can
 // only make a check stricter.

@@ -1,10 +1,7 @@
 // Finds the overlaps that take more than two tiles to make, as when one lies on top of many rays.
 // A pile is a circle, wider than the tolerance, that's covered twice except for fine joints.
 import ./geometry { Edge, hairline, Point, Rect }
-import ./layout { Layout, Tile }
-
-// The pieces are positions in the layout's list. `at` is in the overlap, where the first is drawn.
-pub data Overlap { at: Point, first: Size, second: Size }
+import ./layout { Layout, Overlap, Tile }
 
 // Returns a pile for each of these parts of the repeat that has one, unless it's of the same two
 // pieces as an earlier one.

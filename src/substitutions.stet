@@ -89,7 +89,7 @@ fn remedies(state: State, design: Design) -> List<Remedy> {
   // Neighbors aren't found to touch across a gap or an overlap, so the pieces have to fit.
   claim if succeeds and not result.is_empty() {
     surveyed = Survey(design.layout(state.stock(design), state.tolerance))
-    surveyed.has_no_thin_piece() and surveyed.has_no_gap() and surveyed.has_no_overlap()
+    surveyed.has_no_thin_piece() and surveyed.has_no_gap() and surveyed.has_no_overlapping_pair()
   }
 
   claim if succeeds {

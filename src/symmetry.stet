@@ -105,11 +105,11 @@ fn half_hull(sorted: [Point]) -> List<Point> {
 }
 
 fn corners_fit(one: [Edge], other: [Edge], slack: F64) -> Bool {
-  corners_lie_on(one, other, slack) and corners_lie_on(other, one, slack)
+  corners_are_near(one, other, slack) and corners_are_near(other, one, slack)
 }
 
 // Both outlines go round the same way, so each corner's search starts where the last one's ended.
-fn corners_lie_on(edges: [Edge], sides: [Edge], slack: F64) -> Bool {
+fn corners_are_near(edges: [Edge], sides: [Edge], slack: F64) -> Bool {
   var next = 0
   for edge in edges {
     var tried = 0
@@ -123,13 +123,13 @@ fn corners_lie_on(edges: [Edge], sides: [Edge], slack: F64) -> Bool {
 }
 
 fn edges_fit(one: [Edge], other: [Edge], slack: F64) -> Bool {
-  one.all(edge => lies_on(edge, 0.0, edge.length(), other, slack))
-    and other.all(edge => lies_on(edge, 0.0, edge.length(), one, slack))
+  one.all(edge => part_stays_near(edge, 0.0, edge.length(), other, slack))
+    and other.all(edge => part_stays_near(edge, 0.0, edge.length(), one, slack))
 }
 
 // Returns whether this part of an edge is all near the sides. It may follow several in turn.
 // allow(may-not-terminate): each level halves the part, down to a micrometer.
-fn lies_on(edge: Edge, start: F64, end: F64, sides: [Edge], slack: F64) -> Bool {
+fn part_stays_near(edge: Edge, start: F64, end: F64, sides: [Edge], slack: F64) -> Bool {
   if start == end { return true }  // Rounding can shrink an edge to nothing.
 
   part = Edge { from: edge.point(start, 0.0), to: edge.point(end, 0.0) }
@@ -138,5 +138,6 @@ fn lies_on(edge: Edge, start: F64, end: F64, sides: [Edge], slack: F64) -> Bool 
 
   middle = (start + end) / 2.0
   end - start <= 1.0
-    or (lies_on(edge, middle, end, sides, slack) and lies_on(edge, start, middle, sides, slack))
+    or (part_stays_near(edge, middle, end, sides, slack)
+      and part_stays_near(edge, start, middle, sides, slack))
 }

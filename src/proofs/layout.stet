@@ -3,7 +3,7 @@ part of layout
 // Each corner has a counterpart, both ways, so the leftmost and the lowest have too.
 proof fn bounds_match(piece: Piece, x: Int, y: Int, other: Piece, distance: Int) {
   require distance >= 0
-  claim if lies_on(piece.corners, x, y, other.corners, distance) {
+  claim if lies_corner_on_corner(piece.corners, x, y, other.corners, distance) {
     (piece.bounds.left + x - other.bounds.left).abs() <= distance
       and (piece.bounds.bottom + y - other.bounds.bottom).abs() <= distance
   }
