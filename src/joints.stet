@@ -1,6 +1,7 @@
 // Judges whether a group of pieces touches one piece, from the joints along that piece's outline.
 import ./geometry { Edge, hairline, Point }
 import ./layout { Layout, Tile }
+import ./stretches { Stretch }
 
 // A part of an outline that another runs along. `start` and `end` are measured round the outline.
 // `gap` crosses the space between the two, toward the piece's inside, unless that's known to be
@@ -55,20 +56,13 @@ fn Surroundings.joints_with(self, tile: Tile) -> List<Joint> {
   var joints = List<Joint>(), offset = 0.0
   if tile == @own { return joints }
 
-  (tolerance, widest) = (F64(@layout.tolerance.units), @layout.widest_joint())
   others = @layout.edges(tile)
   for edge in @edges {
-    reach = edge.bounds().grown(widest)
+    reach = edge.bounds().grown(@layout.widest_joint())
     for other in others {
       if not reach.meets(other.bounds()) { continue }
       stretch = Stretch.of(edge, other) else continue
-      joint = stretch.shared(
-        tolerance,
-        F64(widest),
-        () => are_rays(@edges, others),
-        across => @has_between(tile, across),
-      ) else continue
-
+      joint = @joint_along(tile, others, stretch) else continue
       joints.push(Joint { ..joint, start: offset + joint.start, end: offset + joint.end })
     }
 
@@ -76,6 +70,62 @@ fn Surroundings.joints_with(self, tile: Tile) -> List<Joint> {
   }
 
   joints
+}
+
+// Returns the part of the stretch where the two edges run together. `others` is the tile's outline.
+fn Surroundings.joint_along(self, tile: Tile, others: [Edge], stretch: Stretch) -> Joint? {
+  match stretch.spacing(F64(@layout.widest_joint())) {
+    :apart => none
+    :close if are_rays(@edges, others) => @joint_of_rays(tile, stretch)
+    :close => plain_joint(stretch)
+    :spreading => @joint_of_wedge(tile, stretch)
+  }
+}
+
+// Edges that stay close run together all the way.
+fn plain_joint(stretch: Stretch) -> Joint {
+  middle = (stretch.start + stretch.end) / 2.0
+  is_tight = stretch.away_at(middle).abs() <= 2.0 * hairline  // Each edge may have been rounded.
+  gap = if is_tight { none } else { stretch.across(middle, -hairline) }
+  Joint { start: stretch.start, end: stretch.end, at: stretch.edge.point(middle, 0.0), gap }
+}
+
+// Two rays' sides make a wedge even if they end before they've spread apart. So they don't run
+// together if other pieces fill it.
+fn Surroundings.joint_of_rays(self, tile: Tile, stretch: Stretch) -> Joint? {
+  if @bare_point(tile, stretch, stretch.start, stretch.end) is none { return none }
+  plain_joint(stretch)
+}
+
+// Edges that spread apart run together for as long as they're within a joint of each other, unless
+// other pieces fill the wedge between them. If they cross, there's a wedge on each side of that.
+fn Surroundings.joint_of_wedge(self, tile: Tile, stretch: Stretch) -> Joint? {
+  (narrowest, widest) = (stretch.along_at(0.0), F64(@layout.widest_joint()))
+  var start = narrowest, end = narrowest, at: Point? = none
+  for limit in [stretch.along_at(-widest), stretch.along_at(widest)] {
+    if (limit - narrowest).abs() <= hairline { continue }
+    at = @bare_point(tile, stretch, narrowest, limit) else continue
+    (start, end) = (min(start, limit), max(end, limit))
+  }
+
+  Joint { start, end, at: try at }
+}
+
+// Returns a point on this part of the stretch where nothing lies between the piece and the tile.
+// Looking once in every tolerance finds any part that's bare for longer than that.
+fn Surroundings.bare_point(self, tile: Tile, stretch: Stretch, from: F64, to: F64) -> Point? {
+  (length, tolerance) = ((to - from).abs(), F64(@layout.tolerance.units))
+  last = max(length - hairline, length / 2.0)  // What fills it may have been rounded short.
+  for step in 1..=max(geometry.nearest((length / tolerance).floor()), 1) {
+    along = from + (to - from) * min(F64(step) * tolerance, last) / length
+
+    // A wedge may be narrower than the grid, so rounding could put a shorter line all to one side.
+    if not @has_between(tile, stretch.across(along, hairline)) {
+      return stretch.edge.point(along, 0.0)
+    }
+  }
+
+  none
 }
 
 // Returns whether some third tile lies on a line from the piece to this one.
@@ -140,95 +190,4 @@ fn tile_meets_line(layout: Layout, tile: Tile, line: Edge) -> Bool {
   (piece, offset) = (layout.pieces[tile.piece], layout.offset(tile))
   moved = Edge { from: line.from.minus(offset), to: line.to.minus(offset) }
   piece.bounds.meets(moved.bounds()) and moved.meets_polygon(piece.corners)
-}
-
-// The part of an edge that has another edge alongside it. `start` and `end` are measured along the
-// edge, and the other is `start_away` and `end_away` to the left of those.
-data Stretch { edge: Edge, start: F64, end: F64, start_away: F64, end_away: F64 }
-
-fn Stretch.of(edge: Edge, other: Edge) -> Stretch? {
-  direction = edge.direction()
-  if direction == Point { x: 0, y: 0 } { return none }  // Rounding can shrink an edge to nothing.
-
-  length = edge.length()
-  (from, to) = (other.from.minus(edge.from), other.to.minus(edge.from))
-  (from_along, to_along) = (F64(direction.dot(from)) / length, F64(direction.dot(to)) / length)
-  (from_away, to_away) = (F64(direction.cross(from)) / length, F64(direction.cross(to)) / length)
-
-  (start, end) = (max(min(from_along, to_along), 0.0), min(max(from_along, to_along), length))
-  if end <= start { return none }
-
-  slope = (to_away - from_away) / (to_along - from_along)
-  start_away = from_away + slope * (start - from_along)
-  Stretch { edge, start, end, start_away, end_away: start_away + slope * (end - start) }
-}
-
-// Returns the part of the edge along which the two run together. Edges that spread apart do so
-// until they're more than `widest` apart, unless other pieces fill the wedge between them. Two
-// rays' sides make a wedge even if they end before they're that far apart.
-fn Stretch.shared(
-  self,
-  tolerance: F64,
-  widest: F64,
-  are_rays: fn() -> Bool,
-  is_filled: fn(Edge) -> Bool,
-) -> Joint? {
-  (low, high) = (min(@start_away, @end_away), max(@start_away, @end_away))
-  if low > widest or high < -widest { return none }
-  if low >= -widest and high <= widest {
-    if are_rays() and @bare_point(@start, @end, tolerance, is_filled) is none { return none }
-    middle = (@start + @end) / 2.0
-    is_tight = @away_at(middle).abs() <= 2.0 * hairline
-    gap = if is_tight { none } else { @across(middle, -hairline) }
-    return Joint { start: @start, end: @end, at: @edge.point(middle, 0.0), gap }
-  }
-
-  // If the edges cross, there's a wedge on each side of that.
-  narrowest = @along_at(0.0)
-  var start = narrowest, end = narrowest, at: Point? = none
-  for limit in [@along_at(-widest), @along_at(widest)] {
-    if (limit - narrowest).abs() <= hairline { continue }
-    at = @bare_point(narrowest, limit, tolerance, is_filled) else continue
-    (start, end) = (min(start, limit), max(end, limit))
-  }
-
-  Joint { start, end, at: try at }
-}
-
-// Looking once in every tolerance finds any part that's bare for longer than that.
-fn Stretch.bare_point(
-  self,
-  from: F64,
-  to: F64,
-  tolerance: F64,
-  is_filled: fn(Edge) -> Bool,
-) -> Point? {
-  length = (to - from).abs()
-  last = max(length - hairline, length / 2.0)  // What fills it may have been rounded short.
-  for step in 1..=max(geometry.nearest((length / tolerance).floor()), 1) {
-    along = from + (to - from) * min(F64(step) * tolerance, last) / length
-
-    // A wedge may be narrower than the grid, so rounding could put a shorter line all to one side.
-    if not is_filled(@across(along, hairline)) { return @edge.point(along, 0.0) }
-  }
-
-  none
-}
-
-// Returns a line from one edge to the other, which goes this far past each.
-fn Stretch.across(self, along: F64, past: F64) -> Edge {
-  away = @away_at(along)
-  Edge {
-    from: @edge.point(along, min(away, 0.0) - past),
-    to: @edge.point(along, max(away, 0.0) + past),
-  }
-}
-
-fn Stretch.away_at(self, along: F64) -> F64 {
-  @start_away + (@end_away - @start_away) * (along - @start) / (@end - @start)
-}
-
-// Returns where the other edge is nearest to being this far away. The two mustn't be parallel.
-fn Stretch.along_at(self, away: F64) -> F64 {
-  @start + (@end - @start) * ((away - @start_away) / (@end_away - @start_away)).clamp(0.0, 1.0)
 }
