@@ -10,42 +10,67 @@ data Joint { start: F64, end: F64, at: Point, gap: Edge? = none }
 
 fn Joint.length(self) -> F64 { @end - @start }
 
+fn total_length(joints: [Joint]) -> F64 { joints.sum(joint => joint.length()) }
+
 // A piece where it was drawn, with all the tiles around it.
 type Surroundings { layout: read Layout, own: Tile, edges: List<Edge>, near: [Tile] }
 
-// Returns a point where the group touches the piece. `near` is all the tiles around that.
-//
-// A tile touches it if their outlines run together for longer than the tolerance. A curve is made
-// of many short edges, so those are added up. Their sum has to be twice as long, since two corners
-// that overlap a little have two short joints. So does that of a group's tiles, in one run of short
-// joints.
+fn Surroundings.new(layout: Layout, piece: Size, near: [Tile]) -> Surroundings {
+  Surroundings { layout, own: Tile.of(piece), edges: layout.edges(Tile.of(piece)), near }
+}
+
+// Returns a point where the group touches the piece, either by one tile alone or by a run of short
+// joints. `near` is all the tiles around the piece.
 pub fn contact(layout: Layout, piece: Size, group: Str, near: [Tile]) -> Point? {
-  around = Surroundings { layout, own: Tile.of(piece), edges: layout.edges(Tile.of(piece)), near }
-  tolerance = F64(layout.tolerance.units)
-  var of_group = List<Joint>()
+  around = Surroundings(layout, piece, near)
+  var short = List<Joint>()
   for tile in near {
     if layout.pieces[tile.piece].group != group { continue }
 
     joints = around.joints_with(tile)
-    var total = 0.0
-    for joint in joints {
-      total += joint.length()
-      if joint.length() > tolerance or total > 2.0 * tolerance { return joint.at }
-    }
-
-    of_group += around.short_joints(tile, joints)
+    if around.contact_alone(joints) is some(at) { return at }
+    short += around.short_joints(tile, joints)
   }
 
-  of_group = around.merged(of_group, 0.0)
-  if of_group.sum(joint => joint.length()) <= 2.0 * tolerance { return none }
+  around.contact_in_a_run(short)
+}
 
-  short = near.flat_map(tile => around.short_joints(tile, around.joints_with(tile)))
-  for run in around.merged(short, F64(layout.widest_joint())) {
+// One joint makes two pieces touch if it's longer than the tolerance.
+fn Surroundings.is_long(self, joint: Joint) -> Bool {
+  joint.length() > F64(@layout.tolerance.units)
+}
+
+// Shorter joints have to add up to twice that. Two corners that overlap a little have two joints,
+// each up to the tolerance long, and pieces that only meet at a corner don't touch.
+fn Surroundings.is_long_in_all(self, total: F64) -> Bool {
+  total > 2.0 * F64(@layout.tolerance.units)
+}
+
+// The first rule, which is given one tile's joints. That tile touches the piece if one of them is
+// long, or if they are in all, as along a curve of many short edges.
+fn Surroundings.contact_alone(self, joints: [Joint]) -> Point? {
+  var total = 0.0
+  for joint in joints {
+    total += joint.length()
+    if @is_long(joint) or @is_long_in_all(total) { return joint.at }
+  }
+
+  none
+}
+
+// The second rule, which is given a group's short joints. The group touches the piece if those in
+// one run are long in all. Any group's short joints keep a run going.
+fn Surroundings.contact_in_a_run(self, short: [Joint]) -> Point? {
+  of_group = @merged(short, 0.0)
+  if not @is_long_in_all(total_length(of_group)) { return none }
+
+  of_all = @near.flat_map(tile => @short_joints(tile, @joints_with(tile)))
+  for run in @merged(of_all, F64(@layout.widest_joint())) {
     along = of_group.filter(joint => {
-      run.start <= joint.start <= run.end or joint.start + around.perimeter() <= run.end
+      run.start <= joint.start <= run.end or joint.start + @perimeter() <= run.end
     })
 
-    if along.sum(joint => joint.length()) > 2.0 * tolerance { return along[0].at }
+    if @is_long_in_all(total_length(along)) { return along[0].at }
   }
 
   none
@@ -136,14 +161,13 @@ fn Surroundings.has_between(self, tile: Tile, line: Edge) -> Bool {
 // Returns those of a tile's joints that are short, even where they follow one another round a
 // curve. The tile has to be next to the piece there, or lap it, and not lie behind another.
 fn Surroundings.short_joints(self, tile: Tile, joints: [Joint]) -> List<Joint> {
-  tolerance = F64(@layout.tolerance.units)
   direct = joints.filter(joint => {
-    if joint.length() > tolerance { return false }
+    if @is_long(joint) { return false }
     gap = joint.gap else return true
     tile_meets_line(@layout, @own, Edge { from: gap.to, to: gap.to }) or not @has_between(tile, gap)
   })
 
-  @merged(direct, hairline).filter(joint => joint.length() <= 2.0 * tolerance)
+  @merged(direct, hairline).filter(joint => not @is_long_in_all(joint.length()))
 }
 
 // Joins up those that are at most this far apart. The last may end past the outline's start.
