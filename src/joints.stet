@@ -22,6 +22,15 @@ fn Surroundings.new(layout: Layout, piece: Size, near: [Tile]) -> Surroundings {
 // Returns a point where the group touches the piece, either by one tile alone or by a run of short
 // joints. `near` is all the tiles around the piece.
 pub fn contact(layout: Layout, piece: Size, group: Str, near: [Tile]) -> Point? {
+  // Each of the group's tiles is tried, so one that touches by itself is never missed.
+  claim if result is none {
+    every tile in near {
+      if layout.pieces.get(tile.piece) is some(other) and other.group == group {
+        contact_with_tile(layout, piece, tile, near) is none
+      }
+    }
+  }
+
   around = Surroundings(layout, piece, near)
   var short = List<Joint>()
   for tile in near {
@@ -33,6 +42,13 @@ pub fn contact(layout: Layout, piece: Size, group: Str, near: [Tile]) -> Point? 
   }
 
   around.contact_in_a_run(short)
+}
+
+// Returns a point where one tile touches the piece by itself. Only claims use this, since `contact`
+// needs the tile's joints for both rules.
+pub fn contact_with_tile(layout: Layout, piece: Size, tile: Tile, near: [Tile]) -> Point? {
+  around = Surroundings(layout, piece, near)
+  around.contact_alone(around.joints_with(tile))
 }
 
 // One joint makes two pieces touch if it's longer than the tolerance.

@@ -24,8 +24,31 @@ pub spec fn is_pair(one: Text, other: Text, first: Text, second: Text) -> Bool {
 // The piece is in one of these groups, and the other runs along it.
 spec fn touches(layout: Layout, piece: Size, first: Text, second: Text) -> Bool {
   layout.pieces.get(piece) is some(own)
-    and ((own.group == first and contact_of(layout, piece, second) is not none)
-      or (own.group == second and contact_of(layout, piece, first) is not none))
+    and ((own.group == first and runs_along(layout, piece, second))
+      or (own.group == second and runs_along(layout, piece, first)))
+}
+
+// Any one of the group's tiles that's near the piece, in any repeat, touches it by itself. Or else
+// the group is judged to as a whole.
+spec fn runs_along(layout: Layout, piece: Size, group: Text) -> Bool {
+  opaque
+
+  (any tile: Tile { touches_alone(layout, piece, tile, group) })
+    or contact_of(layout, piece, group) is not none
+}
+
+spec fn touches_alone(layout: Layout, piece: Size, tile: Tile, group: Text) -> Bool {
+  layout.pieces.get(piece) is some(own)
+    and layout.pieces.get(tile.piece) is some(other)
+    and other.group == group
+    and layout.is_near(tile, own.bounds)
+    and tile_contact_of(layout, piece, tile) is not none
+}
+
+fn tile_contact_of(layout: Layout, piece: Size, tile: Tile) -> Point? {
+  joints.contact_with_tile(layout, piece, tile, nearest_first(layout, piece) catch _ {
+    return none
+  })
 }
 
 fn contact_of(layout: Layout, piece: Size, group: Text) -> Point? {
