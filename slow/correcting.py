@@ -1,7 +1,8 @@
 #!/usr/bin/env python3
 """Makes a correction that has to lay out 1,000 large versions, while more are being approved.
 
-That's well past the 10 s of CPU time that a request usually gets. Run it as fullest.py says.
+The largest designs take about 60 ms each, so this is well past the 10 s of CPU time that a request
+usually gets. Run it as fullest.py says.
 """
 import os
 import sys

@@ -3,6 +3,9 @@
 
 It takes some minutes and about 5 GB. After `stet build`, run it in an empty folder, with the
 program's path in PROGRAM, a free port in PORT, and that port's http address in URL.
+
+A correction lays out only the published versions where it would give one color to a marked pair of
+groups. That takes about 10 seconds for all of these.
 """
 import os
 import sys

@@ -1,5 +1,9 @@
 #!/usr/bin/env python3
-"""Sends the largest designs that the limits allow through the built server."""
+"""Sends the largest designs that the limits allow through the built server.
+
+2,000 pieces of 64 corners take about 2 seconds to check. Pieces that lap each other add a few
+seconds, or about 20 if all 2,000 do so by just the tolerance.
+"""
 import math
 
 from designs import add_glazes, add_shape, add_square, approve, design, numbered_glazes, save, size

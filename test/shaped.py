@@ -1,5 +1,9 @@
 #!/usr/bin/env python3
-"""Sends the largest shaped sizes that the limits allow through the built server."""
+"""Sends the largest shaped sizes that the limits allow through the built server.
+
+A million tiles among nine figures of 256 corners take about a second, or 7 seconds if nearly all
+are cut.
+"""
 import math
 import time
 

@@ -1,5 +1,8 @@
 #!/usr/bin/env python3
-"""Sends sunbursts of many rays through the built server, which are too slow for a scene."""
+"""Sends sunbursts of many rays through the built server, which are too slow for a scene.
+
+2,000 rays take a few seconds to check in a rectangle, as here, and about 30 in a slanted outline.
+"""
 from designs import add_glazes, add_shape, approve, design, save, size
 from served import call, run
 
