@@ -25,7 +25,7 @@ const narrow_share = 1.0 / 8.0
 // Any tiny length would do. At 0, a point where two tiles meet exactly would count as a clearing.
 const least_radius = 0.001
 
-// Rounding a point to the grid moves it by up to half the diagonal of a micrometer's square.
+// Rounding a point to the grid moves it by up to half a square micrometer's diagonal, about 0.7.
 const rounding = 0.7
 
 // How much further off a clearing may be, so that a rim as wide as the tolerance passes. Its center

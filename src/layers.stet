@@ -6,8 +6,8 @@ import ./layout { Layout, Tile }
 // whether its piece is one of the `lapping_pieces`.
 pub data Layer { tile: Tile, is_lapping: Bool, edges: List<Edge> }
 
-// Keeps the edges that tell how deep the area's points are. Those to the right of it stay, however
-// far off, since they tell inside from outside.
+// Keeps the edges that come into the area. Those to the right of it stay too, however far off,
+// since they tell inside from outside.
 pub fn Layer.trimmed(self, area: Rect) -> Layer {
   band = Rect { ..area, right: Int.max_value() }
   edges = @edges.filter(edge => edge.bounds().meets(band))
