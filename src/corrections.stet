@@ -121,6 +121,7 @@ pub fn Correction.checked(self, state: State) -> Correction {
   }
 
   for key in @unchecked_in(state) {
+    // This is the claim on a Correction, which `cleared` has to meet at the end.
     invariant every done, clearance in cleared {
       keeps_apart(clearance.seen, done, clearance.tolerance, @glaze, twins)
     }
@@ -151,8 +152,6 @@ fn would_clash(
   pairs = pairs_at_risk(design, glaze, twins)
   prove every any_laid: Layout {
     if pairs.is_empty() { not lies_by_twin(design, any_laid, glaze, twins) }
-  } by {
-    none_at_risk(design, any_laid, glaze, twins, pairs)
   }
 
   if pairs.is_empty() { return false }

@@ -23,19 +23,6 @@ spec fn are_at_risk(pairs: [(Name, Name)], design: Design, glaze: Text, twins: S
     }
 }
 
-proof fn none_at_risk(
-  design: Design,
-  laid: Layout,
-  glaze: Text,
-  twins: Set<Text>,
-  pairs: [(Name, Name)],
-) {
-  require are_at_risk(pairs, design, glaze, twins)
-  claim if lies_by_twin(design, laid, glaze, twins) {
-    any pair in pairs { touching.must_differ(laid, pairs, pair.0, pair.1) }
-  }
-}
-
 // It's enough to look for contacts between the pairs that are at risk.
 proof fn just_those_matter(
   design: Design,
@@ -127,13 +114,6 @@ pub proof fn stays_apart(correction: Correction, before: State, after: State, ke
       and correction.seen(key, before).stock(version.design) returns stock
       and version.design.layout(stock, listing.report.tolerance) returns laid
       and before.has_contrast(version.design, laid) {
-    if correction.cleared.get(key) is some(clearance)
-        and clearance.tolerance == listing.report.tolerance {
-      prove keeps_apart(
-        clearance.seen, key, listing.report.tolerance, correction.glaze, correction.twins,
-      )
-    }
-
     no_twin_no_clash(correction, before, after, version.design, laid)
   }
 }
